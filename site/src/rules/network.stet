@@ -1,0 +1,100 @@
+// A network of passages and pools, and the ways to edit one. The real cave and the player's map
+// are both networks.
+import ./grid { Passage, Spot }
+import ./hill { Hill, is_rock }
+
+// A chamber is any spot in the rock where a passage begins or ends, and a pool is a flooded one.
+pub data Network { passages: List<Passage> = [], pools: List<Spot> = [] }
+
+pub table Refusal | reason: Str {
+  uphill          | "Water never flows uphill. Each passage has to end lower than it starts."
+  outside         | "That's outside the rock. Keep to the dots."
+  already_drawn   | "That passage is already on your map."
+  occupied        | "There's already a chamber there."
+  not_a_chamber   | "There's no chamber there."
+}
+
+pub fn Network.ways_out(self, place: Spot) -> List<Passage> {
+  @passages.filter(passage => passage.from == place)
+}
+
+pub fn Network.has_chamber(self, place: Spot) -> Bool {
+  is_rock(place) and @passages.any(passage => passage.touches(place))
+}
+
+// The chambers, from the top of the hill down.
+pub fn Network.chambers(self) -> List<Spot> {
+  var found = List<Spot>()
+  for passage in @passages {
+    for end in [passage.from, passage.to] {
+      if is_rock(end) and not found.has(end) { found.push(end) }
+    }
+  }
+
+  found.sorted_by(place => (place.row, place.column))
+}
+
+pub fn Network.dig(edit self, hill: Hill, from: Spot, to: Spot) {
+  claim if fails { identical(self, old self) }
+  claim if succeeds { @passages == old @passages + [Passage { from, to }] }
+
+  passage = Passage.between(from, to) else fail Refusal.uphill
+  if not (is_rock(from) or hill.is_sinkhole(from)) { fail Refusal.outside }
+  if not (is_rock(to) or hill.is_spring(to)) { fail Refusal.outside }
+  if @passages.has(passage) { fail Refusal.already_drawn }
+  @passages.push(passage)
+}
+
+// The chamber takes its passages and its pool with it.
+pub fn Network.move_chamber(edit self, from: Spot, to: Spot) {
+  claim if fails { identical(self, old self) }
+
+  if not @has_chamber(from) { fail Refusal.not_a_chamber }
+  if from == to { return }
+  @check_vacant(to)
+
+  var moved = List<Passage>()
+  for passage in @passages {
+    start = if passage.from == from { to } else { passage.from }
+    end = if passage.to == from { to } else { passage.to }
+    moved.push(Passage.between(start, end) else fail Refusal.uphill)
+  }
+
+  @passages = moved
+  @pools = @pools.map(pool => if pool == from { to } else { pool })
+}
+
+// Sends a passage through a new chamber. Its two halves take its place in the list.
+pub fn Network.bend(edit self, passage: Passage, through: Spot) {
+  claim if fails { identical(self, old self) }
+
+  upper = Passage.between(passage.from, through) else fail Refusal.uphill
+  lower = Passage.between(through, passage.to) else fail Refusal.uphill
+  @check_vacant(through)
+  @passages = @passages.flat_map(other => if other == passage { [upper, lower] } else { [other] })
+}
+
+fn Network.check_vacant(self, place: Spot) {
+  if not is_rock(place) { fail Refusal.outside }
+  if @has_chamber(place) { fail Refusal.occupied }
+}
+
+pub fn Network.toggle_pool(edit self, place: Spot) {
+  claim if fails { identical(self, old self) }
+
+  if not @has_chamber(place) { fail Refusal.not_a_chamber }
+  if @pools.has(place) { @pools.retain(pool => pool != place) } else { @pools.push(place) }
+}
+
+pub fn Network.erase_passage(edit self, passage: Passage) {
+  @passages.retain(other => other != passage)
+  @drop_stray_pools()
+}
+
+// Erases every passage that begins or ends at this spot.
+pub fn Network.erase_at(edit self, place: Spot) {
+  @passages.retain(passage => not passage.touches(place))
+  @drop_stray_pools()
+}
+
+fn Network.drop_stray_pools(edit self) { @pools = @pools.filter(pool => @has_chamber(pool)) }
