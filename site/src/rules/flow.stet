@@ -1,0 +1,170 @@
+// One dose of dye on its way through a network, an hour at a time.
+import ./grid { Passage, Spot }
+import ./hill { Hill }
+import ./network { Network }
+import ./sharing
+
+// This divides exactly by every fork and pool on any route of a real cave, so the pulses that a
+// player has to match never depend on rounding.
+pub const dose = 1600
+
+// Where some dye is. It's only `entering` a spot for an instant, and `trapped` at a dead end.
+pub type Place =
+  | running(passage: Passage, arrives: Int)
+  | entering(spot: Spot)
+  | waiting(spot: Spot, leaves: Int)
+  | trapped(spot: Spot)
+  | out(spring: Spot, hour: Int)
+
+// The spot that dye has reached or is heading for.
+pub fn Place.spot(self) -> Spot {
+  match self {
+    :running(passage, _) => passage.to
+    :entering(spot) | :waiting(spot, _) | :trapped(spot) | :out(spot, _) => spot
+  }
+}
+
+pub data Parcel { place: Place, units: Size }
+
+spec fn total(parcels: [Parcel]) -> Int { parcels.sum(it => Int(it.units)) }
+
+// Dye is never higher than where it was poured, and only gets out by a spring.
+spec fn is_possible(hill: Hill, sinkhole: Spot, place: Place) -> Bool {
+  place.spot().row >= sinkhole.row and (place is not :out(_, _) or hill.is_spring(place.spot()))
+}
+
+pub type Flow {
+  pub readonly hill: Hill,
+  network: Network,
+  pub readonly sinkhole: Spot,
+  pub readonly hour: Int,
+  pub readonly parcels: List<Parcel>,
+}
+  claim total(@parcels) == dose
+  claim every parcel in @parcels { is_possible(@hill, @sinkhole, parcel.place) }
+
+// The moment after a dose is poured.
+pub fn Flow.new(hill: Hill, network: Network, sinkhole: Spot) -> Flow {
+  poured = Parcel { place: :waiting(sinkhole, 0), units: dose }
+  var flow = Flow { hill, network, sinkhole, hour: 0, parcels: [poured] }
+  flow.move(:leave)
+  flow
+}
+
+// Follows a dose until all of it is out or trapped.
+pub fn trace(hill: Hill, network: Network, sinkhole: Spot) -> Flow {
+  claim result.is_settled()
+
+  var flow = Flow(hill, network, sinkhole)
+  while not flow.is_settled() { flow.advance() }
+  flow
+}
+
+// An hour has three stages, so that dye which meets at a spot is mixed before it's divided again.
+type Stage = arrive | gather | leave
+
+pub fn Flow.advance(edit self) {
+  @hour += 1
+  @move(:arrive)
+  @move(:gather)
+  @move(:leave)
+}
+
+fn Flow.move(edit self, stage: Stage) {
+  var moved = List<Parcel>()
+  for done, parcel in @parcels {
+    invariant total(moved) == total(@parcels[..done])
+    invariant every it in moved { is_possible(@hill, @sinkhole, it.place) }
+
+    mix(edit moved, @onward(parcel, stage))
+  }
+
+  @parcels = moved
+}
+
+// What becomes of a parcel in this stage of the hour.
+fn Flow.onward(self, parcel: Parcel, stage: Stage) -> List<Parcel> {
+  claim total(result) == parcel.units
+  claim every share in result { share.place.spot().row >= parcel.place.spot().row }
+  claim if parcel.place is :out(_, _) { result == [parcel] }
+  claim if is_possible(@hill, @sinkhole, parcel.place) {
+    every share in result { is_possible(@hill, @sinkhole, share.place) }
+  }
+
+  units = parcel.units
+  match (stage, parcel.place) {
+    (:arrive, :running(passage, arrives)) if arrives <= @hour => {
+      [Parcel { place: :entering(passage.to), units }]
+    }
+    (:gather, :entering(spot)) => @gather(spot, units)
+    (:leave, :waiting(spot, leaves)) if leaves <= @hour => @leave(spot, units)
+    else => [parcel]
+  }
+}
+
+fn Flow.gather(self, spot: Spot, units: Size) -> List<Parcel> {
+  if @hill.is_spring(spot) { return [Parcel { place: :out(spot, @hour), units }] }
+  if not @network.pools.has(spot) { return [Parcel { place: :waiting(spot, @hour), units }] }
+
+  var held = List<Parcel>()
+  for delay, share in sharing.pool_shares(units) {
+    held.push(Parcel { place: :waiting(spot, @hour + delay), units: share })
+  }
+
+  held
+}
+
+fn Flow.leave(self, spot: Spot, units: Size) -> List<Parcel> {
+  ways = @network.ways_out(spot)
+  if ways.is_empty() { return [Parcel { place: :trapped(spot), units }] }
+
+  var sent = List<Parcel>()
+  for way, share in sharing.fork_shares(units, ways.size) {
+    sent.push(Parcel { place: :running(ways[way], @hour + ways[way].hours()), units: share })
+  }
+
+  sent
+}
+
+// Adds dye, so that each place still has at most one parcel.
+fn mix(edit parcels: List<Parcel>, added: [Parcel]) {
+  claim total(parcels) == total(old parcels) + total(added)
+  claim every parcel in parcels {
+    (old parcels).any(it => it.place == parcel.place) or added.any(it => it.place == parcel.place)
+  }
+
+  for done, parcel in added {
+    invariant total(parcels) == total(old parcels) + total(added[..done])
+
+    if parcel.units == 0 { continue }
+    if parcels.find_where(it => it.place == parcel.place) is some(at) {
+      parcels[at].units += parcel.units
+    } else {
+      parcels.push(parcel)
+    }
+  }
+}
+
+pub fn Flow.is_settled(self) -> Bool { @parcels.all(it => it.place is :out(_, _) | :trapped(_)) }
+
+// The units that have left by any spring.
+pub fn Flow.surfaced(self) -> Int {
+  @parcels.sum(it => if it.place is :out(_, _) { Int(it.units) } else { 0 })
+}
+
+// The units in passages, pools and dead ends.
+pub fn Flow.underground(self) -> Int {
+  claim result >= 0 and @surfaced() >= 0 and result + @surfaced() == dose
+
+  @parcels.sum(it => if it.place is :out(_, _) { 0 } else { Int(it.units) })
+}
+
+// The units that left by this spring in this hour.
+pub fn Flow.caught(self, spring: Spot, hour: Int) -> Int {
+  @parcels.sum(it => if it.place == :out(spring, hour) { Int(it.units) } else { 0 })
+}
+
+// What has left by this spring in each hour so far, starting at hour 0.
+pub fn Flow.pulses(self, spring: Spot) -> List<Int> {
+  List.filled_by(@hour + 1, hour => @caught(spring, hour))
+}
