@@ -28,20 +28,22 @@ pub data Parcel { place: Place, units: Size }
 
 spec fn total(parcels: [Parcel]) -> Int { parcels.sum(it => Int(it.units)) }
 
-// Dye is never higher than where it was poured, and only gets out by a spring.
-spec fn is_possible(hill: Hill, sinkhole: Spot, place: Place) -> Bool {
-  place.spot().row >= sinkhole.row and (place is not :out(_, _) or hill.is_spring(place.spot()))
+// Dye is never higher than where it was poured. It only gets out by a spring, in an hour that has
+// already come.
+spec fn is_possible(hill: Hill, sinkhole: Spot, now: Int, place: Place) -> Bool {
+  place.spot().row >= sinkhole.row
+    and (if place is :out(spring, hour) { hill.is_spring(spring) and 0 <= hour <= now })
 }
 
 pub type Flow {
   pub readonly hill: Hill,
   network: Network,
   pub readonly sinkhole: Spot,
-  pub readonly hour: Int,
+  pub readonly hour: Size,
   pub readonly parcels: List<Parcel>,
 }
   claim total(@parcels) == dose
-  claim every parcel in @parcels { is_possible(@hill, @sinkhole, parcel.place) }
+  claim every parcel in @parcels { is_possible(@hill, @sinkhole, @hour, parcel.place) }
 
 // The moment after a dose is poured.
 pub fn Flow.new(hill: Hill, network: Network, sinkhole: Spot) -> Flow {
@@ -74,7 +76,7 @@ fn Flow.move(edit self, stage: Stage) {
   var moved = List<Parcel>()
   for done, parcel in @parcels {
     invariant total(moved) == total(@parcels[..done])
-    invariant every it in moved { is_possible(@hill, @sinkhole, it.place) }
+    invariant every it in moved { is_possible(@hill, @sinkhole, @hour, it.place) }
 
     mix(edit moved, @onward(parcel, stage))
   }
@@ -87,8 +89,8 @@ fn Flow.onward(self, parcel: Parcel, stage: Stage) -> List<Parcel> {
   claim total(result) == parcel.units
   claim every share in result { share.place.spot().row >= parcel.place.spot().row }
   claim if parcel.place is :out(_, _) { result == [parcel] }
-  claim if is_possible(@hill, @sinkhole, parcel.place) {
-    every share in result { is_possible(@hill, @sinkhole, share.place) }
+  claim if is_possible(@hill, @sinkhole, @hour, parcel.place) {
+    every share in result { is_possible(@hill, @sinkhole, @hour, share.place) }
   }
 
   units = parcel.units
@@ -161,6 +163,8 @@ pub fn Flow.underground(self) -> Int {
 
 // The units that left by this spring in this hour.
 pub fn Flow.caught(self, spring: Spot, hour: Int) -> Int {
+  claim if hour < 0 or hour > @hour { result == 0 }
+
   @parcels.sum(it => if it.place == :out(spring, hour) { Int(it.units) } else { 0 })
 }
 

@@ -1,0 +1,54 @@
+// A hill with its hidden network, and the test that a map of it has to pass.
+import ./flow { Flow, dose, trace }
+import ./grid { Spot }
+import ./hill { Hill }
+import ./network { Network }
+
+// How long the loggers run in one trial.
+pub const trial_hours = 32
+
+// A trial can watch this many springs.
+pub const logger_count = 2
+
+pub data Cave { name: Text, rumor: Text, hill: Hill, network: Network }
+
+// A map is judged by its pulses alone, in every hour and whether or not they've been watched.
+pub fn Cave.accepts(self, map: Network) -> Bool {
+  claim result == every sinkhole in @hill.sinkholes {
+    every spring in @hill.springs {
+      every hour: Int {
+        trace(@hill, map, sinkhole.spot).caught(spring.spot, hour)
+          == trace(@hill, @network, sinkhole.spot).caught(spring.spot, hour)
+      }
+    }
+  }
+
+  @hill.sinkholes.all(sinkhole => {
+    drawn = trace(@hill, map, sinkhole.spot)
+    real = trace(@hill, @network, sinkhole.spot)
+    @hill.springs.all(spring => have_same_pulses(drawn, real, spring.spot))
+  })
+}
+
+pub fn have_same_pulses(a: Flow, b: Flow, spring: Spot) -> Bool {
+  claim result == every hour: Int { a.caught(spring, hour) == b.caught(spring, hour) }
+
+  every hour in 0..=max(a.hour, b.hour) { a.caught(spring, hour) == b.caught(spring, hour) }
+}
+
+// A cave is a fair puzzle if one trial is long enough to see all of a dose come out, and none of
+// its pulses depends on rounding.
+pub fn Cave.is_fair(self) -> Bool {
+  @hill.sinkholes.all(sinkhole => {
+    flow = trace(@hill, @network, sinkhole.spot)
+    flow.surfaced() == dose and flow.hour <= trial_hours and @divides_exactly(sinkhole.spot, dose)
+  })
+}
+
+// Whether these units, and every share of them further down, are divided with nothing left over.
+fn Cave.divides_exactly(self, at: Spot, units: Int) -> Bool {
+  ways = @network.ways_out(at)
+  if ways.is_empty() { return true }
+  parts = ways.size * (if @network.pools.has(at) { 20 } else { 1 })
+  units % parts == 0 and ways.all(way => @divides_exactly(way.to, units / parts))
+}
