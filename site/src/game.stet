@@ -1,0 +1,5 @@
+// Which cave is open.
+import ./rules/named_caves { named_caves }
+
+pub var number = 1
+pub live cave = named_caves[@number - 1]

@@ -1,0 +1,25 @@
+.stage { position: relative; container-type: inline-size; overflow: hidden; border-radius: 14px; user-select: none; -webkit-user-select: none }
+svg { display: block; width: 100% }
+
+.dawn { --sky-top: #6f9fbd; --sky-low: #fbdcae; --sun: #fff3cf; --moor: #7f9a94 }
+.noon { --sky-top: #4f9fd0; --sky-low: #d9eeee; --sun: #fffbe6; --moor: #6f9c8e }
+.dusk { --sky-top: #4b4f87; --sky-low: #f4ae88; --sun: #ffe0ad; --moor: #6f7590 }
+
+.signpost { position: absolute; width: 9cqw; height: 9cqw; translate: -50% -50%; pointer-events: none }
+
+.name {
+  position: absolute;
+  left: 50%;
+  translate: -50%;
+  padding: 0.15em 0.7em;
+  border-radius: 1em;
+  background: #0e1a1ad9;
+  color: #f3efe0;
+  font-size: clamp(0.62rem, 1.65cqw, 0.95rem);
+  font-weight: 600;
+  line-height: 1.5;
+  white-space: nowrap;
+}
+
+.above .name { bottom: 100% }
+.below .name { top: 92% }
