@@ -154,6 +154,17 @@ pub fn Flow.surfaced(self) -> Int {
   @parcels.sum(it => if it.place is :out(_, _) { Int(it.units) } else { 0 })
 }
 
+// The units that have left by these springs.
+pub fn Flow.surfaced_at(self, springs: [Spot]) -> Int {
+  claim if result == dose {
+    every other: Spot {
+      every hour: Int { springs.has(other) or @caught(other, hour) == 0 }
+    }
+  }
+
+  @parcels.sum(it => if it.place is :out(at, _) and springs.has(at) { Int(it.units) } else { 0 })
+}
+
 // The units in passages, pools and dead ends.
 pub fn Flow.underground(self) -> Int {
   claim result >= 0 and @surfaced() >= 0 and result + @surfaced() == dose

@@ -1,0 +1,77 @@
+// What the trials have shown about each sinkhole and spring, beside what the player's map predicts.
+import ./cave { have_same_pulses, trial_hours }
+import ./flow { Flow, dose }
+import ./grid { Spot }
+import ./hill { Opening }
+import ./trial { Dye, Trial }
+
+// A spring is `ruled_out` if it wasn't watched, but the whole dose turned up at others.
+pub type Reading = unknown | ruled_out | logging(dye: Dye) | logged(dye: Dye)
+
+pub type Verdict = unchecked | agrees | differs
+
+// Both lists of pulses have the units for each hour, starting at hour 0.
+pub data Entry {
+  spring: Opening,
+  reading: Reading,
+  measured: List<Int>,
+  predicted: List<Int>,
+  verdict: Verdict,
+}
+
+pub data Sheet { sinkhole: Opening, entries: List<Entry> }
+
+// The last trial may still be under way, and then the loggers have only reached its `hour`.
+pub data Running { trial: Trial, hour: Size }
+
+// One sinkhole's part of the notebook. `real` and `drawn` are its dose in the cave and on the map.
+pub fn sheet(
+  sinkhole: Opening,
+  real: Flow,
+  drawn: Flow,
+  finished: [Trial],
+  running: Running?,
+) -> Sheet {
+  entries = real.hill.springs.map(spring => entry(spring, real, drawn, finished, running))
+  Sheet { sinkhole, entries }
+}
+
+fn entry(spring: Opening, real: Flow, drawn: Flow, finished: [Trial], running: Running?) -> Entry {
+  var reading = reading_after(finished, real, spring.spot)
+  var hours_seen = if reading is :logged(_) { trial_hours + 1 } else { 0 }
+  if running is some(now) and dye_seen(now.trial, real.sinkhole, spring.spot) is some(dye) {
+    reading = :logging(dye)
+    hours_seen = now.hour + 1
+  }
+
+  verdict: Verdict = match reading {
+    :unknown | :logging(_) => :unchecked
+    else => if have_same_pulses(real, drawn, spring.spot) { :agrees } else { :differs }
+  }
+
+  measured = List.filled_by(hours_seen, hour => real.caught(spring.spot, hour))
+  Entry { spring, reading, measured, predicted: drawn.pulses(spring.spot), verdict }
+}
+
+fn reading_after(trials: [Trial], real: Flow, spring: Spot) -> Reading {
+  // The notebook never writes off a spring that some dye really reaches.
+  claim if result == :ruled_out {
+    every hour: Int { real.caught(spring, hour) == 0 }
+  }
+
+  dyes = trials.filter_map(trial => dye_seen(trial, real.sinkhole, spring))
+  if dyes.last() is some(dye) { return :logged(dye) }
+
+  watched = trials.filter(it => it.dye_in(real.sinkhole) is not none).flat_map(it => it.watched)
+  if real.surfaced_at(watched) == dose { :ruled_out } else { :unknown }
+}
+
+// The dye with which this trial linked the two, if it poured at one and watched the other.
+fn dye_seen(trial: Trial, sinkhole: Spot, spring: Spot) -> Dye? {
+  if trial.watched.has(spring) { trial.dye_in(sinkhole) } else { none }
+}
+
+// The units of this sinkhole's dose that the loggers have caught.
+pub fn Sheet.accounted_for(self) -> Int { @entries.sum(it => it.measured.sum()) }
+
+pub fn Sheet.is_untried(self) -> Bool { @entries.all(it => it.reading == :unknown) }
