@@ -43,3 +43,15 @@ main { display: grid; grid-template-columns: minmax(0, var(--field-width)) minma
 .notebook h2 { font-size: 1.5rem }
 .cave-number { color: var(--faded-ink); font-size: 0.72rem; font-weight: 600; letter-spacing: 0.1em; text-transform: uppercase }
 .rumor { color: var(--faded-ink); font: italic 1rem/1.35 var(--font-heading) }
+
+/* Each dye has a bright color for the hill, and a darker one for paper. */
+.dye-green { --dye: var(--glow); --dye-ink: #12a150 }
+.dye-red { --dye: #ff5f8f; --dye-ink: #dc3568 }
+.dye-blue { --dye: #7d8cff; --dye-ink: #4263eb }
+
+.coach { display: flex; align-items: center; min-height: 3.5rem; margin: 0; color: #dfe6dc; line-height: 1.3 }
+.controls { display: flex; flex-wrap: wrap; align-items: center; gap: 0.5rem 0.75rem }
+.controls .end { margin-inline-start: auto }
+.controls progress, .controls [type="range"] { flex: 1; width: 6rem }
+.clock { min-width: 4.2rem; font-weight: 600; font-variant-numeric: tabular-nums }
+.controls .bottle-icon { width: 0.9rem; height: 1.5rem }

@@ -1,5 +1,6 @@
 import ./game
 import ./stage { Stage }
+import ./trace_controls { TraceControls }
 
 view Page() {
   <div class="page dark">
@@ -9,6 +10,7 @@ view Page() {
     <main>
       <div class="field">
         <Stage/>
+        <TraceControls/>
       </div>
       <aside class="notebook light" aria-label="Notebook">
         <hgroup>

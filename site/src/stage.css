@@ -23,3 +23,18 @@ svg { display: block; width: 100% }
 
 .above .name { bottom: 100% }
 .below .name { top: 92% }
+
+.signpost:has(button:enabled) { pointer-events: auto; cursor: pointer }
+.signpost button { position: absolute; inset: 0; min-height: 0; border-radius: 50%; background: none }
+.signpost:hover button:enabled { background: #ffffff26; box-shadow: 0 0 0 2px #ffffffb3 }
+.signpost:has([aria-pressed="true"]) .name { background: #f3efe0; color: #14201f }
+.beckoning { box-shadow: 0 0 0 2px #ffffffd9 }
+
+@media (prefers-reduced-motion: no-preference) {
+  .beckoning { animation: beckon 1.8s ease-out infinite }
+}
+
+@keyframes beckon {
+  from { box-shadow: 0 0 0 2px #ffffffd9, 0 0 0 0 #ffffff99 }
+  to { box-shadow: 0 0 0 2px #ffffffd9, 0 0 0 1.1rem #ffffff00 }
+}

@@ -1,9 +1,11 @@
 // The picture of the hill, with the names of its openings laid over it.
 import ./game
+import ./picture/equipment { Logger, Plume, Pouring }
 import ./picture/layout { height, point_of, width }
 import ./picture/openings { Beck, Sinkhole, Spring }
 import ./picture/scenery { Backdrop, Hillside, River }
 import ./rules/hill { Opening }
+import ./tracing
 
 const skies: List<Literal> = ["dusk", "dawn", "noon"]
 
@@ -18,21 +20,64 @@ pub view Stage() {
       <River/>
       for sinkhole in @hill.sinkholes { <Sinkhole place={sinkhole.spot}/> }
       for spring in @hill.springs { <Spring place={spring.spot}/> }
+      <TrialOnHill/>
     </svg>
-    for sinkhole in @hill.sinkholes { <Signpost opening={sinkhole} side="above"/> }
-    for spring in @hill.springs { <Signpost opening={spring} side="below"/> }
+    for sinkhole in @hill.sinkholes { <SinkholeSign sinkhole={sinkhole}/> }
+    for spring in @hill.springs { <SpringSign spring={spring}/> }
   </div>
 }
 
+view TrialOnHill() {
+  for pour in tracing.plan.pours key pour.dye {
+    <Pouring sinkhole={pour.sinkhole} dye={pour.dye} hour={tracing.clock}/>
+  }
+  for spring in tracing.plan.watched key spring { <Logger spring={spring}/> }
+  if tracing.clock is some(hour) {
+    for sheet in tracing.sheets key sheet.sinkhole.name {
+      for entry in sheet.entries key entry.spring.name {
+        :logging(dye) = entry.reading else continue
+        <Plume spring={entry.spring.spot} dye={dye} pulses={entry.measured} hour={hour}/>
+      }
+    }
+  }
+}
+
+view SinkholeSign(sinkhole: Opening) {
+  <Signpost opening={sinkhole} side="above">
+    <button
+      class="plain"
+      class.beckoning={tracing.plan.pours.is_empty()}
+      aria-label="Pour at {sinkhole.name}"
+      aria-pressed={tracing.plan.dye_in(sinkhole.spot) is not none}
+      disabled={tracing.is_running}
+      on.click={tracing.press_sinkhole(sinkhole.spot)}
+    ></button>
+  </Signpost>
+}
+
+view SpringSign(spring: Opening) {
+  <Signpost opening={spring} side="below">
+    <button
+      class="plain"
+      class.beckoning={not tracing.plan.pours.is_empty() and tracing.plan.watched.is_empty()}
+      aria-label="Watch {spring.name}"
+      aria-pressed={tracing.plan.watched.has(spring.spot)}
+      disabled={tracing.is_running}
+      on.click={tracing.press_spring(spring.spot)}
+    ></button>
+  </Signpost>
+}
+
 // Names are HTML, so that they stay readable however small the picture is drawn.
-view Signpost(opening: Opening, side: Literal) {
+view Signpost(opening: Opening, side: Literal, children: view()) {
   live at = point_of(opening.spot)
 
-  <div
+  <label
     class="signpost {side}"
     style.left="{100.0 * @at.x / width}%"
     style.top="{100.0 * @at.y / height}%"
   >
+    children()
     <span class="name">{opening.name}</span>
-  </div>
+  </label>
 }

@@ -1,9 +1,9 @@
 // The sinkholes and the springs, with the streams that run into and out of them.
 import ../rules/grid { Spot, last_row }
-import ./layout { translation }
+import ./layout { Point, point, point_of, translation }
 
 // Things on the east side of the hill are drawn as mirror images of those on the west.
-fn facing(place: Spot) -> Text {
+pub fn facing(place: Spot) -> Text {
   translation(place) + (if place.column > 6 { " scale(-1 1)" } else { "" })
 }
 
@@ -31,6 +31,12 @@ pub fn outflow(spring: Spot) -> Text {
   if spring.row == last_row { return "M 0 0 C 0 14 -3 22 -2 34" }
   fall = F64(last_row - spring.row) * layout.square + 32.0
   "M 0 0 C -22 2 -22 {fall * 0.3} -32 {fall * 0.55} S -50 {fall * 0.8} -52 {fall}"
+}
+
+// Where a spring's water joins the river.
+pub fn river_mouth(spring: Spot) -> Point {
+  aside = if spring.row == last_row { 0.0 } else if spring.column > 6 { 52.0 } else { -52.0 }
+  point(point_of(spring).x + aside, 676.0)
 }
 
 pub view Spring(place: Spot) {

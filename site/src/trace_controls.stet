@@ -1,0 +1,62 @@
+// The controls for setting up a trial and pouring it.
+import ./game
+import ./picture/equipment { Bottle }
+import ./rules/cave { logger_count, trial_hours }
+import ./rules/flow { dose }
+import ./rules/trial { Dye }
+import ./tracing
+
+pub view TraceControls() {
+  <p class="coach" role="status">{advice()}</p>
+  <div class="controls">
+    if tracing.running is some(now) {
+      <span class="clock">"Hour {now.hour}"</span>
+      <progress aria-label="The trial" max={trial_hours} value={now.hour}></progress>
+      <button on.click={tracing.finish()}>"Skip to the end"</button>
+    } else {
+      <div class="segmented" role="group" aria-label="Dye">
+        for dye in Dye.all { <DyeButton dye={dye}/> }
+      </div>
+      <span class="muted loggers">
+        "{(logger_count - tracing.plan.watched.size).with_noun("logger", "loggers")} free"
+      </span>
+      <button class="primary end" disabled={not tracing.plan.is_ready()} on.click={tracing.pour()}>
+        "Pour the dye"
+      </button>
+    }
+  </div>
+}
+
+view DyeButton(dye: Dye) {
+  <button
+    class="dye-{dye.name}"
+    aria-pressed={tracing.dye_in_hand == dye}
+    on.click={tracing.pick_up(dye)}
+  >
+    <svg class="bottle-icon" viewBox="-13 -41 26 43" aria-hidden="true">
+      <Bottle is_full={tracing.plan.sinkhole_of(dye) is none}/>
+    </svg>
+    {dye.label}
+  </button>
+}
+
+fn advice() -> Text {
+  plan = tracing.plan
+  if tracing.is_running {
+    return "The dye is underground. Watch the springs, and your notebook."
+  }
+
+  if plan.pours.is_empty() {
+    return "Press a sinkhole to stand a bottle beside it. Each holds {dose.with_commas()} units of dye."
+  }
+
+  if plan.watched.is_empty() {
+    return "Press the springs that you want to watch. You have {logger_count} loggers."
+  }
+
+  if plan.pours.size < min(game.cave.hill.sinkholes.size, Dye.all.size) {
+    return "Another sinkhole could take another color, in the same trial."
+  }
+
+  if plan.watched.size < logger_count { "You can watch one more spring." } else { "Ready to pour." }
+}
