@@ -30,20 +30,6 @@ h1 em { color: var(--glow); text-shadow: 0 0 1em #4dff9a66 }
 
 main { display: grid; grid-template-columns: minmax(0, var(--field-width)) minmax(22rem, 1fr); gap: 1rem }
 
-.notebook {
-  height: calc(100dvh - 4.5rem);
-  overflow-y: auto;
-  padding: 1rem 1.25rem;
-  border-radius: 14px;
-  background: var(--paper);
-  color: var(--ink);
-}
-
-.notebook hgroup > * { margin: 0 }
-.notebook h2 { font-size: 1.5rem }
-.cave-number { color: var(--faded-ink); font-size: 0.72rem; font-weight: 600; letter-spacing: 0.1em; text-transform: uppercase }
-.rumor { color: var(--faded-ink); font: italic 1rem/1.35 var(--font-heading) }
-
 /* Each dye has a bright color for the hill, and a darker one for paper. */
 .dye-green { --dye: var(--glow); --dye-ink: #12a150 }
 .dye-red { --dye: #ff5f8f; --dye-ink: #dc3568 }

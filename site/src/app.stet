@@ -1,4 +1,4 @@
-import ./game
+import ./notebook/panel { Notebook }
 import ./stage { Stage }
 import ./trace_controls { TraceControls }
 
@@ -12,13 +12,7 @@ view Page() {
         <Stage/>
         <TraceControls/>
       </div>
-      <aside class="notebook light" aria-label="Notebook">
-        <hgroup>
-          <p class="cave-number">"Cave {game.number}"</p>
-          <h2>{game.cave.name}</h2>
-          <p class="rumor">{game.cave.rumor}</p>
-        </hgroup>
-      </aside>
+      <Notebook/>
     </main>
   </div>
 }

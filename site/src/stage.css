@@ -21,8 +21,8 @@ svg { display: block; width: 100% }
   white-space: nowrap;
 }
 
-.above .name { bottom: 100% }
-.below .name { top: 92% }
+.above .name { bottom: 116% }
+.below .name { bottom: -48% }
 
 .signpost:has(button:enabled) { pointer-events: auto; cursor: pointer }
 .signpost button { position: absolute; inset: 0; min-height: 0; border-radius: 50%; background: none }

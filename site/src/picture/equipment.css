@@ -5,10 +5,10 @@
 .slick { filter: blur(3px) }
 .trickle, .gush { fill: none; stroke: var(--dye); stroke-width: 6; stroke-linecap: round }
 .gush { stroke-width: 17 }
-.plume { mix-blend-mode: plus-lighter }
 
 .bottle { transform: translate(42px, -4px) scale(1.15); transition: transform 0.35s }
-.bottle.tipped { transform: translate(48px, -44px) rotate(-106deg) scale(1.15) }
+.bottle.tipped .cork { display: none }
+.bottle.tipped { transform: translate(48px, -40px) rotate(-106deg) scale(1.15) }
 
 .logger path { fill: none; stroke: #1d2b2b; stroke-width: 3; stroke-linecap: round }
 .logger rect { fill: #ffc83d; stroke: #1d2b2b; stroke-width: 2 }

@@ -1,0 +1,9 @@
+.chart { display: block; width: 100%; overflow: visible }
+text { fill: var(--faded-ink); font-size: 9.5px; text-anchor: middle }
+.level-label, .later { text-anchor: end }
+.peak { fill: var(--ink); font-weight: 700; paint-order: stroke; stroke: var(--paper); stroke-width: 3 }
+.level { stroke: #26302c1f; stroke-dasharray: 2 3 }
+.floor { stroke: #26302c80 }
+.measured { fill: var(--dye-ink) }
+.predicted { fill: none; stroke: var(--ink); stroke-width: 1.2; stroke-linejoin: round }
+.cursor { stroke: #c77d0a; stroke-width: 1.2 }

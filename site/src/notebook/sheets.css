@@ -1,0 +1,10 @@
+.sheet { margin-top: 0.9rem; padding-top: 0.6rem; border-top: 1px solid #26302c33 }
+header { display: flex; align-items: baseline; justify-content: space-between; gap: 0.5rem }
+h3 { margin: 0; font: 600 1.1rem var(--font-heading) }
+.tally { color: var(--faded-ink); font-size: 0.8rem; font-variant-numeric: tabular-nums }
+
+.entry { margin-top: 0.35rem }
+.entry p { display: flex; align-items: baseline; gap: 0.5rem; margin: 0; font-size: 0.84rem }
+strong { white-space: nowrap }
+strong::before { content: ""; display: inline-block; width: 0.6em; height: 0.6em; margin-right: 0.45em; border-radius: 50%; background: var(--dye-ink, #26302c30) }
+.finding { color: var(--faded-ink) }

@@ -1,0 +1,52 @@
+// The notebook's record of each sinkhole.
+import ../rules/flow { dose }
+import ../rules/notebook { Entry, Reading, Sheet }
+import ./chart { Chart }
+import ./words { describe }
+
+// `cursor` is the hour that the picture of the hill is showing.
+pub view SinkholeSheet(sheet: Sheet, cursor: Int?) {
+  <section class="sheet" aria-label="From {sheet.sinkhole.name}">
+    <header>
+      <h3>"From {sheet.sinkhole.name}"</h3>
+      <span class="tally">
+        if sheet.is_untried() {
+          "no dye poured yet"
+        } else {
+          "{sheet.accounted_for().with_commas()} of {dose.with_commas()} units found"
+        }
+      </span>
+    </header>
+    for entry in sheet.entries key entry.spring.name {
+      if sheet.is_untried() and entry.predicted.sum() == 0 { continue }
+      <SpringEntry entry={entry} cursor={cursor}/>
+    }
+  </section>
+}
+
+view SpringEntry(entry: Entry, cursor: Int?) {
+  live has_chart = entry.reading is :logging(_) or entry.measured.sum() + entry.predicted.sum() > 0
+
+  <div class="entry dye-{dye_name(entry.reading)}">
+    <p>
+      <strong>{entry.spring.name}</strong>
+      <span class="finding">{finding(entry)}</span>
+    </p>
+    if @has_chart {
+      <Chart measured={entry.measured} predicted={entry.predicted} cursor={cursor}/>
+    }
+  </div>
+}
+
+fn dye_name(reading: Reading) -> Str {
+  if reading is :logging(dye) | :logged(dye) { dye.name } else { "none" }
+}
+
+fn finding(entry: Entry) -> Text {
+  match entry.reading {
+    :unknown => "not watched yet"
+    :ruled_out => "nothing, since it all came out elsewhere"
+    :logging(_) if entry.measured.sum() == 0 => "nothing so far"
+    :logging(_) | :logged(_) => describe(entry.measured)
+  }
+}
