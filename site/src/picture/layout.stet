@@ -1,5 +1,6 @@
 // Where things are in the picture of the hill, in the units of its viewBox.
-import ../rules/grid { Spot }
+import math { pi }
+import ../rules/grid { Passage, Spot }
 
 pub const width = 1000.0
 pub const height = 730.0
@@ -31,4 +32,32 @@ pub fn curve(points: [Point]) -> Text {
   }
 
   path
+}
+
+pub fn Point.distance(self, other: Point) -> F64 { (@x - other.x).hypot(@y - other.y) }
+
+// The point that's this part of the way along a passage, from 0 to 1. A passage meanders by
+// steepening and flattening in turn, so it's never drawn going uphill.
+pub fn along(passage: Passage, part: F64) -> Point {
+  (from, to) = (point_of(passage.from), point_of(passage.to))
+  turns = 2.0 * pi * max(1.0, (from.distance(to) / 190.0).round())
+  wave = (turns * part).sin()
+  lead = 0.55 * wave / turns
+  sway = if passage.from.column == passage.to.column { 4.0 * wave } else { 0.0 }
+  point(from.x + (to.x - from.x) * (part - lead) + sway, from.y + (to.y - from.y) * (part + lead))
+}
+
+// Closely spaced points along a passage, between two parts of the way.
+pub fn course(passage: Passage, start: F64 = 0.0, end: F64 = 1.0) -> List<Point> {
+  steps = (F64(passage.hours()) * 6.0 * (end - start)).ceil().to_int_clamped(1, 200)
+  List.filled_by(steps + 1, i => along(passage, start + (end - start) * F64(i) / F64(steps)))
+}
+
+pub fn polyline(points: [Point]) -> Text { "M " + points.map(it => it.pair()).join(" L ") }
+
+test "a passage is drawn from end to end, and downhill all the way" (passage: Passage) {
+  points = course(passage)
+  expect points[0].distance(point_of(passage.from)) < 0.01
+  expect points[points.size - 1].distance(point_of(passage.to)) < 0.01
+  for i in 1..points.size { expect points[i].y > points[i - 1].y }
 }

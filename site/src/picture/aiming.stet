@@ -1,0 +1,43 @@
+// Works out what a point in the picture is aimed at.
+import ../rules/grid { Passage, Spot, last_column, last_row }
+import ../rules/hill { Hill, is_rock }
+import ../rules/network { Network }
+import ../rules/tools { Aim }
+import ./layout { Point, course, point_of, square }
+
+const passage_reach = 22.0
+
+// An opening is drawn larger than a dot, so it draws the aim from this much further off.
+const opening_pull = 14.0
+
+pub const rock_spots = every_spot().filter(it => is_rock(it))
+
+fn every_spot() -> List<Spot> {
+  var spots = List<Spot>()
+  for row in 0..=last_row {
+    for column in 0..=last_column { spots.push(Spot { column, row }) }
+  }
+
+  spots
+}
+
+// Returns none for a point that's well outside the hill.
+pub fn aim_at(at: Point, hill: Hill, map: Network) -> Aim? {
+  openings = (hill.sinkholes + hill.springs).map(it => it.spot)
+  nearest = try (rock_spots + openings).min_by(it => gap(at, it))
+  if gap(at, nearest) > square { return none }
+  Aim { spot: nearest, passage: passage_near(at, map) }
+}
+
+fn gap(at: Point, place: Spot) -> F64 {
+  at.distance(point_of(place)) - (if is_rock(place) { 0.0 } else { opening_pull })
+}
+
+pub fn passage_near(at: Point, map: Network) -> Passage? {
+  nearest = try map.passages.min_by(it => distance_to(it, at))
+  if distance_to(nearest, at) <= passage_reach { nearest } else { none }
+}
+
+fn distance_to(passage: Passage, at: Point) -> F64 {
+  course(passage).map(it => it.distance(at)).min() else panic("a course has at least two points")
+}

@@ -1,0 +1,65 @@
+// What each drawing tool does to a map.
+import ./grid { Passage, Spot }
+import ./hill { Hill }
+import ./network { Network, Refusal }
+
+pub table Tool | label: Str {
+  passage      | "Passage"
+  move         | "Move"
+  pool         | "Pool"
+  erase        | "Erase"
+}
+
+// The other tools act on a single spot.
+pub fn Tool.has_two_ends(self) -> Bool { self is :passage | :move }
+
+// What the player is pointing at: the nearest spot, and any passage that runs close by.
+pub data Aim { spot: Spot, passage: Passage? = none }
+
+// The map after a stroke of the tool. For a tool that has one end, `from` and `to` are the same.
+pub fn stroke(map: Network, hill: Hill, tool: Tool, from: Aim, to: Aim) -> Network fails Refusal {
+  var edited = map
+  match tool {
+    :passage => draw_passage(edit edited, hill, from, to)
+    :move => move(edit edited, from, to.spot)
+    :pool => {
+      open_chamber(edit edited, to)
+      edited.toggle_pool(to.spot)
+    }
+    :erase => erase(edit edited, to)
+  }
+
+  edited
+}
+
+// Water can only leave a sinkhole and enter a spring, so those may be joined from either end.
+fn draw_passage(edit map: Network, hill: Hill, from: Aim, to: Aim) {
+  is_backward = hill.is_spring(from.spot) or hill.is_sinkhole(to.spot)
+  (upper, lower) = if is_backward { (to, from) } else { (from, to) }
+  open_chamber(edit map, upper)
+  open_chamber(edit map, lower)
+  map.dig(hill, upper.spot, lower.spot)
+}
+
+// Aiming at the middle of a passage opens a chamber there, to be a fork, a junction or a pool. If
+// there's no room for one, the passage is left as it is.
+fn open_chamber(edit map: Network, aim: Aim) {
+  passage = aim.passage else return
+  map.bend(passage, aim.spot) catch Refusal(_) {}
+}
+
+fn move(edit map: Network, from: Aim, to: Spot) {
+  if not map.has_chamber(from.spot) and from.passage is some(passage) {
+    map.bend(passage, to)
+  } else {
+    map.move_chamber(from.spot, to)
+  }
+}
+
+fn erase(edit map: Network, aim: Aim) {
+  if not map.has_chamber(aim.spot) and aim.passage is some(passage) {
+    map.erase_passage(passage)
+  } else {
+    map.erase_at(aim.spot)
+  }
+}
