@@ -41,3 +41,7 @@ main { display: grid; grid-template-columns: minmax(0, var(--field-width)) minma
 .controls progress, .controls [type="range"] { flex: 1; width: 6rem }
 .clock { min-width: 4.2rem; font-weight: 600; font-variant-numeric: tabular-nums }
 .controls .bottle-icon { width: 0.9rem; height: 1.5rem }
+.complaint { color: #ffb4a0 }
+.history { display: flex }
+
+.layer { position: absolute; inset: 0; width: 100% }

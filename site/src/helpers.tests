@@ -1,5 +1,5 @@
 // Steps that several page tests share.
-import test_tabs { BrowserTab }
+import test_tabs { BrowserTab, css }
 
 // Pours at each sinkhole, watches each spring and skips the wait.
 pub fn run_trial(tab: BrowserTab, sinkholes: [Str], springs: [Str]) {
@@ -7,4 +7,32 @@ pub fn run_trial(tab: BrowserTab, sinkholes: [Str], springs: [Str]) {
   for spring in springs { tab.click("Watch {spring}") }
   tab.click("Pour the dye")
   tab.click("Skip to the end")
+}
+
+// Moves the keyboard's aim to a spot of the map, and presses Enter there.
+fn press_spot(tab: BrowserTab, column: Int, row: Int) {
+  tab.focus(css(".board"))
+  if tab.count(css(".aim")) == 0 { tab.press("up") }
+  (x, y) = (tab.attribute(css(".aim"), "transform") else panic("there's no aim")).cut(' ')
+  across = column - squares(x.replace("translate(", ""), 94.0)
+  down = row - squares((y else "").replace(")", ""), 172.0)
+  for _ in 0..across.abs() {
+    tab.press(if across < 0 { "left" } else { "right" })
+  }
+
+  for _ in 0..down.abs() {
+    tab.press(if down < 0 { "up" } else { "down" })
+  }
+
+  tab.press("enter")
+}
+
+fn squares(position: Str, origin: F64) -> Int {
+  units = position.to_float() else panic("the aim's transform has another form")
+  ((units - origin) / 58.0).round().to_int_clamped(0, 14)
+}
+
+// Presses each of these spots in turn, which with the passage tool draws a route through them.
+pub fn press_spots(tab: BrowserTab, spots: [(Int, Int)]) {
+  for (column, row) in spots { press_spot(tab, column, row) }
 }

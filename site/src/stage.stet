@@ -1,9 +1,12 @@
 // The picture of the hill, with the names of its openings laid over it.
+import ./drawing_board { DrawingBoard }
 import ./game
+import ./navigation
 import ./picture/equipment { Logger, Plume, Pouring }
 import ./picture/layout { height, point_of, width }
 import ./picture/openings { Beck, Sinkhole, Spring }
 import ./picture/scenery { Backdrop, Hillside, River }
+import ./picture/survey_drawing { SquaredPaper }
 import ./rules/hill { Opening }
 import ./tracing
 
@@ -16,30 +19,36 @@ pub view Stage() {
     <svg viewBox="0 0 {width} {height}" role="img" aria-label="The hill">
       <Backdrop/>
       for sinkhole in @hill.sinkholes { <Beck sinkhole={sinkhole.spot}/> }
-      <Hillside/>
+      if navigation.mode == :map { <SquaredPaper/> }
+      <Hillside is_cut_away={navigation.mode != :trace}/>
       <River/>
       for sinkhole in @hill.sinkholes { <Sinkhole place={sinkhole.spot}/> }
       for spring in @hill.springs { <Spring place={spring.spot}/> }
-      <TrialOnHill/>
     </svg>
+    match navigation.mode {
+      :trace => <TrialOnHill/>
+      :map => <DrawingBoard/>
+    }
     for sinkhole in @hill.sinkholes { <SinkholeSign sinkhole={sinkhole}/> }
     for spring in @hill.springs { <SpringSign spring={spring}/> }
   </div>
 }
 
 view TrialOnHill() {
-  for pour in tracing.plan.pours key pour.dye {
-    <Pouring sinkhole={pour.sinkhole} dye={pour.dye} hour={tracing.clock}/>
-  }
-  for spring in tracing.plan.watched key spring { <Logger spring={spring}/> }
-  if tracing.clock is some(hour) {
-    for sheet in tracing.sheets key sheet.sinkhole.name {
-      for entry in sheet.entries key entry.spring.name {
-        :logging(dye) = entry.reading else continue
-        <Plume spring={entry.spring.spot} dye={dye} pulses={entry.measured} hour={hour}/>
+  <svg class="layer" viewBox="0 0 {width} {height}" aria-hidden="true">
+    for pour in tracing.plan.pours key pour.dye {
+      <Pouring sinkhole={pour.sinkhole} dye={pour.dye} hour={tracing.clock}/>
+    }
+    for spring in tracing.plan.watched key spring { <Logger spring={spring}/> }
+    if tracing.clock is some(hour) {
+      for sheet in tracing.sheets key sheet.sinkhole.name {
+        for entry in sheet.entries key entry.spring.name {
+          :logging(dye) = entry.reading else continue
+          <Plume spring={entry.spring.spot} dye={dye} pulses={entry.measured} hour={hour}/>
+        }
       }
     }
-  }
+  </svg>
 }
 
 view SinkholeSign(sinkhole: Opening) {
@@ -77,7 +86,7 @@ view Signpost(opening: Opening, side: Literal, children: view()) {
     style.left="{100.0 * @at.x / width}%"
     style.top="{100.0 * @at.y / height}%"
   >
-    children()
+    if navigation.mode == :trace { children() }
     <span class="name">{opening.name}</span>
   </label>
 }

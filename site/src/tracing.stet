@@ -1,5 +1,6 @@
 // The trial that's being set up, and the clock of one that's running.
 import ./game
+import ./mapping
 import ./rules/cave { trial_hours }
 import ./rules/grid { Spot }
 import ./rules/notebook { Running, sheet }
@@ -22,7 +23,13 @@ pub live running = @whole_hour.map(hour => Running { trial: @plan, hour: Size(ho
 pub live sheets = {
   finished = if @is_running { game.trials[..game.trials.size - 1] } else { game.trials[..] }
   List.filled_by(game.cave.hill.sinkholes.size, i => {
-    sheet(game.cave.hill.sinkholes[i], game.real_flows[i], game.drawn_flows[i], finished, @running)
+    sheet(
+      game.cave.hill.sinkholes[i],
+      game.real_flows[i],
+      mapping.drawn_flows[i],
+      finished,
+      @running,
+    )
   })
 }
 

@@ -8,3 +8,8 @@ h3 { margin: 0; font: 600 1.1rem var(--font-heading) }
 strong { white-space: nowrap }
 strong::before { content: ""; display: inline-block; width: 0.6em; height: 0.6em; margin-right: 0.45em; border-radius: 50%; background: var(--dye-ink, #26302c30) }
 .finding { color: var(--faded-ink) }
+.verdict { margin-left: auto; font-weight: 600; white-space: nowrap }
+.agrees { color: #0b7439 }
+.differs { color: #b3380b }
+.entry .prediction { color: var(--faded-ink); font-size: 0.78rem }
+.prediction::before { content: ""; width: 0.6em; height: 0.8em; margin-left: 1.4rem; border: 1px solid var(--ink); border-bottom: 0 }

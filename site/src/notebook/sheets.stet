@@ -19,21 +19,28 @@ pub view SinkholeSheet(sheet: Sheet, cursor: Int?) {
     </header>
     for entry in sheet.entries key entry.spring.name {
       if sheet.is_untried() and entry.predicted.sum() == 0 { continue }
-      <SpringEntry entry={entry} cursor={cursor}/>
+      <SpringEntry entry={entry} is_mapped={sheet.is_mapped} cursor={cursor}/>
     }
   </section>
 }
 
-view SpringEntry(entry: Entry, cursor: Int?) {
+view SpringEntry(entry: Entry, is_mapped: Bool, cursor: Int?) {
   live has_chart = entry.reading is :logging(_) or entry.measured.sum() + entry.predicted.sum() > 0
 
   <div class="entry dye-{dye_name(entry.reading)}">
     <p>
       <strong>{entry.spring.name}</strong>
       <span class="finding">{finding(entry)}</span>
+      if is_mapped and entry.verdict == :agrees { <span class="verdict agrees">"✓ fits"</span> }
+      if is_mapped and entry.verdict == :differs {
+        <span class="verdict differs">"≠ differs"</span>
+      }
     </p>
     if @has_chart {
       <Chart measured={entry.measured} predicted={entry.predicted} cursor={cursor}/>
+    }
+    if is_mapped and @has_chart and entry.verdict != :agrees {
+      <p class="prediction">"Your map gives {describe(entry.predicted)}"</p>
     }
   </div>
 }

@@ -10,6 +10,7 @@
 .near-hills { fill: #17403c; opacity: 0.25 }
 
 .hillside { transition: opacity 0.7s }
+.cut-away { opacity: 0 }
 .skyline { fill: none; stroke-width: 9 }
 .fold { fill: #12402f; opacity: 0.13 }
 .wall { fill: none; stroke: #c4c6b0; stroke-width: 5; stroke-dasharray: 7 1.5 4 1.5 10 1.5; opacity: 0.7 }

@@ -84,8 +84,8 @@ const sheep = [
 ]
 
 // The hillside, which hides everything behind it until it's cut away.
-pub view Hillside() {
-  <g class="hillside" clip-path="url(#inside-hill)">
+pub view Hillside(is_cut_away: Bool) {
+  <g class="hillside" class.cut-away={is_cut_away} clip-path="url(#inside-hill)">
     <path d={outline} fill="url(#turf)"/>
     <path class="fold" d="M 600 150 C 690 300 640 420 720 680 H 1010 V 150 Z"/>
     <path class="fold" d="M 0 600 C 200 560 330 600 520 596 S 820 580 1000 616 V 680 H 0 Z"/>

@@ -19,7 +19,8 @@ pub data Entry {
   verdict: Verdict,
 }
 
-pub data Sheet { sinkhole: Opening, entries: List<Entry> }
+// A sinkhole `is_mapped` once the map has a passage out of it.
+pub data Sheet { sinkhole: Opening, entries: List<Entry>, is_mapped: Bool }
 
 // The last trial may still be under way, and then the loggers have only reached its `hour`.
 pub data Running { trial: Trial, hour: Size }
@@ -33,7 +34,7 @@ pub fn sheet(
   running: Running?,
 ) -> Sheet {
   entries = real.hill.springs.map(spring => entry(spring, real, drawn, finished, running))
-  Sheet { sinkhole, entries }
+  Sheet { sinkhole, entries, is_mapped: drawn.hour > 0 }
 }
 
 fn entry(spring: Opening, real: Flow, drawn: Flow, finished: [Trial], running: Running?) -> Entry {

@@ -1,0 +1,6 @@
+.board { cursor: crosshair; touch-action: none; border-radius: 14px; outline-offset: -3px }
+.tool-move { cursor: grab }
+.tool-pool, .tool-erase { cursor: pointer }
+.anchor { fill: #12a150; stroke: #fff; stroke-width: 2 }
+.aim { fill: #12a15022; stroke: #12a150; stroke-width: 2.5 }
+.refused { fill: none; stroke: #d92d20; stroke-width: 3; stroke-dasharray: 7 6 }

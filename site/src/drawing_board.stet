@@ -1,0 +1,91 @@
+// The layer over the hill on which the map is drawn, by pointer or by keyboard.
+import ./game
+import ./mapping
+import ./picture/aiming { aim_at, passage_near }
+import ./picture/layout { height, point, point_of, translation, width }
+import ./picture/survey_drawing { InkedMap }
+import ./rules/grid { Passage, Spot, last_column, last_row }
+import ./rules/tools { Aim }
+
+pub view DrawingBoard() {
+  <svg
+    class="layer board tool-{mapping.tool.name}"
+    viewBox="0 0 {width} {height}"
+    role="application"
+    aria-label="Your map"
+    aria-description="Move with the arrow keys, and press Enter to use the tool."
+    tabindex="0"
+    on.pointerdown={press(event)}
+    on.pointermove={follow(event)}
+    on.pointerup={
+      follow(event)
+      mapping.release()
+    }
+    on.pointercancel={mapping.cancel()}
+    on.pointerleave={mapping.point(none)}
+    on.contextmenu={if mapping.anchor is not none { event.prevent_default() }}
+    on.keydown={use_key(event)}
+  >
+    <InkedMap map={mapping.shown_map} marked={marked_passage()}/>
+    if mapping.anchor is some(from) and mapping.tool == :passage {
+      <circle class="anchor" r="7" transform={translation(from.spot)}/>
+      if mapping.objection is not none and mapping.aim is some(to) {
+        <path class="refused" d="M {point_of(from.spot).pair()} L {point_of(to.spot).pair()}"/>
+      }
+    }
+    if mapping.aim is some(at) {
+      <circle
+        class="aim"
+        class.refused={mapping.objection is not none}
+        r="21"
+        transform={translation(at.spot)}
+      />
+    }
+  </svg>
+}
+
+fn marked_passage() -> Passage? {
+  at = try (mapping.anchor else mapping.aim)
+  if game.map.has_chamber(at.spot) or mapping.tool == :passage { none } else { at.passage }
+}
+
+// The event gives pixels on the screen, and the picture may be drawn at any size.
+fn follow(event: PointerEvent) {
+  scale = width / event.width
+  mapping.point(aim_at(point(event.x * scale, event.y * scale), game.cave.hill, game.map))
+}
+
+fn press(event: PointerEvent) {
+  if event.button != 0 { return mapping.cancel() }
+  follow(event)
+  mapping.press_down()
+}
+
+fn use_key(event: KeyEvent) {
+  match event.key {
+    "ArrowLeft" => step(-1, 0)
+    "ArrowRight" => step(1, 0)
+    "ArrowUp" => step(0, -1)
+    "ArrowDown" => step(0, 1)
+    "Enter" | " " => if not event.repeat {
+      step(0, 0)
+      mapping.press_down()
+      mapping.release()
+    }
+    "Escape" => mapping.cancel()
+    else => return
+  }
+
+  event.prevent_default()
+}
+
+// The keyboard's aim starts at the first sinkhole.
+fn step(across: Int, down: Int) {
+  from = mapping.aim?.spot else game.cave.hill.sinkholes[0].spot
+  to = Spot {
+    column: (from.column + across).clamp(0, last_column),
+    row: (from.row + down).clamp(0, last_row),
+  }
+
+  mapping.point(Aim { spot: to, passage: passage_near(point_of(to), game.map) })
+}

@@ -1,0 +1,122 @@
+// Drawing the map: the tool in hand, the stroke that's under way, and Undo.
+import extra/undo
+import ./game
+import ./rules/flow { trace }
+import ./rules/hill { is_rock }
+import ./rules/network { Network, Refusal }
+import ./rules/tools { Aim, Tool, stroke }
+
+pub var tool = Tool.passage
+pub var aim: Aim? = none
+pub var refusal: Refusal? = none
+
+// Where the stroke began. It's made either by dragging, or by pressing one end and then the other.
+pub var anchor: Aim? = none
+type Press = released | began_stroke | ending_stroke
+var press = Press.released
+
+var history = undo.History<Network>.new(max_steps: 200)
+pub live can_undo = @history.can_undo()
+pub live can_redo = @history.can_redo()
+
+// The map as it would be if the stroke ended now, so that the notebook follows the player's hand.
+live draft = try_stroke(game.map, @tool, @anchor, @aim)
+pub live shown_map = @draft.0
+pub live objection = @draft.1
+
+pub live drawn_flows =
+  game.cave.hill.sinkholes.map(it => trace(game.cave.hill, @shown_map, it.spot))
+
+fn try_stroke(map: Network, with_tool: Tool, start: Aim?, end: Aim?) -> (Network, Refusal?) {
+  (some(from), some(to)) = (start, end) else return (map, none)
+  if from.spot == to.spot { return (map, none) }
+  edited = stroke(map, game.cave.hill, with_tool, from, to) catch Refusal(why) { return (map, why) }
+  (edited, none)
+}
+
+pub fn choose(chosen: Tool) {
+  cancel()
+  @tool = chosen
+}
+
+pub fn point(at: Aim?) {
+  if at != @aim { @aim = at }
+}
+
+pub fn press_down() {
+  // A second finger is a pinch or a slip, and not a stroke.
+  if @press != :released { return cancel() }
+
+  @refusal = none
+  @press = if @anchor is none { :began_stroke } else { :ending_stroke }
+  at = @aim else return
+  if @anchor is not none or not @tool.has_two_ends() { return }
+  if @tool == :move and at.passage is none and not game.map.has_chamber(at.spot) {
+    @refusal = :not_a_chamber
+  } else {
+    @anchor = at
+  }
+}
+
+pub fn release() {
+  ended = replace(edit @press, :released)
+  if ended == :released { return }
+  to = @aim else return cancel()
+  if not @tool.has_two_ends() { return apply(to, to) }
+
+  from = @anchor else return
+  if from.spot == to.spot {
+    if ended == :ending_stroke { cancel() }
+    return
+  }
+
+  @anchor = none
+  apply(from, to)
+
+  // A passage that's drawn press by press goes on from its loose end.
+  is_loose = is_rock(to.spot) and game.map.ways_out(to.spot).is_empty()
+  if ended == :ending_stroke and @tool == :passage and @refusal is none and is_loose {
+    @anchor = Aim { spot: to.spot }
+  }
+}
+
+pub fn cancel() {
+  @anchor = none
+  @press = :released
+  @refusal = none
+}
+
+fn apply(from: Aim, to: Aim) {
+  edited = stroke(game.map, game.cave.hill, @tool, from, to) catch Refusal(why) {
+    @refusal = why
+    return
+  }
+
+  replace_map(edited)
+}
+
+fn replace_map(edited: Network) {
+  if edited == game.map { return }
+  @history.record(game.map)
+  game.set_map(edited)
+
+  // The passage that was aimed at may have gone.
+  @aim = @aim.map(it => Aim { spot: it.spot })
+}
+
+pub fn clear() {
+  cancel()
+  replace_map(Network {})
+}
+
+pub fn undo_edit() {
+  cancel()
+  var map = copy game.map
+  if @history.undo(edit map) { game.set_map(map) }
+}
+
+pub fn redo_edit() {
+  cancel()
+  var map = copy game.map
+  if @history.redo(edit map) { game.set_map(map) }
+}

@@ -1,0 +1,130 @@
+import test_tabs { BrowserTab, css, open_tab }
+import ./helpers { press_spots, run_trial }
+
+with test_tabs
+
+// In the first cave, the sinkhole is at (8, 0), and all of its dye reaches (3, 8) at hour 13.
+fn open_map() -> BrowserTab {
+  tab = open_tab("/")
+  run_trial(tab, ["Crow Pot"], ["Lady Well"])
+  tab.click("Map")
+  tab
+}
+
+fn hours(tab: BrowserTab) -> List<Text> { tab.texts(css(".hours")) }
+
+fn point_at_spot(tab: BrowserTab, column: Int, row: Int) {
+  tab.point_at(css(".board"), 94.0 + 58.0 * F64(column), 172.0 + 58.0 * F64(row))
+}
+
+fn begin_drag(tab: BrowserTab, from: (Int, Int), to: (Int, Int)) {
+  point_at_spot(tab, from.0, from.1)
+  tab.pointer_down()
+  point_at_spot(tab, to.0, to.1)
+}
+
+test "a route is drawn press by press, and the notebook compares its pulses" {
+  tab = open_map()
+  expect tab.count(css(".verdict")) == 0
+  press_spots(tab, [(8, 0), (10, 3), (3, 8)])
+  expect hours(tab) == ["5 h", "12 h"]
+  expect tab.texts(css(".verdict")) == ["≠ differs", "✓ fits"]
+  expect tab.texts(css(".prediction")) == ["Your map gives 1,600 at 17 h"]
+  expect tab.attribute(css(".predicted"), "data-hour") == "17"
+}
+
+test "the notebook follows a chamber while it's being dragged" {
+  tab = open_map()
+  press_spots(tab, [(8, 0), (10, 3), (3, 8)])
+  tab.click("Move")
+  begin_drag(tab, (10, 3), (9, 4))
+  expect tab.texts(css(".prediction")) == ["Your map gives 1,600 at 15 h"]
+  point_at_spot(tab, 6, 4)
+  tab.pointer_up()
+  expect hours(tab) == ["6 h", "7 h"] and tab.texts(css(".verdict")) == ["✓ fits", "✓ fits"]
+
+  // The whole drag is one step.
+  tab.click("Undo")
+  expect hours(tab) == ["5 h", "12 h"]
+}
+
+test "a drag draws one passage, unless it's let go in the sky" {
+  tab = open_map()
+  begin_drag(tab, (8, 0), (6, 3))
+  tab.pointer_up()
+  expect hours(tab) == ["5 h"] and tab.count(css(".dead-end")) == 1
+  begin_drag(tab, (6, 3), (0, 0))
+  tab.pointer_up()
+  point_at_spot(tab, 3, 8)
+  expect hours(tab) == ["5 h"]
+}
+
+test "a drag that's broken off by Escape draws nothing" {
+  tab = open_map()
+  begin_drag(tab, (8, 0), (6, 3))
+  expect hours(tab) == ["5 h"]
+  tab.press("escape")
+  tab.pointer_up()
+  expect hours(tab) == [] and tab.is_disabled("Undo")
+}
+
+test "a finger draws a passage, but a pinch doesn't" {
+  tab = open_map()
+  board = css(".board")
+  tab.finger_down(board, 558.0, 172.0)
+  tab.finger_down(board, 500.0, 404.0, finger: 2)
+  tab.finger_up(finger: 2)
+  tab.finger_up()
+  expect hours(tab) == []
+  tab.finger_down(board, 558.0, 172.0)
+  tab.finger_move(board, 268.0, 636.0)
+  tab.finger_up()
+  expect hours(tab) == ["13 h"]
+}
+
+test "an uphill or level passage is refused, with the reason" {
+  tab = open_map()
+  press_spots(tab, [(6, 4), each((5, 2), (9, 4))])
+  expect tab.has_text(css(".coach"), "Water never flows uphill") and hours(tab) == []
+}
+
+test "a stroke doesn't outlast a change of tool or of tab" {
+  tab = open_map()
+  press_spots(tab, [(8, 0)])
+  expect tab.count(css(".anchor")) == 1
+  for button in each(["Pool", "Passage"], ["Trace", "Map"]) { tab.click(button) }
+  press_spots(tab, [(3, 8)])
+  expect hours(tab) == []
+}
+
+test "a pool gives the map a tail, and a second press drains it" {
+  tab = open_map()
+  press_spots(tab, [(8, 0), (6, 3), (3, 8)])
+  tab.click("Pool")
+  press_spots(tab, [(6, 3)])
+  expect tab.texts(css(".prediction")) == ["Your map gives 1,600 over 13–19 h"]
+  expect tab.count(css(".pool")) == 1 and tab.count(css(".predicted")) == 7
+  press_spots(tab, [(6, 3)])
+  expect tab.count(css(".pool")) == 0
+}
+
+test "erasing and clearing can be undone and redone" {
+  tab = open_map()
+  press_spots(tab, [(8, 0), (6, 3), (3, 8), (8, 0), (11, 8)])
+  tab.click("Erase")
+  press_spots(tab, [(6, 3)])
+  expect hours(tab) == ["11 h"]
+  tab.click("Clear the map")
+  expect hours(tab) == []
+  for _ in 0..2 { tab.click("Undo") }
+  expect hours(tab) == ["5 h", "8 h", "11 h"]
+  tab.click("Redo")
+  expect hours(tab) == ["11 h"]
+}
+
+test "a pulse that's too late for the chart is still mentioned" {
+  tab = open_map()
+  press_spots(tab, [(8, 0), (2, 3), (12, 5), (1, 7), (3, 8)])
+  expect tab.texts(css(".prediction")) == ["Your map gives 1,600 at 37 h"]
+  expect tab.count(css(".later")) == 1
+}

@@ -1,0 +1,61 @@
+// The player's map, drawn in ink on squared paper.
+import ../rules/grid { Passage, Spot, last_column, last_row }
+import ../rules/network { Network }
+import ./aiming { rock_spots }
+import ./layout { along, course, point_of, polyline, translation }
+import ./scenery { outline }
+
+pub view SquaredPaper() {
+  <g class="paper" clip-path="url(#inside-hill)">
+    <path class="leaf" d={outline}/>
+    for column in 0..=last_column {
+      <path class="rule" d="M {point_of(Spot { column, row: 0 }).x} 0 V 680"/>
+    }
+    for row in 0..=last_row {
+      <path class="rule" d="M 0 {point_of(Spot { column: 0, row }).y} H 1000"/>
+    }
+    for place in rock_spots key place {
+      <circle class="dot" r="2.6" transform={translation(place)}/>
+    }
+  </g>
+}
+
+// `marked` is the passage that the tool in hand would act on.
+pub view InkedMap(map: Network, marked: Passage?) {
+  for passage in map.passages key passage {
+    line = polyline(course(passage))
+    <g class="passage" class.marked={marked == passage}>
+      <path class="casing" d={line}/>
+      <path class="walls" d={line}/>
+      <path class="stream" d={line}/>
+    </g>
+  }
+  for place in map.chambers() key place {
+    <Chamber
+      place={place}
+      is_pool={map.pools.has(place)}
+      is_dead_end={map.ways_out(place).is_empty()}
+    />
+  }
+  for passage in map.passages key passage {
+    <g class="hours" transform="translate({along(passage, 0.5).pair()})">
+      <text>"{passage.hours()} h"</text>
+    </g>
+  }
+}
+
+view Chamber(place: Spot, is_pool: Bool, is_dead_end: Bool) {
+  <g
+    class="chamber"
+    class.pool={is_pool}
+    class.dead-end={is_dead_end}
+    transform={translation(place)}
+  >
+    if is_pool {
+      <ellipse rx="27" ry="17"/>
+      <path d="M -16 -3 q 4 -4 8 0 t 8 0 t 8 0 t 8 0 M -12 6 q 4 -4 8 0 t 8 0 t 8 0"/>
+    } else {
+      <circle r="11"/>
+    }
+  </g>
+}
