@@ -1,5 +1,8 @@
+import icons { Icon }
+import widgets/dialog
 import widgets/tabs
 import widgets/tooltips
+import ./cave_list { CaveList }
 import ./map_controls { MapControls }
 import ./navigation { Mode }
 import ./notebook/panel { Notebook }
@@ -7,6 +10,8 @@ import ./stage { Stage }
 import ./trace_controls { TraceControls }
 
 view Page() {
+  var is_choosing_cave = false
+
   <div class="page dark">
     <header>
       <h1><em>"Green Dye,"</em> " Hidden River"</h1>
@@ -19,6 +24,10 @@ view Page() {
       >
         view label(mode) { {mode.label} }
       </tabs.Tabs>
+      <button class="ghost" on.click={@is_choosing_cave = true}>
+        <Icon name={icons.mountain}/>
+        <span>"Caves"</span>
+      </button>
     </header>
     <main>
       <tabs.Panel id="modes" class="field">
@@ -30,6 +39,8 @@ view Page() {
       </tabs.Panel>
       <Notebook/>
     </main>
+    if @is_choosing_cave { <CaveList on.close={@is_choosing_cave = false}/> }
+    <dialog.ConfirmDialog/>
     <tooltips.Tooltips/>
   </div>
 }

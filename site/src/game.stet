@@ -1,16 +1,42 @@
-// Which cave is open, and the player's survey of it.
+// Which cave is open, and the player's saved survey of it.
+import storage
+import ./navigation
 import ./rules/flow { trace }
 import ./rules/named_caves { named_caves }
 import ./rules/network { Network }
+import ./rules/survey { CaveNumber, Logbook }
 import ./rules/trial { Trial }
 
-pub var number = 1
-pub var trials = List<Trial>()
-pub var map = Network {}
+live saved = storage.slot("logbook", Logbook {}, on.outside_change: navigation.drop_work_in_hand())
+pub live logbook = @saved.value
+
+// This isn't read from the logbook again, so that two tabs can have different caves open.
+pub var number: CaveNumber = @logbook.last_open
+
 pub live cave = named_caves[@number - 1]
+pub live survey = @logbook.survey(@number)
+pub live trials = @survey.trials
+pub live map = @survey.map
 
 // A dose from each sinkhole in turn, in the real cave.
 pub live real_flows = @cave.hill.sinkholes.map(it => trace(@cave.hill, @cave.network, it.spot))
 
-pub fn record(trial: Trial) { @trials.push(trial) }
-pub fn set_map(edited: Network) { @map = edited }
+pub fn open(next: CaveNumber) {
+  @number = next
+  @saved.change(it => it.last_open = next)
+}
+
+pub fn record(trial: Trial) {
+  current = @number
+  @saved.change(it => it.edit_survey(current, work => work.record(trial)))
+}
+
+pub fn set_map(edited: Network) {
+  current = @number
+  @saved.change(it => it.edit_survey(current, work => work.map = edited))
+}
+
+pub fn start_over() {
+  current = @number
+  @saved.change(it => _ = it.surveys.swap_remove(current))
+}

@@ -36,3 +36,8 @@ fn squares(position: Str, origin: F64) -> Int {
 pub fn press_spots(tab: BrowserTab, spots: [(Int, Int)]) {
   for (column, row) in spots { press_spot(tab, column, row) }
 }
+
+pub fn open_cave(tab: BrowserTab, name: Str) {
+  tab.click("Caves")
+  tab.click(name)
+}

@@ -120,3 +120,5 @@ pub fn redo_edit() {
   var map = copy game.map
   if @history.redo(edit map) { game.set_map(map) }
 }
+
+pub fn forget_history() { @history.clear() }

@@ -1,5 +1,7 @@
 // Moving between the parts of the game, which ends whatever was under way in the last.
+import ./game
 import ./mapping
+import ./rules/survey { CaveNumber }
 import ./tracing
 
 pub table Mode | label: Str {
@@ -14,4 +16,28 @@ pub fn show(next: Mode) {
   mapping.cancel()
   mapping.point(none)
   @mode = next
+}
+
+pub fn open_cave(number: CaveNumber) {
+  if number == game.number { return }
+  leave_cave()
+  game.open(number)
+}
+
+pub fn start_over() {
+  leave_cave()
+  game.start_over()
+}
+
+fn leave_cave() {
+  show(:trace)
+  drop_work_in_hand()
+  tracing.put_bottles_away()
+}
+
+// This is also for when another tab has saved, since Undo would then erase that tab's work.
+pub fn drop_work_in_hand() {
+  tracing.finish()
+  mapping.cancel()
+  mapping.forget_history()
 }

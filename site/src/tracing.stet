@@ -51,6 +51,11 @@ pub fn press_spring(spring: Spot) {
   if not @is_running { @plan.toggle_logger(spring) }
 }
 
+pub fn put_bottles_away() {
+  @plan = Trial()
+  @picked_dye = none
+}
+
 pub fn pour() {
   if @is_running or not @plan.is_ready() { return }
   game.record(@plan)

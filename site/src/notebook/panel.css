@@ -11,3 +11,4 @@ hgroup > * { margin: 0 }
 h2 { font: 600 1.6rem/1.25 var(--font-heading) }
 .cave-number { color: var(--faded-ink); font-size: 0.72rem; font-weight: 600; letter-spacing: 0.1em; text-transform: uppercase }
 .rumor { color: var(--faded-ink); font: italic 1rem/1.35 var(--font-heading) }
+footer { margin-top: 1rem; font-size: 0.85rem }

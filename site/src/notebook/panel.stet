@@ -1,5 +1,8 @@
 // The caver's notebook, beside the hill.
+import widgets/dialog
 import ../game
+import ../navigation
+import ../rules/survey { Survey }
 import ../tracing
 import ./sheets { SinkholeSheet }
 
@@ -15,5 +18,21 @@ pub view Notebook() {
     for sheet in tracing.sheets key sheet.sinkhole.name {
       <SinkholeSheet sheet={sheet} cursor={tracing.running?.hour}/>
     }
+    if game.survey != Survey() {
+      <footer><button class="link" on.click={start_over()}>"Start this cave over"</button></footer>
+    }
   </aside>
+}
+
+action start_over() {
+  skip if running
+
+  is_sure = await dialog.confirm(
+    "Start {game.cave.name} over?",
+    detail: "This tears out all that you've done in this cave.",
+    accept: "Start over",
+    is_destructive: true,
+  )
+
+  if is_sure { navigation.start_over() }
 }

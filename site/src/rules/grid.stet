@@ -1,4 +1,5 @@
 // The survey grid, on which every opening, chamber and passage lies.
+import json { Json }
 
 pub const last_column = 14
 pub const last_row = 8
@@ -9,12 +10,14 @@ pub type Column = Int where 0 <= it <= last_column
 pub type Row = Int where 0 <= it <= last_row
 
 pub data Spot { column: Column, row: Row }
+pub Spot is Json
 
 pub fn spot(column: Column, row: Row) -> Spot { Spot { column, row } }
 
 // Water never flows uphill, because a passage that doesn't descend can't be made. It follows that
 // no network has a loop.
 pub data Passage { from: Spot, to: Spot } where from.row < to.row
+pub Passage is Json
 
 // Returns none unless `to` is lower than `from`.
 pub fn Passage.between(from: Spot, to: Spot) -> Passage? {

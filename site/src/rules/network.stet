@@ -1,10 +1,12 @@
 // A network of passages and pools, and the ways to edit one. The real cave and the player's map
 // are both networks.
+import json { Json }
 import ./grid { Passage, Spot }
 import ./hill { Hill, is_rock }
 
 // A chamber is any spot in the rock where a passage begins or ends, and a pool is a flooded one.
 pub data Network { passages: List<Passage> = [], pools: List<Spot> = [] }
+pub Network is Json
 
 pub table Refusal | reason: Str {
   uphill          | "Water never flows uphill. Each passage has to end lower than it starts."

@@ -1,4 +1,5 @@
 // One trial: which dyes go down which sinkholes, and which springs are watched.
+import json { Json }
 import ./cave { logger_count }
 import ./grid { Spot }
 
@@ -8,14 +9,20 @@ pub table Dye | label: Str {
   blue        | "Blue"
 }
 
+pub Dye is Json
+
 pub data Pour { dye: Dye, sinkhole: Spot }
+pub Pour is Json
 
 pub type Trial { pub readonly pours: List<Pour> = [], pub readonly watched: List<Spot> = [] }
   // A color at a spring always tells which sinkhole the dye came from.
+  // allow(slow-guard): a trial has one pour for each of three dyes.
   claim every a in @pours {
     every b in @pours { (a.dye == b.dye) == (a.sinkhole == b.sinkhole) }
   }
   claim @watched.size <= logger_count
+
+pub Trial is Json
 
 pub fn Trial.new() -> Trial { Trial {} }
 

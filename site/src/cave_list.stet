@@ -1,0 +1,49 @@
+// The dialog in which a cave is chosen.
+import widgets/dialog
+import ./game
+import ./navigation
+import ./rules/named_caves { named_caves }
+import ./rules/survey { CaveNumber }
+
+pub view CaveList(on.close) {
+  <dialog.Dialog class="caves" aria-label="Caves" on.close={on.close()}>
+    <h2>"Caves"</h2>
+    <ol>
+      for number in 1..=named_caves.size {
+        <CaveCard
+          number={CaveNumber(number)}
+          on.choose={
+            navigation.open_cave(CaveNumber(number))
+            on.close()
+          }
+        />
+      }
+    </ol>
+    <footer><button on.click={on.close()}>"Close"</button></footer>
+  </dialog.Dialog>
+}
+
+view CaveCard(number: CaveNumber, on.choose) {
+  live cave = named_caves[number - 1]
+  live survey = game.logbook.survey(number)
+
+  <li>
+    <button
+      class="plain"
+      aria-label={@cave.name}
+      aria-current={number == game.number}
+      autofocus={number == game.number}
+      on.click={on.choose()}
+    >
+      <span class="numeral">"{number}"</span>
+      <strong>{@cave.name}</strong>
+      <small>
+        "{@cave.hill.sinkholes.size.with_noun("sinkhole", "sinkholes")}, "
+        "{@cave.hill.springs.size} springs"
+      </small>
+      <small class="progress">
+        if @survey.trials.is_empty() { "Unexplored" } else { "Under way" }
+      </small>
+    </button>
+  </li>
+}

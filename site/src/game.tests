@@ -1,0 +1,106 @@
+import test_tabs { css, open_tab }
+import ./helpers { open_cave, press_spots, run_trial }
+
+with test_tabs
+
+test "each cave keeps its own trials and map, through a reload" {
+  tab = open_tab("/")
+  run_trial(tab, ["Crow Pot"], ["Lady Well"])
+  open_cave(tab, "The Echo")
+  expect tab.is_visible("Cave 3 · 0 trials") and tab.count(css(".pouring")) == 0
+  run_trial(tab, ["Ash Sink"], ["Twice Well"])
+  tab.click("Map")
+  press_spots(tab, [(5, 0), (9, 8)])
+
+  tab.reload()
+  expect tab.texts(css(".finding"))[1] == "800 at 12 h, 800 at 20 h"
+  tab.click("Map")
+  expect tab.texts(css(".hours")) == ["12 h"]
+  open_cave(tab, "The First Pour")
+  tab.click("Map")
+  expect tab.texts(css(".finding"))[0] == "1,600 at 13 h" and tab.count(css(".hours")) == 0
+}
+
+test "Undo doesn't bring one cave's map into another" {
+  tab = open_tab("/")
+  tab.click("Map")
+  press_spots(tab, [(8, 0), (3, 8)])
+  expect not tab.is_disabled("Undo")
+  open_cave(tab, "The Echo")
+  tab.click("Map")
+  expect tab.is_disabled("Undo")
+}
+
+test "a trial that's left in the middle is kept whole" {
+  tab = open_tab("/")
+  for step in ["Pour at Crow Pot", "Watch Lady Well", "Pour the dye"] { tab.click(step) }
+  match each("reload", "map", "another cave") {
+    "reload" => tab.reload()
+    "map" => tab.click("Map")
+    else => for name in ["The Echo", "The First Pour"] { open_cave(tab, name) }
+  }
+
+  expect tab.is_visible("Cave 1 · 1 trial") and tab.texts(css(".finding"))[0] == "1,600 at 13 h"
+}
+
+test "three dyes in one trial are told apart" {
+  tab = open_tab("/")
+  open_cave(tab, "Three Bottles")
+  run_trial(tab, ["Owl Pot", "Long Drop", "Tup Hole"], ["Dipper Well", "Wash Rise"])
+  expect tab.texts(css(".dye-green .finding")) == ["800 at 14 h", "nothing"]
+  expect tab.texts(css(".dye-red .finding")) == ["800 at 11 h", "800 over 13–19 h"]
+  expect tab.texts(css(".dye-blue .finding")) == ["nothing", "1,600 over 9–15 h"]
+  expect tab.texts(css(".tally"))
+    == ["800", "1,600", "1,600"].map(it => "{it} of 1,600 units found")
+}
+
+test "starting over asks first, and clears only this cave" {
+  tab = open_tab("/")
+  run_trial(tab, ["Crow Pot"], ["Lady Well"])
+  open_cave(tab, "The Echo")
+  run_trial(tab, ["Ash Sink"], ["Twice Well"])
+  for step in ["Start this cave over", "Cancel"] { tab.click(step) }
+  expect tab.is_visible("Cave 3 · 1 trial")
+  for step in ["Start this cave over", "Start over"] { tab.click(step) }
+  expect tab.is_visible("Cave 3 · 0 trials")
+  open_cave(tab, "The First Pour")
+  expect tab.is_visible("Cave 1 · 1 trial")
+}
+
+test "two tabs share a map, and Undo in one can't erase the other's work" {
+  (first, second) = (open_tab("/"), open_tab("/"))
+  for tab in [first, second] { tab.click("Map") }
+  press_spots(first, [(8, 0), (3, 8)])
+  press_spots(second, [(8, 0), (11, 8)])
+  expect first.texts(css(".hours")) == ["13 h", "11 h"] and first.is_disabled("Undo")
+  open_cave(second, "The Echo")
+  expect first.texts(css("h2")) == ["The First Pour"]
+}
+
+test "starting over in one tab ends a trial that's running in another" {
+  (first, second) = (open_tab("/"), open_tab("/"))
+  for step in ["Pour at Crow Pot", "Watch Lady Well", "Pour the dye"] { first.click(step) }
+  for step in ["Start this cave over", "Start over"] { second.click(step) }
+  expect first.texts(css(".tally")) == ["no dye poured yet"]
+}
+
+test "the game can be played when the browser won't save it" {
+  tab = open_tab("/")
+  tab.set_storage_full(true)
+  run_trial(tab, ["Crow Pot"], ["Lady Well"])
+  tab.click("Map")
+  press_spots(tab, [(8, 0), (3, 8)])
+  expect tab.texts(css(".verdict")) == ["✓ fits", "✓ fits"]
+}
+
+test "a saved map that runs uphill isn't loaded" {
+  tab = open_tab("/")
+  tab.click("Map")
+  press_spots(tab, [(6, 2), (3, 8)])
+  text = tab.stored(:local, "logbook") else panic("nothing was saved")
+  expect text.contains(`"row":8`)
+  tab.store(:local, "logbook", text.replace(`"row":8`, `"row":1`))
+  tab.reload()
+  tab.click("Map")
+  expect tab.is_visible("Cave 1 · 0 trials") and tab.count(css(".hours")) == 0
+}
