@@ -3,6 +3,7 @@ import widgets/dialog
 import widgets/tabs
 import widgets/tooltips
 import ./cave_list { CaveList }
+import ./cutaway { CutawayControls }
 import ./map_controls { MapControls }
 import ./navigation { Mode }
 import ./notebook/panel { Notebook }
@@ -35,6 +36,7 @@ view Page() {
         match navigation.mode {
           :trace => <TraceControls/>
           :map => <MapControls/>
+          :cutaway => <CutawayControls/>
         }
       </tabs.Panel>
       <Notebook/>

@@ -41,3 +41,13 @@ pub fn open_cave(tab: BrowserTab, name: Str) {
   tab.click("Caves")
   tab.click(name)
 }
+
+// Draws the real network of the fifth cave, "Meeting of the Waters".
+pub fn map_the_meeting(tab: BrowserTab) {
+  tab.click("Map")
+  press_spots(tab, [(3, 1), (5, 3), (6, 5), (3, 8)])
+  press_spots(tab, [(10, 1), (8, 2), (5, 3)])
+  press_spots(tab, [(8, 2), (12, 5), (10, 8)])
+  tab.click("Pool")
+  press_spots(tab, [(6, 5)])
+}

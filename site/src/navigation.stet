@@ -1,12 +1,14 @@
 // Moving between the parts of the game, which ends whatever was under way in the last.
 import ./game
 import ./mapping
+import ./playback
 import ./rules/survey { CaveNumber }
 import ./tracing
 
 pub table Mode | label: Str {
   trace        | "Trace"
   map          | "Map"
+  cutaway      | "Cutaway"
 }
 
 pub var mode = Mode.trace
@@ -15,6 +17,7 @@ pub fn show(next: Mode) {
   tracing.finish()
   mapping.cancel()
   mapping.point(none)
+  if next == :cutaway { playback.begin() }
   @mode = next
 }
 

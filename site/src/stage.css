@@ -4,6 +4,7 @@ svg { display: block; width: 100% }
 .dawn { --sky-top: #6f9fbd; --sky-low: #fbdcae; --sun: #fff3cf; --moor: #7f9a94 }
 .noon { --sky-top: #4f9fd0; --sky-low: #d9eeee; --sun: #fffbe6; --moor: #6f9c8e }
 .dusk { --sky-top: #4b4f87; --sky-low: #f4ae88; --sun: #ffe0ad; --moor: #6f7590 }
+.night { --sky-top: #0b1530; --sky-low: #2a4560; --sun: #e8eefc; --moor: #22394a; --valley: #0b1d22 }
 
 .signpost { position: absolute; width: 9cqw; height: 9cqw; translate: -50% -50%; pointer-events: none }
 

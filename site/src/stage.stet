@@ -1,12 +1,15 @@
 // The picture of the hill, with the names of its openings laid over it.
+import ./cutaway { RunningWater }
 import ./drawing_board { DrawingBoard }
 import ./game
 import ./navigation
+import ./picture/caverns { Bedrock, Caverns }
 import ./picture/equipment { Logger, Plume, Pouring }
 import ./picture/layout { height, point_of, width }
 import ./picture/openings { Beck, Sinkhole, Spring }
 import ./picture/scenery { Backdrop, Hillside, River }
 import ./picture/survey_drawing { SquaredPaper }
+import ./playback
 import ./rules/hill { Opening }
 import ./tracing
 
@@ -15,11 +18,15 @@ const skies: List<Literal> = ["dusk", "dawn", "noon"]
 pub view Stage() {
   live hill = game.cave.hill
 
-  <div class="stage {skies[game.number % skies.size]}">
+  <div class="stage {skies[game.number % skies.size]}" class.night={navigation.mode == :cutaway}>
     <svg viewBox="0 0 {width} {height}" role="img" aria-label="The hill">
       <Backdrop/>
       for sinkhole in @hill.sinkholes { <Beck sinkhole={sinkhole.spot}/> }
       if navigation.mode == :map { <SquaredPaper/> }
+      if navigation.mode == :cutaway {
+        <Bedrock/>
+        <Caverns network={playback.network}/>
+      }
       <Hillside is_cut_away={navigation.mode != :trace}/>
       <River/>
       for sinkhole in @hill.sinkholes { <Sinkhole place={sinkhole.spot}/> }
@@ -28,6 +35,7 @@ pub view Stage() {
     match navigation.mode {
       :trace => <TrialOnHill/>
       :map => <DrawingBoard/>
+      :cutaway => <RunningWater/>
     }
     for sinkhole in @hill.sinkholes { <SinkholeSign sinkhole={sinkhole}/> }
     for spring in @hill.springs { <SpringSign spring={spring}/> }

@@ -6,4 +6,4 @@ text { fill: var(--faded-ink); font-size: 9.5px; text-anchor: middle }
 .floor { stroke: #26302c80 }
 .measured { fill: var(--dye-ink) }
 .predicted { fill: none; stroke: var(--ink); stroke-width: 1.2; stroke-linejoin: round }
-.cursor { stroke: #c77d0a; stroke-width: 1.2 }
+.cursor { stroke: #f2b632; stroke-width: 11; opacity: 0.4 }

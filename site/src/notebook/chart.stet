@@ -17,6 +17,9 @@ const levels: List<(Text, Int)> = [("all", dose), ("½", dose / 2), ("¼", dose 
 pub view Chart(measured: [Int], predicted: [Int], cursor: Int?) {
   <svg class="chart" viewBox="0 0 404 80" aria-hidden="true">
     <Axes/>
+    if cursor is some(hour) and hour <= trial_hours {
+      <path class="cursor" d="M {x_of(hour)} 4 V {floor}"/>
+    }
     for hour, units in measured key hour {
       if units == 0 { continue }
       top = floor - height_of(units)
@@ -37,9 +40,6 @@ pub view Chart(measured: [Int], predicted: [Int], cursor: Int?) {
     }
     if predicted.size > trial_hours + 1 and predicted[trial_hours + 1..].sum() > 0 {
       <text class="later" x="402" y="24">"more later →"</text>
-    }
-    if cursor is some(hour) and hour <= trial_hours {
-      <path class="cursor" d="M {x_of(hour)} 4 V {floor}"/>
     }
   </svg>
 }

@@ -2,11 +2,18 @@
 import widgets/dialog
 import ../game
 import ../navigation
+import ../playback
 import ../rules/survey { Survey }
 import ../tracing
 import ./sheets { SinkholeSheet }
 
 pub view Notebook() {
+  live cursor: Int? = if navigation.mode == :cutaway {
+    playback.whole_hour
+  } else {
+    tracing.running?.hour
+  }
+
   <aside class="notebook light" aria-label="Notebook" tabindex="0">
     <hgroup>
       <p class="cave-number">
@@ -16,7 +23,7 @@ pub view Notebook() {
       <p class="rumor">{game.cave.rumor}</p>
     </hgroup>
     for sheet in tracing.sheets key sheet.sinkhole.name {
-      <SinkholeSheet sheet={sheet} cursor={tracing.running?.hour}/>
+      <SinkholeSheet sheet={sheet} cursor={@cursor}/>
     }
     if game.survey != Survey() {
       <footer><button class="link" on.click={start_over()}>"Start this cave over"</button></footer>

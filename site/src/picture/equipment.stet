@@ -18,13 +18,13 @@ pub view Bottle(is_full: Bool) {
 
 // `hour` is none until the dye is poured.
 pub view Pouring(sinkhole: Spot, dye: Dye, hour: F64?) {
-  <g class="pouring dye-{dye.name}" transform={facing(sinkhole)}>
-    if hour is some(now) {
-      <g opacity={(2.0 - now / 3.0).clamp(0.0, 1.0)}>
-        <ellipse class="stain haze" cy="-8" rx="30" ry="20"/>
-        <ellipse class="stain" cy="-7" rx="14" ry="9"/>
-        <path class="trickle" d="M 11 -32 Q 2 -28 1 -6"/>
-      </g>
+  live opacity = (2.0 - (hour else 0.0) / 3.0).clamp(0.0, 1.0)
+
+  <g class="pouring dye-{dye.name}" transform={facing(sinkhole)} opacity={@opacity}>
+    if hour is not none {
+      <ellipse class="stain haze" cy="-8" rx="30" ry="20"/>
+      <ellipse class="stain" cy="-7" rx="14" ry="9"/>
+      <path class="trickle" d="M 11 -29 Q 2 -26 1 -6"/>
     }
     <g class="bottle" class.tipped={hour is not none}><Bottle is_full={(hour else 0.0) < 3.0}/></g>
   </g>

@@ -1,13 +1,14 @@
 .sky-top { stop-color: var(--sky-top) }
 .sky-low { stop-color: var(--sky-low) }
 .moor-top { stop-color: var(--moor) }
-.moor-low { stop-color: color-mix(in oklab, var(--moor), #24504a 60%) }
+.moor-low { stop-color: color-mix(in oklab, var(--moor), var(--valley, #24504a) 60%) }
 .sun { fill: var(--sun) }
 .sun.halo { opacity: 0.25 }
-.cloud { stroke: #fff; stroke-width: 20; stroke-linecap: round; opacity: 0.3 }
+.cloud { stroke: #fff; stroke-width: 20; stroke-linecap: round; opacity: 0.25 }
+stop, .sun, .far-hills { transition: stop-color 0.9s, fill 0.9s }
 .birds { fill: none; stroke: #2c3d47; stroke-width: 2; stroke-linecap: round; opacity: 0.7 }
 .far-hills { fill: color-mix(in oklab, var(--moor), var(--sky-low) 35%) }
-.near-hills { fill: #17403c; opacity: 0.25 }
+.near-hills { fill: var(--valley, #17403c); opacity: 0.25 }
 
 .hillside { transition: opacity 0.7s }
 .cut-away { opacity: 0 }
@@ -27,7 +28,7 @@
 .sheep .wool { fill: #f7f3e4 }
 
 .bank { fill: #2f5d41 }
-.river { fill: #27566b }
+.river { fill: color-mix(in oklab, #27566b, var(--valley, #27566b) 50%) }
 .ripples { stroke: #9fd0e0; stroke-width: 2; stroke-linecap: round; stroke-dasharray: 40 130 16 74; opacity: 0.25 }
 
 @media (prefers-reduced-motion: no-preference) {

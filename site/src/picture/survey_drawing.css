@@ -3,7 +3,7 @@
 .dot { fill: #5d7a80; opacity: 0.7 }
 
 .passage path { fill: none; stroke-linecap: round; stroke-linejoin: round }
-.casing { stroke: var(--paper); stroke-width: 18; stroke-linecap: butt }
+.passage .casing { stroke: var(--paper); stroke-width: 18; stroke-linecap: butt }
 .walls { stroke: var(--ink); stroke-width: 11 }
 .stream { stroke: #a9d8e6; stroke-width: 6 }
 .marked .stream { stroke: #ffc83d }

@@ -25,7 +25,7 @@ pub view InkedMap(map: Network, marked: Passage?) {
   for passage in map.passages key passage {
     line = polyline(course(passage))
     <g class="passage" class.marked={marked == passage}>
-      <path class="casing" d={line}/>
+      <path class="casing" d={polyline(course(passage, start: 0.2, end: 0.8))}/>
       <path class="walls" d={line}/>
       <path class="stream" d={line}/>
     </g>

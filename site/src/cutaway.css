@@ -1,0 +1,4 @@
+.ledger { flex-wrap: wrap; align-content: center; align-items: baseline; gap: 0 0.6rem }
+b { font-size: 1.25em; font-variant-numeric: tabular-nums }
+.below b { color: var(--glow) }
+select { width: auto }
