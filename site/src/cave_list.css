@@ -21,3 +21,4 @@ li button[aria-current="true"] { border-color: var(--glow) }
 small { color: var(--muted-foreground) }
 .progress { grid-area: 1 / 3 / 3; text-align: end }
 footer { display: flex; flex-wrap: wrap; justify-content: end; gap: 0.5rem }
+.stars { display: block; color: #ffc83d; font-size: 1rem }

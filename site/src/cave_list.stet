@@ -3,7 +3,7 @@ import widgets/dialog
 import ./game
 import ./navigation
 import ./rules/named_caves { named_caves }
-import ./rules/survey { CaveNumber }
+import ./rules/survey { CaveNumber, Star, Survey }
 
 pub view CaveList(on.close) {
   <dialog.Dialog class="caves" aria-label="Caves" on.close={on.close()}>
@@ -42,7 +42,18 @@ view CaveCard(number: CaveNumber, on.choose) {
         "{@cave.hill.springs.size} springs"
       </small>
       <small class="progress">
-        if @survey.trials.is_empty() { "Unexplored" } else { "Under way" }
+        if @survey.is_solved {
+          <span class="stars">
+            for star in Star.all {
+              if @survey.stars.has(star) { "★" } else { "☆" }
+            }
+          </span>
+          "Mapped"
+        } else if @survey == Survey() {
+          "Unexplored"
+        } else {
+          "Under way"
+        }
       </small>
     </button>
   </li>

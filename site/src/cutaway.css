@@ -2,3 +2,4 @@
 b { font-size: 1.25em; font-variant-numeric: tabular-nums }
 .below b { color: var(--glow) }
 select { width: auto }
+.caption { display: flex; flex-wrap: wrap; align-items: center; justify-content: space-between; gap: 0 1rem }

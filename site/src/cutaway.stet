@@ -21,13 +21,26 @@ pub view RunningWater() {
 }
 
 pub view CutawayControls() {
-  if playback.network.passages.is_empty() {
-    <p class="coach">
-      "This is the hill as you've mapped it, which so far is solid rock. Draw some passages under Map."
-    </p>
-  } else {
-    <Ledger/>
-  }
+  <div class="caption">
+    if playback.network.passages.is_empty() {
+      <p class="coach">"So far your map is solid rock. Draw some passages, and water will run."</p>
+    } else {
+      <Ledger/>
+    }
+    if game.survey.is_solved {
+      <div class="segmented" role="group" aria-label="Network">
+        <button
+          aria-pressed={not playback.shows_real_cave}
+          on.click={playback.show_real_cave(false)}
+        >
+          "Your map"
+        </button>
+        <button aria-pressed={playback.shows_real_cave} on.click={playback.show_real_cave(true)}>
+          "The real cave"
+        </button>
+      </div>
+    }
+  </div>
   <div class="controls">
     <button
       class="icon"

@@ -18,6 +18,8 @@ pub live survey = @logbook.survey(@number)
 pub live trials = @survey.trials
 pub live map = @survey.map
 
+pub live is_map_right = @cave.accepts(@map)
+
 // A dose from each sinkhole in turn, in the real cave.
 pub live real_flows = @cave.hill.sinkholes.map(it => trace(@cave.hill, @cave.network, it.spot))
 
@@ -34,6 +36,11 @@ pub fn record(trial: Trial) {
 pub fn set_map(edited: Network) {
   current = @number
   @saved.change(it => it.edit_survey(current, work => work.map = edited))
+}
+
+pub fn submit_map() {
+  (current, hidden) = (@number, @cave)
+  @saved.change(it => it.edit_survey(current, work => _ = work.submit(hidden)))
 }
 
 pub fn start_over() {

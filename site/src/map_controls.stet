@@ -2,7 +2,9 @@
 import icons { Icon }
 import ./game
 import ./mapping
+import ./navigation
 import ./rules/tools { Tool }
+import ./tracing
 
 table instructions(tool: Tool) -> Str {
   :passage => "Drag downhill from a sinkhole, by way of any dots, to a spring. Water takes an hour for each square across, and each square down."
@@ -11,17 +13,11 @@ table instructions(tool: Tool) -> Str {
   :erase   => "Press a passage to rub it out, or a chamber to rub out all of its passages."
 }
 
-pub view MapControls() {
-  live complaint = mapping.objection else mapping.refusal
+live is_blank = game.map.passages.is_empty()
 
-  <p class="coach" class.complaint={@complaint is not none} role="status">
-    if @complaint is some(why) {
-      {why.reason}
-    } else if mapping.anchor is not none {
-      "Now choose where it goes. To stop, press Escape, or the same spot again."
-    } else {
-      {instructions(mapping.tool)}
-    }
+pub view MapControls() {
+  <p class="coach" class.complaint={complaint() is not none} role="status">
+    {complaint() else advice()}
   </p>
   <div class="controls">
     <div class="segmented" role="group" aria-label="Tool">
@@ -33,35 +29,55 @@ pub view MapControls() {
       }
     </div>
     <div class="history">
-      <button
-        class="ghost icon"
-        aria-label="Undo"
-        data-tip="Undo"
-        disabled={not mapping.can_undo}
-        on.click={mapping.undo_edit()}
-      >
+      <IconButton label="Undo" disabled={not mapping.can_undo} on.click={mapping.undo_edit()}>
         <Icon name={icons.undo_2}/>
-      </button>
-      <button
-        class="ghost icon"
-        aria-label="Redo"
-        data-tip="Redo"
-        disabled={not mapping.can_redo}
-        on.click={mapping.redo_edit()}
-      >
+      </IconButton>
+      <IconButton label="Redo" disabled={not mapping.can_redo} on.click={mapping.redo_edit()}>
         <Icon name={icons.redo_2}/>
-      </button>
-      <button
-        class="ghost icon"
-        aria-label="Clear the map"
-        data-tip="Clear the map"
-        disabled={game.map.passages.is_empty()}
-        on.click={mapping.clear()}
-      >
+      </IconButton>
+      <IconButton label="Clear the map" disabled={@is_blank} on.click={mapping.clear()}>
         <Icon name={icons.trash_2}/>
-      </button>
+      </IconButton>
     </div>
+    <button
+      class="primary end"
+      disabled={@is_blank}
+      on.click={if mapping.submit() { navigation.show(:cutaway) }}
+    >
+      "Test my map"
+    </button>
   </div>
+}
+
+fn complaint() -> Text? {
+  if (mapping.objection else mapping.refusal) is some(why) { return why.reason }
+  if not mapping.was_rejected { return none }
+  for sheet in tracing.sheets {
+    if not sheet.is_mapped {
+      return "Not yet. Your map has no passage from {sheet.sinkhole.name}."
+    }
+
+    entry = sheet.entries.first_where(it => it.verdict == :differs) else continue
+    return "Not yet. From {sheet.sinkhole.name} to {entry.spring.name}, your map's pulses differ from the notebook's."
+  }
+
+  "Not yet. Your map fits your notebook, but it's wrong about something that you haven't traced. Run another trial."
+}
+
+fn advice() -> Text {
+  if mapping.anchor is not none {
+    return "Now choose where it goes. To stop, press Escape, or the same spot again."
+  }
+
+  if tracing.sheets.all(sheet => sheet.entries.all(it => it.verdict == :agrees)) {
+    return "Every pulse fits. Test your map!"
+  }
+
+  instructions(mapping.tool)
+}
+
+view IconButton(label: Str, children: view(), ...button) {
+  <button class="ghost icon" aria-label={label} data-tip={label} ...>children()</button>
 }
 
 view ToolIcon(tool: Tool) {

@@ -10,6 +10,9 @@ pub var tool = Tool.passage
 pub var aim: Aim? = none
 pub var refusal: Refusal? = none
 
+// Whether the last thing that the player did was to test a map that turned out wrong.
+pub var was_rejected = false
+
 // Where the stroke began. It's made either by dragging, or by pressing one end and then the other.
 pub var anchor: Aim? = none
 type Press = released | began_stroke | ending_stroke
@@ -48,6 +51,7 @@ pub fn press_down() {
   if @press != :released { return cancel() }
 
   @refusal = none
+  @was_rejected = false
   @press = if @anchor is none { :began_stroke } else { :ending_stroke }
   at = @aim else return
   if @anchor is not none or not @tool.has_two_ends() { return }
@@ -84,6 +88,15 @@ pub fn cancel() {
   @anchor = none
   @press = :released
   @refusal = none
+  @was_rejected = false
+}
+
+// Returns whether the map was accepted.
+pub fn submit() -> Bool {
+  cancel()
+  game.submit_map()
+  @was_rejected = not game.is_map_right
+  game.is_map_right
 }
 
 fn apply(from: Aim, to: Aim) {

@@ -13,7 +13,10 @@ pub var source = ""
 pub var hour = 0.0
 pub var is_playing = false
 
-pub live network = game.map
+// The real cave can be seen only once a map of it has been accepted.
+var wants_real_cave = false
+pub live shows_real_cave = @wants_real_cave and game.survey.is_solved
+pub live network = if @shows_real_cave { game.cave.network } else { game.map }
 
 pub live sinkholes =
   game.cave.hill.sinkholes.filter(it => @source.is_empty() or it.name == @source).map(it => it.spot)
@@ -24,6 +27,11 @@ pub live whole_hour = Size(@hour.to_int_clamped(0, @end_hour))
 
 pub fn begin() {
   @source = ""
+  show_real_cave(false)
+}
+
+pub fn show_real_cave(is_wanted: Bool) {
+  @wants_real_cave = is_wanted
   restart()
 }
 

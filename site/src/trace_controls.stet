@@ -1,10 +1,13 @@
 // The controls for setting up a trial and pouring it.
 import ./game
+import ./navigation
 import ./picture/equipment { Bottle }
 import ./rules/cave { logger_count, trial_hours }
 import ./rules/flow { dose }
 import ./rules/trial { Dye }
 import ./tracing
+
+live is_traced = tracing.sheets.all(it => it.is_complete())
 
 pub view TraceControls() {
   <p class="coach" role="status">{advice()}</p>
@@ -20,9 +23,17 @@ pub view TraceControls() {
       <span class="muted loggers">
         "{(logger_count - tracing.plan.watched.size).with_noun("logger", "loggers")} free"
       </span>
-      <button class="primary end" disabled={not tracing.plan.is_ready()} on.click={tracing.pour()}>
-        "Pour the dye"
-      </button>
+      if @is_traced and not tracing.plan.is_ready() {
+        <button class="primary end" on.click={navigation.show(:map)}>"Draw your map"</button>
+      } else {
+        <button
+          class="primary end"
+          disabled={not tracing.plan.is_ready()}
+          on.click={tracing.pour()}
+        >
+          "Pour the dye"
+        </button>
+      }
     }
   </div>
 }
@@ -44,6 +55,10 @@ fn advice() -> Text {
   plan = tracing.plan
   if tracing.is_running {
     return "The dye is underground. Watch the springs, and your notebook."
+  }
+
+  if @is_traced and not plan.is_ready() {
+    return "Every unit of dye is accounted for. What kind of cave would give those pulses?"
   }
 
   if plan.pours.is_empty() {

@@ -33,7 +33,7 @@ test "a watched spring turns the dye's color when its pulse arrives" {
   expect tab.is_visible("Hour 13")
 
   wait(5s)
-  expect tab.is_visible("2 loggers free") and tab.is_disabled("Pour the dye")
+  expect tab.is_visible("2 loggers free") and tab.is_visible("Draw your map")
 }
 
 test "a spring that isn't watched shows nothing" {

@@ -5,6 +5,7 @@ import ../navigation
 import ../playback
 import ../rules/survey { Survey }
 import ../tracing
+import ./certificate { Certificate }
 import ./sheets { SinkholeSheet }
 
 pub view Notebook() {
@@ -22,6 +23,7 @@ pub view Notebook() {
       <h2>{game.cave.name}</h2>
       <p class="rumor">{game.cave.rumor}</p>
     </hgroup>
+    if game.survey.is_solved { <Certificate/> }
     for sheet in tracing.sheets key sheet.sinkhole.name {
       <SinkholeSheet sheet={sheet} cursor={@cursor}/>
     }

@@ -75,4 +75,6 @@ fn dye_seen(trial: Trial, sinkhole: Spot, spring: Spot) -> Dye? {
 // The units of this sinkhole's dose that the loggers have caught.
 pub fn Sheet.accounted_for(self) -> Int { @entries.sum(it => it.measured.sum()) }
 
+pub fn Sheet.is_complete(self) -> Bool { @entries.all(it => it.verdict != :unchecked) }
+
 pub fn Sheet.is_untried(self) -> Bool { @entries.all(it => it.reading == :unknown) }

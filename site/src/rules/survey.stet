@@ -1,15 +1,58 @@
 // All that the player has done, as it's saved in the browser.
 import json { Json }
+import ./cave { Cave, logger_count }
+import ./hill { Hill }
 import ./network { Network }
-import ./trial { Trial }
+import ./trial { Dye, Trial }
+
+// An accepted map can earn three stars. `thrifty` is for few trials, `tidy` for few chambers, and
+// `unaided` for taking no hints.
+pub type Star = thrifty | tidy | unaided
+pub Star is Json
 
 // The player's work on one cave.
-pub type Survey { pub readonly trials: List<Trial> = [], pub map: Network = Network {} }
+pub type Survey {
+  pub readonly trials: List<Trial> = [],
+  pub map: Network = Network {},
+  pub readonly hints: Size = 0,
+  pub readonly is_solved: Bool = false,
+  pub readonly stars: List<Star> = [],
+}
+
 pub Survey is Json
 
 pub fn Survey.new() -> Survey { Survey {} }
 
 pub fn Survey.record(edit self, trial: Trial) { @trials.push(trial) }
+
+// Tests the map against the cave. A better map can win more stars later, and none is ever lost.
+pub fn Survey.submit(edit self, cave: Cave) -> Bool {
+  claim result == cave.accepts(old @map)
+  claim if result { @is_solved } else { identical(self, old self) }
+  claim every star in old @stars { @stars.has(star) }
+
+  if not cave.accepts(@map) { return false }
+  @is_solved = true
+  for star in Star.all {
+    if @deserves(star, cave) and not @stars.has(star) { @stars.push(star) }
+  }
+
+  true
+}
+
+fn Survey.deserves(self, star: Star, cave: Cave) -> Bool {
+  match star {
+    :thrifty => @trials.size <= trials_needed(cave.hill)
+    :tidy => @map.chambers().size <= cave.network.chambers().size
+    :unaided => @hints == 0
+  }
+}
+
+// The fewest trials that can watch every spring for dye from every sinkhole.
+pub fn trials_needed(hill: Hill) -> Int {
+  rounds = hill.sinkholes.size.ceil_div(Dye.all.size)
+  max(rounds, (rounds * hill.springs.size).ceil_div(logger_count))
+}
 
 pub type CaveNumber = Int where 1 <= it <= 8
 
