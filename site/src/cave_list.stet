@@ -2,18 +2,21 @@
 import widgets/dialog
 import ./game
 import ./navigation
-import ./rules/named_caves { named_caves }
-import ./rules/survey { CaveNumber, Star, Survey }
+import ./rules/atlas { CaveNumber, cave_numbered }
+import ./rules/survey { Star, Survey }
 
 pub view CaveList(on.close) {
   <dialog.Dialog class="caves" aria-label="Caves" on.close={on.close()}>
     <h2>"Caves"</h2>
+    <p class="muted">
+      "The first eight each bring in a new idea. Beyond them, every hill is wild."
+    </p>
     <ol>
-      for number in 1..=named_caves.size {
+      for number in game.logbook.caves_on_offer() {
         <CaveCard
-          number={CaveNumber(number)}
+          number={number}
           on.choose={
-            navigation.open_cave(CaveNumber(number))
+            navigation.open_cave(number)
             on.close()
           }
         />
@@ -24,7 +27,7 @@ pub view CaveList(on.close) {
 }
 
 view CaveCard(number: CaveNumber, on.choose) {
-  live cave = named_caves[number - 1]
+  live cave = cave_numbered(number)
   live survey = game.logbook.survey(number)
 
   <li>

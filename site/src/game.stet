@@ -1,10 +1,10 @@
 // Which cave is open, and the player's saved survey of it.
 import storage
 import ./navigation
+import ./rules/atlas { CaveNumber, cave_numbered }
 import ./rules/flow { trace }
-import ./rules/named_caves { named_caves }
 import ./rules/network { Network }
-import ./rules/survey { CaveNumber, Logbook }
+import ./rules/survey { Logbook }
 import ./rules/trial { Trial }
 
 live saved = storage.slot("logbook", Logbook {}, on.outside_change: navigation.drop_work_in_hand())
@@ -13,7 +13,7 @@ pub live logbook = @saved.value
 // This isn't read from the logbook again, so that two tabs can have different caves open.
 pub var number: CaveNumber = @logbook.last_open
 
-pub live cave = named_caves[@number - 1]
+pub live cave = cave_numbered(@number)
 pub live survey = @logbook.survey(@number)
 pub live trials = @survey.trials
 pub live map = @survey.map

@@ -104,3 +104,15 @@ test "a saved map that runs uphill isn't loaded" {
   tab.click("Map")
   expect tab.is_visible("Cave 1 · 0 trials") and tab.count(css(".hours")) == 0
 }
+
+test "a wild cave is on offer after the named ones, and another once that's begun" {
+  tab = open_tab("/")
+  tab.click("Caves")
+  expect tab.count(css(".numeral")) == 9
+  tab.click(css(".numeral", text: "9"))
+  tab.click(css(".signpost", text: tab.texts(css(".above .name"))[0]))
+  tab.click(css(".signpost", text: tab.texts(css(".below .name"))[0]))
+  tab.click("Pour the dye")
+  tab.click("Caves")
+  expect tab.texts(css(".progress"))[8..] == ["Under way", "Unexplored"]
+}

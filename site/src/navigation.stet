@@ -2,7 +2,7 @@
 import ./game
 import ./mapping
 import ./playback
-import ./rules/survey { CaveNumber }
+import ./rules/atlas { CaveNumber }
 import ./tracing
 
 pub table Mode | label: Str {

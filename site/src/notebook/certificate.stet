@@ -1,7 +1,8 @@
 // What the notebook says once a cave has been mapped.
 import ../game
 import ../navigation
-import ../rules/survey { CaveNumber, Star, trials_needed }
+import ../rules/atlas { CaveNumber }
+import ../rules/survey { Star, trials_needed }
 
 pub view Certificate() {
   <section class="certificate" aria-label="Result">

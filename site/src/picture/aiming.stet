@@ -1,6 +1,6 @@
 // Works out what a point in the picture is aimed at.
-import ../rules/grid { Passage, Spot, last_column, last_row }
-import ../rules/hill { Hill, is_rock }
+import ../rules/grid { Passage, Spot }
+import ../rules/hill { Hill, is_rock, rock_spots }
 import ../rules/network { Network }
 import ../rules/tools { Aim }
 import ./layout { Point, course, point_of, square }
@@ -9,17 +9,6 @@ const passage_reach = 22.0
 
 // An opening is drawn larger than a dot, so it draws the aim from this much further off.
 const opening_pull = 14.0
-
-pub const rock_spots = every_spot().filter(it => is_rock(it))
-
-fn every_spot() -> List<Spot> {
-  var spots = List<Spot>()
-  for row in 0..=last_row {
-    for column in 0..=last_column { spots.push(Spot { column, row }) }
-  }
-
-  spots
-}
 
 // Returns none for a point that's well outside the hill.
 pub fn aim_at(at: Point, hill: Hill, map: Network) -> Aim? {

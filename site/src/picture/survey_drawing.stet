@@ -1,7 +1,7 @@
 // The player's map, drawn in ink on squared paper.
 import ../rules/grid { Passage, Spot, last_column, last_row }
+import ../rules/hill { rock_spots }
 import ../rules/network { Network }
-import ./aiming { rock_spots }
 import ./layout { along, course, point_of, polyline, translation }
 import ./scenery { outline }
 

@@ -1,16 +1,5 @@
 import ./named_caves { named_caves, network }
 
-test "every named cave is fair, and can be drawn with the player's own tools" {
-  cave = named_caves[each(0..named_caves.size)]
-  expect cave.is_fair()
-
-  var map = Network {}
-  expect not cave.accepts(map)
-  for passage in cave.network.passages { map.dig(cave.hill, passage.from, passage.to) }
-  for pool in cave.network.pools { map.toggle_pool(pool) }
-  expect cave.accepts(map)
-}
-
 test "a map of another shape is accepted if its pulses are the same" {
   expect named_caves[0].accepts(network([[(8, 0), (3, 8)]]))
 

@@ -1,5 +1,5 @@
 // What anyone can see from outside: the hill's shape, its sinkholes and its springs.
-import ./grid { Row, Spot, last_row }
+import ./grid { Row, Spot, last_column, last_row }
 
 // The row at which each column meets the open air. The outline bulges outward everywhere, so a
 // passage between two spots of the hill stays inside it.
@@ -10,6 +10,17 @@ pub data Hill { sinkholes: List<Opening>, springs: List<Opening> }
 
 // The last row is the river bank, which has springs but no chambers.
 pub fn is_rock(place: Spot) -> Bool { surface[place.column] < place.row < last_row }
+
+pub const rock_spots = every_spot().filter(it => is_rock(it))
+
+fn every_spot() -> List<Spot> {
+  var spots = List<Spot>()
+  for row in 0..=last_row {
+    for column in 0..=last_column { spots.push(Spot { column, row }) }
+  }
+
+  spots
+}
 
 pub fn Hill.is_sinkhole(self, place: Spot) -> Bool { @sinkholes.any(it => it.spot == place) }
 pub fn Hill.is_spring(self, place: Spot) -> Bool { @springs.any(it => it.spot == place) }

@@ -1,7 +1,9 @@
 // All that the player has done, as it's saved in the browser.
 import json { Json }
+import ./atlas { CaveNumber, last_cave }
 import ./cave { Cave, logger_count }
 import ./hill { Hill }
+import ./named_caves { named_caves }
 import ./network { Network }
 import ./trial { Dye, Trial }
 
@@ -54,12 +56,16 @@ pub fn trials_needed(hill: Hill) -> Int {
   max(rounds, (rounds * hill.springs.size).ceil_div(logger_count))
 }
 
-pub type CaveNumber = Int where 1 <= it <= 8
-
 pub data Logbook { last_open: CaveNumber = 1, surveys: Map<CaveNumber, Survey> = Map() }
 pub Logbook is Json
 
 pub fn Logbook.survey(self, number: CaveNumber) -> Survey { @surveys.get(number) else Survey() }
+
+// The named caves, the wild ones that have been reached, and one more.
+pub fn Logbook.caves_on_offer(self) -> List<CaveNumber> {
+  furthest = max(@surveys.keys().max() else 0, max(@last_open - 1, named_caves.size))
+  List.filled_by(min(furthest + 1, last_cave), i => CaveNumber(i + 1))
+}
 
 pub fn Logbook.edit_survey(edit self, number: CaveNumber, change: fn(edit Survey)) {
   change(edit @surveys.get_or_insert(number, Survey()))
