@@ -3,7 +3,7 @@ import ./game
 import ./mapping
 import ./picture/aiming { aim_at, passage_near }
 import ./picture/layout { height, point, point_of, translation, width }
-import ./picture/survey_drawing { InkedMap }
+import ./picture/survey_drawing { InkedMap, PencilSketch }
 import ./rules/grid { Passage, Spot, last_column, last_row }
 import ./rules/tools { Aim }
 
@@ -26,6 +26,7 @@ pub view DrawingBoard() {
     on.contextmenu={if mapping.anchor is not none { event.prevent_default() }}
     on.keydown={use_key(event)}
   >
+    <PencilSketch known={game.survey.hinted(game.cave)}/>
     <InkedMap map={mapping.shown_map} marked={marked_passage()}/>
     if mapping.anchor is some(from) and mapping.tool == :passage {
       <circle class="anchor" r="7" transform={translation(from.spot)}/>

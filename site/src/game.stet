@@ -38,6 +38,11 @@ pub fn set_map(edited: Network) {
   @saved.change(it => it.edit_survey(current, work => work.map = edited))
 }
 
+pub fn take_hint() {
+  (current, hidden) = (@number, @cave)
+  @saved.change(it => it.edit_survey(current, work => work.take_hint(hidden)))
+}
+
 pub fn submit_map() {
   (current, hidden) = (@number, @cave)
   @saved.change(it => it.edit_survey(current, work => _ = work.submit(hidden)))

@@ -1,5 +1,6 @@
 // The drawing tools, and a line on how to use the one in hand.
 import icons { Icon }
+import widgets/dialog
 import ./game
 import ./mapping
 import ./navigation
@@ -40,13 +41,34 @@ pub view MapControls() {
       </IconButton>
     </div>
     <button
-      class="primary end"
+      class="ghost end"
+      disabled={not game.survey.has_hints_left(game.cave)}
+      on.click={ask_for_hint()}
+    >
+      <Icon name={icons.lightbulb}/>
+      "Hint"
+    </button>
+    <button
+      class="primary"
       disabled={@is_blank}
       on.click={if mapping.submit() { navigation.show(:cutaway) }}
     >
       "Test my map"
     </button>
   </div>
+}
+
+// Only the first hint costs anything, so only that one is asked about.
+action ask_for_hint() {
+  skip if running
+
+  mapping.cancel()
+  if game.survey.hints == 0 and not game.survey.stars.has(:unaided) {
+    detail = "Each hint pencils in one real chamber, from the top down. You'll give up one star."
+    if not await dialog.confirm("Take a hint?", detail: detail, accept: "Take a hint") { return }
+  }
+
+  game.take_hint()
 }
 
 fn complaint() -> Text? {

@@ -68,3 +68,16 @@ test "a cave stays solved when its map is spoiled, and the notebook says so" {
   tab.reload()
   expect tab.has_text(css(".certificate"), "now it doesn't match") and tab.count(css(".won")) == 3
 }
+
+test "a hint is asked about once, pencils in the real cave and costs its star" {
+  tab = open_tab("/")
+  for step in ["Map", "Hint", "Cancel"] { tab.click(step) }
+  expect tab.count(css(".pencil circle")) == 0
+  for step in ["Hint", "Take a hint"] { tab.click(step) }
+  expect tab.count(css(".pencil circle")) == 1 and tab.count(css(".pencil path")) == 1
+  tab.click("Hint")
+  expect tab.count(css(".pencil path")) == 3 and tab.is_disabled("Hint")
+  press_spots(tab, [(8, 0), (3, 8)])
+  tab.click("Test my map")
+  expect tab.texts(css(".won")) == ["★At most 1 trial", "★At most 2 chambers"]
+}

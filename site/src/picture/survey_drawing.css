@@ -2,6 +2,10 @@
 .rule { stroke: #4f8a9c; opacity: 0.2 }
 .dot { fill: #5d7a80; opacity: 0.7 }
 
+.pencil { fill: #f6dfae; stroke: #c08419; stroke-width: 3; stroke-dasharray: 7 6; stroke-linecap: round }
+.pencil path { fill: none }
+.pencil ellipse { fill: #c5e3ec }
+
 .passage path { fill: none; stroke-linecap: round; stroke-linejoin: round }
 .passage .casing { stroke: var(--paper); stroke-width: 18; stroke-linecap: butt }
 .walls { stroke: var(--ink); stroke-width: 11 }

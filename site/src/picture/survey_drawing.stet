@@ -20,6 +20,18 @@ pub view SquaredPaper() {
   </g>
 }
 
+// What the hints have given away, in pencil.
+pub view PencilSketch(known: Network) {
+  <g class="pencil">
+    for passage in known.passages key passage { <path d={polyline(course(passage))}/> }
+    for place in known.chambers() key place {
+      <g transform={translation(place)}>
+        if known.pools.has(place) { <ellipse rx="34" ry="23"/> } else { <circle r="17"/> }
+      </g>
+    }
+  </g>
+}
+
 // `marked` is the passage that the tool in hand would act on.
 pub view InkedMap(map: Network, marked: Passage?) {
   for passage in map.passages key passage {

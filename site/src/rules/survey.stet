@@ -27,6 +27,23 @@ pub fn Survey.new() -> Survey { Survey {} }
 
 pub fn Survey.record(edit self, trial: Trial) { @trials.push(trial) }
 
+// Each hint gives away one more of the real chambers, from the top down.
+pub fn Survey.take_hint(edit self, cave: Cave) {
+  if @has_hints_left(cave) { @hints += 1 }
+}
+
+pub fn Survey.has_hints_left(self, cave: Cave) -> Bool { @hints < cave.network.chambers().size }
+
+// The part of the real cave that the hints have given away: those chambers, with the passages that
+// join them to each other and to the surface.
+pub fn Survey.hinted(self, cave: Cave) -> Network {
+  chambers = cave.network.chambers()
+  if @hints == 0 { return Network {} }
+  var known = cave.network
+  for secret in chambers[min(@hints, chambers.size)..] { known.erase_at(secret) }
+  known
+}
+
 // Tests the map against the cave. A better map can win more stars later, and none is ever lost.
 pub fn Survey.submit(edit self, cave: Cave) -> Bool {
   claim result == cave.accepts(old @map)
