@@ -4,6 +4,7 @@
 
 :root {
   --font-heading: "Iowan Old Style", "Palatino Linotype", Palatino, Georgia, "Liberation Serif", serif;
+  --notebook-width: clamp(20rem, 32vw, 27rem);
   --radius: 10px;
   --night: #0c1617;
   --paper: #f5f0e0;
@@ -16,19 +17,25 @@ body { background: var(--night) }
 
 .page {
   /* The picture is as wide as it can be while it and its controls still fit the window. */
-  --field-width: max(34rem, (100dvh - 12.5rem) * 1000 / 730);
-  max-width: calc(var(--field-width) + 33rem);
+  --field-width: max(34rem, (100dvh - 10.5rem) * 1000 / 730);
+  max-width: calc(var(--field-width) + 35rem);
   min-height: 100dvh;
   margin-inline: auto;
   padding: 0 1rem 1rem;
   background: var(--night);
 }
 
-.page > header { display: flex; align-items: center; gap: 0.5rem; height: 3.5rem }
-h1 { margin: 0 auto 0 0; color: #f3efe0; font-size: 1.5rem; font-weight: 500; white-space: nowrap }
+.page > header, main { display: grid; grid-template-columns: minmax(0, var(--field-width)) minmax(var(--notebook-width), 1fr); gap: 0 1rem }
+.page > header { align-items: center; min-height: 3.5rem }
+h1 { grid-area: 1 / 1; margin: 0; color: #f3efe0; font-size: clamp(1.2rem, 2.2vw, 1.6rem); font-weight: 500; white-space: nowrap }
 h1 em { color: var(--glow); text-shadow: 0 0 1em #4dff9a66 }
+.menu { grid-area: 1 / 2; display: flex; justify-content: end }
 
-main { display: grid; grid-template-columns: minmax(0, var(--field-width)) minmax(22rem, 1fr); gap: 1rem }
+.modes { grid-area: 1 / 1; justify-self: end; gap: 0.2rem; margin: 0; padding: 0.2rem; border: 0; border-radius: 2rem; background: #ffffff12; box-shadow: none; counter-reset: step }
+.modes [role="tab"] { flex: 1; justify-content: center; min-height: 2.1rem; margin: 0; padding: 0 1rem; border: 0; border-radius: 2rem; box-shadow: none; font-weight: 600 }
+.modes [role="tab"]::before { counter-increment: step; content: counter(step) / ""; opacity: 0.65 }
+.modes [aria-selected="true"] { background: var(--paper); color: var(--ink) }
+.field { margin: 0; padding: 0 }
 
 /* Each dye has a bright color for the hill, and a darker one for paper. */
 .dye-green { --dye: var(--glow); --dye-ink: #12a150 }
@@ -45,3 +52,13 @@ main { display: grid; grid-template-columns: minmax(0, var(--field-width)) minma
 .history { display: flex }
 
 .layer { position: absolute; inset: 0; width: 100% }
+
+/* On a narrow screen the notebook goes below the hill. */
+@media (width < 56rem) {
+  .page { max-width: 46rem; padding-inline: 0.5rem }
+  .page > header { grid-template-columns: 1fr auto; padding-block: 0.25rem 0.5rem }
+  .modes { grid-area: 2 / 1 / 3 / 3; justify-self: stretch }
+  main { display: block }
+  .controls { gap: 0.5rem; margin-bottom: 0.9rem }
+  .coach { min-height: 4.4rem; font-size: 0.88rem }
+}

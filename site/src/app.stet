@@ -1,35 +1,25 @@
+// The page: the hill and its controls on one side, and the notebook on the other.
 import icons { Icon }
 import widgets/dialog
 import widgets/tabs
 import widgets/tooltips
 import ./cave_list { CaveList }
 import ./cutaway { CutawayControls }
+import ./help { Help }
+import ./keys
 import ./map_controls { MapControls }
 import ./navigation { Mode }
 import ./notebook/panel { Notebook }
 import ./stage { Stage }
 import ./trace_controls { TraceControls }
 
-view Page() {
-  var is_choosing_cave = false
+type Popup = caves | help
 
-  <div class="page dark">
-    <header>
-      <h1><em>"Green Dye,"</em> " Hidden River"</h1>
-      <tabs.Tabs
-        id="modes"
-        aria-label="Steps"
-        items={Mode.all}
-        selected={navigation.mode}
-        on.select={navigation.show(value)}
-      >
-        view label(mode) { {mode.label} }
-      </tabs.Tabs>
-      <button class="ghost" on.click={@is_choosing_cave = true}>
-        <Icon name={icons.mountain}/>
-        <span>"Caves"</span>
-      </button>
-    </header>
+var popup: Popup? = none
+
+view Page() {
+  <div class="page dark" on.keydown={keys.press(event)}>
+    <Masthead/>
     <main>
       <tabs.Panel id="modes" class="field">
         <Stage/>
@@ -41,8 +31,35 @@ view Page() {
       </tabs.Panel>
       <Notebook/>
     </main>
-    if @is_choosing_cave { <CaveList on.close={@is_choosing_cave = false}/> }
+    if @popup == :caves { <CaveList on.close={@popup = none}/> }
+    if @popup == :help { <Help on.close={@popup = none}/> }
     <dialog.ConfirmDialog/>
     <tooltips.Tooltips/>
   </div>
+}
+
+view Masthead() {
+  <header>
+    <h1><em>"Green Dye,"</em> " Hidden River"</h1>
+    <tabs.Tabs
+      id="modes"
+      class="modes"
+      aria-label="Steps"
+      items={Mode.all}
+      selected={navigation.mode}
+      on.select={navigation.show(value)}
+    >
+      view label(mode) { {mode.label} }
+    </tabs.Tabs>
+    <div class="menu">
+      <button class="ghost" aria-label="Caves" on.click={@popup = :caves}>
+        <Icon name={icons.mountain}/>
+        <span class="wide-only">"Caves"</span>
+      </button>
+      <button class="ghost" aria-label="How to play" on.click={@popup = :help}>
+        <Icon name={icons.circle_help}/>
+        <span class="wide-only">"How to play"</span>
+      </button>
+    </div>
+  </header>
 }

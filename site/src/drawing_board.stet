@@ -73,7 +73,6 @@ fn use_key(event: KeyEvent) {
       mapping.press_down()
       mapping.release()
     }
-    "Escape" => mapping.cancel()
     else => return
   }
 

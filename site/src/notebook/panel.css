@@ -1,6 +1,6 @@
 .notebook {
-  height: calc(100dvh - 4.5rem);
-  overflow-y: auto;
+  display: flex;
+  flex-direction: column;
   padding: 1rem 1.25rem;
   border-radius: 14px;
   background: var(--paper);
@@ -11,4 +11,9 @@ hgroup > * { margin: 0 }
 h2 { font: 600 1.6rem/1.25 var(--font-heading) }
 .cave-number { color: var(--faded-ink); font-size: 0.72rem; font-weight: 600; letter-spacing: 0.1em; text-transform: uppercase }
 .rumor { color: var(--faded-ink); font: italic 1rem/1.35 var(--font-heading) }
-footer { margin-top: 1rem; font-size: 0.85rem }
+.sheets { margin-bottom: 1rem }
+footer { margin-top: 0.5rem; font-size: 0.85rem }
+
+@media (width >= 56rem) {
+  .notebook { height: calc(100dvh - 4.5rem); overflow-y: auto }
+}

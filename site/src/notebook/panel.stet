@@ -6,6 +6,7 @@ import ../playback
 import ../rules/survey { Survey }
 import ../tracing
 import ./certificate { Certificate }
+import ./field_guide { FieldGuide }
 import ./sheets { SinkholeSheet }
 
 pub view Notebook() {
@@ -24,9 +25,12 @@ pub view Notebook() {
       <p class="rumor">{game.cave.rumor}</p>
     </hgroup>
     if game.survey.is_solved { <Certificate/> }
-    for sheet in tracing.sheets key sheet.sinkhole.name {
-      <SinkholeSheet sheet={sheet} cursor={@cursor}/>
-    }
+    <div class="sheets">
+      for sheet in tracing.sheets key sheet.sinkhole.name {
+        <SinkholeSheet sheet={sheet} cursor={@cursor}/>
+      }
+    </div>
+    <FieldGuide/>
     if game.survey != Survey() {
       <footer><button class="link" on.click={start_over()}>"Start this cave over"</button></footer>
     }
