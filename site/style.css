@@ -25,7 +25,8 @@ body { background: var(--night) }
   background: var(--night);
 }
 
-.page > header, main { display: grid; grid-template-columns: minmax(0, var(--field-width)) minmax(var(--notebook-width), 1fr); gap: 0 1rem }
+.page > header,
+main { display: grid; grid-template-columns: minmax(0, var(--field-width)) minmax(var(--notebook-width), 1fr); gap: 0 1rem }
 .page > header { align-items: center; min-height: 3.5rem }
 h1 { grid-area: 1 / 1; margin: 0; color: #f3efe0; font-size: clamp(1.2rem, 2.2vw, 1.6rem); font-weight: 500; white-space: nowrap }
 h1 em { color: var(--glow); text-shadow: 0 0 1em #4dff9a66 }
@@ -42,7 +43,7 @@ h1 em { color: var(--glow); text-shadow: 0 0 1em #4dff9a66 }
 .dye-red { --dye: #ff5f8f; --dye-ink: #dc3568 }
 .dye-blue { --dye: #7d8cff; --dye-ink: #4263eb }
 
-.coach { display: flex; align-items: center; min-height: 3.5rem; margin: 0; color: #dfe6dc; line-height: 1.3 }
+.coach { display: flex; align-items: center; min-height: 3.5rem; margin: 0; color: #e8eee4; font-size: 0.97rem; line-height: 1.3 }
 .controls { display: flex; flex-wrap: wrap; align-items: center; gap: 0.5rem 0.75rem }
 .controls .end { margin-inline-start: auto }
 .controls progress, .controls [type="range"] { flex: 1; width: 6rem }
@@ -51,7 +52,7 @@ h1 em { color: var(--glow); text-shadow: 0 0 1em #4dff9a66 }
 .complaint { color: #ffb4a0 }
 .history { display: flex }
 
-.layer { position: absolute; inset: 0; width: 100% }
+.layer { position: absolute; inset: 0; width: 100%; will-change: transform }
 
 /* On a narrow screen the notebook goes below the hill. */
 @media (width < 56rem) {
@@ -59,6 +60,7 @@ h1 em { color: var(--glow); text-shadow: 0 0 1em #4dff9a66 }
   .page > header { grid-template-columns: 1fr auto; padding-block: 0.25rem 0.5rem }
   .modes { grid-area: 2 / 1 / 3 / 3; justify-self: stretch }
   main { display: block }
+  .field { display: contents }
   .controls { gap: 0.5rem; margin-bottom: 0.9rem }
   .coach { min-height: 4.4rem; font-size: 0.88rem }
 }

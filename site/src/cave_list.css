@@ -9,6 +9,7 @@ li button {
   align-items: center;
   gap: 0 0.4rem;
   width: 100%;
+  height: 100%;
   padding: 0.6rem 0.9rem;
   border: 1px solid var(--border);
   border-radius: var(--radius);

@@ -77,6 +77,8 @@ view Ledger() {
     " = "
     <span class="below"><b>{@count.underground.with_commas()}</b> " underground"</span>
     " + "
-    <span><b>{@count.surfaced.with_commas()}</b> " out at the springs"</span>
+    <span>
+      <b>{@count.surfaced.with_commas()}</b> " out" <span class="wide-only">" at the springs"</span>
+    </span>
   </p>
 }

@@ -5,6 +5,7 @@ import ./picture/aiming { aim_at, passage_near }
 import ./picture/layout { height, point, point_of, translation, width }
 import ./picture/survey_drawing { InkedMap, PencilSketch }
 import ./rules/grid { Passage, Spot, last_column, last_row }
+import ./rules/hill { is_rock }
 import ./rules/tools { Aim }
 
 pub view DrawingBoard() {
@@ -43,6 +44,17 @@ pub view DrawingBoard() {
       />
     }
   </svg>
+  <p class="sr-only" aria-live="polite">
+    if mapping.aim is some(at) { {describe(at.spot)} }
+  </p>
+}
+
+fn describe(place: Spot) -> Text {
+  opening = (game.cave.hill.sinkholes + game.cave.hill.springs).first_where(it => it.spot == place)
+  chamber = if game.map.pools.has(place) { "A pool" } else { "A chamber" }
+  bare = if is_rock(place) { "Rock" } else { "Outside" }
+  what: Text = opening?.name else (if game.map.has_chamber(place) { chamber } else { bare })
+  "{what}, {place.column} across and {place.row} down"
 }
 
 fn marked_passage() -> Passage? {

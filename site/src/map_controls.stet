@@ -51,7 +51,7 @@ pub view MapControls() {
     <button
       class="primary"
       disabled={@is_blank}
-      on.click={if mapping.submit() { navigation.show(:cutaway) }}
+      on.click={if mapping.submit() { navigation.celebrate() }}
     >
       "Test my map"
     </button>
@@ -91,8 +91,11 @@ fn advice() -> Text {
     return "Now choose where it goes. To stop, press Escape, or the same spot again."
   }
 
-  if tracing.sheets.all(sheet => sheet.entries.all(it => it.verdict == :agrees)) {
-    return "Every pulse fits. Test your map!"
+  if tracing.sheets.all(it => it.fits()) { return "Every pulse fits. Test your map!" }
+
+  has_dead_end = game.map.chambers().any(it => game.map.ways_out(it).is_empty())
+  if has_dead_end and mapping.tool == :passage {
+    return "A dashed chamber is a dead end, which traps dye. Draw on from it to a spring."
   }
 
   instructions(mapping.tool)

@@ -128,3 +128,12 @@ test "a pulse that's too late for the chart is still mentioned" {
   expect tab.texts(css(".prediction")) == ["Your map gives 1,600 at 37 h"]
   expect tab.count(css(".later")) == 1
 }
+
+test "a sinkhole is ticked once all of its pulses fit, and a dead end is explained" {
+  tab = open_map()
+  press_spots(tab, [(8, 0), (6, 3), (6, 3)])
+  expect tab.has_text(css(".coach"), "dead end") and tab.count(css(".ticked")) == 0
+  expect tab.texts(css("[aria-live].sr-only")).has("A chamber, 6 across and 3 down")
+  press_spots(tab, [(6, 3), (3, 8)])
+  expect tab.texts(css(".ticked")) == ["✓ Crow Pot"]
+}

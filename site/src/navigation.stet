@@ -21,6 +21,12 @@ pub fn show(next: Mode) {
   @mode = next
 }
 
+// The notebook may have been scrolled, and the result is at its top.
+pub fn celebrate() {
+  show(:cutaway)
+  Window.scroll("notebook", 0, 0)
+}
+
 pub fn open_cave(number: CaveNumber) {
   if number == game.number { return }
   leave_cave()
@@ -36,6 +42,7 @@ fn leave_cave() {
   show(:trace)
   drop_work_in_hand()
   tracing.put_bottles_away()
+  Window.scroll("notebook", 0, 0)
 }
 
 // This is also for when another tab has saved, since Undo would then erase that tab's work.

@@ -22,6 +22,7 @@ svg { display: block; width: 100% }
   white-space: nowrap;
 }
 
+.ticked { background: #0b7439 }
 .above .name { bottom: 116% }
 .below .name { bottom: -48% }
 
@@ -38,4 +39,9 @@ svg { display: block; width: 100% }
 @keyframes beckon {
   from { box-shadow: 0 0 0 2px #ffffffd9, 0 0 0 0 #ffffff99 }
   to { box-shadow: 0 0 0 2px #ffffffd9, 0 0 0 1.1rem #ffffff00 }
+}
+
+/* On an upright phone, the hill stays in view while the notebook scrolls under it. */
+@media (width < 36rem) and (height > 40rem) {
+  .stage { position: sticky; top: 0; z-index: 1; box-shadow: 0 0 0 0.5rem var(--night) }
 }

@@ -37,7 +37,9 @@ pub view Stage() {
       :map => <DrawingBoard/>
       :cutaway => <RunningWater/>
     }
-    for sinkhole in @hill.sinkholes { <SinkholeSign sinkhole={sinkhole}/> }
+    for sheet in tracing.sheets key sheet.sinkhole.name {
+      <SinkholeSign sinkhole={sheet.sinkhole} fits={sheet.fits()}/>
+    }
     for spring in @hill.springs { <SpringSign spring={spring}/> }
   </div>
 }
@@ -59,8 +61,9 @@ view TrialOnHill() {
   </svg>
 }
 
-view SinkholeSign(sinkhole: Opening) {
-  <Signpost opening={sinkhole} side="above">
+// The tick saves scrolling through the notebook to see which sinkholes are done.
+view SinkholeSign(sinkhole: Opening, fits: Bool) {
+  <Signpost opening={sinkhole} side="above" is_ticked={fits and navigation.mode == :map}>
     <button
       class="plain"
       class.beckoning={tracing.plan.pours.is_empty()}
@@ -86,7 +89,7 @@ view SpringSign(spring: Opening) {
 }
 
 // Names are HTML, so that they stay readable however small the picture is drawn.
-view Signpost(opening: Opening, side: Literal, children: view()) {
+view Signpost(opening: Opening, side: Literal, children: view(), is_ticked: Bool = false) {
   live at = point_of(opening.spot)
 
   <label
@@ -95,6 +98,8 @@ view Signpost(opening: Opening, side: Literal, children: view()) {
     style.top="{100.0 * @at.y / height}%"
   >
     if navigation.mode == :trace { children() }
-    <span class="name">{opening.name}</span>
+    <span class="name" class.ticked={is_ticked}>
+      if is_ticked { "✓ " } {opening.name}
+    </span>
   </label>
 }

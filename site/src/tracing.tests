@@ -42,3 +42,10 @@ test "a spring that isn't watched shows nothing" {
   for step in ["Pour at Crow Pot", "Watch Mill Keld", "Pour the dye"] { tab.click(step) }
   always(() => tab.count(css(".plume, .slick")) == 0, () => wait(7s))
 }
+
+test "a double click on Pour spends one trial, and doesn't skip it" {
+  tab = open_tab("/")
+  for step in ["Pour at Crow Pot", "Watch Lady Well"] { tab.click(step) }
+  tab.double_click("Pour the dye")
+  expect tab.is_visible("Cave 1 · 1 trial") and tab.is_visible("Skip to the end")
+}

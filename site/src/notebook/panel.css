@@ -17,3 +17,5 @@ footer { margin-top: 0.5rem; font-size: 0.85rem }
 @media (width >= 56rem) {
   .notebook { height: calc(100dvh - 4.5rem); overflow-y: auto }
 }
+
+.briefing { margin: 1.5rem 0 0; padding-left: 1rem; border-left: 3px solid #12a150; font: 1.12rem/1.4 var(--font-heading) }

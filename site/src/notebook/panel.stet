@@ -3,7 +3,7 @@ import widgets/dialog
 import ../game
 import ../navigation
 import ../playback
-import ../rules/survey { Survey }
+import ../rules/survey { Survey, trials_needed }
 import ../tracing
 import ./certificate { Certificate }
 import ./field_guide { FieldGuide }
@@ -16,7 +16,7 @@ pub view Notebook() {
     tracing.running?.hour
   }
 
-  <aside class="notebook light" aria-label="Notebook" tabindex="0">
+  <aside id="notebook" class="notebook light" aria-label="Notebook" tabindex="0">
     <hgroup>
       <p class="cave-number">
         "Cave {game.number} · {game.trials.size.with_noun("trial", "trials")}"
@@ -29,12 +29,21 @@ pub view Notebook() {
       for sheet in tracing.sheets key sheet.sinkhole.name {
         <SinkholeSheet sheet={sheet} cursor={@cursor}/>
       }
+      if game.trials.is_empty() and not game.survey.is_solved { <Briefing/> }
     </div>
     <FieldGuide/>
     if game.survey != Survey() {
       <footer><button class="link" on.click={start_over()}>"Start this cave over"</button></footer>
     }
   </aside>
+}
+
+view Briefing() {
+  <p class="briefing">
+    "Nobody can get into this cave, but dye can. Pour some in, see when it reaches the springs, and "
+    "draw a cave that would do the same. You should need no more than "
+    "{trials_needed(game.cave.hill).with_noun("trial", "trials")}."
+  </p>
 }
 
 action start_over() {

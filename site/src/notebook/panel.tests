@@ -7,7 +7,7 @@ test "the notebook shows a pulse at its hour, and rules out the other spring" {
   tab = open_tab("/")
   expect tab.texts(css(".tally")) == ["no dye poured yet"]
   run_trial(tab, ["Crow Pot"], ["Lady Well"])
-  expect tab.texts(css(".finding")) == ["1,600 at 13 h", "nothing, since it all came out elsewhere"]
+  expect tab.texts(css(".finding")) == ["1,600 at 13 h", "nothing: it all came out elsewhere"]
   expect tab.texts(css(".tally")) == ["1,600 of 1,600 units found"]
   expect tab.is_visible("Cave 1 · 1 trial")
 

@@ -1,7 +1,7 @@
-.sheet { margin-top: 0.9rem; padding-top: 0.6rem; border-top: 1px solid #26302c33 }
-header { display: flex; align-items: baseline; justify-content: space-between; gap: 0.5rem }
-h3 { margin: 0; font: 600 1.1rem var(--font-heading) }
-.tally { color: var(--faded-ink); font-size: 0.8rem; font-variant-numeric: tabular-nums }
+.sheet { margin-top: 0.7rem; padding: 0; border: 0; border-top: 1px solid #26302c33 }
+summary { display: flex; align-items: center; gap: 0.6rem; padding: 0.5rem 0 0 }
+h3 { flex: 1; margin: 0; white-space: nowrap; font: 600 1.1rem var(--font-heading) }
+.tally { color: var(--faded-ink); font-size: 0.8rem; font-weight: 400; line-height: 1.2; text-align: end; font-variant-numeric: tabular-nums }
 
 .entry { margin-top: 0.35rem }
 .entry p { display: flex; align-items: baseline; gap: 0.5rem; margin: 0; font-size: 0.84rem }
@@ -11,5 +11,5 @@ strong::before { content: ""; display: inline-block; width: 0.6em; height: 0.6em
 .verdict { margin-left: auto; font-weight: 600; white-space: nowrap }
 .agrees { color: #0b7439 }
 .differs { color: #b3380b }
-.entry .prediction { color: var(--faded-ink); font-size: 0.78rem }
+.entry .prediction { margin-block: 0.2rem 0.6rem; color: var(--faded-ink); font-size: 0.78rem }
 .prediction::before { content: ""; width: 0.6em; height: 0.8em; margin-left: 1.4rem; border: 1px solid var(--ink); border-bottom: 0 }

@@ -6,8 +6,8 @@ import ./words { describe }
 
 // `cursor` is the hour that the picture of the hill is showing.
 pub view SinkholeSheet(sheet: Sheet, cursor: Int?) {
-  <section class="sheet" aria-label="From {sheet.sinkhole.name}">
-    <header>
+  <details class="sheet" open>
+    <summary>
       <h3>"From {sheet.sinkhole.name}"</h3>
       <span class="tally">
         if sheet.is_untried() {
@@ -16,12 +16,12 @@ pub view SinkholeSheet(sheet: Sheet, cursor: Int?) {
           "{sheet.accounted_for().with_commas()} of {dose.with_commas()} units found"
         }
       </span>
-    </header>
+    </summary>
     for entry in sheet.entries key entry.spring.name {
       if sheet.is_untried() and entry.predicted.sum() == 0 { continue }
       <SpringEntry entry={entry} is_mapped={sheet.is_mapped} cursor={cursor}/>
     }
-  </section>
+  </details>
 }
 
 view SpringEntry(entry: Entry, is_mapped: Bool, cursor: Int?) {
@@ -52,7 +52,7 @@ fn dye_name(reading: Reading) -> Str {
 fn finding(entry: Entry) -> Text {
   match entry.reading {
     :unknown => "not watched yet"
-    :ruled_out => "nothing, since it all came out elsewhere"
+    :ruled_out => "nothing: it all came out elsewhere"
     :logging(_) if entry.measured.sum() == 0 => "nothing so far"
     :logging(_) | :logged(_) => describe(entry.measured)
   }

@@ -79,7 +79,7 @@ pub view Caverns(network: Network) {
   live shapes =
     network.passages.map(it => tube(it)) + @chambers.map(it => hollow(it, network.pools.has(it)))
 
-  <g class="caverns">
+  <g class="caverns" clip-path="url(#inside-hill)">
     for i, shape in @shapes key i { <path class="wall" d={shape}/> }
     for i, shape in @shapes key i { <path class="darkness" d={shape}/> }
     for passage in network.passages key passage {

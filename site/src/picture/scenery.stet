@@ -4,10 +4,10 @@ import ./layout { Point, curve, height, point, width }
 
 // The hill's outline runs just outside the grid's surface.
 const skyline = curve([
-  point(-10.0, 652.0), point(42.0, 606.0), point(82.0, 514.0), point(128.0, 394.0),
+  point(-10.0, 652.0), point(42.0, 606.0), point(82.0, 514.0), point(122.0, 392.0),
   point(188.0, 274.0), point(252.0, 206.0), point(320.0, 156.0), point(400.0, 147.0),
   point(470.0, 150.0), point(545.0, 146.0), point(622.0, 156.0), point(690.0, 210.0),
-  point(750.0, 266.0), point(810.0, 330.0), point(868.0, 450.0), point(918.0, 570.0),
+  point(750.0, 266.0), point(814.0, 330.0), point(878.0, 446.0), point(926.0, 566.0),
   point(960.0, 626.0), point(1010.0, 652.0),
 ])
 
@@ -91,7 +91,7 @@ pub view Hillside(is_cut_away: Bool) {
     <path class="fold" d="M 0 600 C 200 560 330 600 520 596 S 820 580 1000 616 V 680 H 0 Z"/>
     <path
       class="wall"
-      d="M 30 596 C 200 570 330 566 410 520 S 620 462 720 482 M 520 484 C 540 530 530 590 556 650"
+      d="M 30 596 C 200 570 330 566 410 520 S 560 480 640 502 M 520 486 C 540 530 530 590 556 650"
     />
     for i, band in scars key i {
       <path class="scar-shadow" d={band.foot}/>

@@ -77,4 +77,6 @@ pub fn Sheet.accounted_for(self) -> Int { @entries.sum(it => it.measured.sum()) 
 
 pub fn Sheet.is_complete(self) -> Bool { @entries.all(it => it.verdict != :unchecked) }
 
+pub fn Sheet.fits(self) -> Bool { @entries.all(it => it.verdict == :agrees) }
+
 pub fn Sheet.is_untried(self) -> Bool { @entries.all(it => it.reading == :unknown) }
