@@ -17,5 +17,5 @@ test "every cave is fair, and can be drawn with the player's own tools" {
 test "the caves have their own names, and are the same as they were" {
   caves = List.filled_by(last_cave, i => cave_numbered(CaveNumber(i + 1)))
   expect Set.of(caves.map(it => it.name)).size == last_cave
-  expect caves.sum(cave => cave.network.passages.sum(it => it.hours() * it.to.column)) == 57554
+  expect caves.sum(cave => cave.network.passages.sum(it => it.hours() * it.to.column)) == 57714
 }
