@@ -69,7 +69,10 @@ fn propose_network(edit rng: Rng, hill: Hill) -> Network {
   chambers = scatter(edit rng, hill)
   stops = chambers + hill.springs.map(it => it.spot)
   var network = Network {}
-  for sinkhole in hill.sinkholes { lead_down(edit rng, edit network, sinkhole.spot, chambers, 1) }
+  for sinkhole in hill.sinkholes {
+    lead_down(edit rng, edit network, sinkhole.spot, chambers, 1)
+  }
+
   for chamber in chambers {
     if not network.has_chamber(chamber) { continue }
     lead_down(edit rng, edit network, chamber, stops, if rng.chance(0.55) { 2 } else { 1 })
