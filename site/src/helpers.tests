@@ -51,3 +51,13 @@ pub fn map_the_meeting(tab: BrowserTab) {
   tab.click("Pool")
   press_spots(tab, [(6, 5)])
 }
+
+pub fn number(tab: BrowserTab, selector: Str, attribute: Str) -> F64 {
+  tab.attribute(css(selector), attribute)?.to_float() else panic("{attribute} isn't a number")
+}
+
+// The hour on which a chart's bar is centered. The axis starts at 22, with 11.6 to an hour.
+pub fn bar_hour(tab: BrowserTab, selector: Str) -> Int {
+  middle = number(tab, selector, "x") + number(tab, selector, "width") / 2.0
+  ((middle - 22.0) / 11.6).round().to_int_clamped(-1, 99)
+}

@@ -1,5 +1,5 @@
 import test_tabs { BrowserTab, css, open_tab }
-import ./helpers { press_spots, run_trial }
+import ./helpers { bar_hour, press_spots, run_trial }
 
 with test_tabs
 
@@ -30,7 +30,7 @@ test "a route is drawn press by press, and the notebook compares its pulses" {
   expect hours(tab) == ["5 h", "12 h"]
   expect tab.texts(css(".verdict")) == ["≠ differs", "✓ fits"]
   expect tab.texts(css(".prediction")) == ["Your map gives 1,600 at 17 h"]
-  expect tab.attribute(css(".predicted"), "data-hour") == "17"
+  expect bar_hour(tab, ".predicted") == 17
 }
 
 test "the notebook follows a chamber while it's being dragged" {
@@ -53,6 +53,7 @@ test "a drag draws one passage, unless it's let go in the sky" {
   begin_drag(tab, (8, 0), (6, 3))
   tab.pointer_up()
   expect hours(tab) == ["5 h"] and tab.count(css(".dead-end")) == 1
+  expect tab.count(css(".anchor")) == 0
   begin_drag(tab, (6, 3), (0, 0))
   tab.pointer_up()
   point_at_spot(tab, 3, 8)
@@ -68,7 +69,7 @@ test "a drag that's broken off by Escape draws nothing" {
   expect hours(tab) == [] and tab.is_disabled("Undo")
 }
 
-test "a finger draws a passage, but a pinch doesn't" {
+test "a finger draws a passage, but a pinch or a touch that's taken away doesn't" {
   tab = open_map()
   board = css(".board")
   tab.finger_down(board, 558.0, 172.0)
@@ -76,6 +77,10 @@ test "a finger draws a passage, but a pinch doesn't" {
   tab.finger_up(finger: 2)
   tab.finger_up()
   expect hours(tab) == []
+  tab.finger_down(board, 558.0, 172.0)
+  tab.finger_move(board, 500.0, 404.0)
+  tab.cancel_touch()
+  expect hours(tab) == [] and tab.count(css(".anchor")) == 0
   tab.finger_down(board, 558.0, 172.0)
   tab.finger_move(board, 268.0, 636.0)
   tab.finger_up()

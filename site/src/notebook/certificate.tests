@@ -81,3 +81,13 @@ test "a hint is asked about once, pencils in the real cave and costs its star" {
   tab.click("Test my map")
   expect tab.texts(css(".won")) == ["★At most 1 trial", "★At most 2 chambers"]
 }
+
+test "the real cave is hidden again if another tab starts it over" {
+  (first, second) = (open_tab("/"), open_tab("/"))
+  first.click("Map")
+  press_spots(first, [(8, 0), (3, 8)])
+  for step in ["Test my map", "The real cave"] { first.click(step) }
+  expect first.count(css(".water")) == 3
+  for step in ["Start this cave over", "Start over"] { second.click(step) }
+  expect first.count(css(".water")) == 0
+}

@@ -32,11 +32,8 @@ pub view Chart(measured: [Int], predicted: [Int], cursor: Int?) {
     }
     for hour, units in predicted key hour {
       if units == 0 or hour > trial_hours { continue }
-      <path
-        class="predicted"
-        data-hour={hour}
-        d="M {x_of(hour) - 4.8} {floor} v {-height_of(units) - 1.0} h 9.6 V {floor}"
-      />
+      top = floor - height_of(units) - 1.0
+      <rect class="predicted" x={x_of(hour) - 4.8} y={top} width="9.6" height={floor - top}/>
     }
     if predicted.size > trial_hours + 1 and predicted[trial_hours + 1..].sum() > 0 {
       <text class="later" x="402" y="24">"more later →"</text>

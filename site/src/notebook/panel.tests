@@ -1,5 +1,5 @@
 import test_tabs { css, open_tab, wait }
-import ../helpers { run_trial }
+import ../helpers { bar_hour, number, open_cave, press_spots, run_trial }
 
 with test_tabs
 
@@ -12,9 +12,8 @@ test "the notebook shows a pulse at its hour, and rules out the other spring" {
   expect tab.is_visible("Cave 1 · 1 trial")
 
   // The bar is centered on hour 13, and reaches the line marked "all".
-  bar = css(".dye-green .measured")
-  expect (tab.attribute(bar, "x")?.to_float() else 0.0).is_near(22.0 + 13.0 * 11.6 - 3.5, 0.01)
-  expect tab.attribute(bar, "y") == "12" and tab.texts(css(".peak")) == ["1600"]
+  expect bar_hour(tab, ".dye-green .measured") == 13 and number(tab, ".measured", "y") == 12.0
+  expect tab.texts(css(".peak")) == ["1600"]
 }
 
 test "watching the wrong spring finds nothing, and gives nothing away" {
@@ -32,4 +31,25 @@ test "the notebook doesn't run ahead of the trial's clock" {
   expect tab.texts(css(".finding")) == ["nothing so far", "not watched yet"]
   wait(1s)
   expect tab.texts(css(".finding")) == ["1,600 at 13 h", "not watched yet"]
+}
+
+test "half a dose is drawn at its own line, and a quarter is half as tall as a whole" {
+  tab = open_tab("/")
+  open_cave(tab, "The Long Way Round")
+  run_trial(tab, ["Fox Hole"], ["Otter Rise"])
+  expect number(tab, ".measured", "height").is_near(54.0 * (0.5).sqrt(), 0.01)
+
+  // A quarter of the dose goes to Otter Rise, and the rest into dead ends.
+  tab.click("Map")
+  press_spots(tab, [(6, 0), (8, 2), (11, 8), (6, 0), (4, 2), (4, 2), (8, 2), (6, 4), (6, 4)])
+  expect bar_hour(tab, ".predicted") == 13 and number(tab, ".predicted", "height") == 27.0 + 1.0
+}
+
+test "the charts mark the hour that the cutaway is showing" {
+  tab = open_tab("/")
+  run_trial(tab, ["Crow Pot"], ["Lady Well"])
+  expect tab.count(css(".cursor")) == 0
+  tab.click("Cutaway")
+  tab.type("Hour", "5")
+  expect tab.attribute(css(".cursor"), "d") == "M 80 4 V 66"
 }
