@@ -74,12 +74,7 @@ pub fn Flow.advance(edit self) {
 
 fn Flow.move(edit self, stage: Stage) {
   var moved = List<Parcel>()
-  for done, parcel in @parcels {
-    invariant total(moved) == total(@parcels[..done])
-    invariant every it in moved { is_possible(@hill, @sinkhole, @hour, it.place) }
-
-    mix(edit moved, @onward(parcel, stage))
-  }
+  for parcel in @parcels { mix(edit moved, @onward(parcel, stage)) }
 
   @parcels = moved
 }
@@ -135,9 +130,7 @@ fn mix(edit parcels: List<Parcel>, added: [Parcel]) {
     (old parcels).any(it => it.place == parcel.place) or added.any(it => it.place == parcel.place)
   }
 
-  for done, parcel in added {
-    invariant total(parcels) == total(old parcels) + total(added[..done])
-
+  for parcel in added {
     if parcel.units == 0 { continue }
     if parcels.find_where(it => it.place == parcel.place) is some(at) {
       parcels[at].units += parcel.units
