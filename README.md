@@ -39,9 +39,9 @@ The brief left these open.
 These hold for every network, and not just the caves that come with the game.
 
 - **No dye is lost or made.** In every hour, each whole unit of a dose is underground or has left by
-  a spring, and dye that has left stays out. The cutaway's three figures always add up.
-- **Water never flows uphill.** No passage can exist that doesn't descend, and no step moves dye to
-  a higher spot.
+  a spring. The three figures that are worked out for the cutaway always add up.
+- **Water never flows uphill.** No passage can exist that doesn't descend, no step sends a parcel
+  of dye to a higher spot, and none is ever above its sinkhole.
 - **A map is accepted exactly when its pulses match** the real cave's, for every sinkhole, spring
   and hour, watched or not. Testing a wrong map changes nothing, and testing never takes a star away.
 - **The notebook never rules out a spring that dye really reaches.**

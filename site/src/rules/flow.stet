@@ -28,6 +28,10 @@ pub data Parcel { place: Place, units: Size }
 
 spec fn total(parcels: [Parcel]) -> Int { parcels.sum(it => Int(it.units)) }
 
+spec fn total_at(parcels: [Parcel], place: Place) -> Int {
+  parcels.sum(it => if it.place == place { Int(it.units) } else { 0 })
+}
+
 // Dye is never higher than where it was poured. It only gets out by a spring, in an hour that has
 // already come.
 spec fn is_possible(hill: Hill, sinkhole: Spot, now: Int, place: Place) -> Bool {
@@ -126,6 +130,10 @@ fn Flow.leave(self, spot: Spot, units: Size) -> List<Parcel> {
 // Adds dye, so that each place still has at most one parcel.
 fn mix(edit parcels: List<Parcel>, added: [Parcel]) {
   claim total(parcels) == total(old parcels) + total(added)
+  claim every place: Place {
+    total_at(parcels, place) == total_at(old parcels, place) + total_at(added, place)
+  }
+
   claim every parcel in parcels {
     (old parcels).any(it => it.place == parcel.place) or added.any(it => it.place == parcel.place)
   }
