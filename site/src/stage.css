@@ -33,13 +33,14 @@ svg { display: block; width: 100% }
 .beckoning { box-shadow: 0 0 0 2px #ffffffd9 }
 
 @media (prefers-reduced-motion: no-preference) {
-  .beckoning { animation: beckon 1.8s ease-out infinite }
+  .beckoning::after { content: ""; position: absolute; inset: 0; border: 3px solid #fff; border-radius: 50%; animation: beckon 1.8s ease-out infinite }
 }
 
-@keyframes beckon {
-  from { box-shadow: 0 0 0 2px #ffffffd9, 0 0 0 0 #ffffff99 }
-  to { box-shadow: 0 0 0 2px #ffffffd9, 0 0 0 1.1rem #ffffff00 }
-}
+@keyframes beckon { to { transform: scale(1.55); opacity: 0 } }
+
+/* Moving water redraws the hill in every frame, so it rests while the player is thinking. */
+.stage { --water: paused }
+.flowing { --water: running }
 
 /* On an upright phone, the hill stays in view while the notebook scrolls under it. */
 @media (width < 36rem) and (height > 40rem) {

@@ -17,8 +17,13 @@ const skies: List<Literal> = ["dusk", "dawn", "noon"]
 
 pub view Stage() {
   live hill = game.cave.hill
+  live is_flowing = tracing.is_running or (navigation.mode == :cutaway and playback.is_playing)
 
-  <div class="stage {skies[game.number % skies.size]}" class.night={navigation.mode == :cutaway}>
+  <div
+    class="stage {skies[game.number % skies.size]}"
+    class.night={navigation.mode == :cutaway}
+    class.flowing={@is_flowing}
+  >
     <svg viewBox="0 0 {width} {height}" role="img" aria-label="The hill">
       <Backdrop/>
       for sinkhole in @hill.sinkholes { <Beck sinkhole={sinkhole.spot}/> }

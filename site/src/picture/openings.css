@@ -6,7 +6,7 @@ path { stroke-linecap: round; stroke-linejoin: round }
 .glints { fill: none; stroke: #fff; stroke-width: 2.5; stroke-dasharray: 5 15; opacity: 0.75 }
 
 @media (prefers-reduced-motion: no-preference) {
-  .glints { animation: run 0.9s linear infinite }
+  .glints { animation: run 0.9s linear infinite; animation-play-state: var(--water) }
 }
 
 @keyframes run { to { stroke-dashoffset: -20 } }

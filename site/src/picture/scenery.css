@@ -32,7 +32,7 @@ stop, .sun, .far-hills { transition: stop-color 0.9s, fill 0.9s }
 .ripples { stroke: #9fd0e0; stroke-width: 2; stroke-linecap: round; stroke-dasharray: 40 130 16 74; opacity: 0.25 }
 
 @media (prefers-reduced-motion: no-preference) {
-  .ripples { animation: drift 22s linear infinite }
+  .ripples { animation: drift 22s linear infinite; animation-play-state: var(--water) }
 }
 
 @keyframes drift { to { stroke-dashoffset: -260 } }
