@@ -1,5 +1,7 @@
-import ./grid { spot }
+import ./atlas { CaveNumber, cave_numbered, last_cave }
+import ./grid { Column, Row, spot }
 import ./hill { Opening }
+import ./model { model_hours, modeled_pulses, scribble, small_hill }
 
 const sinkhole = spot(7, 0)
 const west = spot(4, 8)
@@ -59,6 +61,51 @@ test "dye that rejoins is mixed before it's divided again" {
   thirds = [(sinkhole, a), (sinkhole, b), (sinkhole, c), (a, join), (b, join), (c, join)]
   flow = traced(thirds + [(join, west), (join, east)])
   expect arrivals(flow, west) == [(11, 800)] and arrivals(flow, east) == [(11, 800)]
+}
+
+test "a fork of any width feeds all of its ways, and odd units go to those drawn first" {
+  // The routes are drawn out of order, and each takes two hours longer than the one to its west.
+  chambers = [12, 7, 13, 9, 8, 11, 10].map(column => spot(Column(column), 6))
+  flow = traced(chambers.map(it => (sinkhole, it)) + chambers.map(it => (it, west)))
+  expect arrivals(flow, west)
+    == [(11, 229), (13, 228), (15, 229), (17, 228), (19, 228), (21, 229), (23, 229)]
+}
+
+test "a pool's odd units pass straight through, and are then shared like any others" {
+  // The pool gets 533 units, and lets go 190, 106, 79, 53, 53, 26 and 26.
+  pool = spot(7, 3)
+  thirds = [(sinkhole, spot(9, 1)), (sinkhole, pool), (sinkhole, spot(5, 1))]
+  flow = traced(thirds + [(pool, east), (pool, west)], pools: [pool])
+  expect flow.pulses(east)[11..] == [95, 53, 40, 27, 27, 13, 13]
+  expect flow.pulses(west)[11..] == [95, 53, 39, 26, 26, 13, 13]
+}
+
+fn expect_modeled(hill: Hill, network: Network) {
+  for start in hill.sinkholes {
+    flow = trace(hill, network, start.spot)
+    for spring in hill.springs {
+      pulses = flow.pulses(spring.spot)
+      expect pulses + List.filled(model_hours - pulses.size, 0)
+        == modeled_pulses(hill, network, start.spot, spring.spot)
+    }
+  }
+}
+
+test "a drawn map's pulses are the whole-unit model's, to the last unit" (seed: Int) {
+  expect_modeled(small_hill, scribble(seed))
+}
+
+test "every cave's pulses are the whole-unit model's" {
+  cave = cave_numbered(CaveNumber(each(1..=last_cave)))
+  expect_modeled(cave.hill, cave.network)
+}
+
+test "the slowest route zigzags through a pool on every row" {
+  pools = List.filled_by(7, i => spot(if i % 2 == 0 { 0 } else { 14 }, Row(i + 1)))
+  route = [sinkhole] + pools + [east]
+  flow = traced(List.filled_by(8, i => (route[i], route[i + 1])), pools: pools)
+  expect arrivals(flow, east)[0].0 == 109 and flow.surfaced() == 1600
+  expect_modeled(test_hill, flow.network)
 }
 
 // These few spots make generated passages meet often.
