@@ -14,6 +14,8 @@ pub data Cave { name: Text, rumor: Text, hill: Hill, network: Network }
 
 // A map is judged by its pulses alone, in every hour and whether or not they've been watched.
 pub fn Cave.accepts(self, map: Network) -> Bool {
+  claim terminates
+  claim never panics
   claim result == every sinkhole in @hill.sinkholes {
     every spring in @hill.springs {
       every hour: Int {

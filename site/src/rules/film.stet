@@ -1,5 +1,5 @@
 // Every hour of some doses' journeys, for playing back in the cutaway.
-import ./flow { Flow, dose }
+import ./flow { Flow, dose, longest_journey }
 import ./grid { Passage, Spot }
 import ./hill { Hill }
 import ./network { Network }
@@ -12,9 +12,15 @@ pub type Film { frames: List<List<Flow>> } where not frames.is_empty()
 
 // The doses are all poured at once, one into each of these sinkholes.
 pub fn Film.new(hill: Hill, network: Network, sinkholes: [Spot]) -> Film {
+  claim terminates
+  claim never panics
+
   var flows = sinkholes.map(it => Flow(hill, network, it))
   var frames: List<List<Flow>> = [flows]
   while not flows.all(it => it.is_settled()) {
+    invariant every flow in flows { flow.hour == frames.size - 1 }
+    decreases longest_journey + 1 - frames.size
+
     for edit flow in flows { flow.advance() }
     frames.push(flows)
   }

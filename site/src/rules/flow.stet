@@ -1,5 +1,5 @@
 // One dose of dye on its way through a network, an hour at a time.
-import ./grid { Passage, Spot }
+import ./grid { Passage, Spot, last_row }
 import ./hill { Hill }
 import ./network { Network }
 import ./sharing
@@ -7,6 +7,13 @@ import ./sharing
 // This divides exactly by every fork and pool on any route of a real cave, so the pulses that a
 // player has to match never depend on rounding.
 pub const dose = 1600
+
+// Dye is at most this long in going down a row: 15 hours in a passage that crosses the whole hill,
+// and 6 in a pool.
+const slowest_row = 21
+
+// By this hour all of a dose has stopped moving, whatever the network.
+pub const longest_journey = slowest_row * last_row
 
 // Where some dye is. It's only `entering` a spot for an instant, and `trapped` at a dead end.
 pub type Place =
@@ -39,61 +46,117 @@ spec fn is_possible(hill: Hill, sinkhole: Spot, now: Int, place: Place) -> Bool 
     and (if place is :out(spring, hour) { hill.is_spring(spring) and 0 <= hour <= now })
 }
 
+// Before this stage of this hour, no dye is overdue, and none is slower than the slowest route.
+spec fn is_on_time(place: Place, hour: Int, stage: Stage) -> Bool {
+  latest = slowest_row * place.spot().row
+  match place {
+    :running(_, arrives) =>
+      (hour < arrives or (hour == arrives and stage == :arrive)) and arrives <= latest - 6
+    :entering(_) => stage == :gather and hour <= latest - 6
+    :waiting(_, leaves) => hour <= leaves <= latest
+    :trapped(_) | :out(_, _) => true
+  }
+}
+
+spec fn is_on_time_after(place: Place, hour: Int, stage: Stage) -> Bool {
+  match stage {
+    :arrive => is_on_time(place, hour, :gather)
+    :gather => is_on_time(place, hour, :leave)
+    :leave => is_on_time(place, hour + 1, :arrive)
+  }
+}
+
 pub type Flow {
   pub readonly hill: Hill,
-  network: Network,
+  pub readonly network: Network,
   pub readonly sinkhole: Spot,
   pub readonly hour: Size,
   pub readonly parcels: List<Parcel>,
 }
-  claim total(@parcels) == dose
+  claim total(@parcels) == dose and @hour <= longest_journey
   claim every parcel in @parcels { is_possible(@hill, @sinkhole, @hour, parcel.place) }
+  claim every parcel in @parcels { is_on_time_after(parcel.place, @hour, :leave) }
 
 // The moment after a dose is poured.
 pub fn Flow.new(hill: Hill, network: Network, sinkhole: Spot) -> Flow {
   poured = Parcel { place: :waiting(sinkhole, 0), units: dose }
-  var flow = Flow { hill, network, sinkhole, hour: 0, parcels: [poured] }
-  flow.move(:leave)
-  flow
+  parcels = Step { hill, network, hour: 0, stage: :leave }.move([poured])
+  Flow { hill, network, sinkhole, hour: 0, parcels }
 }
 
 // Follows a dose until all of it is out or trapped.
 pub fn trace(hill: Hill, network: Network, sinkhole: Spot) -> Flow {
+  claim terminates
+  claim never panics
   claim result.is_settled()
+  claim result.hill == hill and result.network == network and result.sinkhole == sinkhole
 
   var flow = Flow(hill, network, sinkhole)
-  while not flow.is_settled() { flow.advance() }
+  while not flow.is_settled() {
+    decreases longest_journey - flow.hour
+
+    flow.advance()
+  }
+
   flow
+}
+
+pub fn Flow.advance(edit self) {
+  proved require @hour < longest_journey
+
+  hour = @hour + 1
+  arrived = Step { hill: @hill, network: @network, hour, stage: :arrive }.move(@parcels)
+  gathered = Step { hill: @hill, network: @network, hour, stage: :gather }.move(arrived)
+  @parcels = Step { hill: @hill, network: @network, hour, stage: :leave }.move(gathered)
+  @hour = hour
 }
 
 // An hour has three stages, so that dye which meets at a spot is mixed before it's divided again.
 type Stage = arrive | gather | leave
 
-pub fn Flow.advance(edit self) {
-  @hour += 1
-  @move(:arrive)
-  @move(:gather)
-  @move(:leave)
-}
+data Step { hill: read Hill, network: read Network, hour: Size, stage: Stage }
 
-fn Flow.move(edit self, stage: Stage) {
+fn Step.move(self, parcels: [Parcel]) -> List<Parcel> {
+  proved require total(parcels) == dose
+  claim terminates
+  claim never panics
+  claim total(result) == dose
+  claim every sinkhole: Spot {
+    if every parcel in parcels { is_possible(@hill, sinkhole, @hour, parcel.place) } {
+      every parcel in result { is_possible(@hill, sinkhole, @hour, parcel.place) }
+    }
+  }
+
+  claim if every parcel in parcels { is_on_time(parcel.place, @hour, @stage) } {
+    every parcel in result { is_on_time_after(parcel.place, @hour, @stage) }
+  }
+
   var moved = List<Parcel>()
-  for parcel in @parcels { mix(edit moved, @onward(parcel, stage)) }
+  for parcel in parcels { mix(edit moved, @onward(parcel)) }
 
-  @parcels = moved
+  moved
 }
 
 // What becomes of a parcel in this stage of the hour.
-fn Flow.onward(self, parcel: Parcel, stage: Stage) -> List<Parcel> {
+fn Step.onward(self, parcel: Parcel) -> List<Parcel> {
+  proved require parcel.units <= dose
+  claim terminates
+  claim never panics
   claim total(result) == parcel.units
   claim every share in result { share.place.spot().row >= parcel.place.spot().row }
   claim if parcel.place is :out(_, _) { result == [parcel] }
-  claim if is_possible(@hill, @sinkhole, @hour, parcel.place) {
-    every share in result { is_possible(@hill, @sinkhole, @hour, share.place) }
+  claim every sinkhole: Spot {
+    if is_possible(@hill, sinkhole, @hour, parcel.place) {
+      every share in result { is_possible(@hill, sinkhole, @hour, share.place) }
+    }
+  }
+
+  claim if is_on_time(parcel.place, @hour, @stage) {
+    every share in result { is_on_time_after(share.place, @hour, @stage) }
   }
 
   units = parcel.units
-  match (stage, parcel.place) {
+  match (@stage, parcel.place) {
     (:arrive, :running(passage, arrives)) if arrives <= @hour => {
       [Parcel { place: :entering(passage.to), units }]
     }
@@ -103,7 +166,7 @@ fn Flow.onward(self, parcel: Parcel, stage: Stage) -> List<Parcel> {
   }
 }
 
-fn Flow.gather(self, spot: Spot, units: Size) -> List<Parcel> {
+fn Step.gather(self, spot: Spot, units: Size) -> List<Parcel> {
   if @hill.is_spring(spot) { return [Parcel { place: :out(spot, @hour), units }] }
   if not @network.pools.has(spot) { return [Parcel { place: :waiting(spot, @hour), units }] }
 
@@ -115,7 +178,7 @@ fn Flow.gather(self, spot: Spot, units: Size) -> List<Parcel> {
   held
 }
 
-fn Flow.leave(self, spot: Spot, units: Size) -> List<Parcel> {
+fn Step.leave(self, spot: Spot, units: Size) -> List<Parcel> {
   ways = @network.ways_out(spot)
   if ways.is_empty() { return [Parcel { place: :trapped(spot), units }] }
 
@@ -129,6 +192,8 @@ fn Flow.leave(self, spot: Spot, units: Size) -> List<Parcel> {
 
 // Adds dye, so that each place still has at most one parcel.
 fn mix(edit parcels: List<Parcel>, added: [Parcel]) {
+  proved require total(parcels) + total(added) <= dose
+  claim never panics
   claim total(parcels) == total(old parcels) + total(added)
   claim every place: Place {
     total_at(parcels, place) == total_at(old parcels, place) + total_at(added, place)
