@@ -3,6 +3,7 @@ import ./grid { Passage, Spot, last_row }
 import ./hill { Hill }
 import ./network { Network }
 import ./sharing
+import ./water { Dosing, shared_to, squares }
 
 // This divides exactly by every fork and pool on any route of a real cave, so the pulses that a
 // player has to match never depend on rounding.
@@ -39,11 +40,18 @@ spec fn total_at(parcels: [Parcel], place: Place) -> Int {
   parcels.sum(it => if it.place == place { Int(it.units) } else { 0 })
 }
 
+// All of the dye in one place is in one parcel.
+spec fn is_mixed(parcels: [Parcel]) -> Bool {
+  every later in 0..parcels.size {
+    every earlier in 0..later { parcels[earlier].place != parcels[later].place }
+  }
+}
+
 // Dye is never higher than where it was poured. It only gets out by a spring, in an hour that has
 // already come.
-spec fn is_possible(hill: Hill, sinkhole: Spot, now: Int, place: Place) -> Bool {
-  place.spot().row >= sinkhole.row
-    and (if place is :out(spring, hour) { hill.is_spring(spring) and 0 <= hour <= now })
+spec fn is_possible(dosing: Dosing, now: Int, place: Place) -> Bool {
+  place.spot().row >= dosing.sinkhole.row
+    and (if place is :out(spring, hour) { dosing.hill.is_spring(spring) and 0 <= hour <= now })
 }
 
 // Before this stage of this hour, no dye is overdue, and none is slower than the slowest route.
@@ -67,21 +75,20 @@ spec fn is_on_time_after(place: Place, hour: Int, stage: Stage) -> Bool {
 }
 
 pub type Flow {
-  pub readonly hill: Hill,
-  pub readonly network: Network,
-  pub readonly sinkhole: Spot,
+  pub readonly dosing: Dosing,
   pub readonly hour: Size,
   pub readonly parcels: List<Parcel>,
 }
   claim total(@parcels) == dose and @hour <= longest_journey
-  claim every parcel in @parcels { is_possible(@hill, @sinkhole, @hour, parcel.place) }
+  claim every parcel in @parcels { is_possible(@dosing, @hour, parcel.place) }
   claim every parcel in @parcels { is_on_time_after(parcel.place, @hour, :leave) }
 
 // The moment after a dose is poured.
 pub fn Flow.new(hill: Hill, network: Network, sinkhole: Spot) -> Flow {
+  dosing = Dosing { hill, network, sinkhole }
   poured = Parcel { place: :waiting(sinkhole, 0), units: dose }
-  parcels = Step { hill, network, hour: 0, stage: :leave }.move([poured])
-  Flow { hill, network, sinkhole, hour: 0, parcels }
+  parcels = Step { dosing, hour: 0, stage: :leave }.move([poured])
+  Flow { dosing, hour: 0, parcels }
 }
 
 // Follows a dose until all of it is out or trapped.
@@ -89,7 +96,7 @@ pub fn trace(hill: Hill, network: Network, sinkhole: Spot) -> Flow {
   claim terminates
   claim never panics
   claim result.is_settled()
-  claim result.hill == hill and result.network == network and result.sinkhole == sinkhole
+  claim result.dosing == Dosing { hill, network, sinkhole }
 
   var flow = Flow(hill, network, sinkhole)
   while not flow.is_settled() {
@@ -105,26 +112,24 @@ pub fn Flow.advance(edit self) {
   proved require @hour < longest_journey
 
   hour = @hour + 1
-  arrived = Step { hill: @hill, network: @network, hour, stage: :arrive }.move(@parcels)
-  gathered = Step { hill: @hill, network: @network, hour, stage: :gather }.move(arrived)
-  @parcels = Step { hill: @hill, network: @network, hour, stage: :leave }.move(gathered)
+  arrived = Step { dosing: @dosing, hour, stage: :arrive }.move(@parcels)
+  gathered = Step { dosing: @dosing, hour, stage: :gather }.move(arrived)
+  @parcels = Step { dosing: @dosing, hour, stage: :leave }.move(gathered)
   @hour = hour
 }
 
 // An hour has three stages, so that dye which meets at a spot is mixed before it's divided again.
 type Stage = arrive | gather | leave
 
-data Step { hill: read Hill, network: read Network, hour: Size, stage: Stage }
+data Step { dosing: read Dosing, hour: Size, stage: Stage }
 
 fn Step.move(self, parcels: [Parcel]) -> List<Parcel> {
   proved require total(parcels) == dose
   claim terminates
   claim never panics
-  claim total(result) == dose
-  claim every sinkhole: Spot {
-    if every parcel in parcels { is_possible(@hill, sinkhole, @hour, parcel.place) } {
-      every parcel in result { is_possible(@hill, sinkhole, @hour, parcel.place) }
-    }
+  claim total(result) == dose and is_mixed(result)
+  claim if every parcel in parcels { is_possible(@dosing, @hour, parcel.place) } {
+    every parcel in result { is_possible(@dosing, @hour, parcel.place) }
   }
 
   claim if every parcel in parcels { is_on_time(parcel.place, @hour, @stage) } {
@@ -145,10 +150,8 @@ fn Step.onward(self, parcel: Parcel) -> List<Parcel> {
   claim total(result) == parcel.units
   claim every share in result { share.place.spot().row >= parcel.place.spot().row }
   claim if parcel.place is :out(_, _) { result == [parcel] }
-  claim every sinkhole: Spot {
-    if is_possible(@hill, sinkhole, @hour, parcel.place) {
-      every share in result { is_possible(@hill, sinkhole, @hour, share.place) }
-    }
+  claim if is_possible(@dosing, @hour, parcel.place) {
+    every share in result { is_possible(@dosing, @hour, share.place) }
   }
 
   claim if is_on_time(parcel.place, @hour, @stage) {
@@ -166,9 +169,20 @@ fn Step.onward(self, parcel: Parcel) -> List<Parcel> {
   }
 }
 
+// Of the units that have entered a spot, those that go to this place.
+spec fn Step.gathered_to(self, place: Place, spot: Spot, units: Int) -> Int {
+  match place {
+    :out(spring, hour) if spring == spot and hour == @hour and @dosing.has_spring(spot) => units
+    :waiting(at, leaves) if at == spot => @dosing.let_go(spot, units, leaves - @hour)
+    else => 0
+  }
+}
+
 fn Step.gather(self, spot: Spot, units: Size) -> List<Parcel> {
-  if @hill.is_spring(spot) { return [Parcel { place: :out(spot, @hour), units }] }
-  if not @network.pools.has(spot) { return [Parcel { place: :waiting(spot, @hour), units }] }
+  claim every place: Place { total_at(result, place) == @gathered_to(place, spot, units) }
+
+  if @dosing.hill.is_spring(spot) { return [Parcel { place: :out(spot, @hour), units }] }
+  if not @dosing.network.pools.has(spot) { return [Parcel { place: :waiting(spot, @hour), units }] }
 
   var held = List<Parcel>()
   for delay, share in sharing.pool_shares(units) {
@@ -178,8 +192,22 @@ fn Step.gather(self, spot: Spot, units: Size) -> List<Parcel> {
   held
 }
 
+// Of the units that are leaving a spot, those that go to this place.
+spec fn Step.sent_to(self, place: Place, spot: Spot, units: Int) -> Int {
+  ways = @dosing.network.passages.filter(it => it.from == spot)
+  match place {
+    :running(passage, arrives)
+      if passage.from == spot and arrives == @hour + squares(spot, passage.to) =>
+        shared_to(ways, passage.to, units)
+    :trapped(at) if at == spot and ways.is_empty() => units
+    else => 0
+  }
+}
+
 fn Step.leave(self, spot: Spot, units: Size) -> List<Parcel> {
-  ways = @network.ways_out(spot)
+  claim every place: Place { total_at(result, place) == @sent_to(place, spot, units) }
+
+  ways = @dosing.network.ways_out(spot)
   if ways.is_empty() { return [Parcel { place: :trapped(spot), units }] }
 
   var sent = List<Parcel>()
@@ -194,6 +222,7 @@ fn Step.leave(self, spot: Spot, units: Size) -> List<Parcel> {
 fn mix(edit parcels: List<Parcel>, added: [Parcel]) {
   proved require total(parcels) + total(added) <= dose
   claim never panics
+  claim if is_mixed(old parcels) { is_mixed(parcels) }
   claim total(parcels) == total(old parcels) + total(added)
   claim every place: Place {
     total_at(parcels, place) == total_at(old parcels, place) + total_at(added, place)

@@ -105,7 +105,7 @@ test "the slowest route zigzags through a pool on every row" {
   route = [sinkhole] + pools + [east]
   flow = traced(List.filled_by(8, i => (route[i], route[i + 1])), pools: pools)
   expect arrivals(flow, east)[0].0 == 109 and flow.surfaced() == 1600
-  expect_modeled(test_hill, flow.network)
+  expect_modeled(test_hill, flow.dosing.network)
 }
 
 // These few spots make generated passages meet often.

@@ -17,6 +17,8 @@ pub table Refusal | reason: Str {
 }
 
 pub fn Network.ways_out(self, place: Spot) -> List<Passage> {
+  claim every passage in @passages { result.has(passage) == (passage.from == place) }
+
   @passages.filter(passage => passage.from == place)
 }
 

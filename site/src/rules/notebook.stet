@@ -33,14 +33,14 @@ pub fn sheet(
   finished: [Trial],
   running: Running?,
 ) -> Sheet {
-  entries = real.hill.springs.map(spring => entry(spring, real, drawn, finished, running))
+  entries = real.dosing.hill.springs.map(spring => entry(spring, real, drawn, finished, running))
   Sheet { sinkhole, entries, is_mapped: drawn.hour > 0 }
 }
 
 fn entry(spring: Opening, real: Flow, drawn: Flow, finished: [Trial], running: Running?) -> Entry {
   var reading = reading_after(finished, real, spring.spot)
   var hours_seen = if reading is :logged(_) { trial_hours + 1 } else { 0 }
-  if running is some(now) and dye_seen(now.trial, real.sinkhole, spring.spot) is some(dye) {
+  if running is some(now) and dye_seen(now.trial, real.dosing.sinkhole, spring.spot) is some(dye) {
     reading = :logging(dye)
     hours_seen = now.hour + 1
   }
@@ -60,10 +60,11 @@ fn reading_after(trials: [Trial], real: Flow, spring: Spot) -> Reading {
     every hour: Int { real.caught(spring, hour) == 0 }
   }
 
-  dyes = trials.filter_map(trial => dye_seen(trial, real.sinkhole, spring))
+  dyes = trials.filter_map(trial => dye_seen(trial, real.dosing.sinkhole, spring))
   if dyes.last() is some(dye) { return :logged(dye) }
 
-  watched = trials.filter(it => it.dye_in(real.sinkhole) is not none).flat_map(it => it.watched)
+  watched =
+    trials.filter(it => it.dye_in(real.dosing.sinkhole) is not none).flat_map(it => it.watched)
   if real.surfaced_at(watched) == dose { :ruled_out } else { :unknown }
 }
 

@@ -1,0 +1,83 @@
+// How the water behaves, as formulas. None of them runs, or calls any of the game's code. The
+// simulation in flow.stet is proved to agree with them.
+import ./grid { Passage, Spot }
+import ./hill { Hill }
+import ./network { Network }
+
+// One dose, poured into a network at hour 0.
+pub data Dosing { hill: Hill, network: Network, sinkhole: Spot }
+
+// The units that come out of a spring in an hour.
+pub spec fn Dosing.pulse(self, spring: Spot, hour: Int) -> Int {
+  if @has_spring(spring) { @reaching(spring, hour) } else { 0 }
+}
+
+pub spec fn Dosing.has_spring(self, spot: Spot) -> Bool {
+  any spring in @hill.springs { spring.spot == spot }
+}
+
+// What reaches a spot is what set off toward it from all of the spots above.
+pub spec fn Dosing.reaching(self, to: Spot, hour: Int) -> Int {
+  decreases (to.row, 0)
+
+  if hour <= 0 { return 0 }
+  range_list(0, 135).sum(number => {
+    from = spot_numbered(number)
+    if from.row < to.row { @setting_off(from, to, hour - squares(from, to)) } else { 0 }
+  })
+}
+
+pub spec fn spot_numbered(number: Int) -> Spot {
+  Spot { column: number.floor_mod(15), row: (number / 15).floor_mod(9) }
+}
+
+// A passage takes an hour for each square down, and each square across.
+pub spec fn squares(from: Spot, to: Spot) -> Int {
+  to.row - from.row + max(to.column - from.column, from.column - to.column)
+}
+
+// All that leaves a spot in an hour is shared among its passages, in the order they were drawn.
+pub spec fn Dosing.setting_off(self, from: Spot, to: Spot, hour: Int) -> Int {
+  decreases (from.row, 2)
+
+  shared_to(@network.passages.filter(it => it.from == from), to, @leaving(from, hour))
+}
+
+pub spec fn shared_to(ways: [Passage], to: Spot, units: Int) -> Int {
+  range_list(0, ways.size)
+    .sum(way => if ways[way].to == to { fork_share(units, ways.size, way) } else { 0 })
+}
+
+// The shares are even, and the odd units go to the first ways.
+pub spec fn fork_share(units: Int, ways: Int, way: Int) -> Int {
+  require ways > 0
+
+  if way < units % ways { units / ways + 1 } else { units / ways }
+}
+
+// What leaves a spot is the dose itself, and whatever has reached it and is let go in this hour.
+pub spec fn Dosing.leaving(self, spot: Spot, hour: Int) -> Int {
+  decreases (spot.row, 1)
+
+  (if spot == @sinkhole and hour == 0 { 1600 } else { 0 })
+    + range_list(0, 7).sum(delay => @let_go(spot, @reaching(spot, hour - delay), delay))
+}
+
+// Of the units that reach a spot together, those that go on this many hours later.
+pub spec fn Dosing.let_go(self, spot: Spot, units: Int, delay: Int) -> Int {
+  if @has_spring(spot) { return 0 }
+  if @network.pools.has(spot) { return pool_share(units, delay) }
+  if delay == 0 { units } else { 0 }
+}
+
+// The tail is rounded down, and the rest passes straight through.
+pub spec fn pool_share(units: Int, delay: Int) -> Int {
+  match delay {
+    0 => units - units * 4 / 20 - units * 3 / 20 - 2 * (units * 2 / 20) - 2 * (units / 20)
+    1 => units * 4 / 20
+    2 => units * 3 / 20
+    3 | 4 => units * 2 / 20
+    5 | 6 => units / 20
+    else => 0
+  }
+}
