@@ -3,6 +3,7 @@ import ./flow { Flow, dose, trace }
 import ./grid { Spot }
 import ./hill { Hill }
 import ./network { Network }
+import ./water { Dosing }
 
 // How long the loggers run in one trial.
 pub const trial_hours = 32
@@ -25,6 +26,11 @@ pub fn Cave.accepts(self, map: Network) -> Bool {
     }
   }
 
+  // The same again, by the formulas and not by the simulation.
+  claim result == every sinkhole in @hill.sinkholes {
+    every spring in @hill.springs { @is_matched(map, sinkhole.spot, spring.spot) }
+  }
+
   @hill.sinkholes.all(sinkhole => {
     drawn = trace(@hill, map, sinkhole.spot)
     real = trace(@hill, @network, sinkhole.spot)
@@ -32,8 +38,28 @@ pub fn Cave.accepts(self, map: Network) -> Bool {
   })
 }
 
+pub spec fn Cave.dosing(self, sinkhole: Spot) -> Dosing {
+  Dosing { hill: @hill, network: @network, sinkhole }
+}
+
+// Whether a map has the real pulses from this sinkhole to this spring.
+pub spec fn Cave.is_matched(self, map: Network, sinkhole: Spot, spring: Spot) -> Bool {
+  drawn = Dosing { hill: @hill, network: map, sinkhole }
+  every hour: Int {
+    drawn.pulse(spring, hour) == @dosing(sinkhole).pulse(spring, hour)
+  }
+}
+
 pub fn have_same_pulses(a: Flow, b: Flow, spring: Spot) -> Bool {
   claim result == every hour: Int { a.caught(spring, hour) == b.caught(spring, hour) }
+  claim if a.is_settled() and b.is_settled() {
+    result == every hour: Int { a.dosing.pulse(spring, hour) == b.dosing.pulse(spring, hour) }
+  }
+
+  proof {
+    if a.is_settled() { flow.all_has_come_out(a, spring) }
+    if b.is_settled() { flow.all_has_come_out(b, spring) }
+  }
 
   every hour in 0..=max(a.hour, b.hour) { a.caught(spring, hour) == b.caught(spring, hour) }
 }

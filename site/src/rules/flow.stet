@@ -3,7 +3,9 @@ import ./grid { Passage, Spot, last_row }
 import ./hill { Hill }
 import ./network { Network }
 import ./sharing
-import ./water { Dosing, shared_to, squares }
+import ./water { Dosing, shared_to, spot_numbered, squares }
+
+part flow_proof
 
 // This divides exactly by every fork and pool on any route of a real cave, so the pulses that a
 // player has to match never depend on rounding.
@@ -82,9 +84,12 @@ pub type Flow {
   claim total(@parcels) == dose and @hour <= longest_journey
   claim every parcel in @parcels { is_possible(@dosing, @hour, parcel.place) }
   claim every parcel in @parcels { is_on_time_after(parcel.place, @hour, :leave) }
+  claim is_as_due(@parcels, @dosing, @hour + 1, :arrive)
 
 // The moment after a dose is poured.
 pub fn Flow.new(hill: Hill, network: Network, sinkhole: Spot) -> Flow {
+  claim result.hour == 0 and result.dosing == Dosing { hill, network, sinkhole }
+
   dosing = Dosing { hill, network, sinkhole }
   poured = Parcel { place: :waiting(sinkhole, 0), units: dose }
   parcels = Step { dosing, hour: 0, stage: :leave }.move([poured])
@@ -110,6 +115,7 @@ pub fn trace(hill: Hill, network: Network, sinkhole: Spot) -> Flow {
 
 pub fn Flow.advance(edit self) {
   proved require @hour < longest_journey
+  claim @hour == old @hour + 1 and @dosing == old @dosing
 
   hour = @hour + 1
   arrived = Step { dosing: @dosing, hour, stage: :arrive }.move(@parcels)
@@ -124,21 +130,24 @@ type Stage = arrive | gather | leave
 data Step { dosing: read Dosing, hour: Size, stage: Stage }
 
 fn Step.move(self, parcels: [Parcel]) -> List<Parcel> {
-  proved require total(parcels) == dose
+  proved require total(parcels) == dose and (@hour > 0 or @stage == :leave)
+  proved require is_mixed(parcels) or @stage == :arrive
+  proved require every parcel in parcels { is_on_time(parcel.place, @hour, @stage) }
+  proved require is_as_due(parcels, @dosing, @hour, @stage)
   claim terminates
   claim never panics
   claim total(result) == dose and is_mixed(result)
+  claim is_as_due(result, @dosing, @next_hour(), @next_stage())
   claim if every parcel in parcels { is_possible(@dosing, @hour, parcel.place) } {
     every parcel in result { is_possible(@dosing, @hour, parcel.place) }
   }
 
-  claim if every parcel in parcels { is_on_time(parcel.place, @hour, @stage) } {
-    every parcel in result { is_on_time_after(parcel.place, @hour, @stage) }
-  }
+  claim every parcel in result { is_on_time_after(parcel.place, @hour, @stage) }
 
   var moved = List<Parcel>()
   for parcel in parcels { mix(edit moved, @onward(parcel)) }
 
+  proof step_keeps_to(self, parcels, moved)
   moved
 }
 
@@ -148,6 +157,10 @@ fn Step.onward(self, parcel: Parcel) -> List<Parcel> {
   claim terminates
   claim never panics
   claim total(result) == parcel.units
+  claim every place: Place {
+    total_at(result, place) == @passed_to(place, parcel.place, parcel.units)
+  }
+
   claim every share in result { share.place.spot().row >= parcel.place.spot().row }
   claim if parcel.place is :out(_, _) { result == [parcel] }
   claim if is_possible(@dosing, @hour, parcel.place) {
@@ -244,13 +257,26 @@ fn mix(edit parcels: List<Parcel>, added: [Parcel]) {
 
 pub fn Flow.is_settled(self) -> Bool { @parcels.all(it => it.place is :out(_, _) | :trapped(_)) }
 
+// Once a dose has settled, the formulas give no pulse that the simulation hasn't reached.
+pub proof fn all_has_come_out(flow: Flow, spring: Spot) {
+  require flow.is_settled()
+  claim every hour: Int {
+    0 <= hour <= flow.hour or flow.dosing.pulse(spring, hour) == 0
+  } by {
+    if hour > flow.hour { nothing_reaches_later(flow, 15 * spring.row, spring, hour) }
+  }
+}
+
 // The units that have left by any spring.
 pub fn Flow.surfaced(self) -> Int {
+  claim never panics
+
   @parcels.sum(it => if it.place is :out(_, _) { Int(it.units) } else { 0 })
 }
 
 // The units that have left by these springs.
 pub fn Flow.surfaced_at(self, springs: [Spot]) -> Int {
+  claim never panics
   claim if result == dose {
     every other: Spot {
       every hour: Int { springs.has(other) or @caught(other, hour) == 0 }
@@ -269,12 +295,20 @@ pub fn Flow.underground(self) -> Int {
 
 // The units that left by this spring in this hour.
 pub fn Flow.caught(self, spring: Spot, hour: Int) -> Int {
+  claim never panics
   claim if hour < 0 or hour > @hour { result == 0 }
+  claim if hour <= @hour or @is_settled() { result == @dosing.pulse(spring, hour) }
 
+  prove total_at(@parcels, :out(spring, hour))
+    == due(@dosing, @hour + 1, :arrive, :out(spring, hour))
+  proof if @is_settled() { all_has_come_out(self, spring) }
   @parcels.sum(it => if it.place == :out(spring, hour) { Int(it.units) } else { 0 })
 }
 
 // What has left by this spring in each hour so far, starting at hour 0.
 pub fn Flow.pulses(self, spring: Spot) -> List<Int> {
+  claim result.size == @hour + 1
+  claim every hour, units in result { units == @dosing.pulse(spring, hour) }
+
   List.filled_by(@hour + 1, hour => @caught(spring, hour))
 }

@@ -16,19 +16,27 @@ pub spec fn Dosing.has_spring(self, spot: Spot) -> Bool {
   any spring in @hill.springs { spring.spot == spot }
 }
 
-// What reaches a spot is what set off toward it from all of the spots above.
+// What reaches a spot has come from the rows above it.
 pub spec fn Dosing.reaching(self, to: Spot, hour: Int) -> Int {
-  decreases (to.row, 0)
+  decreases (15 * to.row, 1)
 
-  if hour <= 0 { return 0 }
-  range_list(0, 135).sum(number => {
-    from = spot_numbered(number)
-    if from.row < to.row { @setting_off(from, to, hour - squares(from, to)) } else { 0 }
-  })
+  if hour <= 0 { 0 } else { @reaching_from(15 * to.row, to, hour) }
+}
+
+// The part of that which has come from this many spots, counting row by row from the top left.
+pub spec fn Dosing.reaching_from(self, spots: Int, to: Spot, hour: Int) -> Int {
+  require 0 <= spots <= 15 * to.row
+  decreases (spots, 0)
+
+  if spots == 0 { return 0 }
+  from = spot_numbered(spots - 1)
+  @reaching_from(spots - 1, to, hour) + @setting_off(from, to, hour - squares(from, to))
 }
 
 pub spec fn spot_numbered(number: Int) -> Spot {
-  Spot { column: number.floor_mod(15), row: (number / 15).floor_mod(9) }
+  require 0 <= number < 135
+
+  Spot { column: number % 15, row: number / 15 }
 }
 
 // A passage takes an hour for each square down, and each square across.
@@ -38,9 +46,9 @@ pub spec fn squares(from: Spot, to: Spot) -> Int {
 
 // All that leaves a spot in an hour is shared among its passages, in the order they were drawn.
 pub spec fn Dosing.setting_off(self, from: Spot, to: Spot, hour: Int) -> Int {
-  decreases (from.row, 2)
+  decreases (15 * from.row, 10)
 
-  shared_to(@network.passages.filter(it => it.from == from), to, @leaving(from, hour))
+  shared_to(@network.passages.filter(it => it.from == from), to, @leaving(from, hour, 0))
 }
 
 pub spec fn shared_to(ways: [Passage], to: Spot, units: Int) -> Int {
@@ -55,12 +63,17 @@ pub spec fn fork_share(units: Int, ways: Int, way: Int) -> Int {
   if way < units % ways { units / ways + 1 } else { units / ways }
 }
 
-// What leaves a spot is the dose itself, and whatever has reached it and is let go in this hour.
-pub spec fn Dosing.leaving(self, spot: Spot, hour: Int) -> Int {
-  decreases (spot.row, 1)
+// What leaves a spot in an hour is the dose itself, and a share of what reached it in that hour and
+// each of the six before. This leaves out the shares that have waited less than `delay`.
+pub spec fn Dosing.leaving(self, spot: Spot, hour: Int, delay: Int) -> Int {
+  require delay >= 0
+  decreases (15 * spot.row, max(2, 9 - delay))
 
-  (if spot == @sinkhole and hour == 0 { 1600 } else { 0 })
-    + range_list(0, 7).sum(delay => @let_go(spot, @reaching(spot, hour - delay), delay))
+  if delay >= 7 {
+    return if spot == @sinkhole and hour == 0 { 1600 } else { 0 }
+  }
+
+  @let_go(spot, @reaching(spot, hour - delay), delay) + @leaving(spot, hour, delay + 1)
 }
 
 // Of the units that reach a spot together, those that go on this many hours later.
