@@ -2,9 +2,9 @@
 import storage
 import ./navigation
 import ./rules/atlas { CaveNumber, cave_numbered }
-import ./rules/flow { trace }
 import ./rules/network { Network }
 import ./rules/survey { Logbook }
+import ./rules/traces { Traces }
 import ./rules/trial { Trial }
 
 live saved = storage.slot("logbook", Logbook {}, on.outside_change: navigation.drop_work_in_hand())
@@ -20,8 +20,7 @@ pub live map = @survey.map
 
 pub live is_map_right = @cave.accepts(@map)
 
-// A dose from each sinkhole in turn, in the real cave.
-pub live real_flows = @cave.hill.sinkholes.map(it => trace(@cave.hill, @cave.network, it.spot))
+pub live real = Traces(@cave.hill, @cave.network)
 
 pub fn open(next: CaveNumber) {
   @number = next

@@ -1,10 +1,10 @@
 // Drawing the map: the tool in hand, the stroke that's under way, and Undo.
 import extra/undo
 import ./game
-import ./rules/flow { trace }
 import ./rules/hill { is_rock }
 import ./rules/network { Network, Refusal }
 import ./rules/tools { Aim, Tool, stroke }
+import ./rules/traces { Traces }
 
 pub var tool = Tool.passage
 pub var aim: Aim? = none
@@ -27,8 +27,7 @@ live draft = try_stroke(game.map, @tool, @anchor, @aim)
 pub live shown_map = @draft.0
 pub live objection = @draft.1
 
-pub live drawn_flows =
-  game.cave.hill.sinkholes.map(it => trace(game.cave.hill, @shown_map, it.spot))
+pub live drawn = Traces(game.cave.hill, @shown_map)
 
 fn try_stroke(map: Network, with_tool: Tool, start: Aim?, end: Aim?) -> (Network, Refusal?) {
   (some(from), some(to)) = (start, end) else return (map, none)

@@ -12,9 +12,9 @@ live is_traced = tracing.sheets.all(it => it.is_complete())
 pub view TraceControls() {
   <p class="coach" role="status">{advice()}</p>
   <div class="controls">
-    if tracing.running is some(now) {
-      <span class="clock">"Hour {now.hour}"</span>
-      <progress aria-label="The trial" max={trial_hours} value={now.hour}></progress>
+    if tracing.whole_hour is some(hour) {
+      <span class="clock">"Hour {hour}"</span>
+      <progress aria-label="The trial" max={trial_hours} value={hour}></progress>
       <button on.click={tracing.finish()}>"Skip to the end"</button>
     } else {
       <div class="segmented" role="group" aria-label="Dye">

@@ -3,7 +3,7 @@ import ./game
 import ./mapping
 import ./rules/cave { trial_hours }
 import ./rules/grid { Spot }
-import ./rules/notebook { Running, sheet }
+import ./rules/notebook
 import ./rules/trial { Dye, Trial }
 
 const hours_per_second = 5.0
@@ -17,21 +17,9 @@ pub live dye_in_hand = @picked_dye else @plan.next_dye()
 pub var clock: F64? = none
 pub live is_running = @clock is not none
 
-live whole_hour = @clock.map(hour => hour.to_int_clamped(0, trial_hours))
-pub live running = @whole_hour.map(hour => Running { trial: @plan, hour: Size(hour) })
+pub live whole_hour = @clock.map(hour => Size(hour.to_int_clamped(0, trial_hours)))
 
-pub live sheets = {
-  finished = if @is_running { game.trials[..game.trials.size - 1] } else { game.trials[..] }
-  List.filled_by(game.cave.hill.sinkholes.size, i => {
-    sheet(
-      game.cave.hill.sinkholes[i],
-      game.real_flows[i],
-      mapping.drawn_flows[i],
-      finished,
-      @running,
-    )
-  })
-}
+pub live sheets = notebook.sheets(game.real, mapping.drawn, game.trials, @whole_hour)
 
 pub fn pick_up(dye: Dye) { @picked_dye = dye }
 

@@ -13,7 +13,7 @@ pub view Notebook() {
   live cursor: Int? = if navigation.mode == :cutaway {
     playback.whole_hour
   } else {
-    tracing.running?.hour
+    tracing.whole_hour
   }
 
   <aside id="notebook" class="notebook light" aria-label="Notebook" tabindex="0">

@@ -283,6 +283,14 @@ pub fn Flow.surfaced_at(self, springs: [Spot]) -> Int {
     }
   }
 
+  claim every other: Spot {
+    every hour: Int {
+      result != dose or not @is_settled() or springs.has(other) or @dosing.pulse(other, hour) == 0
+    }
+  } by {
+    if @is_settled() { out_as_pulses(self, other, hour) }
+  }
+
   @parcels.sum(it => if it.place is :out(at, _) and springs.has(at) { Int(it.units) } else { 0 })
 }
 

@@ -219,3 +219,12 @@ proof fn nothing_leaves_later(flow: Flow, spot: Spot, hour: Int, delay: Int) {
     nothing_leaves_later(flow, spot, hour, delay + 1)
   }
 }
+
+proof fn out_as_pulses(flow: Flow, spring: Spot, hour: Int) {
+  require flow.is_settled()
+  claim total_at(flow.parcels, :out(spring, hour)) == flow.dosing.pulse(spring, hour)
+
+  all_has_come_out(flow, spring)
+  prove total_at(flow.parcels, :out(spring, hour))
+    == due(flow.dosing, flow.hour + 1, :arrive, :out(spring, hour))
+}

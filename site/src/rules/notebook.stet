@@ -1,9 +1,11 @@
 // What the trials have shown about each sinkhole and spring, beside what the player's map predicts.
-import ./cave { have_same_pulses, trial_hours }
+import ./cave { Cave, have_same_pulses, trial_hours }
 import ./flow { Flow, dose }
 import ./grid { Spot }
 import ./hill { Opening }
-import ./trial { Dye, Trial }
+import ./traces { Traces }
+import ./trial { Dye, Pour, Trial }
+import ./water { Dosing }
 
 // A spring is `ruled_out` if it wasn't watched, but the whole dose turned up at others.
 pub type Reading = unknown | ruled_out | logging(dye: Dye) | logged(dye: Dye)
@@ -25,19 +27,112 @@ pub data Sheet { sinkhole: Opening, entries: List<Entry>, is_mapped: Bool }
 // The last trial may still be under way, and then the loggers have only reached its `hour`.
 pub data Running { trial: Trial, hour: Size }
 
+// The whole notebook. While there's a `clock`, the last of the trials is still under way.
+pub fn sheets(real: Traces, drawn: Traces, trials: [Trial], clock: Size?) -> List<Sheet> {
+  require real.hill == drawn.hill
+  claim result.size == real.hill.sinkholes.size
+  claim every i, page in result {
+    page.sinkhole == real.hill.sinkholes[i]
+      and is_true_sheet(
+        page,
+        real.flows[i].dosing,
+        drawn.flows[i].dosing,
+        finished_by(trials, clock),
+        running_at(trials, clock),
+      )
+  }
+
+  (finished, running) = (finished_by(trials, clock), running_at(trials, clock))
+  List.filled_by(
+    real.flows.size,
+    i => sheet(real.hill.sinkholes[i], real.flows[i], drawn.flows[i], finished, running),
+  )
+}
+
+fn finished_by(trials: [Trial], clock: Size?) -> [Trial] {
+  if clock is none or trials.is_empty() { trials } else { trials[..trials.size - 1] }
+}
+
+fn running_at(trials: [Trial], clock: Size?) -> Running? {
+  Running { trial: try trials.last(), hour: try clock }
+}
+
 // One sinkhole's part of the notebook. `real` and `drawn` are its dose in the cave and on the map.
-pub fn sheet(
+fn sheet(
   sinkhole: Opening,
   real: Flow,
   drawn: Flow,
   finished: [Trial],
   running: Running?,
 ) -> Sheet {
+  proved require real.is_settled() and drawn.is_settled()
+  claim result.sinkhole == sinkhole
+    and is_true_sheet(result, real.dosing, drawn.dosing, finished, running)
+
   entries = real.dosing.hill.springs.map(spring => entry(spring, real, drawn, finished, running))
   Sheet { sinkhole, entries, is_mapped: drawn.hour > 0 }
 }
 
+// A sheet has a true entry for each spring.
+pub spec fn is_true_sheet(
+  page: Sheet,
+  real: Dosing,
+  drawn: Dosing,
+  finished: [Trial],
+  running: Running?,
+) -> Bool {
+  page.entries.size == real.hill.springs.size and every i, line in page.entries {
+    line.spring == real.hill.springs[i] and is_true_entry(line, real, drawn, finished, running)
+  }
+}
+
+pub spec fn is_true_entry(
+  line: Entry,
+  real: Dosing,
+  drawn: Dosing,
+  finished: [Trial],
+  running: Running?,
+) -> Bool {
+  spring = line.spring.spot
+  is_logging = running is some(now) and links(now.trial, real.sinkhole, spring)
+  is_logged = not is_logging and was_watched(finished, real.sinkhole, spring)
+  hours_logged = if running is some(now) and is_logging {
+    now.hour + 1
+  } else if is_logged {
+    33
+  } else {
+    0
+  }
+
+  is_matched = every hour: Int { real.pulse(spring, hour) == drawn.pulse(spring, hour) }
+
+  (line.reading is :logging(_)) == is_logging
+    and (line.reading is :logged(_)) == is_logged
+    and (line.reading != :ruled_out or every hour: Int { real.pulse(spring, hour) == 0 })
+    and line.measured.size == hours_logged
+    and (every hour, units in line.measured { units == real.pulse(spring, hour) })
+    and (every hour: Int {
+      (line.predicted.get(hour) else 0) == drawn.pulse(spring, hour)
+    })
+    and (line.verdict == :unchecked) == (line.reading is :unknown | :logging(_))
+    and (line.verdict == :unchecked or (line.verdict == :agrees) == is_matched)
+}
+
+// Whether this trial poured at the sinkhole and watched the spring.
+pub spec fn links(trial: Trial, sinkhole: Spot, spring: Spot) -> Bool {
+  trial.watched.has(spring) and any pour in trial.pours { pour.sinkhole == sinkhole }
+}
+
+pub spec fn was_watched(trials: [Trial], sinkhole: Spot, spring: Spot) -> Bool {
+  any trial in trials { links(trial, sinkhole, spring) }
+}
+
 fn entry(spring: Opening, real: Flow, drawn: Flow, finished: [Trial], running: Running?) -> Entry {
+  proved require real.is_settled() and drawn.is_settled()
+  claim result.spring == spring
+    and is_true_entry(result, real.dosing, drawn.dosing, finished, running)
+
+  proof flow.all_has_come_out(drawn, spring.spot)
   var reading = reading_after(finished, real, spring.spot)
   var hours_seen = if reading is :logged(_) { trial_hours + 1 } else { 0 }
   if running is some(now) and dye_seen(now.trial, real.dosing.sinkhole, spring.spot) is some(dye) {
@@ -60,6 +155,13 @@ fn reading_after(trials: [Trial], real: Flow, spring: Spot) -> Reading {
     every hour: Int { real.caught(spring, hour) == 0 }
   }
 
+  claim if result == :ruled_out and real.is_settled() {
+    every hour: Int { real.dosing.pulse(spring, hour) == 0 }
+  }
+
+  claim (result is :logged(_)) == was_watched(trials, real.dosing.sinkhole, spring)
+  claim result is not :logging(_)
+
   dyes = trials.filter_map(trial => dye_seen(trial, real.dosing.sinkhole, spring))
   if dyes.last() is some(dye) { return :logged(dye) }
 
@@ -70,7 +172,28 @@ fn reading_after(trials: [Trial], real: Flow, spring: Spot) -> Reading {
 
 // The dye with which this trial linked the two, if it poured at one and watched the other.
 fn dye_seen(trial: Trial, sinkhole: Spot, spring: Spot) -> Dye? {
+  claim (result is not none) == links(trial, sinkhole, spring)
+  claim if result is some(dye) { trial.pours.has(Pour { dye, sinkhole }) }
+
   if trial.watched.has(spring) { trial.dye_in(sinkhole) } else { none }
+}
+
+// The notebook never misleads a player about whether to test the map. If everything fits, the map
+// is accepted, and if anything differs, it's refused.
+pub proof fn agrees_with_the_test(
+  cave: Cave,
+  real: Traces,
+  drawn: Traces,
+  trials: [Trial],
+  clock: Size?,
+) {
+  require real.hill == cave.hill and real.network == cave.network and drawn.hill == cave.hill
+  claim if sheets(real, drawn, trials, clock) returns pages
+      and cave.accepts(drawn.network) returns is_accepted {
+    (is_accepted or not pages.all(it => it.fits()))
+      and (not is_accepted or pages.all(page => page.entries.all(it => it.verdict != :differs)))
+      and (not is_accepted or pages.all(it => it.fits() == it.is_complete()))
+  }
 }
 
 // The units of this sinkhole's dose that the loggers have caught.
