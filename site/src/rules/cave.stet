@@ -64,13 +64,23 @@ pub fn have_same_pulses(a: Flow, b: Flow, spring: Spot) -> Bool {
   every hour in 0..=max(a.hour, b.hour) { a.caught(spring, hour) == b.caught(spring, hour) }
 }
 
-// A cave is a fair puzzle if one trial is long enough to see all of a dose come out, and none of
-// its pulses depends on rounding.
+// A cave is a fair puzzle if its springs are apart, one trial is long enough to see all of a dose
+// come out, and none of its pulses depends on rounding.
 pub fn Cave.is_fair(self) -> Bool {
-  @hill.sinkholes.all(sinkhole => {
-    flow = trace(@hill, @network, sinkhole.spot)
-    flow.surfaced() == dose and flow.hour <= trial_hours and @divides_exactly(sinkhole.spot, dose)
-  })
+  claim if result {
+    every sinkhole in @hill.sinkholes { @dosing(sinkhole.spot).is_fair() }
+  }
+
+  @hill.sinkholes.all(it => @empties_in_time(it.spot) and @divides_exactly(it.spot, dose))
+}
+
+fn Cave.empties_in_time(self, sinkhole: Spot) -> Bool {
+  claim if result { @dosing(sinkhole).is_fair() }
+
+  poured = trace(@hill, @network, sinkhole)
+  if poured.hour > trial_hours or not @hill.has_springs_apart() { return false }
+  proof flow.emptying_is_fair(poured)
+  poured.surfaced() == dose
 }
 
 // Whether these units, and every share of them further down, are divided with nothing left over.

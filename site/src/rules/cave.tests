@@ -1,3 +1,4 @@
+import ./hill { Opening }
 import ./named_caves { named_caves, network }
 
 test "a map of another shape is accepted if its pulses are the same" {
@@ -35,4 +36,10 @@ test "a cave isn't fair if it traps dye, outlasts a trial or needs rounding" {
   for unfair in [trapping, slow, thirds] {
     expect not Cave { ..named_caves[0], network: unfair }.is_fair()
   }
+}
+
+test "a cave isn't fair if two springs share a spot, where dye would be counted twice" {
+  var cave = copy named_caves[0]
+  cave.hill.springs.push(Opening { ..cave.hill.springs[0], name: "Twin" })
+  expect named_caves[0].is_fair() and not cave.is_fair()
 }

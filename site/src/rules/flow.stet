@@ -1,9 +1,9 @@
 // One dose of dye on its way through a network, an hour at a time.
 import ./grid { Passage, Spot, last_row }
-import ./hill { Hill }
+import ./hill { Hill, Opening }
 import ./network { Network }
 import ./sharing
-import ./water { Dosing, shared_to, spot_numbered, squares }
+import ./water { Dosing, are_apart, shared_to, spot_numbered, squares }
 
 part flow_proof
 
@@ -289,6 +289,20 @@ pub fn Flow.surfaced_at(self, springs: [Spot]) -> Int {
     }
   } by {
     if @is_settled() { out_as_pulses(self, other, hour) }
+  }
+
+  claim if @is_settled() and @dosing.is_fair() {
+    result == @dosing.hill.springs.sum(it => if springs.has(it.spot) {
+      @dosing.found_at(it.spot, 33)
+    } else {
+      0
+    })
+  } by {
+    if @is_settled() and @dosing.is_fair() {
+      none_is_late(self)
+      by_spring(self, @dosing.hill.springs, springs)
+      prove result == total_seen(@parcels, @dosing.hill.springs, springs)
+    }
   }
 
   @parcels.sum(it => if it.place is :out(at, _) and springs.has(at) { Int(it.units) } else { 0 })

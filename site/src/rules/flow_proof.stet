@@ -228,3 +228,83 @@ proof fn out_as_pulses(flow: Flow, spring: Spot, hour: Int) {
   prove total_at(flow.parcels, :out(spring, hour))
     == due(flow.dosing, flow.hour + 1, :arrive, :out(spring, hour))
 }
+
+// The units that have come out of a spring in the first so many hours.
+spec fn total_out(parcels: [Parcel], spring: Spot, hours: Int) -> Int {
+  parcels.sum(it => if it.place is :out(at, hour) and at == spring and hour < hours {
+    Int(it.units)
+  } else {
+    0
+  })
+}
+
+proof fn out_as_found(flow: Flow, spring: Spot, hours: Int) {
+  require flow.is_settled(), 0 <= hours <= 33
+  claim total_out(flow.parcels, spring, hours) == flow.dosing.found_at(spring, hours)
+
+  if hours > 0 {
+    out_as_found(flow, spring, hours - 1)
+    out_as_pulses(flow, spring, hours - 1)
+    prove total_out(flow.parcels, spring, hours)
+      == total_out(flow.parcels, spring, hours - 1)
+        + total_at(flow.parcels, :out(spring, hours - 1))
+  }
+}
+
+// The units that have come out in a trial's hours, by any of these springs that's watched.
+spec fn total_seen(parcels: [Parcel], springs: [Opening], watched: [Spot]) -> Int {
+  parcels.sum(
+    it => if it.place is :out(at, hour)
+        and hour < 33
+        and watched.has(at)
+        and springs.any(spring => spring.spot == at) {
+      Int(it.units)
+    } else {
+      0
+    }
+  )
+}
+
+proof fn by_spring(flow: Flow, springs: [Opening], watched: [Spot]) {
+  require flow.is_settled(), are_apart(springs)
+  claim total_seen(flow.parcels, springs, watched)
+    == springs.sum(it => if watched.has(it.spot) { flow.dosing.found_at(it.spot, 33) } else { 0 })
+
+  if springs.size > 0 {
+    (rest, last) = (springs[..springs.size - 1], springs[springs.size - 1].spot)
+    by_spring(flow, rest, watched)
+    out_as_found(flow, last, 33)
+    if watched.has(last) {
+      prove total_seen(flow.parcels, springs, watched)
+        == total_seen(flow.parcels, rest, watched) + total_out(flow.parcels, last, 33)
+    } else {
+      prove total_seen(flow.parcels, springs, watched) == total_seen(flow.parcels, rest, watched)
+    }
+  }
+}
+
+// A dose that has all come out by hour 32 is fair by the formulas too.
+pub proof fn emptying_is_fair(flow: Flow) {
+  require flow.is_settled(), flow.hour <= 32, are_apart(flow.dosing.hill.springs)
+  claim flow.surfaced() != 1600 or flow.dosing.is_fair()
+
+  springs = flow.dosing.hill.springs
+  spots = springs.map(it => it.spot)
+  by_spring(flow, springs, spots)
+  prove flow.surfaced() == total_seen(flow.parcels, springs, spots)
+  prove every spring: Spot {
+    every hour: Int { hour <= 32 or flow.dosing.pulse(spring, hour) == 0 }
+  } by {
+    all_has_come_out(flow, spring)
+  }
+}
+
+// In a fair cave, no dye is missed for coming out too late.
+proof fn none_is_late(flow: Flow) {
+  require flow.is_settled(), flow.dosing.is_fair()
+  claim every parcel in flow.parcels {
+    parcel.units == 0 or (if parcel.place is :out(_, hour) { hour <= 32 })
+  } by {
+    if parcel.place is :out(spring, hour) { out_as_pulses(flow, spring, hour) }
+  }
+}

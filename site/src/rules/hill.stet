@@ -25,6 +25,10 @@ fn every_spot() -> List<Spot> {
 pub fn Hill.is_sinkhole(self, place: Spot) -> Bool { @sinkholes.any(it => it.spot == place) }
 pub fn Hill.is_spring(self, place: Spot) -> Bool { @springs.any(it => it.spot == place) }
 
+pub fn Hill.has_springs_apart(self) -> Bool {
+  every i, spring in @springs { @springs[..i].all(it => it.spot != spring.spot) }
+}
+
 test "the outline bulges outward everywhere" {
   column = each(1..=13)
   expect 2 * surface[column] <= surface[column - 1] + surface[column + 1]

@@ -7,6 +7,8 @@ import ./traces { Traces }
 import ./trial { Dye, Pour, Trial }
 import ./water { Dosing }
 
+part notebook_proof
+
 // A spring is `ruled_out` if it wasn't watched, but the whole dose turned up at others.
 pub type Reading = unknown | ruled_out | logging(dye: Dye) | logged(dye: Dye)
 
@@ -73,60 +75,6 @@ fn sheet(
   Sheet { sinkhole, entries, is_mapped: drawn.hour > 0 }
 }
 
-// A sheet has a true entry for each spring.
-pub spec fn is_true_sheet(
-  page: Sheet,
-  real: Dosing,
-  drawn: Dosing,
-  finished: [Trial],
-  running: Running?,
-) -> Bool {
-  page.entries.size == real.hill.springs.size and every i, line in page.entries {
-    line.spring == real.hill.springs[i] and is_true_entry(line, real, drawn, finished, running)
-  }
-}
-
-pub spec fn is_true_entry(
-  line: Entry,
-  real: Dosing,
-  drawn: Dosing,
-  finished: [Trial],
-  running: Running?,
-) -> Bool {
-  spring = line.spring.spot
-  is_logging = running is some(now) and links(now.trial, real.sinkhole, spring)
-  is_logged = not is_logging and was_watched(finished, real.sinkhole, spring)
-  hours_logged = if running is some(now) and is_logging {
-    now.hour + 1
-  } else if is_logged {
-    33
-  } else {
-    0
-  }
-
-  is_matched = every hour: Int { real.pulse(spring, hour) == drawn.pulse(spring, hour) }
-
-  (line.reading is :logging(_)) == is_logging
-    and (line.reading is :logged(_)) == is_logged
-    and (line.reading != :ruled_out or every hour: Int { real.pulse(spring, hour) == 0 })
-    and line.measured.size == hours_logged
-    and (every hour, units in line.measured { units == real.pulse(spring, hour) })
-    and (every hour: Int {
-      (line.predicted.get(hour) else 0) == drawn.pulse(spring, hour)
-    })
-    and (line.verdict == :unchecked) == (line.reading is :unknown | :logging(_))
-    and (line.verdict == :unchecked or (line.verdict == :agrees) == is_matched)
-}
-
-// Whether this trial poured at the sinkhole and watched the spring.
-pub spec fn links(trial: Trial, sinkhole: Spot, spring: Spot) -> Bool {
-  trial.watched.has(spring) and any pour in trial.pours { pour.sinkhole == sinkhole }
-}
-
-pub spec fn was_watched(trials: [Trial], sinkhole: Spot, spring: Spot) -> Bool {
-  any trial in trials { links(trial, sinkhole, spring) }
-}
-
 fn entry(spring: Opening, real: Flow, drawn: Flow, finished: [Trial], running: Running?) -> Entry {
   proved require real.is_settled() and drawn.is_settled()
   claim result.spring == spring
@@ -159,6 +107,10 @@ fn reading_after(trials: [Trial], real: Flow, spring: Spot) -> Reading {
     every hour: Int { real.dosing.pulse(spring, hour) == 0 }
   }
 
+  claim if real.is_settled() and real.dosing.is_fair() and result is not :logged(_) {
+    (result == :ruled_out) == (found_by(trials, real.dosing) == 1600)
+  }
+
   claim (result is :logged(_)) == was_watched(trials, real.dosing.sinkhole, spring)
   claim result is not :logging(_)
 
@@ -167,6 +119,14 @@ fn reading_after(trials: [Trial], real: Flow, spring: Spot) -> Reading {
 
   watched =
     trials.filter(it => it.dye_in(real.dosing.sinkhole) is not none).flat_map(it => it.watched)
+  prove every spot: Spot {
+    watched.has(spot) == was_watched(trials, real.dosing.sinkhole, spot)
+  }
+
+  prove found_by(trials, real.dosing) == real.dosing.hill.springs.sum(it => {
+    if watched.has(it.spot) { real.dosing.found_at(it.spot, 33) } else { 0 }
+  })
+
   if real.surfaced_at(watched) == dose { :ruled_out } else { :unknown }
 }
 
@@ -176,24 +136,6 @@ fn dye_seen(trial: Trial, sinkhole: Spot, spring: Spot) -> Dye? {
   claim if result is some(dye) { trial.pours.has(Pour { dye, sinkhole }) }
 
   if trial.watched.has(spring) { trial.dye_in(sinkhole) } else { none }
-}
-
-// The notebook never misleads a player about whether to test the map. If everything fits, the map
-// is accepted, and if anything differs, it's refused.
-pub proof fn agrees_with_the_test(
-  cave: Cave,
-  real: Traces,
-  drawn: Traces,
-  trials: [Trial],
-  clock: Size?,
-) {
-  require real.hill == cave.hill and real.network == cave.network and drawn.hill == cave.hill
-  claim if sheets(real, drawn, trials, clock) returns pages
-      and cave.accepts(drawn.network) returns is_accepted {
-    (is_accepted or not pages.all(it => it.fits()))
-      and (not is_accepted or pages.all(page => page.entries.all(it => it.verdict != :differs)))
-      and (not is_accepted or pages.all(it => it.fits() == it.is_complete()))
-  }
 }
 
 // The units of this sinkhole's dose that the loggers have caught.

@@ -1,7 +1,7 @@
 // How the water behaves, as formulas. None of them runs, or calls any of the game's code. The
 // simulation in flow.stet is proved to agree with them.
 import ./grid { Passage, Spot }
-import ./hill { Hill }
+import ./hill { Hill, Opening }
 import ./network { Network }
 
 // One dose, poured into a network at hour 0.
@@ -10,6 +10,28 @@ pub data Dosing { hill: Hill, network: Network, sinkhole: Spot }
 // The units that come out of a spring in an hour.
 pub spec fn Dosing.pulse(self, spring: Spot, hour: Int) -> Int {
   if @has_spring(spring) { @reaching(spring, hour) } else { 0 }
+}
+
+// The units that come out of a spring in the first so many hours, of which hour 0 is one.
+pub spec fn Dosing.found_at(self, spring: Spot, hours: Int) -> Int {
+  decreases max(0, hours)
+
+  if hours <= 0 { 0 } else { @found_at(spring, hours - 1) + @pulse(spring, hours - 1) }
+}
+
+// Loggers at every spring would find the whole dose, once, by hour 32.
+pub spec fn Dosing.is_fair(self) -> Bool {
+  are_apart(@hill.springs)
+    and @hill.springs.sum(it => @found_at(it.spot, 33)) == 1600
+    and every spring: Spot {
+      every hour: Int { hour <= 32 or @pulse(spring, hour) == 0 }
+    }
+}
+
+pub spec fn are_apart(springs: [Opening]) -> Bool {
+  every later in 0..springs.size {
+    every earlier in 0..later { springs[earlier].spot != springs[later].spot }
+  }
 }
 
 pub spec fn Dosing.has_spring(self, spot: Spot) -> Bool {
