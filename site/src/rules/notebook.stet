@@ -38,7 +38,7 @@ pub fn sheets(real: Traces, drawn: Traces, trials: [Trial], clock: Size?) -> Lis
       and is_true_sheet(
         page,
         real.flows[i].dosing,
-        drawn.flows[i].dosing,
+        drawn.flows[i],
         finished_by(trials, clock),
         running_at(trials, clock),
       )
@@ -68,8 +68,7 @@ fn sheet(
   running: Running?,
 ) -> Sheet {
   proved require real.is_settled() and drawn.is_settled()
-  claim result.sinkhole == sinkhole
-    and is_true_sheet(result, real.dosing, drawn.dosing, finished, running)
+  claim result.sinkhole == sinkhole and is_true_sheet(result, real.dosing, drawn, finished, running)
 
   entries = real.dosing.hill.springs.map(spring => entry(spring, real, drawn, finished, running))
   Sheet { sinkhole, entries, is_mapped: drawn.hour > 0 }
@@ -77,8 +76,7 @@ fn sheet(
 
 fn entry(spring: Opening, real: Flow, drawn: Flow, finished: [Trial], running: Running?) -> Entry {
   proved require real.is_settled() and drawn.is_settled()
-  claim result.spring == spring
-    and is_true_entry(result, real.dosing, drawn.dosing, finished, running)
+  claim result.spring == spring and is_true_entry(result, real.dosing, drawn, finished, running)
 
   proof flow.all_has_come_out(drawn, spring.spot)
   var reading = reading_after(finished, real, spring.spot)
@@ -112,8 +110,10 @@ fn reading_after(trials: [Trial], real: Flow, spring: Spot) -> Reading {
   }
 
   claim (result is :logged(_)) == was_watched(trials, real.dosing.sinkhole, spring)
+  claim if result is :logged(dye) { last_dye(trials, real.dosing.sinkhole, spring) == dye }
   claim result is not :logging(_)
 
+  proof last_seen(trials, real.dosing.sinkhole, spring)
   dyes = trials.filter_map(trial => dye_seen(trial, real.dosing.sinkhole, spring))
   if dyes.last() is some(dye) { return :logged(dye) }
 

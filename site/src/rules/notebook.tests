@@ -124,3 +124,22 @@ test "while the clock runs, only the last trial is under way" {
   expect readings(pages[0]) == [:logged(:red), :unknown, :logging(:blue)]
   expect pages[0].entries.map(it => it.measured.size) == [33, 0, 4]
 }
+
+test "two caves have the same notebook until a logger could tell them apart" {
+  // Here the half that misses the pool goes to the second spring, and not the third.
+  other = network([[(9, 0), (8, 2), (5, 4), (2, 8)], [(8, 2), (8, 8)]], pools: [(5, 4)])
+  expect Cave { ..still_water, network: other }.is_fair()
+
+  map = each([Network {}, still_water.network, other])
+  first = trial(:red, [0])
+  expect look_the_same(other, map, [], none) and look_the_same(other, map, [first], none)
+  expect look_the_same(other, map, [first, trial(:blue, [1, 2])], 8)
+  expect not look_the_same(other, map, [first, trial(:blue, [1, 2])], 9)
+  expect not look_the_same(other, map, [trial(:red, [2])], none)
+}
+
+fn look_the_same(other: Network, map: Network, trials: [Trial], clock: Size?) -> Bool {
+  (hill, drawn) = (still_water.hill, Traces(still_water.hill, map))
+  sheets(Traces(hill, still_water.network), drawn, trials, clock)
+    == sheets(Traces(hill, other), drawn, trials, clock)
+}

@@ -6,19 +6,21 @@ part of notebook
 spec fn is_true_sheet(
   page: Sheet,
   real: Dosing,
-  drawn: Dosing,
+  drawn: Flow,
   finished: [Trial],
   running: Running?,
 ) -> Bool {
-  page.entries.size == real.hill.springs.size and every i, line in page.entries {
-    line.spring == real.hill.springs[i] and is_true_entry(line, real, drawn, finished, running)
-  }
+  page.is_mapped == (drawn.hour > 0)
+    and page.entries.size == real.hill.springs.size
+    and every i, line in page.entries {
+      line.spring == real.hill.springs[i] and is_true_entry(line, real, drawn, finished, running)
+    }
 }
 
 spec fn is_true_entry(
   line: Entry,
   real: Dosing,
-  drawn: Dosing,
+  drawn: Flow,
   finished: [Trial],
   running: Running?,
 ) -> Bool {
@@ -26,10 +28,14 @@ spec fn is_true_entry(
   is_logging = running is some(now) and links(now.trial, real.sinkhole, spring)
   is_logged = not is_logging and was_watched(finished, real.sinkhole, spring)
   is_all_found = found_by(finished, real) == 1600
-  is_matched = every hour: Int { real.pulse(spring, hour) == drawn.pulse(spring, hour) }
+  is_matched = every hour: Int { real.pulse(spring, hour) == drawn.dosing.pulse(spring, hour) }
 
   (line.reading is :logging(_)) == is_logging
     and (line.reading is :logged(_)) == is_logged
+    and (if line.reading is :logging(dye) and running is some(now) {
+      now.trial.pours.has(Pour { dye, sinkhole: real.sinkhole })
+    })
+    and (if line.reading is :logged(dye) { last_dye(finished, real.sinkhole, spring) == dye })
     and (line.reading != :ruled_out or every hour: Int { real.pulse(spring, hour) == 0 })
     and (is_logging
       or is_logged
@@ -37,8 +43,9 @@ spec fn is_true_entry(
       or (line.reading == :ruled_out) == is_all_found)
     and line.measured.size == hours_logged(real.sinkhole, spring, finished, running)
     and (every hour, units in line.measured { units == real.pulse(spring, hour) })
+    and line.predicted.size == drawn.hour + 1
     and (every hour: Int {
-      (line.predicted.get(hour) else 0) == drawn.pulse(spring, hour)
+      (line.predicted.get(hour) else 0) == drawn.dosing.pulse(spring, hour)
     })
     and (line.verdict == :unchecked) == (line.reading is :unknown | :logging(_))
     and (line.verdict == :unchecked or (line.verdict == :agrees) == is_matched)
@@ -51,6 +58,24 @@ spec fn links(trial: Trial, sinkhole: Spot, spring: Spot) -> Bool {
 
 spec fn was_watched(trials: [Trial], sinkhole: Spot, spring: Spot) -> Bool {
   any trial in trials { links(trial, sinkhole, spring) }
+}
+
+// A chart has the color of the last dye that linked the two.
+spec fn last_dye(trials: [Trial], sinkhole: Spot, spring: Spot) -> Dye? {
+  if trials.is_empty() { return none }
+  (earlier, last) = (trials[..trials.size - 1], trials[trials.size - 1])
+  if links(last, sinkhole, spring) {
+    last.dye_in(sinkhole)
+  } else {
+    last_dye(earlier, sinkhole, spring)
+  }
+}
+
+proof fn last_seen(trials: [Trial], sinkhole: Spot, spring: Spot) {
+  claim trials.filter_map(trial => dye_seen(trial, sinkhole, spring)).last()
+    == last_dye(trials, sinkhole, spring)
+
+  if trials.size > 0 { last_seen(trials[..trials.size - 1], sinkhole, spring) }
 }
 
 // A whole trial logs hours 0 to 32.
@@ -99,7 +124,7 @@ pub proof fn agrees_with_the_test(
 pub proof fn finds_what_came_out(
   page: Sheet,
   real: Dosing,
-  drawn: Dosing,
+  drawn: Flow,
   finished: [Trial],
   running: Running?,
 ) {
@@ -135,4 +160,114 @@ proof fn none_found(real: Dosing, spring: Spot, hours: Size) {
   claim real.found_at(spring, hours) == 0
 
   if hours > 0 { none_found(real, spring, hours - 1) }
+}
+
+// The notebook gives nothing away. Put any other fair cave under the same hill, with the same
+// pulses where and while a logger was watching, and the whole notebook is the same, for any map.
+pub proof fn gives_nothing_away(
+  real: Traces,
+  other: Traces,
+  drawn: Traces,
+  trials: [Trial],
+  clock: Size?,
+) {
+  require real.hill == drawn.hill and other.hill == drawn.hill
+  require every i, flow in real.flows {
+    look_alike(
+      flow.dosing,
+      other.flows[i].dosing,
+      finished_by(trials, clock),
+      running_at(trials, clock),
+    )
+  }
+
+  require sheets(real, drawn, trials, clock) returns _,
+    sheets(other, drawn, trials, clock) returns _
+  claim sheets(real, drawn, trials, clock) == sheets(other, drawn, trials, clock)
+
+  (pages, other_pages) = (sheets(real, drawn, trials, clock), sheets(other, drawn, trials, clock))
+  (finished, running) = (finished_by(trials, clock), running_at(trials, clock))
+  prove every i, page in pages { page == other_pages[i] } by {
+    same_sheet(
+      page,
+      other_pages[i],
+      real.flows[i].dosing,
+      other.flows[i].dosing,
+      drawn.flows[i],
+      finished,
+      running,
+    )
+  }
+}
+
+spec fn look_alike(real: Dosing, other: Dosing, finished: [Trial], running: Running?) -> Bool {
+  real.hill == other.hill
+    and real.sinkhole == other.sinkhole
+    and real.is_fair()
+    and other.is_fair()
+    and every spring in real.hill.springs {
+      every hour in 0..max(
+        hours_logged(real.sinkhole, spring.spot, finished, none),
+        hours_logged(real.sinkhole, spring.spot, finished, running),
+      ) {
+        real.pulse(spring.spot, hour) == other.pulse(spring.spot, hour)
+      }
+    }
+}
+
+proof fn same_sheet(
+  a: Sheet,
+  b: Sheet,
+  real: Dosing,
+  other: Dosing,
+  drawn: Flow,
+  finished: [Trial],
+  running: Running?,
+) {
+  require look_alike(real, other, finished, running), a.sinkhole == b.sinkhole
+  require is_true_sheet(a, real, drawn, finished, running)
+  require is_true_sheet(b, other, drawn, finished, running)
+  claim a == b
+
+  prove every i, line in a.entries { line == b.entries[i] } by {
+    same_entry(line, b.entries[i], real, other, drawn, finished, running)
+  }
+}
+
+proof fn same_entry(
+  a: Entry,
+  b: Entry,
+  real: Dosing,
+  other: Dosing,
+  drawn: Flow,
+  finished: [Trial],
+  running: Running?,
+) {
+  require look_alike(real, other, finished, running)
+  require a.spring == b.spring, real.hill.springs.has(a.spring)
+  require is_true_entry(a, real, drawn, finished, running)
+  require is_true_entry(b, other, drawn, finished, running)
+  claim a == b
+
+  prove every spring in real.hill.springs {
+    not was_watched(finished, real.sinkhole, spring.spot)
+      or real.found_at(spring.spot, 33) == other.found_at(spring.spot, 33)
+  } by {
+    if was_watched(finished, real.sinkhole, spring.spot) {
+      same_found(real, other, spring.spot, 33)
+    }
+  }
+
+  prove found_by(finished, real) == found_by(finished, other)
+  prove a.reading == b.reading
+  prove every hour, units in a.predicted {
+    units == drawn.dosing.pulse(a.spring.spot, hour) and units == b.predicted[hour]
+  }
+}
+
+proof fn same_found(real: Dosing, other: Dosing, spring: Spot, hours: Size) {
+  require every hour in 0..hours { real.pulse(spring, hour) == other.pulse(spring, hour) }
+  claim real.found_at(spring, hours) == other.found_at(spring, hours)
+
+  if hours > 0 { same_found(real, other, spring, hours - 1) }
 }
