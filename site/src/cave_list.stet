@@ -2,7 +2,7 @@
 import widgets/dialog
 import ./game
 import ./navigation
-import ./rules/atlas { CaveNumber, cave_numbered }
+import ./rules/atlas { CaveNumber }
 import ./rules/survey { Star, Survey }
 
 pub view CaveList(on.close) {
@@ -27,7 +27,7 @@ pub view CaveList(on.close) {
 }
 
 view CaveCard(number: CaveNumber, on.choose) {
-  live cave = cave_numbered(number)
+  live cave = game.outside_numbered(number)
   live survey = game.logbook.survey(number)
 
   <li>

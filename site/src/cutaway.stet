@@ -7,7 +7,7 @@ import ./picture/layout { height, width }
 import ./playback
 
 pub view RunningWater() {
-  live outflows = game.cave.hill.springs.map(it => (it.spot, playback.film.pulses(it.spot)))
+  live outflows = game.hill.springs.map(it => (it.spot, playback.film.pulses(it.spot)))
 
   <svg class="layer" viewBox="0 0 {width} {height}" aria-hidden="true">
     <GreenWater network={playback.network} film={playback.film} hour={playback.hour}/>
@@ -58,10 +58,10 @@ pub view CutawayControls() {
       value={Int(playback.whole_hour)}
       on.input={playback.seek(value)}
     />
-    if game.cave.hill.sinkholes.size > 1 {
+    if game.hill.sinkholes.size > 1 {
       <select aria-label="Pour into" value={playback.source} on.change={playback.pour_into(value)}>
         <option value="">"Every sinkhole"</option>
-        for sinkhole in game.cave.hill.sinkholes {
+        for sinkhole in game.hill.sinkholes {
           <option value={sinkhole.name}>{sinkhole.name}</option>
         }
       </select>

@@ -27,7 +27,7 @@ pub view DrawingBoard() {
     on.contextmenu={if mapping.anchor is not none { event.prevent_default() }}
     on.keydown={use_key(event)}
   >
-    <PencilSketch known={game.survey.hinted(game.cave)}/>
+    <PencilSketch known={game.hinted}/>
     <InkedMap map={mapping.shown_map} marked={marked_passage()}/>
     if mapping.anchor is some(from) and mapping.tool == :passage {
       <circle class="anchor" r="7" transform={translation(from.spot)}/>
@@ -50,7 +50,7 @@ pub view DrawingBoard() {
 }
 
 fn describe(place: Spot) -> Text {
-  opening = (game.cave.hill.sinkholes + game.cave.hill.springs).first_where(it => it.spot == place)
+  opening = (game.hill.sinkholes + game.hill.springs).first_where(it => it.spot == place)
   chamber = if game.map.pools.has(place) { "A pool" } else { "A chamber" }
   bare = if is_rock(place) { "Rock" } else { "Outside" }
   what: Text = opening?.name else (if game.map.has_chamber(place) { chamber } else { bare })
@@ -65,7 +65,7 @@ fn marked_passage() -> Passage? {
 // The event gives pixels on the screen, and the picture may be drawn at any size.
 fn follow(event: PointerEvent) {
   scale = width / event.width
-  mapping.point(aim_at(point(event.x * scale, event.y * scale), game.cave.hill, game.map))
+  mapping.point(aim_at(point(event.x * scale, event.y * scale), game.hill, game.map))
 }
 
 fn press(event: PointerEvent) {
@@ -93,7 +93,7 @@ fn use_key(event: KeyEvent) {
 
 // The keyboard's aim starts at the first sinkhole.
 fn step(across: Int, down: Int) {
-  from = mapping.aim?.spot else game.cave.hill.sinkholes[0].spot
+  from = mapping.aim?.spot else game.hill.sinkholes[0].spot
   to = Spot {
     column: (from.column + across).clamp(0, last_column),
     row: (from.row + down).clamp(0, last_row),

@@ -1,8 +1,10 @@
-// Which cave is open, and the player's saved survey of it.
+// Which cave is open, and the player's saved survey of it. No other part of the page may look up a
+// cave (see package.stet), so all that the page can know of one is what's `pub` here.
 import storage
 import ./navigation
-import ./rules/atlas { CaveNumber, cave_numbered }
+import ./rules/atlas { CaveNumber, Outside, cave_numbered, outside_of }
 import ./rules/network { Network }
+import ./rules/notebook { Sheet }
 import ./rules/survey { Logbook }
 import ./rules/traces { Traces }
 import ./rules/trial { Trial }
@@ -13,14 +15,26 @@ pub live logbook = @saved.value
 // This isn't read from the logbook again, so that two tabs can have different caves open.
 pub var number: CaveNumber = @logbook.last_open
 
-pub live cave = cave_numbered(@number)
 pub live survey = @logbook.survey(@number)
 pub live trials = @survey.trials
 pub live map = @survey.map
 
-pub live is_map_right = @cave.accepts(@map)
+// These three are secret.
+live cave = cave_numbered(@number)
+live real = Traces(@cave.hill, @cave.network)
+live is_map_right = @cave.accepts(@map)
 
-pub live real = Traces(@cave.hill, @cave.network)
+pub live outside = outside_of(@cave)
+pub live hill = @cave.hill
+pub live hinted = @survey.hinted(@cave)
+pub live has_hints_left = @survey.has_hints_left(@cave)
+pub live revealed = @survey.revealed(@cave)
+
+pub fn outside_numbered(other: CaveNumber) -> Outside { outside_of(cave_numbered(other)) }
+
+pub fn sheets(drawn: Traces, clock: Size?) -> List<Sheet> {
+  notebook.sheets(@real, drawn, @trials, clock)
+}
 
 pub fn open(next: CaveNumber) {
   @number = next
@@ -42,9 +56,11 @@ pub fn take_hint() {
   @saved.change(it => it.edit_survey(current, work => work.take_hint(hidden)))
 }
 
-pub fn submit_map() {
+// Returns whether the map was accepted.
+pub fn submit_map() -> Bool {
   (current, hidden) = (@number, @cave)
   @saved.change(it => it.edit_survey(current, work => _ = work.submit(hidden)))
+  @is_map_right
 }
 
 pub fn start_over() {

@@ -40,11 +40,7 @@ pub view MapControls() {
         <Icon name={icons.trash_2}/>
       </IconButton>
     </div>
-    <button
-      class="ghost end"
-      disabled={not game.survey.has_hints_left(game.cave)}
-      on.click={ask_for_hint()}
-    >
+    <button class="ghost end" disabled={not game.has_hints_left} on.click={ask_for_hint()}>
       <Icon name={icons.lightbulb}/>
       "Hint"
     </button>

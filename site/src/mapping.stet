@@ -27,12 +27,12 @@ live draft = try_stroke(game.map, @tool, @anchor, @aim)
 pub live shown_map = @draft.0
 pub live objection = @draft.1
 
-pub live drawn = Traces(game.cave.hill, @shown_map)
+pub live drawn = Traces(game.hill, @shown_map)
 
 fn try_stroke(map: Network, with_tool: Tool, start: Aim?, end: Aim?) -> (Network, Refusal?) {
   (some(from), some(to)) = (start, end) else return (map, none)
   if from.spot == to.spot { return (map, none) }
-  edited = stroke(map, game.cave.hill, with_tool, from, to) catch Refusal(why) { return (map, why) }
+  edited = stroke(map, game.hill, with_tool, from, to) catch Refusal(why) { return (map, why) }
   (edited, none)
 }
 
@@ -93,13 +93,12 @@ pub fn cancel() {
 // Returns whether the map was accepted.
 pub fn submit() -> Bool {
   cancel()
-  game.submit_map()
-  @was_rejected = not game.is_map_right
-  game.is_map_right
+  @was_rejected = not game.submit_map()
+  not @was_rejected
 }
 
 fn apply(from: Aim, to: Aim) {
-  edited = stroke(game.map, game.cave.hill, @tool, from, to) catch Refusal(why) {
+  edited = stroke(game.map, game.hill, @tool, from, to) catch Refusal(why) {
     @refusal = why
     return
   }

@@ -15,13 +15,18 @@ pub var is_playing = false
 
 // The real cave can be seen only once a map of it has been accepted.
 var wants_real_cave = false
-pub live shows_real_cave = @wants_real_cave and game.survey.is_solved
-pub live network = if @shows_real_cave { game.cave.network } else { game.map }
+pub live shows_real_cave = @wants_real_cave and game.revealed is not none
+
+pub live network = if @wants_real_cave and game.revealed is some(real) {
+  real.network
+} else {
+  game.map
+}
 
 pub live sinkholes =
-  game.cave.hill.sinkholes.filter(it => @source.is_empty() or it.name == @source).map(it => it.spot)
+  game.hill.sinkholes.filter(it => @source.is_empty() or it.name == @source).map(it => it.spot)
 
-pub live film = Film(game.cave.hill, @network, @sinkholes)
+pub live film = Film(game.hill, @network, @sinkholes)
 pub live end_hour = @film.last_hour() + closing_hours
 pub live whole_hour = Size(@hour.to_int_clamped(0, @end_hour))
 

@@ -16,7 +16,7 @@ import ./tracing
 const skies: List<Literal> = ["dusk", "dawn", "noon"]
 
 pub view Stage() {
-  live hill = game.cave.hill
+  live hill = game.hill
   live is_flowing = tracing.is_running or (navigation.mode == :cutaway and playback.is_playing)
 
   <div

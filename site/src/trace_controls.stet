@@ -69,7 +69,7 @@ fn advice() -> Text {
     return "Press the springs that you want to watch. You have {logger_count} loggers."
   }
 
-  if plan.pours.size < min(game.cave.hill.sinkholes.size, Dye.all.size) {
+  if plan.pours.size < min(game.hill.sinkholes.size, Dye.all.size) {
     return "Another sinkhole could take another color, in the same trial."
   }
 

@@ -3,7 +3,6 @@ import ./game
 import ./mapping
 import ./rules/cave { trial_hours }
 import ./rules/grid { Spot }
-import ./rules/notebook
 import ./rules/trial { Dye, Trial }
 
 const hours_per_second = 5.0
@@ -19,7 +18,7 @@ pub live is_running = @clock is not none
 
 pub live whole_hour = @clock.map(hour => Size(hour.to_int_clamped(0, trial_hours)))
 
-pub live sheets = notebook.sheets(game.real, mapping.drawn, game.trials, @whole_hour)
+pub live sheets = game.sheets(mapping.drawn, @whole_hour)
 
 pub fn pick_up(dye: Dye) { @picked_dye = dye }
 

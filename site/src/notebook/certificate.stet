@@ -2,12 +2,13 @@
 import ../game
 import ../navigation
 import ../rules/atlas { CaveNumber }
+import ../rules/cave { Cave }
 import ../rules/survey { Star, trials_needed }
 
-pub view Certificate() {
+pub view Certificate(cave: Cave) {
   <section class="certificate" aria-label="Result">
     <h3 role="status">"Map accepted"</h3>
-    <p>{remark()}</p>
+    <p>{remark(cave)}</p>
     <ul>
       for star in Star.all {
         is_won = game.survey.stars.has(star)
@@ -15,7 +16,7 @@ pub view Certificate() {
           <span role="img" aria-label={if is_won { "Won" } else { "Not won" }}>
             if is_won { "★" } else { "☆" }
           </span>
-          {condition(star)}
+          {condition(star, cave)}
         </li>
       }
     </ul>
@@ -25,11 +26,11 @@ pub view Certificate() {
   </section>
 }
 
-fn remark() -> Str {
-  real = game.cave.network
+fn remark(cave: Cave) -> Str {
+  real = cave.network
   is_same = Set.of(game.map.passages) == Set.of(real.passages)
     and Set.of(game.map.pools) == Set.of(real.pools)
-  if not game.is_map_right {
+  if not cave.accepts(game.map) {
     "You've changed it since, and now it doesn't match."
   } else if is_same {
     "You've drawn the very cave, passage for passage."
@@ -38,10 +39,10 @@ fn remark() -> Str {
   }
 }
 
-fn condition(star: Star) -> Text {
+fn condition(star: Star, cave: Cave) -> Text {
   match star {
-    :thrifty => "At most {trials_needed(game.cave.hill).with_noun("trial", "trials")}"
-    :tidy => "At most {game.cave.network.chambers().size.with_noun("chamber", "chambers")}"
+    :thrifty => "At most {trials_needed(cave.hill).with_noun("trial", "trials")}"
+    :tidy => "At most {cave.network.chambers().size.with_noun("chamber", "chambers")}"
     :unaided => "No hints"
   }
 }

@@ -21,10 +21,10 @@ pub view Notebook() {
       <p class="cave-number">
         "Cave {game.number} · {game.trials.size.with_noun("trial", "trials")}"
       </p>
-      <h2>{game.cave.name}</h2>
-      <p class="rumor">{game.cave.rumor}</p>
+      <h2>{game.outside.name}</h2>
+      <p class="rumor">{game.outside.rumor}</p>
     </hgroup>
-    if game.survey.is_solved { <Certificate/> }
+    if game.revealed is some(cave) { <Certificate cave={cave}/> }
     <div class="sheets">
       for sheet in tracing.sheets key sheet.sinkhole.name {
         <SinkholeSheet sheet={sheet} cursor={@cursor}/>
@@ -42,7 +42,7 @@ view Briefing() {
   <p class="briefing">
     "Nobody can get into this cave, but dye can. Pour some in, see when it reaches the springs, and "
     "draw a cave that would do the same. You should need no more than "
-    "{trials_needed(game.cave.hill).with_noun("trial", "trials")}."
+    "{trials_needed(game.hill).with_noun("trial", "trials")}."
   </p>
 }
 
@@ -50,7 +50,7 @@ action start_over() {
   skip if running
 
   is_sure = await dialog.confirm(
-    "Start {game.cave.name} over?",
+    "Start {game.outside.name} over?",
     detail: "This tears out all that you've done in this cave.",
     accept: "Start over",
     is_destructive: true,

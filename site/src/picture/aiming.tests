@@ -1,8 +1,9 @@
 import ../rules/grid { spot }
-import ../rules/named_caves { named_caves, network }
+import ../rules/atlas { cave_numbered }
+import ../rules/named_caves { network }
 import ./layout { along, point }
 
-const first_hill = named_caves[0].hill
+const first_hill = cave_numbered(1).hill
 const map = network([[(8, 0), (3, 8)], [(8, 0), (11, 8)]])
 
 test "every dot and opening can be aimed at" {

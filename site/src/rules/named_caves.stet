@@ -4,7 +4,7 @@ import ./grid { Column, Passage, Row, spot }
 import ./hill { Hill, Opening }
 import ./network { Network }
 
-pub const named_caves: List<Cave> = [
+internal const named_caves: List<Cave> = [
   Cave {
     name: "The First Pour",
     rumor: "A stream vanishes at Crow Pot. Two farms each swear that it comes out in their field.",

@@ -28,6 +28,8 @@ pub fn Network.has_chamber(self, place: Spot) -> Bool {
 
 // The chambers, from the top of the hill down.
 pub fn Network.chambers(self) -> List<Spot> {
+  claim every place: Spot { result.has(place) == @has_chamber(place) }
+
   var found = List<Spot>()
   for passage in @passages {
     for end in [passage.from, passage.to] {
@@ -97,6 +99,9 @@ pub fn Network.erase_passage(edit self, passage: Passage) {
 
 // Erases every passage that begins or ends at this spot.
 pub fn Network.erase_at(edit self, place: Spot) {
+  claim every passage in @passages { (old @passages).has(passage) and not passage.touches(place) }
+  claim every pool in @pools { (old @pools).has(pool) and @has_chamber(pool) }
+
   @passages.retain(passage => not passage.touches(place))
   @drop_stray_pools()
 }

@@ -1,9 +1,8 @@
 // All that the player has done, as it's saved in the browser.
 import json { Json }
-import ./atlas { CaveNumber, last_cave }
+import ./atlas { CaveNumber, last_cave, last_named_cave }
 import ./cave { Cave, logger_count }
 import ./hill { Hill }
-import ./named_caves { named_caves }
 import ./network { Network }
 import ./trial { Dye, Trial }
 
@@ -37,11 +36,29 @@ pub fn Survey.has_hints_left(self, cave: Cave) -> Bool { @hints < cave.network.c
 // The part of the real cave that the hints have given away: those chambers, with the passages that
 // join them to each other and to the surface.
 pub fn Survey.hinted(self, cave: Cave) -> Network {
+  claim if @hints == 0 { result == Network {} }
+  claim every passage in result.passages { cave.network.passages.has(passage) }
+  claim every pool in result.pools {
+    cave.network.pools.has(pool) and result.has_chamber(pool)
+      or @hints >= cave.network.chambers().size
+  }
+
+  claim every i, chamber in cave.network.chambers() {
+    i < @hints or not result.has_chamber(chamber)
+  }
+
   chambers = cave.network.chambers()
   if @hints == 0 { return Network {} }
   var known = cave.network
   for secret in chambers[min(@hints, chambers.size)..] { known.erase_at(secret) }
   known
+}
+
+// The whole cave, once a map of it has been accepted.
+pub fn Survey.revealed(self, cave: Cave) -> Cave? {
+  claim (result is not none) == @is_solved
+
+  if @is_solved { cave } else { none }
 }
 
 // Tests the map against the cave. A better map can win more stars later, and none is ever lost.
@@ -80,7 +97,7 @@ pub fn Logbook.survey(self, number: CaveNumber) -> Survey { @surveys.get(number)
 
 // The named caves, the wild ones that have been reached, and one more.
 pub fn Logbook.caves_on_offer(self) -> List<CaveNumber> {
-  furthest = max(@surveys.keys().max() else 0, max(@last_open - 1, named_caves.size))
+  furthest = max(@surveys.keys().max() else 0, max(@last_open - 1, last_named_cave))
   List.filled_by(min(furthest + 1, last_cave), i => CaveNumber(i + 1))
 }
 

@@ -1,4 +1,4 @@
-import ./named_caves { network }
+import ./named_caves { named_caves, network }
 
 test "the trials needed grow with the springs, and with a fourth sinkhole" {
   expect named_caves.map(it => trials_needed(it.hill)) == [1, 1, 1, 2, 1, 2, 2, 3]

@@ -22,7 +22,7 @@ const heights: List<Text> = [
   "Pike", "Rigg", "Seat", "Tor",
 ]
 
-pub fn wild_cave(number: Int) -> Cave {
+internal fn wild_cave(number: Int) -> Cave {
   var rng = random.new(number)
   name = "{moods[number % moods.size]} {heights[number % heights.size]}"
   sinkhole_count = 2 + number % 3
