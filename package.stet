@@ -5,6 +5,6 @@ limits site
   may connect to self
 
   // A cave's hidden network reaches the page only through game.stet.
-  only site/src/game may use site/src/rules/atlas.cave_numbered
+  only site/src/game may use site/src/rules/atlas.cave_numbered, site/src/game.Atlas
 
 ui site/

@@ -5,6 +5,7 @@ import widgets/tabs
 import widgets/tooltips
 import ./cave_list { CaveList }
 import ./cutaway { CutawayControls }
+import ./game { Atlas, RealAtlas }
 import ./help { Help }
 import ./keys
 import ./map_controls { MapControls }
@@ -12,6 +13,8 @@ import ./navigation { Mode }
 import ./notebook/panel { Notebook }
 import ./stage { Stage }
 import ./trace_controls { TraceControls }
+
+with Atlas = RealAtlas {}
 
 type Popup = caves | help
 

@@ -3,11 +3,23 @@
 import storage
 import ./navigation
 import ./rules/atlas { CaveNumber, Outside, cave_numbered, outside_of }
+import ./rules/cave { Cave }
 import ./rules/network { Network }
 import ./rules/notebook { Sheet }
 import ./rules/survey { Logbook }
 import ./rules/traces { Traces }
 import ./rules/trial { Trial }
+
+// Caves come through a port, so that a test can hide another cave in the same hill.
+pub port Atlas {
+  cave(number: CaveNumber) pure -> Cave
+}
+
+pub data RealAtlas {}
+
+pub RealAtlas is Atlas {
+  fn cave(self, number: CaveNumber) -> Cave { cave_numbered(number) }
+}
 
 live saved = storage.slot("logbook", Logbook {}, on.outside_change: navigation.drop_work_in_hand())
 pub live logbook = @saved.value
@@ -20,7 +32,7 @@ pub live trials = @survey.trials
 pub live map = @survey.map
 
 // These three are secret.
-live cave = cave_numbered(@number)
+live cave = Atlas.cave(@number)
 live real = Traces(@cave.hill, @cave.network)
 live is_map_right = @cave.accepts(@map)
 
@@ -30,7 +42,7 @@ pub live hinted = @survey.hinted(@cave)
 pub live has_hints_left = @survey.has_hints_left(@cave)
 pub live revealed = @survey.revealed(@cave)
 
-pub fn outside_numbered(other: CaveNumber) -> Outside { outside_of(cave_numbered(other)) }
+pub fn outside_numbered(other: CaveNumber) -> Outside { outside_of(Atlas.cave(other)) }
 
 pub fn sheets(drawn: Traces, clock: Size?) -> List<Sheet> {
   notebook.sheets(@real, drawn, @trials, clock)
