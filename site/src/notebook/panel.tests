@@ -1,5 +1,7 @@
 import test_tabs { css, open_tab, wait }
 import ../helpers { bar_hour, number, open_cave, press_spots, run_trial }
+import ../rules/atlas { cave_numbered }
+import ../rules/model { modeled_pulses }
 
 with test_tabs
 
@@ -52,4 +54,23 @@ test "the charts mark the hour that the cutaway is showing" {
   tab.click("Cutaway")
   tab.type("Hour", "5")
   expect tab.attribute(css(".cursor"), "d") == "M 80 4 V 66"
+}
+
+test "a wild cave's late pulse is written down, counted and drawn to its last hour" {
+  tab = open_tab("/")
+  tab.store(:local, "logbook", `{"last_open":11,"surveys":[]}`)
+  tab.reload()
+  run_trial(tab, ["Fox Gill"], ["Sedge Keld"])
+  expect tab.texts(css(".finding"))[1] == "1,600 over 16–28 h"
+  expect tab.texts(css(".tally"))[2] == "1,600 of 1,600 units found"
+
+  cave = cave_numbered(11)
+  (fox_gill, sedge_keld) = (cave.hill.sinkholes[2].spot, cave.hill.springs[1].spot)
+  pulses = modeled_pulses(cave.hill, cave.network, fox_gill, sedge_keld)
+  expect tab.count(css(".measured")) == 13
+  for hour in 16..=28 {
+    bar = ".measured:nth-of-type({hour - 15})"
+    expect bar_hour(tab, bar) == hour
+    expect number(tab, bar, "height").is_near(54.0 * (F64(pulses[hour]) / 1600.0).sqrt(), 0.01)
+  }
 }
