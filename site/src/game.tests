@@ -93,6 +93,19 @@ test "the game can be played when the browser won't save it" {
   expect tab.texts(css(".verdict")) == ["✓ fits", "✓ fits"]
 }
 
+test "a logbook that was saved by the first version still loads" {
+  text = `{"last_open":1,"surveys":[[1,{"trials":[{"pours":[{"dye":"green",`
+    + `"sinkhole":{"column":8,"row":0}}],"watched":[{"column":3,"row":8}]}],`
+    + `"map":{"passages":[{"from":{"column":8,"row":0},"to":{"column":3,"row":8}}],"pools":[]},`
+    + `"hints":1,"is_solved":true,"stars":["thrifty","tidy"]}]]}`
+  tab = open_tab("/")
+  tab.store(:local, "logbook", text)
+  tab.reload()
+  expect tab.is_visible("Cave 1 · 1 trial") and tab.count(css(".won")) == 2
+  expect tab.texts(css(".finding"))[0] == "1,600 at 13 h"
+  expect tab.texts(css(".verdict")) == ["✓ fits", "✓ fits"]
+}
+
 test "a saved map that runs uphill isn't loaded" {
   tab = open_tab("/")
   tab.click("Map")

@@ -22,12 +22,22 @@ pub type Survey {
 
 pub Survey is Json
 
-pub fn Survey.new() -> Survey { Survey {} }
+pub fn Survey.new() -> Survey {
+  claim not result.is_solved and result.hints == 0
 
-pub fn Survey.record(edit self, trial: Trial) { @trials.push(trial) }
+  Survey {}
+}
+
+pub fn Survey.record(edit self, trial: Trial) {
+  claim @trials == old @trials + [trial] and @is_solved == old @is_solved
+
+  @trials.push(trial)
+}
 
 // Each hint gives away one more of the real chambers, from the top down.
 pub fn Survey.take_hint(edit self, cave: Cave) {
+  claim old @hints <= @hints <= old @hints + 1 and @is_solved == old @is_solved
+
   if @has_hints_left(cave) { @hints += 1 }
 }
 
@@ -66,6 +76,18 @@ pub fn Survey.submit(edit self, cave: Cave) -> Bool {
   claim result == cave.accepts(old @map)
   claim if result { @is_solved } else { identical(self, old self) }
   claim every star in old @stars { @stars.has(star) }
+  claim @trials == old @trials and @map == old @map and @hints == old @hints
+  claim if result and trials_needed(cave.hill) returns needed {
+    @stars.has(:thrifty) == ((old @stars).has(:thrifty) or @trials.size <= needed)
+  }
+
+  claim if result and @map.chambers() returns drawn and cave.network.chambers() returns real {
+    @stars.has(:tidy) == ((old @stars).has(:tidy) or drawn.size <= real.size)
+  }
+
+  claim if result {
+    @stars.has(:unaided) == ((old @stars).has(:unaided) or @hints == 0)
+  }
 
   if not cave.accepts(@map) { return false }
   @is_solved = true
