@@ -56,6 +56,7 @@ pub fn have_same_pulses(a: Flow, b: Flow, spring: Spot) -> Bool {
     result == every hour: Int { a.dosing.pulse(spring, hour) == b.dosing.pulse(spring, hour) }
   }
 
+  // Neither flow has a pulse after its own last hour.
   proof {
     if a.is_settled() { flow.all_has_come_out(a, spring) }
     if b.is_settled() { flow.all_has_come_out(b, spring) }

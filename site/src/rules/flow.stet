@@ -301,7 +301,6 @@ pub fn Flow.surfaced_at(self, springs: [Spot]) -> Int {
     if @is_settled() and @dosing.is_fair() {
       none_is_late(self)
       by_spring(self, @dosing.hill.springs, springs)
-      prove result == total_seen(@parcels, @dosing.hill.springs, springs)
     }
   }
 

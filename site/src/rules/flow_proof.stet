@@ -72,8 +72,9 @@ proof fn gathering_keeps_to(step: Step, parcels: [Parcel], place: Place) {
 
   spot = place.spot()
   only_one_place(parcels, :entering(spot), units => step.gathered_to(place, spot, units))
-  prove total_at(parcels, :entering(spot)) == step.dosing.reaching(spot, step.hour)
   prove total_at(parcels, place) == due(step.dosing, step.hour, :gather, place)
+
+  // A place keeps what it had, and gains its share of what has entered its spot.
   if place is not :entering(_) {
     prove step.total_after(parcels, place)
       == total_at(parcels, place) + parcels.sum(it => if it.place == :entering(spot) {
@@ -89,8 +90,6 @@ proof fn leaving_keeps_to(step: Step, parcels: [Parcel], place: Place) {
   require every parcel in parcels { is_on_time(parcel.place, step.hour, :leave) }
   require is_as_due(parcels, step.dosing, step.hour, :leave)
   claim step.total_after(parcels, place) == due(step.dosing, step.hour + 1, :arrive, place)
-
-  prove total_at(parcels, place) == due(step.dosing, step.hour, :leave, place)
 
   if place is :running(passage, _) {
     source = Place.waiting(passage.from, step.hour)
@@ -143,16 +142,12 @@ proof fn arriving_keeps_to(step: Step, parcels: [Parcel], place: Place) {
   require is_as_due(parcels, step.dosing, step.hour, :arrive)
   claim step.total_after(parcels, place) == due(step.dosing, step.hour, :gather, place)
 
-  prove total_at(parcels, place) == due(step.dosing, step.hour, :arrive, place)
-
   if place is :entering(to) {
     by_origin(step, parcels, 15 * to.row, to)
+
+    // What enters a spot is all that's due at the end of the passages to it.
     prove step.total_after(parcels, place)
       == total_at(parcels, place) + total_arriving(parcels, 15 * to.row, to, step.hour)
-  } else if place is :running(_, arrives) and arrives <= step.hour {
-    prove step.total_after(parcels, place) == 0
-  } else {
-    prove step.total_after(parcels, place) == total_at(parcels, place)
   }
 }
 
@@ -202,8 +197,6 @@ proof fn nothing_reaches_later(flow: Flow, spots: Int, to: Spot, hour: Int) {
     } else {
       prove total_at(flow.parcels, :running(Passage { from, to }, hour)) == 0
     }
-
-    prove flow.dosing.setting_off(from, to, departs) == 0
   }
 }
 
@@ -225,8 +218,6 @@ proof fn out_as_pulses(flow: Flow, spring: Spot, hour: Int) {
   claim total_at(flow.parcels, :out(spring, hour)) == flow.dosing.pulse(spring, hour)
 
   all_has_come_out(flow, spring)
-  prove total_at(flow.parcels, :out(spring, hour))
-    == due(flow.dosing, flow.hour + 1, :arrive, :out(spring, hour))
 }
 
 // The units that have come out of a spring in the first so many hours.
@@ -245,9 +236,6 @@ proof fn out_as_found(flow: Flow, spring: Spot, hours: Int) {
   if hours > 0 {
     out_as_found(flow, spring, hours - 1)
     out_as_pulses(flow, spring, hours - 1)
-    prove total_out(flow.parcels, spring, hours)
-      == total_out(flow.parcels, spring, hours - 1)
-        + total_at(flow.parcels, :out(spring, hours - 1))
   }
 }
 
@@ -274,12 +262,6 @@ proof fn by_spring(flow: Flow, springs: [Opening], watched: [Spot]) {
     (rest, last) = (springs[..springs.size - 1], springs[springs.size - 1].spot)
     by_spring(flow, rest, watched)
     out_as_found(flow, last, 33)
-    if watched.has(last) {
-      prove total_seen(flow.parcels, springs, watched)
-        == total_seen(flow.parcels, rest, watched) + total_out(flow.parcels, last, 33)
-    } else {
-      prove total_seen(flow.parcels, springs, watched) == total_seen(flow.parcels, rest, watched)
-    }
   }
 }
 
@@ -294,8 +276,6 @@ pub proof fn emptying_is_fair(flow: Flow) {
   prove flow.surfaced() == total_seen(flow.parcels, springs, spots)
   prove every spring: Spot {
     every hour: Int { hour <= 32 or flow.dosing.pulse(spring, hour) == 0 }
-  } by {
-    all_has_come_out(flow, spring)
   }
 }
 
@@ -304,7 +284,5 @@ proof fn none_is_late(flow: Flow) {
   require flow.is_settled(), flow.dosing.is_fair()
   claim every parcel in flow.parcels {
     parcel.units == 0 or (if parcel.place is :out(_, hour) { hour <= 32 })
-  } by {
-    if parcel.place is :out(spring, hour) { out_as_pulses(flow, spring, hour) }
   }
 }

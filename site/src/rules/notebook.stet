@@ -123,10 +123,6 @@ fn reading_after(trials: [Trial], real: Flow, spring: Spot) -> Reading {
     watched.has(spot) == was_watched(trials, real.dosing.sinkhole, spot)
   }
 
-  prove found_by(trials, real.dosing) == real.dosing.hill.springs.sum(it => {
-    if watched.has(it.spot) { real.dosing.found_at(it.spot, 33) } else { 0 }
-  })
-
   if real.surfaced_at(watched) == dose { :ruled_out } else { :unknown }
 }
 

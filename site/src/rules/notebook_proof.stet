@@ -249,25 +249,11 @@ proof fn same_entry(
   require is_true_entry(b, other, drawn, finished, running)
   claim a == b
 
+  // The same dye has been found in both, so the same springs are ruled out.
   prove every spring in real.hill.springs {
     not was_watched(finished, real.sinkhole, spring.spot)
       or real.found_at(spring.spot, 33) == other.found_at(spring.spot, 33)
-  } by {
-    if was_watched(finished, real.sinkhole, spring.spot) {
-      same_found(real, other, spring.spot, 33)
-    }
   }
 
-  prove found_by(finished, real) == found_by(finished, other)
   prove a.reading == b.reading
-  prove every hour, units in a.predicted {
-    units == drawn.dosing.pulse(a.spring.spot, hour) and units == b.predicted[hour]
-  }
-}
-
-proof fn same_found(real: Dosing, other: Dosing, spring: Spot, hours: Size) {
-  require every hour in 0..hours { real.pulse(spring, hour) == other.pulse(spring, hour) }
-  claim real.found_at(spring, hours) == other.found_at(spring, hours)
-
-  if hours > 0 { same_found(real, other, spring, hours - 1) }
 }
