@@ -52,10 +52,16 @@ pub fn sheets(real: Traces, drawn: Traces, trials: [Trial], clock: Size?) -> Lis
 }
 
 fn finished_by(trials: [Trial], clock: Size?) -> [Trial] {
+  claim result == trials[..result.size]
+  claim result.size + (if running_at(trials, clock) is none { 0 } else { 1 }) == trials.size
+
   if clock is none or trials.is_empty() { trials } else { trials[..trials.size - 1] }
 }
 
 fn running_at(trials: [Trial], clock: Size?) -> Running? {
+  claim (result is none) == (clock is none or trials.is_empty())
+  claim if result is some(now) { now.trial == trials[trials.size - 1] and now.hour == clock }
+
   Running { trial: try trials.last(), hour: try clock }
 }
 

@@ -130,6 +130,7 @@ pub proof fn finds_what_came_out(
 ) {
   require is_true_sheet(page, real, drawn, finished, running)
   claim if page.accounted_for() returns found { found == logged_by(finished, running, real) }
+  claim page.is_complete() == page.entries.all(it => it.reading is :logged(_) | :ruled_out)
   claim if real.is_fair() and page.is_complete() { logged_by(finished, running, real) == 1600 }
 
   prove every line in page.entries {
