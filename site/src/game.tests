@@ -118,6 +118,23 @@ test "a saved map that runs uphill isn't loaded" {
   expect tab.is_visible("Cave 1 · 0 trials") and tab.count(css(".hours")) == 0
 }
 
+test "a saved trial with three loggers, or one dye in two sinkholes, isn't loaded" {
+  (a, b, c) = (`{"column":8,"row":0}`, `{"column":3,"row":8}`, `{"column":11,"row":8}`)
+  saves: List<(List<Str>, List<Str>, Str)> = [
+    ([a], [b, c], "Cave 1 · 1 trial"),
+    ([a], [a, b, c], "Cave 1 · 0 trials"),
+    ([a, b], [c], "Cave 1 · 0 trials"),
+  ]
+
+  (pours, watched, expected) = each(saves)
+  greens = pours.map(it => `{"dye":"green","sinkhole":` + it + `}`).join(",")
+  trial = `{"pours":[` + greens + `],"watched":[` + watched.join(",") + `]}`
+  tab = open_tab("/")
+  tab.store(:local, "logbook", `{"last_open":1,"surveys":[[1,{"trials":[` + trial + `]}]]}`)
+  tab.reload()
+  expect tab.is_visible(expected)
+}
+
 test "a wild cave is on offer after the named ones, and another once that's begun" {
   tab = open_tab("/")
   tab.click("Caves")

@@ -1,5 +1,6 @@
 import ./grid { spot }
-import ./hill { Opening }
+import ./hill { Opening, rock_spots }
+import ./model { scribble }
 
 const sinkhole = spot(7, 0)
 const spring = spot(4, 8)
@@ -77,4 +78,9 @@ test "no edits leave a doubled passage, a stray pool or an end in the air" (chan
     expect map.passages.all(it => is_rock(it.from) or test_hill.is_sinkhole(it.from))
     expect map.passages.all(it => is_rock(it.to) or test_hill.is_spring(it.to))
   }
+}
+
+test "the chambers are listed once each, from the top down" {
+  map = scribble(each(0..40))
+  expect map.chambers() == rock_spots.filter(place => map.passages.any(it => it.touches(place)))
 }
