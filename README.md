@@ -36,41 +36,83 @@ The brief left these open.
 
 ## What's proved
 
-These hold for every network, and not just the caves that come with the game.
+rules/water.stet has the rules above as formulas, which call none of the game's code. These hold for
+every network, and not just the caves that come with the game.
 
+- **The pulses are those of the formulas,** to the unit, at every spring and in every hour. That
+  covers travel times, forks of any width, pools and odd units.
+- **Following a dose always ends,** within 168 hours and with no panic. So do testing a map and
+  working out the hours of the cutaway's film.
 - **No dye is lost or made.** In every hour, each whole unit of a dose is underground or has left by
   a spring. The three figures that are worked out for the cutaway always add up.
 - **Water never flows uphill.** No passage can exist that doesn't descend, no step sends a parcel
   of dye to a higher spot, and none is ever above its sinkhole.
 - **A map is accepted exactly when its pulses match** the real cave's, for every sinkhole, spring
   and hour, watched or not. Testing a wrong map changes nothing, and testing never takes a star away.
-- **The notebook never rules out a spring that dye really reaches.**
+- **The notebook is true.** A spring that was watched has the real pulses of hours 0 to 32, or up to
+  the clock while its trial runs, and any other has none. "Units found" is their sum. What it says
+  that your map gives is what the formulas give. It never rules out a spring that dye really reaches.
+- **The notebook agrees with the test.** A spring "fits" exactly when it's been logged or ruled out,
+  and the map has its real pulses. If everything fits, the map is accepted. If the map would be
+  accepted, nothing "differs".
+- **Hints show only real passages,** and no more chambers than were asked for. With no hints they
+  show nothing. The whole cave is handed over only for a survey that's marked as solved.
+- An accepted map wins each star exactly when it's within that star's limit.
 - A trial never has two dyes in one sinkhole, one dye in two, or more than two springs watched.
 
-The proofs are about calls that return. That following a dose always comes to an end is only tested.
+A cave is *fair* only if its springs are at different spots, and all of each dose comes out of them
+by hour 32. These are proved for fair caves.
+
+- A spring that hasn't been watched is ruled out exactly when finished trials have found the whole
+  dose elsewhere. Once every spring is logged or ruled out, 1,600 units have been found.
+- **The notebook gives nothing away.** Two caves in the same hill have the same notebook, whatever
+  the map, if they had the same pulses where and while a logger was watching.
+
+### Where the proofs stop
+
+- They're about the values in rules/. That the page passes them the open cave, its trials and its
+  map, and shows what they return, is only tested.
+- Apart from the three jobs that are proved to end, they're about calls that return.
+- That the formulas say what this README says is for a reader to check. The simulation is also tested
+  against sums worked by hand, and against a slow model that deals out single units.
+- The claims about hints and stars use the game's own list of a network's chambers, and its own
+  count of the trials needed. That list is proved to have just the chambers. That it has each once,
+  from the top down, is only tested, as are that count and that a hint shows as much as it should.
+- Secrets are kept from someone who plays, and not from someone who reads the script or edits the
+  save. A saved survey's trials, hints, stars and "solved" are believed.
+
+## What's checked in other ways
+
+- **By the compiler.** Outside rules/, only game.stet can look up a cave's network. The rest of the
+  page has just what that file makes `pub`.
+- **As it runs.** The generator checks that a wild cave is fair each time that it grows one. A save
+  isn't loaded if it has a passage that doesn't descend, or a trial that breaks the rule above. The
+  notebook checks that it's given the cave and the map of the same hill.
 
 ## What's only tested
 
-- The pulses themselves. The proof of acceptance uses the same simulation for both networks, so its
-  hours and shares are checked against sums worked by hand, and against a slow model on generated
-  networks.
-- All 200 caves can be drawn with the player's tools, empty within one trial and need no rounding.
+- Each of the 200 caves is fair, needs no rounding, can be drawn with the player's tools, and can be
+  won with three stars. Its full notebook is the slow model's. Growing it comes to an end.
+- That game.stet passes on no secret. The same game is played in two caves in one hill, through all
+  three steps, a hint and a wrong map. The pages' words, controls and numbers of shapes must stay
+  the same until a logger, a hint or an accepted map tells them apart.
+- The cutaway's film has the model's pulses, and its three figures have the model's values.
 - A passage is drawn on screen going downhill all the way.
-- The drawing tools, hints, which stars are won, saving, two tabs at once, and the figures and bars
-  that the page shows.
+- The drawing tools, saving, two tabs at once, and the figures and bars that the page shows.
 
 ## The code
 
 | In site/src | |
 |-|-|
 | rules/ | The game, with no vars or views. Begin with flow.stet and cave.stet. |
+| rules/water, flow_proof, notebook_proof | The formulas, and the longer proofs. None of it runs. |
 | game, tracing, mapping, playback, navigation | The page's state. |
 | picture/ | The hill's geometry and drawings. |
 | notebook/ | The charts, the field guide and the result. |
 | The rest | The page, its controls and its dialogs. |
 
 A saved survey knows its cave only by number, so changing a cave or the generator spoils saves. A
-test in rules/atlas.tests watches for that.
+test in rules/atlas.tests has a fingerprint of every cave's openings, passages and pools.
 
 The page uses Stet's look, icons, tabs, dialogs, tooltips, shortcuts and extra/undo. It leaves out
 extra/zoomable, since dragging on the hill draws, and extra/panes, since the hill's size follows the
