@@ -18,10 +18,21 @@ pub fn Film.new(hill: Hill, network: Network, sinkholes: [Spot]) -> Film {
   var flows = sinkholes.map(it => Flow(hill, network, it))
   var frames: List<List<Flow>> = [flows]
   while not flows.all(it => it.is_settled()) {
+    invariant flows.size == sinkholes.size
     invariant every flow in flows { flow.hour == frames.size - 1 }
     decreases longest_journey + 1 - frames.size
 
-    for edit flow in flows { flow.advance() }
+    // Some dose is still moving, so there's an hour left for all of them.
+    prove frames.size - 1 < longest_journey
+    for i in 0..flows.size {
+      invariant flows.size == sinkholes.size
+      invariant every j, flow in flows {
+        flow.hour == (if j < i { frames.size } else { frames.size - 1 })
+      }
+
+      flows[i].advance()
+    }
+
     frames.push(flows)
   }
 
