@@ -142,3 +142,25 @@ test "a sinkhole is ticked once all of its pulses fit, and a dead end is explain
   press_spots(tab, [(6, 3), (3, 8)])
   expect tab.texts(css(".ticked")) == ["✓ Crow Pot"]
 }
+
+test "a stroke along a passage leaves no dead end on it" {
+  tab = open_map()
+  press_spots(tab, [(8, 0), (3, 8), (6, 3), (5, 5)])
+  expect hours(tab) == ["13 h"] and tab.texts(css(".verdict")) == ["✓ fits", "✓ fits"]
+  expect tab.is_visible("That passage is already on your map.")
+}
+
+test "a passage can't be joined or flooded at a dot that's level with one of its ends" {
+  tab = open_map()
+  press_spots(tab, [(8, 0), (10, 3), (3, 4), (3, 8)])
+  strokes: List<(Str, List<(Int, Int)>)> = [
+    ("Passage", [(7, 3), (11, 8)]),
+    ("Passage", [(8, 0), (7, 3)]),
+    ("Pool", [(7, 3)]),
+  ]
+
+  (button, spots) = each(strokes)
+  tab.click(button)
+  press_spots(tab, spots)
+  expect hours(tab) == ["5 h", "8 h", "4 h"] and tab.has_text(css(".coach"), "no room")
+}
