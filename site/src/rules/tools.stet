@@ -1,6 +1,6 @@
 // What each drawing tool does to a map.
 import ./grid { Passage, Spot }
-import ./hill { Hill }
+import ./hill { Hill, is_rock }
 import ./network { Network, Refusal }
 
 pub table Tool | label: Str {
@@ -18,6 +18,10 @@ pub data Aim { spot: Spot, passage: Passage? = none }
 
 // The map after a stroke of the tool. For a tool that has one end, `from` and `to` are the same.
 pub fn stroke(map: Network, hill: Hill, tool: Tool, from: Aim, to: Aim) -> Network fails Refusal {
+  // A passage that starts or ends on another joins it, and a pool that's put on one lies in it.
+  claim if succeeds and tool == :passage { is_joined(from, map, result) }
+  claim if succeeds and tool is :passage | :pool { is_joined(to, map, result) }
+
   var edited = map
   match tool {
     :passage => draw_passage(edit edited, hill, from, to)
@@ -30,6 +34,18 @@ pub fn stroke(map: Network, hill: Hill, tool: Tool, from: Aim, to: Aim) -> Netwo
   }
 
   edited
+}
+
+// If the aim was at a bare dot on a passage, that passage's water now runs through the dot.
+spec fn is_joined(aim: Aim, before: Network, after: Network) -> Bool {
+  passage = aim.passage else return true
+  if before.passages.has(passage) and is_rock(aim.spot) and not before.has_chamber(aim.spot) {
+    after.passages.any(it => it.from == passage.from and it.to == aim.spot)
+      and after.passages.any(it => it.from == aim.spot and it.to == passage.to)
+      and not after.passages.has(passage)
+  } else {
+    true
+  }
 }
 
 // Water can only leave a sinkhole and enter a spring, so those may be joined from either end.
