@@ -14,6 +14,7 @@ pub table Refusal | reason: Str {
   already_drawn   | "That passage is already on your map."
   occupied        | "There's already a chamber there."
   not_a_chamber   | "There's no chamber there."
+  no_room         | "That passage has no room for a chamber there. Use a dot that's below its top and above its foot."
 }
 
 pub fn Network.ways_out(self, place: Spot) -> List<Passage> {

@@ -52,16 +52,24 @@ spec fn is_joined(aim: Aim, before: Network, after: Network) -> Bool {
 fn draw_passage(edit map: Network, hill: Hill, from: Aim, to: Aim) {
   is_backward = hill.is_spring(from.spot) or hill.is_sinkhole(to.spot)
   (upper, lower) = if is_backward { (to, from) } else { (from, to) }
+  if passage_to_open(map, upper) is some(passage) and passage_to_open(map, lower) == passage {
+    fail Refusal.already_drawn
+  }
+
   open_chamber(edit map, upper)
   open_chamber(edit map, lower)
   map.dig(hill, upper.spot, lower.spot)
 }
 
-// Aiming at the middle of a passage opens a chamber there, to be a fork, a junction or a pool. If
-// there's no room for one, the passage is left as it is.
+// Aiming at the middle of a passage opens a chamber there, to be a fork, a junction or a pool.
 fn open_chamber(edit map: Network, aim: Aim) {
-  passage = aim.passage else return
-  map.bend(passage, aim.spot) catch Refusal(_) {}
+  passage = passage_to_open(map, aim) else return
+  map.bend(passage, aim.spot) catch Refusal(_) { fail Refusal.no_room }
+}
+
+// A chamber or an opening is used as it is, whatever passage runs close by.
+fn passage_to_open(map: Network, aim: Aim) -> Passage? {
+  if is_rock(aim.spot) and not map.has_chamber(aim.spot) { aim.passage } else { none }
 }
 
 fn move(edit map: Network, from: Aim, to: Spot) {
