@@ -164,3 +164,26 @@ test "a passage can't be joined or flooded at a dot that's level with one of its
   press_spots(tab, spots)
   expect hours(tab) == ["5 h", "8 h", "4 h"] and tab.has_text(css(".coach"), "no room")
 }
+
+fn erase_at_point(tab: BrowserTab, x: F64, y: F64) {
+  tab.click("Erase")
+  tab.point_at(css(".board"), x, y)
+  tab.pointer_down()
+  tab.pointer_up()
+}
+
+test "erasing a short passage leaves the chambers at its ends" {
+  tab = open_map()
+  press_spots(tab, [(8, 0), (6, 3), (6, 4), (3, 8)])
+
+  // This is halfway from (6, 3) to (6, 4).
+  erase_at_point(tab, 442.0, 375.0)
+  expect hours(tab) == ["5 h", "7 h"]
+}
+
+test "erasing in the sky above a sinkhole leaves its passages" {
+  tab = open_map()
+  press_spots(tab, [(8, 0), (3, 8), (8, 0), (11, 8)])
+  erase_at_point(tab, 558.0, 112.0)
+  expect hours(tab) == ["13 h", "11 h"]
+}
