@@ -1,5 +1,7 @@
+import random
 import ../rules/grid { spot }
 import ../rules/atlas { CaveNumber, cave_numbered, last_cave }
+import ../rules/model { scribble, small_hill }
 import ../rules/named_caves { network }
 import ../rules/tools { Tool, stroke }
 import ./layout { along, point }
@@ -34,5 +36,32 @@ test "every cave can be drawn by pointer, from the top down or from the bottom u
     for it in passages { drawn = stroked(drawn, cave.hill, :passage, it.from, it.to) }
     for it in cave.network.pools { drawn = stroked(drawn, cave.hill, :pool, it, it) }
     expect drawn == Network { passages, pools: cave.network.pools }
+  }
+}
+
+// The passages that a press of Erase at this point rubs out.
+fn erased(drawn: Network, at: Point) -> List<Passage> {
+  aim = aim_at(at, small_hill, drawn) else return []
+  left = stroke(drawn, small_hill, :erase, aim, aim)
+  drawn.passages.filter(it => not left.passages.has(it))
+}
+
+test "Erase takes the passage or the chamber that's pressed, and nothing else" (seed: u16) {
+  drawn = scribble(seed)
+  var rng = random.new(seed)
+  for passage in rng.sample(drawn.passages, 8) {
+    on_it = along(passage, rng.float())
+    near_it = point(on_it.x + 160.0 * (rng.float() - 0.5), on_it.y + 160.0 * (rng.float() - 0.5))
+    for at in [on_it, near_it] {
+      gone = erased(drawn, at)
+      within = drawn.chambers().filter(it => point_of(it).distance(at) < square)
+      is_chamber = within.any(place => gone == drawn.passages.filter(it => it.touches(place)))
+      is_passage = gone.size == 1 and distance_to(gone[0], at) < square / 2.0
+      expect gone.is_empty() or is_chamber or is_passage
+
+      // A chamber is drawn with a radius of 11, and a pool reaches 27 to each side.
+      if within.any(it => point_of(it).distance(at) <= 11.0) { expect is_chamber }
+      if at == on_it and within.all(it => point_of(it).distance(at) > 27.0) { expect is_passage }
+    }
   }
 }
