@@ -59,7 +59,11 @@ fn describe(place: Spot) -> Text {
 
 fn marked_passage() -> Passage? {
   at = try (mapping.anchor else mapping.aim)
-  if game.map.has_chamber(at.spot) or mapping.tool == :passage { none } else { at.passage }
+  match mapping.tool {
+    :passage => none
+    :move | :pool => if game.map.has_chamber(at.spot) { none } else { at.passage }
+    :erase => at.passage
+  }
 }
 
 // The event gives pixels on the screen, and the picture may be drawn at any size.

@@ -7,6 +7,9 @@ import ./layout { Point, course, point_of, square }
 
 const passage_reach = 22.0
 
+// This is less than half a square, so that the shortest passage can be aimed at between its ends.
+const chamber_reach = 21.0
+
 // An opening is drawn larger than a dot, so it draws the aim from this much further off.
 const opening_pull = 14.0
 
@@ -22,7 +25,9 @@ fn gap(at: Point, place: Spot) -> F64 {
   at.distance(point_of(place)) - (if is_rock(place) { 0.0 } else { opening_pull })
 }
 
+// A chamber covers any passage that's under it.
 pub fn passage_near(at: Point, map: Network) -> Passage? {
+  if map.chambers().any(it => at.distance(point_of(it)) <= chamber_reach) { return none }
   nearest = try map.passages.min_by(it => distance_to(it, at))
   if distance_to(nearest, at) <= passage_reach { nearest } else { none }
 }

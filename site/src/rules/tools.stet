@@ -13,7 +13,8 @@ pub table Tool | label: Str {
 // The other tools act on a single spot.
 pub fn Tool.has_two_ends(self) -> Bool { self is :passage | :move }
 
-// What the player is pointing at: the nearest spot, and any passage that runs close by.
+// What the player is pointing at: the nearest spot, and any passage that runs close by, unless the
+// pointer is on a chamber.
 pub data Aim { spot: Spot, passage: Passage? = none }
 
 // The map after a stroke of the tool. For a tool that has one end, `from` and `to` are the same.
@@ -81,9 +82,9 @@ fn move(edit map: Network, from: Aim, to: Spot) {
 }
 
 fn erase(edit map: Network, aim: Aim) {
-  if not map.has_chamber(aim.spot) and aim.passage is some(passage) {
+  if aim.passage is some(passage) {
     map.erase_passage(passage)
-  } else {
+  } else if map.has_chamber(aim.spot) {
     map.erase_at(aim.spot)
   }
 }

@@ -44,5 +44,5 @@ test "a pool can go in the middle of a passage, and be drained again" {
 test "erasing takes one passage, or a chamber with all of its own" {
   map = network([[(8, 0), (3, 8)], [(8, 0), (10, 4), (11, 8)]])
   expect stroke(map, first_hill, :erase, on_passage(6, 3), on_passage(6, 3)).passages.size == 2
-  expect stroke(map, first_hill, :erase, on_passage(10, 4), on_passage(10, 4)) == direct
+  expect stroke(map, first_hill, :erase, bare(10, 4), bare(10, 4)) == direct
 }
