@@ -87,6 +87,17 @@ test "a finger draws a passage, but a pinch or a touch that's taken away doesn't
   expect hours(tab) == ["13 h"]
 }
 
+test "a swipe with three fingers draws nothing" {
+  tab = open_map()
+  board = css(".board")
+  tab.finger_down(board, 442.0, 288.0)
+  tab.finger_down(board, 500.0, 346.0, finger: 2)
+  tab.finger_down(board, 558.0, 288.0, finger: 3)
+  tab.finger_move(board, 442.0, 462.0)
+  for finger in 1..=3 { tab.finger_up(finger: finger) }
+  expect hours(tab) == []
+}
+
 test "an uphill or level passage is refused, with the reason" {
   tab = open_map()
   press_spots(tab, [(6, 4), each((5, 2), (9, 4))])
