@@ -1,3 +1,4 @@
+import random
 import test_tabs { BrowserTab, css, open_tab }
 import ./helpers { bar_hour, press_spots, run_trial }
 
@@ -95,6 +96,44 @@ test "a swipe with three fingers draws nothing" {
   tab.finger_down(board, 558.0, 288.0, finger: 3)
   tab.finger_move(board, 442.0, 462.0)
   for finger in 1..=3 { tab.finger_up(finger: finger) }
+  expect hours(tab) == []
+}
+
+// Two fingers land, and then any of four come and go until the board is clear.
+fn fumble(tab: BrowserTab, seed: Int) {
+  var rng = random.new(seed), down = List<Int>()
+  for finger in [1, 2] + List.filled_by(6, _ => rng.between(1, 4)) {
+    if not down.has(finger) {
+      tab.finger_down(
+        css(".board"),
+        558.0 - 36.0 * F64(finger),
+        172.0 + 58.0 * F64(finger),
+        finger: finger,
+      )
+      down.push(finger)
+    } else if down.size > 1 {
+      tab.finger_up(finger: finger)
+      down.retain(it => it != finger)
+    }
+  }
+
+  for finger in down { tab.finger_up(finger: finger) }
+}
+
+test "no touch with several fingers changes the map, and one finger works after it" {
+  set_time_limit(120s)
+  tab = open_map()
+  press_spots(tab, [(8, 0), (3, 8)])
+  for button in ["Passage", "Move", "Pool", "Erase"] {
+    tab.click(button)
+    for seed in 0..4 {
+      fumble(tab, seed)
+      expect hours(tab) == ["13 h"] and tab.count(css(".anchor")) == 0
+    }
+  }
+
+  tab.finger_down(css(".board"), 413.0, 404.0)
+  tab.finger_up()
   expect hours(tab) == []
 }
 
