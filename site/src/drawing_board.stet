@@ -9,6 +9,9 @@ import ./rules/hill { is_rock }
 import ./rules/tools { Aim }
 
 pub view DrawingBoard() {
+  // The fingers that are on the board. Several are a pinch or a slip, and not a stroke.
+  var fingers = Set<Int>()
+
   <svg
     class="layer board tool-{mapping.tool.name}"
     viewBox="0 0 {width} {height}"
@@ -16,13 +19,20 @@ pub view DrawingBoard() {
     aria-label="Your map"
     aria-description="Move with the arrow keys, and press Enter to use the tool."
     tabindex="0"
-    on.pointerdown={press(event)}
+    on.pointerdown={
+      if event.touch { @fingers.add(event.id) }
+      if @fingers.size > 1 { mapping.cancel() } else { press(event) }
+    }
     on.pointermove={follow(event)}
     on.pointerup={
+      @fingers.swap_remove(event.id)
       follow(event)
       mapping.release()
     }
-    on.pointercancel={mapping.cancel()}
+    on.pointercancel={
+      @fingers.swap_remove(event.id)
+      mapping.cancel()
+    }
     on.pointerleave={mapping.point(none)}
     on.contextmenu={if mapping.anchor is not none { event.prevent_default() }}
     on.keydown={use_key(event)}

@@ -46,7 +46,7 @@ pub fn point(at: Aim?) {
 }
 
 pub fn press_down() {
-  // A second finger is a pinch or a slip, and not a stroke.
+  // Another press in the middle of a drag, as of a palm beside a pen, is a slip.
   if @press != :released { return cancel() }
 
   @refusal = none

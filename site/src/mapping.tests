@@ -124,14 +124,13 @@ test "no touch with several fingers changes the map, and one finger works after 
   set_time_limit(120s)
   tab = open_map()
   press_spots(tab, [(8, 0), (3, 8)])
-  for button in ["Passage", "Move", "Pool", "Erase"] {
-    tab.click(button)
-    for seed in 0..4 {
-      fumble(tab, seed)
-      expect hours(tab) == ["13 h"] and tab.count(css(".anchor")) == 0
-    }
+  tab.click(each("Passage", "Move", "Pool", "Erase"))
+  for seed in 0..4 {
+    fumble(tab, seed)
+    expect hours(tab) == ["13 h"] and tab.count(css(".anchor")) == 0
   }
 
+  tab.click("Erase")
   tab.finger_down(css(".board"), 413.0, 404.0)
   tab.finger_up()
   expect hours(tab) == []
