@@ -77,6 +77,17 @@ test "two tabs share a map, and Undo in one can't erase the other's work" {
   expect first.texts(css("h2")) == ["The First Pour"]
 }
 
+test "a map that was cleared can still be brought back after another tab opens another cave" {
+  (first, second) = (open_tab("/"), open_tab("/"))
+  first.click("Map")
+  press_spots(first, [(8, 0), (3, 8)])
+  first.click("Clear the map")
+  open_cave(second, "The Echo")
+  expect not first.is_disabled("Undo")
+  first.click("Undo")
+  expect first.texts(css(".hours")) == ["13 h"]
+}
+
 test "starting over in one tab ends a trial that's running in another" {
   (first, second) = (open_tab("/"), open_tab("/"))
   for step in ["Pour at Crow Pot", "Watch Lady Well", "Pour the dye"] { first.click(step) }
