@@ -1,4 +1,4 @@
-import test_tabs { css, open_tab }
+import test_tabs { BrowserTab, css, open_tab }
 import ./helpers { open_cave, press_spots, run_trial }
 
 with test_tabs
@@ -86,6 +86,38 @@ test "a map that was cleared can still be brought back after another tab opens a
   expect not first.is_disabled("Undo")
   first.click("Undo")
   expect first.texts(css(".hours")) == ["13 h"]
+}
+
+// Each way in which a tab saves something of its cave.
+type Deed = pour | hint | draw | test_map | start_again
+
+fn carry_out(tab: BrowserTab, deed: Deed) {
+  if deed is :pour | :start_again {
+    run_trial(tab, [tab.texts(css(".above .name"))[0]], [tab.texts(css(".below .name"))[0]])
+  }
+
+  tab.click("Map")
+  match deed {
+    :pour => {}
+    :hint => for step in ["Hint", "Take a hint"] { tab.click(step) }
+    :draw => press_spots(tab, [(9, 4), (10, 6)])
+    :test_map => if not tab.is_disabled("Test my map") { tab.click("Test my map") }
+    :start_again => for step in ["Start this cave over", "Start over"] { tab.click(step) }
+  }
+}
+
+test "Undo is dropped exactly when another tab changes this map" {
+  (first, second) = (open_tab("/"), open_tab("/"))
+  first.click("Map")
+  press_spots(first, [(8, 0), (3, 8), (8, 0), (11, 8)])
+  first.click("Undo")
+
+  (name, deed) = (each("The First Pour", "The Echo"), each(Deed.all))
+  open_cave(second, name)
+  carry_out(second, deed)
+  is_changed = name == "The First Pour" and deed is :draw | :start_again
+  expect (first.texts(css(".hours")) != ["13 h"]) == is_changed
+  expect first.is_disabled("Undo") == is_changed and first.is_disabled("Redo") == is_changed
 }
 
 test "starting over in one tab ends a trial that's running in another" {
