@@ -21,7 +21,7 @@ pub RealAtlas is Atlas {
   fn cave(self, number: CaveNumber) -> Cave { cave_numbered(number) }
 }
 
-live saved = storage.slot("logbook", Logbook {}, on.outside_change: navigation.drop_work_in_hand())
+live saved = storage.slot("logbook", Logbook {}, on.outside_change: navigation.catch_up())
 pub live logbook = @saved.value
 
 // This isn't read from the logbook again, so that two tabs can have different caves open.

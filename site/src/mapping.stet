@@ -22,6 +22,9 @@ var history = undo.History<Network>.new(max_steps: 200)
 pub live can_undo = @history.can_undo()
 pub live can_redo = @history.can_redo()
 
+// The map as this tab last saved it, which is what the history leads on from.
+var last_saved = Network {}
+
 // The map as it would be if the stroke ended now, so that the notebook follows the player's hand.
 live draft = try_stroke(game.map, @tool, @anchor, @aim)
 pub live shown_map = @draft.0
@@ -109,10 +112,15 @@ fn apply(from: Aim, to: Aim) {
 fn replace_map(edited: Network) {
   if edited == game.map { return }
   @history.record(game.map)
-  game.set_map(edited)
+  save(edited)
 
   // The passage that was aimed at may have gone.
   @aim = @aim.map(it => Aim { spot: it.spot })
+}
+
+fn save(map: Network) {
+  @last_saved = map
+  game.set_map(map)
 }
 
 pub fn clear() {
@@ -123,13 +131,18 @@ pub fn clear() {
 pub fn undo_edit() {
   cancel()
   var map = copy game.map
-  if @history.undo(edit map) { game.set_map(map) }
+  if @history.undo(edit map) { save(map) }
 }
 
 pub fn redo_edit() {
   cancel()
   var map = copy game.map
-  if @history.redo(edit map) { game.set_map(map) }
+  if @history.redo(edit map) { save(map) }
 }
 
 pub fn forget_history() { @history.clear() }
+
+// If another tab has changed the map, Undo would erase that tab's work.
+pub fn forget_history_if_outdated() {
+  if game.map != @last_saved { forget_history() }
+}

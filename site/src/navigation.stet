@@ -40,14 +40,14 @@ pub fn start_over() {
 
 fn leave_cave() {
   show(:trace)
-  drop_work_in_hand()
+  mapping.forget_history()
   tracing.put_bottles_away()
   Window.scroll("notebook", 0, 0)
 }
 
-// This is also for when another tab has saved, since Undo would then erase that tab's work.
-pub fn drop_work_in_hand() {
+// Another tab has saved, so a trial or a stroke that's under way may no longer make sense.
+pub fn catch_up() {
   tracing.finish()
   mapping.cancel()
-  mapping.forget_history()
+  mapping.forget_history_if_outdated()
 }
