@@ -74,3 +74,15 @@ test "a wild cave's late pulse is written down, counted and drawn to its last ho
     expect number(tab, bar, "height").is_near(54.0 * (F64(pulses[hour]) / 1600.0).sqrt(), 0.01)
   }
 }
+
+test "the units in each hour of a tail can be read without a mouse" {
+  tab = open_tab("/")
+  open_cave(tab, "Still Water")
+  run_trial(tab, ["Bell Pot"], ["Moss Keld", "Fern Spout"])
+  expect tab.texts(css(".finding"))[0] == "800 over 15–21 h" and tab.count(css(".hourly")) == 1
+  tab.press_in(css(".hourly summary"), "enter")
+  expect tab.texts(css(".hourly li")) == [
+    "280 at 15 h", "160 at 16 h", "120 at 17 h", "80 at 18 h", "80 at 19 h", "40 at 20 h",
+    "40 at 21 h",
+  ]
+}
