@@ -1,6 +1,6 @@
 import test_tabs { css, open_tab, wait }
 import ../helpers { bar_hour, number, open_cave, press_spots, run_trial }
-import ../rules/atlas { cave_numbered }
+import ../rules/atlas { CaveNumber, cave_numbered }
 import ../rules/model { modeled_pulses }
 
 with test_tabs
@@ -85,4 +85,24 @@ test "the units in each hour of a tail can be read without a mouse" {
     "280 at 15 h", "160 at 16 h", "120 at 17 h", "80 at 18 h", "80 at 19 h", "40 at 20 h",
     "40 at 21 h",
   ]
+}
+
+test "every hour that a logger caught is written down, within the keyboard's reach" {
+  cave_number = CaveNumber(each(1..=12))
+  cave = cave_numbered(cave_number)
+  (sinkhole, springs) = (cave.hill.sinkholes[0], cave.hill.springs[..2])
+  tab = open_tab("/")
+  tab.store(:local, "logbook", "\{\"last_open\":{cave_number}\}")
+  tab.reload()
+  run_trial(tab, [sinkhole.name], [springs[0].name, springs[1].name])
+
+  for i, spring in springs {
+    entry = ".entry:nth-of-type({i + 1})"
+    if tab.count(css("{entry} summary")) > 0 { tab.press_in(css("{entry} summary"), "enter") }
+    written = tab.texts(css("{entry} .finding, {entry} li"))
+      .flat_map(it => it.split_text(", ").map(item => Text(item)))
+    for hour, units in modeled_pulses(cave.hill, cave.network, sinkhole.spot, spring.spot) {
+      expect units == 0 or written.has("{units.with_commas()} at {hour} h")
+    }
+  }
 }
