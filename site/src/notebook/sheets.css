@@ -13,3 +13,8 @@ strong::before { content: ""; display: inline-block; width: 0.6em; height: 0.6em
 .differs { color: #b3380b }
 .entry .prediction { margin-block: 0.2rem 0.6rem; color: var(--faded-ink); font-size: 0.78rem }
 .prediction::before { content: ""; width: 0.6em; height: 0.8em; margin-left: 1.4rem; border: 1px solid var(--ink); border-bottom: 0 }
+
+.hourly { margin: 0 0 0 1.4rem; padding: 0; border: 0; color: var(--faded-ink); font-size: 0.78rem }
+.hourly summary { width: fit-content; padding: 0.2rem 0; font-weight: 400 }
+.hourly ul { columns: 5.5rem; margin: 0 0 0.3rem; padding: 0; list-style: none; font-variant-numeric: tabular-nums }
+.hourly li { margin: 0 }

@@ -2,7 +2,7 @@
 import ../rules/flow { dose }
 import ../rules/notebook { Entry, Reading, Sheet }
 import ./chart { Chart }
-import ./words { describe }
+import ./words { describe, has_long_pulse }
 
 // `cursor` is the hour that the picture of the hill is showing.
 pub view SinkholeSheet(sheet: Sheet, cursor: Int?) {
@@ -42,7 +42,20 @@ view SpringEntry(entry: Entry, is_mapped: Bool, cursor: Int?) {
     if is_mapped and @has_chart and entry.verdict != :agrees {
       <p class="prediction">"Your map gives {describe(entry.predicted)}"</p>
     }
+    if has_long_pulse(entry.measured) { <HourByHour pulses={entry.measured}/> }
   </div>
+}
+
+// The finding has only the total of a long pulse, and the bars' tooltips need a mouse.
+view HourByHour(pulses: [Int]) {
+  <details class="hourly">
+    <summary>"Hour by hour"</summary>
+    <ul>
+      for hour, units in pulses key hour {
+        if units > 0 { <li>"{units.with_commas()} at {hour} h"</li> }
+      }
+    </ul>
+  </details>
 }
 
 fn dye_name(reading: Reading) -> Str {
