@@ -47,6 +47,8 @@ pub data Ledger { poured: Int, underground: Int, surfaced: Int }
 
 pub fn Film.ledger(self, hour: Size) -> Ledger {
   claim result.poured == result.underground + result.surfaced
+  claim result.poured == dose * @frame(hour).size
+  claim result.surfaced == @frame(hour).sum(it => it.surfaced())
 
   var counted = Ledger { poured: 0, underground: 0, surfaced: 0 }
   for flow in @frame(hour) {

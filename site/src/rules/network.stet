@@ -101,6 +101,7 @@ pub fn Network.erase_passage(edit self, passage: Passage) {
 // Erases every passage that begins or ends at this spot.
 pub fn Network.erase_at(edit self, place: Spot) {
   claim every passage in @passages { (old @passages).has(passage) and not passage.touches(place) }
+  claim every passage in old @passages { @passages.has(passage) or passage.touches(place) }
   claim every pool in @pools { (old @pools).has(pool) and @has_chamber(pool) }
 
   @passages.retain(passage => not passage.touches(place))

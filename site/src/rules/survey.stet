@@ -24,19 +24,26 @@ pub Survey is Json
 
 pub fn Survey.new() -> Survey {
   claim not result.is_solved and result.hints == 0
+  claim result.trials.is_empty() and result.stars.is_empty()
 
   Survey {}
 }
 
 pub fn Survey.record(edit self, trial: Trial) {
-  claim @trials == old @trials + [trial] and @is_solved == old @is_solved
+  claim @trials == old @trials + [trial]
+  claim identical(self, Survey { ..old self, trials: @trials })
 
   @trials.push(trial)
 }
 
 // Each hint gives away one more of the real chambers, from the top down.
 pub fn Survey.take_hint(edit self, cave: Cave) {
-  claim old @hints <= @hints <= old @hints + 1 and @is_solved == old @is_solved
+  claim if cave.network.chambers() returns real {
+    @hints == old @hints + (if old @hints < real.size { 1 } else { 0 })
+  }
+
+  claim old @hints <= @hints <= old @hints + 1
+  claim identical(self, Survey { ..old self, hints: @hints })
 
   if @has_hints_left(cave) { @hints += 1 }
 }
@@ -57,6 +64,13 @@ pub fn Survey.hinted(self, cave: Cave) -> Network {
     i < @hints or not result.has_chamber(chamber)
   }
 
+  // A passage is left out only if it touches a chamber that's still secret.
+  claim if @hints > 0 and cave.network.chambers() returns real {
+    every passage in cave.network.passages {
+      result.passages.has(passage) or any i in @hints..real.size { passage.touches(real[i]) }
+    }
+  }
+
   chambers = cave.network.chambers()
   if @hints == 0 { return Network {} }
   var known = cave.network
@@ -67,6 +81,7 @@ pub fn Survey.hinted(self, cave: Cave) -> Network {
 // The whole cave, once a map of it has been accepted.
 pub fn Survey.revealed(self, cave: Cave) -> Cave? {
   claim (result is not none) == @is_solved
+  claim if result is some(shown) { shown == cave }
 
   if @is_solved { cave } else { none }
 }
