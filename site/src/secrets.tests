@@ -1,6 +1,6 @@
 // The same game is played in two caves that lie in the same hill. Until a logger, a hint or the
 // map's test could tell them apart, the page has to be the same after every step.
-import test_tabs { BrowserTab, css, open_tab, wait }
+import test_tabs { BoundingBox, BrowserTab, css, open_tab, wait }
 import ./game { Atlas }
 import ./helpers { press_spots, run_trial }
 import ./rules/atlas { CaveNumber, cave_numbered }
@@ -105,4 +105,33 @@ test "the page is the same in two caves until the player has earned the differen
   last = seen.size - 1
   for step in 0..last { expect seen[step] == seen_in_twin[step] }
   expect seen[last] != seen_in_twin[last]
+}
+
+// Where each shape is in each step, after a trial and a hint, with part of a map.
+fn places(tab: BrowserTab) -> List<List<BoundingBox>> {
+  run_trial(tab, ["Bell Pot"], ["Moss Keld"])
+  for step in ["Map", "Hint", "Take a hint"] { tab.click(step) }
+  press_spots(tab, [(9, 0), (8, 2), (5, 4), (2, 8)])
+
+  shapes = css("main svg :is(path, circle, ellipse, rect, text):not(defs *)")
+  var seen = List<List<BoundingBox>>()
+  for step in ["Trace", "Map", "Cutaway"] {
+    tab.click(step)
+    if step == "Cutaway" { tab.type("Hour", "5") }
+    seen.push(tab.bounding_boxes(shapes))
+  }
+
+  seen
+}
+
+test "every shape is in the same place in two caves that look alike"
+    with test_tabs, Atlas = OneHill { hidden: still_water.network } {
+  set_time_limit(120s)
+  first = open_tab("/", browser: "first")
+  seen = places(first)
+  first.close()
+  expect seen.all(it => it.size > 100)
+
+  Atlas.hidden = twins[2]
+  expect places(open_tab("/", browser: "second")) == seen
 }
