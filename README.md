@@ -20,6 +20,18 @@ more chambers than the real cave, and for taking no hints. Progress is saved in 
 
 It's written in Stet, whose pages are experimental. This one has been tried only in Chromium.
 
+## Questions for the owner
+
+- **Should a save that can't be read be announced?** One bad value makes the page start all 200 caves
+  afresh, with no message. The old text is kept in the browser's storage, as "logbook.unread". The
+  page could say so, or save each cave by itself so that only one is lost.
+- **Should a save that was edited by hand be checked further?** Its "solved" and stars are believed,
+  and a passage that's in it twice counts as two. Refusing such a save would set aside every cave.
+- **Should "Start this cave over" forget hints and trials?** It does, so a player who has seen the
+  answer can draw it again for three stars. It could keep the count of each.
+- **Should "Clear the map" ask first?** It relies on Undo, which doesn't outlast a reload or a visit
+  to another cave.
+
 ## How the water behaves
 
 The brief left these open.
@@ -33,6 +45,14 @@ The brief left these open.
   pulses as a pool in each branch, as long as the units divide exactly. In the real caves they do.
 - Dye that reaches a dead end on your map stays there.
 - The charts' heights go by the square root of the units, so that a faint tail shows.
+
+## How the tools behave
+
+- A stroke that starts or ends on a passage joins it at the nearest dot. If that dot is level with
+  one of the passage's ends, or the stroke runs along one passage, it's refused with the reason.
+- Erase takes the chamber under the pointer, or else the passage, or else a chamber close by.
+- Nothing is drawn while several fingers are on the hill.
+- Undo is emptied when another tab changes the same cave's map.
 
 ## What's proved
 
@@ -56,8 +76,12 @@ every network, and not just the caves that come with the game.
   and the map has its real pulses. If everything fits, the map is accepted. If the map would be
   accepted, nothing "differs".
 - **Hints show only real passages,** and no more chambers than were asked for. With no hints they
-  show nothing. The whole cave is handed over only for a survey that's marked as solved.
-- An accepted map wins each star exactly when it's within that star's limit.
+  show nothing, and otherwise every passage that touches no secret chamber. Apart from hints, the
+  cave is handed over only for a survey that's marked as solved.
+- An accepted map wins each star exactly when it's within that star's limit, or the star was already
+  won. Recording a trial or taking a hint adds just that to the survey.
+- A passage or a pool that's put on the middle of a passage is joined to it, or else refused. Which
+  strokes are allowed, and what the pointer is aimed at, are only tested.
 - A trial never has two dyes in one sinkhole, one dye in two, or more than two springs watched.
 
 A cave is *fair* only if its springs are at different spots, and all of each dose comes out of them
@@ -77,7 +101,7 @@ by hour 32. These are proved for fair caves.
   against sums worked by hand, and against a slow model that deals out single units.
 - The claims about hints and stars use the game's own list of a network's chambers, and its own
   count of the trials needed. That list is proved to have just the chambers. That it has each once,
-  from the top down, is only tested, as are that count and that a hint shows as much as it should.
+  from the top down, is only tested, as are that count and that a hint shows its pools.
 - Secrets are kept from someone who plays, and not from someone who reads the script or edits the
   save. A saved survey's trials, hints, stars and "solved" are believed.
 
@@ -95,10 +119,11 @@ by hour 32. These are proved for fair caves.
   won with three stars. Its full notebook is the slow model's. Growing it comes to an end.
 - That game.stet passes on no secret. The same game is played in two caves in one hill, through all
   three steps, a hint and a wrong map. The pages' words, controls and numbers of shapes must stay
-  the same until a logger, a hint or an accepted map tells them apart.
+  the same until a logger, a hint or an accepted map tells them apart. The shapes' positions are
+  compared once in each step.
 - The cutaway's film has the model's pulses, and its three figures have the model's values.
 - A passage is drawn on screen going downhill all the way.
-- The drawing tools, saving, two tabs at once, and the figures and bars that the page shows.
+- The rest of the drawing tools, saving, two tabs at once, and the figures and bars that the page shows.
 
 ## The code
 
@@ -116,5 +141,6 @@ test in rules/atlas.tests has a fingerprint of every cave's openings, passages a
 
 The page uses Stet's look, icons, tabs, dialogs, tooltips, shortcuts and extra/undo. It leaves out
 extra/zoomable, since dragging on the hill draws, and extra/panes, since the hill's size follows the
-window's height. It has no table for extra/data_table, and its messages stay in the line under the
-hill instead of being toasts, since they change in the middle of a drag.
+window's height. It has no table for extra/data_table: "Hour by hour" is a short list, with nothing
+to sort or filter. Its messages stay in the line under the hill instead of being toasts, since they
+change in the middle of a drag.
