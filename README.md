@@ -25,12 +25,6 @@ It's written in Stet, whose pages are experimental. This one has been tried only
 - **Should a save that can't be read be announced?** One bad value makes the page start all 200 caves
   afresh, with no message. The old text is kept in the browser's storage, as "logbook.unread". The
   page could say so, or save each cave by itself so that only one is lost.
-- **Should a save that was edited by hand be checked further?** Its "solved" and stars are believed,
-  and a passage that's in it twice counts as two. Refusing such a save would set aside every cave.
-- **Should "Start this cave over" forget hints and trials?** It does, so a player who has seen the
-  answer can draw it again for three stars. It could keep the count of each.
-- **Should "Clear the map" ask first?** It relies on Undo, which doesn't outlast a reload or a visit
-  to another cave.
 
 ## How the water behaves
 
@@ -53,6 +47,12 @@ The brief left these open.
 - Erase takes the chamber under the pointer, or else the passage, or else a chamber close by.
 - Nothing is drawn while several fingers are on the hill.
 - Undo is emptied when another tab changes the same cave's map.
+- "Clear the map" doesn't ask first, since Undo is beside it.
+- "Start this cave over" forgets hints and trials. The stars are for the player's own pleasure.
+
+## How saves behave
+
+- A hand-edited save that can be read is believed, even with a passage twice.
 
 ## What's proved
 
