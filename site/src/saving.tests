@@ -1,4 +1,5 @@
 // What the page does with a save that's damaged.
+import random
 import test_tabs { BrowserTab, css, open_blank_tab, open_tab }
 import ./helpers { open_cave, run_trial }
 
@@ -110,4 +111,131 @@ test "a bad number for the open cave opens the first, and loses nothing" {
   tab = open_with(save_of("999", [mapped_first, begun_second]))
   expect tab.is_visible("Cave 1 · 1 trial") and notices(tab) == []
   expect progress(tab)[..3] == ["★★★ Mapped", "Under way", "Unexplored"]
+}
+
+const names: List<Text> = ["The First Pour", "The Long Way Round", "The Echo", "Still Water"]
+
+// Work that has every part of a survey, and differs from cave to cave.
+fn full_entry(number: Int) -> Text {
+  tried = trial([spot(8, 0)], [spot(3, 8), spot(11, 8)])
+  entry(
+    number,
+    tried,
+    drawn: passage(spot(number + 4, 2), spot(6, 5)),
+    hints: number,
+    stars: `"tidy"`,
+  )
+}
+
+// Each replaces some of an entry's text, and leaves it JSON.
+const damages: List<(Text, Text)> = [
+  (`"row":5`, `"row":1`),
+  (`"row":5`, `"row":2`),
+  (`"row":5`, `"row":9`),
+  (`"row":5`, `"row":"5"`),
+  (`"row":5`, `"row":5,"row":6`),
+  (`,"row":5`, ""),
+  (`"watched":[`, `"watched":[` + spot(0, 6) + ","),
+  (`"pours":[`, `"pours":[{"dye":"green","sinkhole":` + spot(5, 0) + `},`),
+  (`"pours":[`, `"pours":[{"dye":"red","sinkhole":` + spot(8, 0) + `},`),
+  (`"green"`, `"mauve"`),
+  (`"tidy"`, `"shiny"`),
+  (`"hints":`, `"hints":-`),
+  (`"hints":`, `"hints":99999999999999999999`),
+  (`true`, `7`),
+  (`"pools":[]`, `"pools":` + "[".repeat(150) + "]".repeat(150)),
+  (`"trials"`, `"trails"`),
+  (`"passages"`, `"pasages"`),
+  (`"watched"`, `"watch"`),
+  (`"tidy"]}]`, `"tidy"]},0]`),
+]
+
+// Deals with any notice, and has the page save all that it loaded.
+fn save_again(tab: BrowserTab) -> Text? {
+  if not notices(tab).is_empty() { tab.click("Dismiss") }
+  for name in ["The Two Lakes", "The First Pour"] { open_cave(tab, name) }
+  tab.stored(:local, "logbook")
+}
+
+test "whatever the damage, it costs just its own caves, and the notice names just those" {
+  set_time_limit(120s)
+  seed = each(0..damages.size)
+  var rng = random.new(seed), entries = List<Text>(), expected = List<Text>()
+  spoiled = rng.sample([1, 2, 3, 4], Size(rng.between(1, 3)))
+  for number in rng.sample([1, 2, 3, 4], 4) {
+    (before, after) = damages[(seed + 5 * (spoiled.find(number) else 0)) % damages.size]
+    sound = full_entry(number)
+    entries.push(if spoiled.has(number) { sound.replace(before, after) } else { sound })
+    if not spoiled.has(number) { expected.push(full_entry(number)) }
+  }
+
+  save = save_of("{rng.between(0, 4)}", entries)
+  tab = open_with(save)
+  [notice] = notices(tab) else panic("there should be one notice")
+  shown = progress(tab)
+  for i, name in names {
+    expect notice.contains(name) == spoiled.has(i + 1)
+    expect shown[i] == (if spoiled.has(i + 1) { "Unexplored" } else { "☆★☆ Mapped" })
+  }
+
+  saved = save_again(tab) else panic("nothing was saved")
+  for sound in expected { expect saved.contains(sound) }
+  expect tab.stored(:local, "logbook.unread") == save
+  tab.reload()
+  expect notices(tab) == []
+}
+
+test "work that belongs to no cave is announced, and costs no cave its own" {
+  stray = each([
+    "7",
+    "[]",
+    "null",
+    full_entry(0),
+    full_entry(201),
+    full_entry(1).replace(`"hints":1`, `"hints":2`),
+    `["2",{}]`,
+  ])
+  tab = open_with(save_of("1", [full_entry(1), stray, full_entry(3)]))
+  expect notices(tab) == [lost_unknown]
+  expect save_again(tab) == save_of("1", [full_entry(1), full_entry(3)])
+}
+
+test "a save that has no list of caves to read is announced" {
+  sound = save_of("1", [full_entry(1)])
+  save = each([
+    "",
+    "null",
+    "[]",
+    `{"surveys":{}}`,
+    sound.first_bytes(99),
+    sound.replace("surveys", "surveyz"),
+  ])
+  tab = open_with(save)
+  expect tab.is_visible("Cave 1 · 0 trials") and notices(tab) == [lost_unknown]
+  tab.click("Dismiss")
+  tab.reload()
+  expect notices(tab) == [] and tab.stored(:local, "logbook.unread") == save
+}
+
+test "nothing is lost or announced if the open cave's number is all that's wrong" {
+  entries = [full_entry(1), full_entry(2)]
+  tab = open_with(save_of(each("0", "201", "-2", "2.5", "null", `"2"`, "[2]"), entries))
+  expect tab.is_visible("Cave 1 · 1 trial") and notices(tab) == []
+  expect save_again(tab) == save_of("1", entries)
+}
+
+test "edited work that can be read is believed, even beside a damaged cave" {
+  way = passage(spot(8, 0), spot(3, 8))
+  twice = entry(1, "", drawn: "{way},{way}").replace(`"hints"`, `"note":"mine","hints"`)
+  var entries: List<Text> = [twice, `[2,{"is_solved":true}]`], expected = List<Text>()
+  if each(false, true) {
+    entries.push(uphill_third)
+    expected.push(lost_the_echo)
+  }
+
+  tab = open_with(save_of("1", entries))
+  expect notices(tab) == expected
+  expect progress(tab)[..2] == ["Under way", "☆☆☆ Mapped"]
+  tab.click("Map")
+  expect tab.texts(css(".hours")) == ["13 h", "13 h"]
 }
