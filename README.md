@@ -20,12 +20,6 @@ more chambers than the real cave, and for taking no hints. Progress is saved in 
 
 It's written in Stet, whose pages are experimental. This one has been tried only in Chromium.
 
-## Questions for the owner
-
-- **Should a save that can't be read be announced?** One bad value makes the page start all 200 caves
-  afresh, with no message. The old text is kept in the browser's storage, as "logbook.unread". The
-  page could say so, or save each cave by itself so that only one is lost.
-
 ## How the water behaves
 
 The brief left these open.
@@ -52,6 +46,20 @@ The brief left these open.
 
 ## How saves behave
 
+Damage to one cave's saved work never costs another cave's, and the player is always told when a
+damaged save has lost work.
+
+- A cave whose saved work can't be read starts afresh, whole. A passage that doesn't descend, a trial
+  that breaks the rules and a misspelled name in place of one of the game's all count as unreadable.
+- A save that isn't JSON, or whose list of caves is spoiled, can't be read at all. Every cave then
+  starts afresh.
+- Work whose cave's number is bad is lost. If two lots of work have one number, the first that can be
+  read is kept.
+- If only the number of the open cave is bad, cave 1 opens, and nothing is lost or announced.
+- Whenever work is lost, a notice names the caves, or says that it can't tell which. It stays through
+  play and reloads, in every tab, until it's dismissed. It doesn't come back for the same damage.
+- Damaged text is copied to "logbook.unread" before anything replaces it. If an earlier copy is
+  there, the next is "logbook.unread.2", and so on.
 - A hand-edited save that can be read is believed, even with a passage twice.
 
 ## What's proved
@@ -83,6 +91,9 @@ every network, and not just the caves that come with the game.
 - A passage or a pool that's put on the middle of a passage is joined to it, or else refused. Which
   strokes are allowed, and what the pointer is aimed at, are only tested.
 - A trial never has two dyes in one sinkhole, one dye in two, or more than two springs watched.
+- **Once a damaged save has been split into its caves,** each that could be read keeps its work,
+  whatever is wrong with the others. Whatever isn't kept is noted as lost, and a cave that's named
+  as lost was damaged and starts afresh. Splitting the text, and showing the notice, are only tested.
 
 A cave is *fair* only if its springs are at different spots, and all of each dose comes out of them
 by hour 32. These are proved for fair caves.
@@ -131,7 +142,7 @@ by hour 32. These are proved for fair caves.
 |-|-|
 | rules/ | The game, with no vars or views. Begin with flow.stet and cave.stet. |
 | rules/water, flow_proof, notebook_proof | The formulas, and the longer proofs. None of it runs. |
-| game, tracing, mapping, playback, navigation | The page's state. |
+| game, saving, tracing, mapping, playback, navigation | The page's state. |
 | picture/ | The hill's geometry and drawings. |
 | notebook/ | The charts, the field guide and the result. |
 | The rest | The page, its controls and its dialogs. |
@@ -139,8 +150,8 @@ by hour 32. These are proved for fair caves.
 A saved survey knows its cave only by number, so changing a cave or the generator spoils saves. A
 test in rules/atlas.tests has a fingerprint of every cave's openings, passages and pools.
 
-The page uses Stet's look, icons, tabs, dialogs, tooltips, shortcuts and extra/undo. It leaves out
-extra/zoomable, since dragging on the hill draws, and extra/panes, since the hill's size follows the
-window's height. It has no table for extra/data_table: "Hour by hour" is a short list, with nothing
-to sort or filter. Its messages stay in the line under the hill instead of being toasts, since they
-change in the middle of a drag.
+The page uses Stet's look, icons, tabs, dialogs, toasts, tooltips, shortcuts and extra/undo. It
+leaves out extra/zoomable, since dragging on the hill draws, and extra/panes, since the hill's size
+follows the window's height. It has no table for extra/data_table: "Hour by hour" is a short list,
+with nothing to sort or filter. Only the notice of lost work is a toast. Other messages stay in the
+line under the hill, since they change in the middle of a drag.

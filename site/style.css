@@ -52,6 +52,9 @@ h1 em { color: var(--glow); text-shadow: 0 0 1em #4dff9a66 }
 .complaint { color: #ffb4a0 }
 .history { display: flex }
 
+/* A notice may name 200 caves, and still has to leave room to play. */
+.toast > span { max-height: 20dvh; overflow-y: auto }
+
 .layer { position: absolute; inset: 0; width: 100%; will-change: transform }
 
 /* On a narrow screen the notebook goes below the hill. */

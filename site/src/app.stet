@@ -8,6 +8,7 @@ import ./cutaway { CutawayControls }
 import ./game { Atlas, RealAtlas }
 import ./help { Help }
 import ./keys
+import ./loss_notice { LossNotice }
 import ./map_controls { MapControls }
 import ./navigation { Mode }
 import ./notebook/panel { Notebook }
@@ -36,6 +37,7 @@ view Page() {
     </main>
     if @popup == :caves { <CaveList on.close={@popup = none}/> }
     if @popup == :help { <Help on.close={@popup = none}/> }
+    if game.logbook.loss is some(loss) { <LossNotice loss={loss}/> }
     <dialog.ConfirmDialog/>
     <tooltips.Tooltips/>
   </div>

@@ -1,14 +1,12 @@
 // Which cave is open, and the player's saved survey of it. No other part of the page may look up a
 // cave (see package.stet), so all that the page can know of one is what's `pub` here.
-import storage
-import ./navigation
 import ./rules/atlas { CaveNumber, Outside, cave_numbered, outside_of }
 import ./rules/cave { Cave }
 import ./rules/network { Network }
 import ./rules/notebook { Sheet }
-import ./rules/survey { Logbook }
 import ./rules/traces { Traces }
 import ./rules/trial { Trial }
+import ./saving
 
 // Caves come through a port, so that a test can hide another cave in the same hill.
 pub port Atlas {
@@ -21,8 +19,7 @@ pub RealAtlas is Atlas {
   fn cave(self, number: CaveNumber) -> Cave { cave_numbered(number) }
 }
 
-live saved = storage.slot("logbook", Logbook {}, on.outside_change: navigation.catch_up())
-pub live logbook = @saved.value
+pub live logbook = saving.logbook
 
 // This isn't read from the logbook again, so that two tabs can have different caves open.
 pub var number: CaveNumber = @logbook.last_open
@@ -50,32 +47,32 @@ pub fn sheets(drawn: Traces, clock: Size?) -> List<Sheet> {
 
 pub fn open(next: CaveNumber) {
   @number = next
-  @saved.change(it => it.last_open = next)
+  saving.change(it => it.last_open = next)
 }
 
 pub fn record(trial: Trial) {
   current = @number
-  @saved.change(it => it.edit_survey(current, work => work.record(trial)))
+  saving.change(it => it.edit_survey(current, work => work.record(trial)))
 }
 
 pub fn set_map(edited: Network) {
   current = @number
-  @saved.change(it => it.edit_survey(current, work => work.map = edited))
+  saving.change(it => it.edit_survey(current, work => work.map = edited))
 }
 
 pub fn take_hint() {
   (current, hidden) = (@number, @cave)
-  @saved.change(it => it.edit_survey(current, work => work.take_hint(hidden)))
+  saving.change(it => it.edit_survey(current, work => work.take_hint(hidden)))
 }
 
 // Returns whether the map was accepted.
 pub fn submit_map() -> Bool {
   (current, hidden) = (@number, @cave)
-  @saved.change(it => it.edit_survey(current, work => _ = work.submit(hidden)))
+  saving.change(it => it.edit_survey(current, work => _ = work.submit(hidden)))
   @is_map_right
 }
 
 pub fn start_over() {
   current = @number
-  @saved.change(it => _ = it.surveys.swap_remove(current))
+  saving.change(it => _ = it.surveys.swap_remove(current))
 }

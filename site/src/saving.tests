@@ -1,6 +1,6 @@
 // What the page does with a save that's damaged.
 import random
-import test_tabs { BrowserTab, css, open_blank_tab, open_tab }
+import test_tabs { BrowserTab, css, open_blank_tab, open_tab, role, wait }
 import ./helpers { open_cave, run_trial }
 
 with test_tabs
@@ -178,8 +178,8 @@ test "whatever the damage, it costs just its own caves, and the notice names jus
     expect shown[i] == (if spoiled.has(i + 1) { "Unexplored" } else { "☆★☆ Mapped" })
   }
 
-  saved = save_again(tab) else panic("nothing was saved")
-  for sound in expected { expect saved.contains(sound) }
+  rewritten = save_again(tab) else panic("nothing was saved")
+  for sound in expected { expect rewritten.contains(sound) }
   expect tab.stored(:local, "logbook.unread") == save
   tab.reload()
   expect notices(tab) == []
@@ -238,4 +238,93 @@ test "edited work that can be read is believed, even beside a damaged cave" {
   expect progress(tab)[..2] == ["Under way", "☆☆☆ Mapped"]
   tab.click("Map")
   expect tab.texts(css(".hours")) == ["13 h", "13 h"]
+}
+
+test "the notice is announced, and stays through play and reloads until it's dismissed" {
+  (first, second) = (open_with(uphill_save), open_tab("/"))
+  expect first.has_text(role(:alert), lost_the_echo)
+  run_trial(first, ["Crow Pot"], ["Mill Keld"])
+  wait(1h)
+  expect notices(first) == [lost_the_echo]
+  first.reload()
+  expect notices(first) == [lost_the_echo] and first.is_visible("Cave 1 · 2 trials")
+
+  second.click(each("Dismiss", "OK"))
+  expect notices(first) == [] and notices(second) == []
+}
+
+test "new damage is added to a notice that's waiting, and is announced after one that isn't" {
+  tab = open_with(save_of("1", [begun_second, uphill_third]))
+  run_trial(tab, ["Crow Pot"], ["Lady Well"])
+  is_dismissed = each(false, true)
+  if is_dismissed { tab.click("Dismiss") }
+  text = tab.stored(:local, "logbook") else panic("nothing was saved")
+  tab.store(:local, "logbook", text.replace(spot(6, 0), "0").replace("[[", "[0,["))
+  tab.reload()
+  named = if is_dismissed {
+    "The Long Way Round couldn't be read, so that cave starts afresh."
+  } else {
+    "The Long Way Round and The Echo couldn't be read, so those caves start afresh."
+  }
+
+  more = "More was lost, and there's no telling which caves it was for."
+  expect notices(tab) == ["Your saved work in {named} {more}"]
+  expect tab.is_visible("Cave 1 · 1 trial")
+}
+
+test "damage that comes while the page is open is treated in the same way" {
+  tab = open_tab("/")
+  is_heard = each(true, false)
+  tab.store(:local, "logbook", uphill_save, is_heard: is_heard)
+  if is_heard { expect notices(tab) == [lost_the_echo] }
+  run_trial(tab, ["Crow Pot"], ["Mill Keld"])
+  expect tab.is_visible("Cave 1 · 2 trials") and notices(tab) == [lost_the_echo]
+  expect tab.stored(:local, "logbook.unread") == uphill_save
+}
+
+test "two tabs that open one damaged save both keep their work" {
+  (first, second) = (open_with(uphill_save), open_tab("/"))
+  run_trial(first, ["Crow Pot"], ["Mill Keld"])
+  run_trial(second, ["Crow Pot"], ["Mill Keld"])
+  first.click("Dismiss")
+  second.reload()
+  expect second.is_visible("Cave 1 · 3 trials") and notices(second) == []
+  expect second.stored_keys(:local) == ["logbook", "logbook.unread"]
+}
+
+test "damaged text isn't replaced while there's no room for its copy, and the game goes on" {
+  tab = open_with(uphill_save)
+  tab.set_storage_full(true)
+  for _ in 0..2 {
+    run_trial(tab, ["Crow Pot"], ["Mill Keld"])
+    tab.click("Pour at Crow Pot")
+  }
+
+  expect tab.is_visible("Cave 1 · 3 trials") and tab.stored(:local, "logbook") == uphill_save
+
+  tab.set_storage_full(false)
+  tab.click("Map")
+  tab.click("Clear the map")
+  tab.reload()
+  expect tab.is_visible("Cave 1 · 3 trials") and notices(tab) == [lost_the_echo]
+  expect tab.stored(:local, "logbook.unread") == uphill_save
+}
+
+test "a damaged wild cave is still on offer" {
+  tab = open_with(save_of("1", [full_entry(12).replace("green", "grey")]))
+  expect progress(tab).size == 13
+}
+
+test "a notice that names every cave leaves room to play on a phone" {
+  set_time_limit(120s)
+  tab = open_with(
+    save_of("1", List.filled_by(200, i => full_entry(i + 1).replace("green", "grey")))
+  )
+  tab.resize(360, 740)
+  for covered in [".stage", ".controls"] {
+    expect not tab.bounding_box(css(".toast")).overlaps(tab.bounding_box(css(covered)))
+  }
+
+  tab.click("Dismiss")
+  expect notices(tab) == []
 }

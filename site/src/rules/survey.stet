@@ -127,7 +127,17 @@ pub fn trials_needed(hill: Hill) -> Int {
   max(rounds, (rounds * hill.springs.size).ceil_div(logger_count))
 }
 
-pub data Logbook { last_open: CaveNumber = 1, surveys: Map<CaveNumber, Survey> = Map() }
+// The caves whose saved work couldn't be read, and whether there was more whose cave can't be told.
+pub data Loss { caves: List<CaveNumber> = [], has_unnamed: Bool = false }
+pub Loss is Json
+
+// A loss is kept until its notice is dismissed, so that a reload doesn't hide it.
+pub data Logbook {
+  last_open: CaveNumber = 1,
+  surveys: Map<CaveNumber, Survey> = Map(),
+  loss: Loss? = none,
+}
+
 pub Logbook is Json
 
 pub fn Logbook.survey(self, number: CaveNumber) -> Survey { @surveys.get(number) else Survey() }
