@@ -1,7 +1,10 @@
 // Where the map's labels and passages are drawn, as Chromium lays them out.
+import json
+import random
 import test_tabs { BoundingBox, BrowserTab, css, open_tab }
 import ../helpers { press_spots, run_trial }
 import ../rules/grid { spot }
+import ../rules/survey { Logbook }
 import ./layout { Point, point }
 
 with test_tabs
@@ -71,4 +74,100 @@ test "a label doesn't hide a chamber that its passage runs over" {
   expect is_at(labels[0], point(500.0, 288.0)) and is_at(labels[1], point(355.0, 520.0))
   expect lies_on(labels[2], Passage { from: spot(5, 2), to: spot(7, 6) })
   expect tab.texts(css(".prediction")) == ["Your map gives 1,600 at 13 h"]
+}
+
+// Up to a dozen passages, long and short, many of which share a chamber, with some pools.
+fn tangle(seed: Int) -> Network {
+  var rng = random.new(seed), map = Network {}
+  stops = rng.sample(rock_spots.filter(it => 3 <= it.column <= 10), 9) + [spot(8, 0), spot(3, 8)]
+  for _ in 0..rng.between(8, 30) {
+    passage = Passage.between(stops[rng.below(11)], stops[rng.below(11)]) else continue
+    if not map.passages.has(passage) { map.passages.push(passage) }
+  }
+
+  map.pools = map.chambers().filter(_ => rng.chance(0.3))
+  map
+}
+
+// The page takes this as another tab's work.
+fn show(tab: BrowserTab, map: Network) {
+  var logbook = Logbook {}
+  logbook.edit_survey(1, work => work.map = map)
+  tab.store(:local, "logbook", json.encode(logbook))
+}
+
+// A passage goes downhill all the way, so it's at each height once.
+fn x_at(line: [Point], y: F64) -> F64 {
+  i = line.find_where(it => it.y >= y) else panic("the passage ends above this")
+  (above, below) = (line[i - 1], line[i])
+  above.x + (below.x - above.x) * (y - above.y) / (below.y - above.y)
+}
+
+// Where two passages change sides, and where they so much as touch.
+fn meetings(map: Network) -> (List<Point>, List<Point>) {
+  var crossings = List<Point>(), touches = List<Point>()
+  lines = map.passages.map(it => course(it))
+  for i, a in lines {
+    for b in lines[..i] {
+      var y = max(a[0].y, b[0].y) + 0.25, last_gap = 0.0
+      while y < min(a[a.size - 1].y, b[b.size - 1].y) {
+        gap = x_at(a, y) - x_at(b, y)
+        if gap * last_gap < -0.000001 { crossings.push(point(x_at(a, y), y)) }
+        if gap * last_gap < 0.0 or gap.abs() < 0.5 { touches.push(point(x_at(a, y), y)) }
+        last_gap = gap
+        y += 0.5
+      }
+    }
+  }
+
+  (crossings, touches)
+}
+
+// Whether the box takes in any of the ellipse that fills `round`.
+fn covers(box: BoundingBox, round: BoundingBox) -> Bool {
+  at = center(round)
+  across = (at.x.clamp(box.x, box.x + box.width) - at.x) / round.width
+  down = (at.y.clamp(box.y, box.y + box.height) - at.y) / round.height
+  across.hypot(down) < 0.5
+}
+
+fn is_free(box: BoundingBox, labels: [BoundingBox], own: Int, rounds: [BoundingBox]) -> Bool {
+  not rounds.any(it => covers(box, it))
+    and every i, label in labels { i == own or not label.overlaps(box) }
+}
+
+// A label's box at this point, with room for its halo and another label's.
+fn with_room(label: BoundingBox, at: Point) -> BoundingBox {
+  box_round(at, label.width + 24.0, label.height + 12.0)
+}
+
+test "each label is on its passage, at the middle if that's clear, and clear if it can be" {
+  set_time_limit(120s)
+  tab = open_map(each(windows))
+  for seed in 0..30 {
+    map = tangle(seed)
+    if map.passages.is_empty() { continue }
+    show(tab, map)
+    expect tab.texts(css(".hours")) == map.passages.map(it => "{it.hours()} h")
+
+    (labels, chambers) = (boxes(tab, ".hours"), boxes(tab, ".chamber"))
+    (crossings, touches) = meetings(map)
+    hidden = chambers + crossings.map(it => box_round(it, 8.0, 8.0))
+    near = chambers + touches.map(it => box_round(it, 20.0, 20.0))
+    middles = map.passages.map(it => along(it, 0.5))
+    unmoved =
+      List.filled_by(labels.size, i => box_round(middles[i], labels[i].width, labels[i].height))
+    for i, label in labels {
+      passage = map.passages[i]
+      expect lies_on(label, passage)
+      if is_free(with_room(label, middles[i]), unmoved, i, near) { expect is_at(label, middles[i]) }
+      if is_free(label, labels, i, hidden) { continue }
+
+      // It has no clear place, short of the mouth of a sinkhole or a spring.
+      ends = [passage.from, passage.to].map(it => box_round(point_of(it), 24.0, 24.0))
+      expect not fine_course(passage)
+        .any(it => is_free(with_room(label, it), labels, i, near + ends))
+      expect is_at(label, middles[i])
+    }
+  }
 }
