@@ -44,6 +44,15 @@ The brief left these open.
 - "Clear the map" doesn't ask first, since Undo is beside it.
 - "Start this cave over" forgets hints and trials. The stars are for the player's own pleasure.
 
+## How the map is drawn
+
+- A passage's label of hours lies on it, clear of other labels, of chambers and pools, and of
+  crossings. If it's clear at the middle it stays there. Otherwise it moves to the nearest clear
+  place, away from other passages if it can.
+- **A label that has no clear place stays at the middle,** and may cover something or be covered.
+  That can happen on a passage of a square or two, or on a crowded map, and sooner on a phone, whose
+  labels are larger. Labels move one at a time, and a clear one never makes way for another.
+
 ## How saves behave
 
 Damage to one cave's saved work never costs another cave's, and the player is always told when a
@@ -134,6 +143,8 @@ by hour 32. These are proved for fair caves.
   compared once in each step.
 - The cutaway's film has the model's pulses, and its three figures have the model's values.
 - A passage is drawn on screen going downhill all the way.
+- Where labels go, as measured in Chromium at a desk's size and a phone's. Each of the 200 caves,
+  drawn as it really is, has a clear place for every label.
 - The rest of the drawing tools, saving, two tabs at once, and the figures and bars that the page shows.
 
 ## The code

@@ -36,6 +36,23 @@ pub fn curve(points: [Point]) -> Text {
 
 pub fn Point.distance(self, other: Point) -> F64 { (@x - other.x).hypot(@y - other.y) }
 
+pub data Oval { center: Point, half_width: F64, half_height: F64 }
+
+pub fn Oval.has(self, at: Point) -> Bool {
+  (across, down) = ((at.x - @center.x) / @half_width, (at.y - @center.y) / @half_height)
+  across * across + down * down < 1.0
+}
+
+pub fn Oval.grown(self, margin: F64) -> Oval {
+  Oval { ..self, half_width: @half_width + margin, half_height: @half_height + margin }
+}
+
+// A chamber as it's drawn on the map, to the middle of its wall.
+pub fn chamber_oval(place: Spot, is_pool: Bool) -> Oval {
+  (half_width, half_height) = if is_pool { (27.0, 17.0) } else { (11.0, 11.0) }
+  Oval { center: point_of(place), half_width, half_height }
+}
+
 // The point that's this part of the way along a passage, from 0 to 1. A passage meanders by
 // steepening and flattening in turn, so it's never drawn going uphill.
 pub fn along(passage: Passage, part: F64) -> Point {

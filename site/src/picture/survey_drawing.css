@@ -30,6 +30,7 @@
 }
 
 @container (width < 600px) {
+  .hours { transform: translate(var(--large-x), var(--large-y)) }
   .hours text { font-size: 26px; stroke-width: 0.35em }
   .dot { r: 4px }
 }

@@ -2,7 +2,8 @@
 import ../rules/grid { Passage, Spot, last_column, last_row }
 import ../rules/hill { rock_spots }
 import ../rules/network { Network }
-import ./layout { along, course, point_of, polyline, translation }
+import ./labels { label_places }
+import ./layout { chamber_oval, course, point_of, polyline, translation }
 import ./scenery { outline }
 
 pub view SquaredPaper() {
@@ -49,14 +50,30 @@ pub view InkedMap(map: Network, marked: Passage?) {
       is_dead_end={map.ways_out(place).is_empty()}
     />
   }
-  for passage in map.passages key passage {
-    <g class="hours" transform="translate({along(passage, 0.5).pair()})">
+  <Labels map={map}/>
+}
+
+// A small picture has larger labels, which need other places. The style sheet chooses between them,
+// and has the same two sizes.
+view Labels(map: Network) {
+  live places = label_places(map, 16.0)
+  live large_places = label_places(map, 26.0)
+
+  for i, passage in map.passages key i {
+    <g
+      class="hours"
+      transform="translate({@places[i].pair()})"
+      style.--large-x="{@large_places[i].x.round_to(1)}px"
+      style.--large-y="{@large_places[i].y.round_to(1)}px"
+    >
       <text>"{passage.hours()} h"</text>
     </g>
   }
 }
 
 view Chamber(place: Spot, is_pool: Bool, is_dead_end: Bool) {
+  live oval = chamber_oval(place, is_pool)
+
   <g
     class="chamber"
     class.pool={is_pool}
@@ -64,10 +81,10 @@ view Chamber(place: Spot, is_pool: Bool, is_dead_end: Bool) {
     transform={translation(place)}
   >
     if is_pool {
-      <ellipse rx="27" ry="17"/>
+      <ellipse rx={@oval.half_width} ry={@oval.half_height}/>
       <path d="M -16 -3 q 4 -4 8 0 t 8 0 t 8 0 t 8 0 M -12 6 q 4 -4 8 0 t 8 0 t 8 0"/>
     } else {
-      <circle r="11"/>
+      <circle r={@oval.half_width}/>
     }
   </g>
 }

@@ -5,7 +5,7 @@ import test_tabs { BoundingBox, BrowserTab, css, open_tab }
 import ../helpers { press_spots, run_trial }
 import ../rules/grid { spot }
 import ../rules/survey { Logbook }
-import ./layout { Point, point }
+import ./layout { Point, along, point }
 
 with test_tabs
 
@@ -73,7 +73,8 @@ test "a label doesn't hide a chamber that its passage runs over" {
   expect not boxes(tab, ".chamber").any(chamber => labels.any(it => it.overlaps(chamber)))
   expect is_at(labels[0], point(500.0, 288.0)) and is_at(labels[1], point(355.0, 520.0))
   expect lies_on(labels[2], Passage { from: spot(5, 2), to: spot(7, 6) })
-  expect tab.texts(css(".prediction")) == ["Your map gives 1,600 at 13 h"]
+  expect tab.texts(css(".finding")) == ["1,600 at 13 h", "nothing"]
+  expect tab.texts(css(".verdict")) == ["✓ fits", "✓ fits"]
 }
 
 // Up to a dozen passages, long and short, many of which share a chamber, with some pools.

@@ -1,0 +1,150 @@
+// Finds a place on each passage for the label that gives its hours.
+import ../rules/grid { Passage }
+import ../rules/network { Network }
+import ./layout { Oval, Point, along, chamber_oval, course, point, point_of }
+
+// A label's letters have a halo of paper, which hides what's under it too.
+const halo = 4.8
+
+// Half the width of a chamber's wall, and of a passage.
+const half_wall = 1.5
+const half_passage = 5.5
+
+// The room that it takes to see that two passages cross.
+const crossing_radius = 9.0
+
+// A label that has to move keeps this far from other passages, if it can.
+const elbow_room = 30.0
+
+// How far apart the places are that a label is tried at.
+const stride = 4.0
+
+data Label { at: Point, half_width: F64, half_height: F64 }
+
+// A straight piece of a passage's course.
+data Piece { passage: Int, top: Point, foot: Point }
+
+// Every label starts at the middle of its passage. One that isn't clear there moves to a clear
+// place, if it has any. None moves onto another, so one that's clear stays so, and this ends.
+pub fn label_places(map: Network, font_size: F64) -> List<Point> {
+  chambers = map.chambers().map(it => chamber_oval(it, map.pools.has(it)).grown(half_wall))
+  courses = map.passages.map(it => course(it))
+  var labels = map.passages.map(it => label_at_middle(it, font_size))
+  loop {
+    var has_moved = false
+
+    // The newest gives way first, so that drawing a passage disturbs the others least.
+    for own, passage in reverse map.passages {
+      if is_clear(labels[own], own, labels, chambers, courses) { continue }
+      clear = places_along(passage, labels[own])
+        .filter(it => is_clear(it, own, labels, chambers, courses))
+      labels[own] = clear.min_by(it => crowding(it, own, courses)) else continue
+      has_moved = true
+    }
+
+    if not has_moved { return labels.map(it => it.at) }
+  }
+}
+
+// These are the sizes of bold digits and " h" in the usual fonts, with a little to spare.
+fn label_at_middle(passage: Passage, font_size: F64) -> Label {
+  letters = if passage.hours() < 10 { 1.5 } else { 2.1 }
+  Label {
+    at: along(passage, 0.5),
+    half_width: letters * font_size / 2.0 + halo,
+    half_height: 0.4 * font_size + halo,
+  }
+}
+
+// From the middle outward, and short of the ends, where there may be a sinkhole or a spring.
+fn places_along(passage: Passage, label: Label) -> List<Label> {
+  ends = [point_of(passage.from), point_of(passage.to)]
+  steps = (ends[0].distance(ends[1]) / stride).to_int_clamped(1, 1000)
+  var places = List<Label>()
+  for step in 1..steps / 2 {
+    for side in [1.0, -1.0] {
+      moved = Label { ..label, at: along(passage, 0.5 + side * F64(step) / F64(steps)) }
+      if not ends.any(it => moved.covers(circle(it, crossing_radius))) { places.push(moved) }
+    }
+  }
+
+  places
+}
+
+fn is_clear(
+  label: Label,
+  own: Int,
+  labels: [Label],
+  chambers: [Oval],
+  courses: [List<Point>],
+) -> Bool {
+  not chambers.any(it => label.covers(it))
+    and not (any i, other in labels { i != own and label.overlaps(other) })
+    and not covers_crossing(label, courses)
+}
+
+// A label that's on another passage could be taken for that one's, and one beside it is less plain.
+fn crowding(label: Label, own: Int, courses: [List<Point>]) -> Int {
+  [half_passage, elbow_room].count(
+    margin => pieces_near(label, margin, courses).any(it => it.passage != own)
+  )
+}
+
+fn Label.overlaps(self, other: Label) -> Bool {
+  (@at.x - other.at.x).abs() < @half_width + other.half_width
+    and (@at.y - other.at.y).abs() < @half_height + other.half_height
+}
+
+fn Label.covers(self, oval: Oval) -> Bool {
+  oval.has(
+    point(
+      oval.center.x.clamp(@at.x - @half_width, @at.x + @half_width),
+      oval.center.y.clamp(@at.y - @half_height, @at.y + @half_height),
+    )
+  )
+}
+
+fn circle(center: Point, radius: F64) -> Oval {
+  Oval { center, half_width: radius, half_height: radius }
+}
+
+// A crowded map has too many crossings to list, so they're looked for only under a label.
+fn covers_crossing(label: Label, courses: [List<Point>]) -> Bool {
+  pieces = pieces_near(label, crossing_radius, courses)
+  any i, a in pieces {
+    pieces[..i].any(b => crossing(a, b) is some(at) and label.covers(circle(at, crossing_radius)))
+  }
+}
+
+fn pieces_near(label: Label, margin: F64, courses: [List<Point>]) -> List<Piece> {
+  (left, right) = (label.at.x - label.half_width - margin, label.at.x + label.half_width + margin)
+  (high, low) = (label.at.y - label.half_height - margin, label.at.y + label.half_height + margin)
+  var pieces = List<Piece>()
+  for passage, points in courses {
+    // A course goes downhill all the way, so its points are in order of height.
+    for i in max(1, points.partition_point(it => it.y < high))..points.size {
+      (top, foot) = (points[i - 1], points[i])
+      if top.y > low { break }
+      if min(top.x, foot.x) <= right and max(top.x, foot.x) >= left {
+        pieces.push(Piece { passage, top, foot })
+      }
+    }
+  }
+
+  pieces
+}
+
+// Two passages cross where they change sides.
+fn crossing(a: Piece, b: Piece) -> Point? {
+  (high, low) = (max(a.top.y, b.top.y), min(a.foot.y, b.foot.y))
+  if a.passage == b.passage or high > low { return none }
+  (above, below) = (a.x_at(high) - b.x_at(high), a.x_at(low) - b.x_at(low))
+  if (above < 0.0) == (below < 0.0) { return none }
+  y = high + (low - high) * above / (above - below)
+  point(a.x_at(y), y)
+}
+
+fn Piece.x_at(self, y: F64) -> F64 {
+  part = (y - @top.y) / (@foot.y - @top.y)
+  @top.x * (1.0 - part) + @foot.x * part
+}

@@ -1,0 +1,35 @@
+import ../rules/atlas { CaveNumber, cave_numbered, last_cave }
+import ../rules/grid { spot }
+import ../rules/named_caves { network }
+
+test "every real cave, drawn as it is, has a clear place for each label" {
+  map = cave_numbered(CaveNumber(each(1..=last_cave))).network
+  chambers = map.chambers().map(it => chamber_oval(it, map.pools.has(it)))
+  for font_size in [16.0, 26.0] {
+    places = label_places(map, font_size)
+    labels = List.filled_by(places.size, i => Label {
+      ..label_at_middle(map.passages[i], font_size),
+      at: places[i],
+    })
+
+    for i, label in labels {
+      expect is_clear(label, i, labels, chambers, map.passages.map(it => course(it)))
+    }
+  }
+}
+
+test "a label that has to move goes where no other passage runs" {
+  // The short passage lies along the upper half of the long one, whose middle is its foot.
+  map = network([[(4, 1), (6, 3)], [(4, 1), (8, 5)]])
+  expect label_places(map, each(16.0, 26.0))[1].y > point_of(spot(6, 3)).y
+}
+
+test "a label that has no clear place stays at the middle" {
+  map = network([[(6, 3), (6, 4)]], pools: [(6, 3), (6, 4)])
+  expect label_places(map, each(16.0, 26.0)) == [along(map.passages[0], 0.5)]
+}
+
+test "a passage that's on the map twice has two labels to read" {
+  places = label_places(network([[(8, 0), (3, 8)], [(8, 0), (3, 8)]]), 16.0)
+  expect places[0].distance(places[1]) > 20.0
+}
