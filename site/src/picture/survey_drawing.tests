@@ -172,3 +172,35 @@ test "each label is on its passage, at the middle if that's clear, and clear if 
     }
   }
 }
+
+// The unbroken lines of a path.
+fn lines_of(tab: BrowserTab, selector: Str) -> List<List<Point>> {
+  path = tab.attribute(css(selector), "d") else panic("it isn't a path")
+  path.split('M').list()[1..].map(line => line.split('L').map(pair => {
+    numbers = pair.words().filter_map(it => it.to_float())
+    point(numbers[0], numbers[1])
+  }))
+}
+
+fn ink_of(tab: BrowserTab, index: Int) -> List<List<Point>> {
+  lines_of(tab, ":nth-child({index + 1} of .passage) > .walls")
+}
+
+fn reach(lines: [List<Point>], at: Point) -> F64 {
+  lines.flat_map(line => line.map(it => it.distance(at))).min() else panic("nothing is drawn")
+}
+
+test "a passage that only runs over a chamber is seen to pass it by" {
+  tab = open_map(windows[0])
+  press_spots(tab, [(8, 0), (6, 4), (3, 8), (5, 2), (7, 6)])
+
+  // A chamber's radius is 11. The two passages that join it reach its center.
+  chamber = point_of(spot(6, 4))
+  expect reach(ink_of(tab, 0), chamber) < 0.1 and reach(ink_of(tab, 1), chamber) < 0.1
+  expect ink_of(tab, 2).size == 2 and 20.0 < reach(ink_of(tab, 2), chamber) < 30.0
+
+  // The cutaway gives it walls of its own, in front of the chamber.
+  tab.click("Cutaway")
+  expect tab.count(css(".bypass")) == 1
+  expect reach(lines_of(tab, ".bypass .water"), chamber) < 6.0
+}
