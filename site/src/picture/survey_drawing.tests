@@ -204,3 +204,36 @@ test "a passage that only runs over a chamber is seen to pass it by" {
   expect tab.count(css(".bypass")) == 1
   expect reach(lines_of(tab, ".bypass .water"), chamber) < 6.0
 }
+
+test "a passage's ink touches just the chambers that it joins, and is whole away from the rest" {
+  set_time_limit(120s)
+  tab = open_map(windows[0])
+  var passed = 0
+  for seed in 0..20 {
+    map = tangle(seed)
+    if map.passages.is_empty() { continue }
+    show(tab, map)
+    chambers = boxes(tab, ".chamber")
+    for i, passage in map.passages {
+      ink = ink_of(tab, i).flat_map(it => it)
+      ends = [point_of(passage.from), point_of(passage.to)]
+      expect ink[0].distance(ends[0]) < 0.1 and ink[ink.size - 1].distance(ends[1]) < 0.1
+
+      // The two walls would meet if the passage's middle came within 7 of the chamber's.
+      others = chambers.filter(it => not ends.any(end => is_at(it, end)))
+      for chamber in others {
+        rim = box_round(center(chamber), chamber.width + 14.0, chamber.height + 14.0)
+        expect not ink.any(it => covers(box_round(it, 0.0, 0.0), rim))
+      }
+
+      for at in fine_course(passage) {
+        is_by_chamber = others.any(it => covers(box_round(at, 24.0, 24.0), it))
+        expect is_by_chamber or ink.any(it => it.distance(at) < 9.0)
+      }
+
+      passed += ink_of(tab, i).size - 1
+    }
+  }
+
+  expect passed >= 10
+}
