@@ -48,10 +48,12 @@ The brief left these open.
 
 - A passage's label of hours lies on it, clear of other labels, of chambers and pools, and of
   crossings. If it's clear at the middle it stays there. Otherwise it moves to the nearest clear
-  place, away from other passages if it can.
+  place, away from chambers and other passages if it can.
 - **A label that has no clear place stays at the middle,** and may cover something or be covered.
   That can happen on a passage of a square or two, or on a crowded map, and sooner on a phone, whose
   labels are larger. Labels move one at a time, and a clear one never makes way for another.
+- A passage that runs over a chamber or a pool without joining it breaks off on each side. In the
+  cutaway it runs in front, between its own walls.
 
 ## How saves behave
 
@@ -145,6 +147,7 @@ by hour 32. These are proved for fair caves.
 - A passage is drawn on screen going downhill all the way.
 - Where labels go, as measured in Chromium at a desk's size and a phone's. Each of the 200 caves,
   drawn as it really is, has a clear place for every label.
+- A passage's ink on the map touches just the chambers that it joins.
 - The rest of the drawing tools, saving, two tabs at once, and the figures and bars that the page shows.
 
 ## The code

@@ -3,7 +3,8 @@ import math { pi }
 import random
 import ../rules/grid { Passage, Spot }
 import ../rules/network { Network }
-import ./layout { Point, course, curve, point, point_of, polyline, translation }
+import ./layout { Oval, Point, course, curve, point, point_of, polyline, translation }
+import ./passing { stretches }
 import ./scenery { outline }
 
 // A bed of limestone reaches from its wavy top to the foot of the hill, under the later ones.
@@ -42,8 +43,7 @@ pub view Bedrock() {
 }
 
 // A passage's two walls, which close in and open out along it.
-fn tube(passage: Passage) -> Text {
-  middle = course(passage)
+fn walls(middle: [Point]) -> (List<Point>, List<Point>) {
   var left = List<Point>(), right = List<Point>()
   for i, at in middle {
     (before, after) = (middle[max(i - 1, 0)], middle[min(i + 1, middle.size - 1)])
@@ -54,6 +54,11 @@ fn tube(passage: Passage) -> Text {
     right.push(point(at.x - across * deep, at.y - down * deep))
   }
 
+  (left, right)
+}
+
+fn tube(middle: [Point]) -> Text {
+  (left, right) = walls(middle)
   polyline(left + right.reversed()) + " Z"
 }
 
@@ -61,9 +66,13 @@ fn roughness(along: F64) -> F64 {
   11.5 + 2.6 * (along / 19.0).sin() + 1.5 * (along / 6.1).sin()
 }
 
-fn hollow(place: Spot, is_pool: Bool) -> Text {
-  center = point_of(place)
-  (wide, high) = if is_pool { (54.0, 36.0) } else { (27.0, 23.0) }
+fn room_of(place: Spot, is_pool: Bool) -> Oval {
+  (half_width, half_height) = if is_pool { (54.0, 36.0) } else { (27.0, 23.0) }
+  Oval { center: point_of(place), half_width, half_height }
+}
+
+fn hollow(room: Oval) -> Text {
+  (center, wide, high) = (room.center, room.half_width, room.half_height)
   rim = List.filled_by(13, i => {
     angle = F64(i) * pi / 6.0
     reach = 1.0 + 0.09 * (3.0 * angle + center.x).sin() + 0.05 * (5.0 * angle + center.y).sin()
@@ -76,8 +85,8 @@ fn hollow(place: Spot, is_pool: Bool) -> Text {
 // Every wall is drawn before any darkness, so that hollows which meet run together.
 pub view Caverns(network: Network) {
   live chambers = network.chambers()
-  live shapes =
-    network.passages.map(it => tube(it)) + @chambers.map(it => hollow(it, network.pools.has(it)))
+  live rooms = @chambers.map(it => room_of(it, network.pools.has(it)))
+  live shapes = network.passages.map(it => tube(course(it))) + @rooms.map(it => hollow(it))
 
   <g class="caverns" clip-path="url(#inside-hill)">
     for i, shape in @shapes key i { <path class="wall" d={shape}/> }
@@ -98,6 +107,22 @@ pub view Caverns(network: Network) {
         }
       </g>
     }
+    for passage in network.passages key passage {
+      for i, stretch in stretches(passage, @rooms, reach: 14.0, berth: 18.0) key i {
+        if stretch.is_passing { <Bypass middle={course(passage, start: stretch.start, end: stretch.end)}/> }
+      }
+    }
+  </g>
+}
+
+// A passage keeps its own walls where it runs in front of a chamber that it doesn't join.
+view Bypass(middle: [Point]) {
+  live sides = walls(middle)
+
+  <g class="bypass">
+    <path class="wall" d="{polyline(@sides.0)} {polyline(@sides.1)}"/>
+    <path class="darkness" d={tube(middle)}/>
+    <path class="water" d={polyline(middle)}/>
   </g>
 }
 

@@ -13,8 +13,8 @@ const half_passage = 5.5
 // The room that it takes to see that two passages cross.
 const crossing_radius = 9.0
 
-// A label that has to move keeps this far from other passages, if it can.
-const elbow_room = 30.0
+// A label that has to move keeps this far from chambers and other passages, if it can.
+const elbow_room = 22.0
 
 // How far apart the places are that a label is tried at.
 const stride = 4.0
@@ -38,7 +38,7 @@ pub fn label_places(map: Network, font_size: F64) -> List<Point> {
       if is_clear(labels[own], own, labels, chambers, courses) { continue }
       clear = places_along(passage, labels[own])
         .filter(it => is_clear(it, own, labels, chambers, courses))
-      labels[own] = clear.min_by(it => crowding(it, own, courses)) else continue
+      labels[own] = clear.min_by(it => crowding(it, own, chambers, courses)) else continue
       has_moved = true
     }
 
@@ -83,11 +83,16 @@ fn is_clear(
     and not covers_crossing(label, courses)
 }
 
-// A label that's on another passage could be taken for that one's, and one beside it is less plain.
-fn crowding(label: Label, own: Int, courses: [List<Point>]) -> Int {
-  [half_passage, elbow_room].count(
-    margin => pieces_near(label, margin, courses).any(it => it.passage != own)
-  )
+// A label that's on another passage could be taken for that one's, which is worst. One that's close
+// to a chamber could hide the gap by which its passage is seen to pass.
+fn crowding(label: Label, own: Int, chambers: [Oval], courses: [List<Point>]) -> Int {
+  if is_by_another(label, half_passage, own, courses) { return 2 }
+  is_by_chamber = chambers.any(it => label.covers(it.grown(elbow_room)))
+  if is_by_chamber or is_by_another(label, elbow_room, own, courses) { 1 } else { 0 }
+}
+
+fn is_by_another(label: Label, margin: F64, own: Int, courses: [List<Point>]) -> Bool {
+  pieces_near(label, margin, courses).any(it => it.passage != own)
 }
 
 fn Label.overlaps(self, other: Label) -> Bool {

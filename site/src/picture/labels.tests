@@ -33,3 +33,10 @@ test "a passage that's on the map twice has two labels to read" {
   places = label_places(network([[(8, 0), (3, 8)], [(8, 0), (3, 8)]]), 16.0)
   expect places[0].distance(places[1]) > 20.0
 }
+
+test "a label that has to move leaves the gap beside a pool to be seen" {
+  map = network([[(8, 0), (10, 4), (11, 8)], [(8, 3), (12, 5)]], pools: [(10, 4)])
+
+  // That is half of the pool, the gap, and half of the label.
+  expect label_places(map, 16.0)[2].distance(point_of(spot(10, 4))) > 27.0 + 12.0 + 17.0
+}

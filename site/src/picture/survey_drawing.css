@@ -8,6 +8,7 @@
 
 .passage path { fill: none; stroke-linecap: round; stroke-linejoin: round }
 .passage .casing { stroke: var(--paper); stroke-width: 18; stroke-linecap: butt }
+.broken path { stroke-linecap: butt }
 .walls { stroke: var(--ink); stroke-width: 11 }
 .stream { stroke: #a9d8e6; stroke-width: 6 }
 .marked .stream { stroke: #ffc83d }

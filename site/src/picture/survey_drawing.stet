@@ -3,7 +3,8 @@ import ../rules/grid { Passage, Spot, last_column, last_row }
 import ../rules/hill { rock_spots }
 import ../rules/network { Network }
 import ./labels { label_places }
-import ./layout { chamber_oval, course, point_of, polyline, translation }
+import ./layout { Oval, chamber_oval, course, point_of, polyline, translation }
+import ./passing { Stretch, stretches }
 import ./scenery { outline }
 
 pub view SquaredPaper() {
@@ -35,13 +36,10 @@ pub view PencilSketch(known: Network) {
 
 // `marked` is the passage that the tool in hand would act on.
 pub view InkedMap(map: Network, marked: Passage?) {
+  live chambers = map.chambers().map(it => chamber_oval(it, map.pools.has(it)))
+
   for passage in map.passages key passage {
-    line = polyline(course(passage))
-    <g class="passage" class.marked={marked == passage}>
-      <path class="casing" d={polyline(course(passage, start: 0.2, end: 0.8))}/>
-      <path class="walls" d={line}/>
-      <path class="stream" d={line}/>
-    </g>
+    <InkedPassage passage={passage} chambers={@chambers} is_marked={marked == passage}/>
   }
   for place in map.chambers() key place {
     <Chamber
@@ -51,6 +49,27 @@ pub view InkedMap(map: Network, marked: Passage?) {
     />
   }
   <Labels map={map}/>
+}
+
+// A passage breaks off on each side of a chamber that it doesn't join, as it does under another
+// passage. The casing makes that gap in the passages that it crosses.
+view InkedPassage(passage: Passage, chambers: [Oval], is_marked: Bool) {
+  live seen = stretches(passage, chambers, reach: 9.0, berth: 12.0).filter(it => not it.is_passing)
+  live line = ink(passage, @seen, 0.0, 1.0)
+
+  <g class="passage" class.marked={is_marked} class.broken={@seen.size > 1}>
+    <path class="casing" d={ink(passage, @seen, 0.2, 0.8)}/>
+    <path class="walls" d={@line}/>
+    <path class="stream" d={@line}/>
+  </g>
+}
+
+// The path of these stretches, between two parts of the way.
+fn ink(passage: Passage, seen: [Stretch], start: F64, end: F64) -> Text {
+  seen
+    .filter(it => it.start < end and start < it.end)
+    .map(it => polyline(course(passage, start: max(it.start, start), end: min(it.end, end))))
+    .join(" ")
 }
 
 // A small picture has larger labels, which need other places. The style sheet chooses between them,
