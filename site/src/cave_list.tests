@@ -18,3 +18,44 @@ test "a screen reader is told each cave's number, openings, progress and stars" 
     "3, The Echo, 1 sinkhole, 2 springs, Unexplored",
   ]
 }
+
+// The first eight caves have each set of stars. Cave 10 is under way, and 11 has one star twice.
+fn varied_save() -> Text {
+  var entries: List<Text> = [
+    `[10,{"hints":1,"stars":["tidy"]}]`,
+    `[11,{"is_solved":true,"stars":["tidy","tidy"]}]`,
+  ]
+  for number in 1..=8 {
+    won = Star.all.filter(it => (number >> Int(it)) % 2 == 1).map(it => "\"{it.name}\"")
+    entries.push("[{number}," + `{"is_solved":true,"stars":[` + won.join(",") + `]}]`)
+  }
+
+  `{"surveys":[` + entries.join(",") + `]}`
+}
+
+test "each cave's button says all that it shows, with its stars in words" {
+  tab = open_tab("/")
+  tab.store(:local, "logbook", varied_save())
+  tab.click("Caves")
+  expect tab.count(css(".caves li")) == 12
+  for number in 1..=12 {
+    var parts = tab.texts(css(".caves li:nth-child({number}) button > *"))
+    progress = parts.pop() else panic("the button is empty")
+    (stars, word) = progress.cut(' ')
+    if word == "Mapped" {
+      parts.append(["Mapped", "{stars.split_text("★").size - 1} of 3 stars"])
+    } else {
+      parts.push(progress)
+    }
+
+    expect tab.name_of(button_of(number)) == parts.join(", ")
+  }
+}
+
+test "no other button has a label that hides its words" {
+  tab = open_tab("/")
+  tab.click(each("Trace", "Map", "Cutaway", "How to play"))
+  for shown in tab.texts(css("button[aria-label]")).filter(it => not it.is_empty()) {
+    expect tab.name_of(css("button[aria-label]", text: shown)).contains(shown)
+  }
+}
