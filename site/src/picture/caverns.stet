@@ -109,7 +109,9 @@ pub view Caverns(network: Network) {
     }
     for passage in network.passages key passage {
       for i, stretch in stretches(passage, @rooms, reach: 14.0, berth: 18.0) key i {
-        if stretch.is_passing { <Bypass middle={course(passage, start: stretch.start, end: stretch.end)}/> }
+        if stretch.is_passing {
+          <Bypass middle={course(passage, start: stretch.start, end: stretch.end)}/>
+        }
       }
     }
   </g>

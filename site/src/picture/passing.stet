@@ -9,7 +9,8 @@ pub data Stretch { start: F64, end: F64, is_passing: Bool }
 // within `berth` of that one. The stretches make up the whole passage, from the top down.
 pub fn stretches(passage: Passage, chambers: [Oval], reach: F64, berth: F64) -> List<Stretch> {
   (line, ends) = (course(passage), [point_of(passage.from), point_of(passage.to)])
-  passed = chambers.filter(it => not ends.has(it.center) and line.any(at => it.grown(reach).has(at)))
+  passed =
+    chambers.filter(it => not ends.has(it.center) and line.any(at => it.grown(reach).has(at)))
   if passed.is_empty() { return [Stretch { start: 0.0, end: 1.0, is_passing: false }] }
 
   // Each step is about two units long.
