@@ -12,6 +12,7 @@ Nobody can get in, so you map the cave with dye.
 
 Eight caves teach the ideas, and 192 wild ones follow. Each has three stars: for few trials, for no
 more chambers than the real cave, and for taking no hints. Progress is saved in the browser.
+The list of caves tells a screen reader all that it shows, with the stars in words.
 
     stet run --watch    # serves it at http://127.0.0.1:8080
     stet test           # needs Node 22.15 or later, and Chromium
@@ -148,6 +149,8 @@ by hour 32. These are proved for fair caves.
 - Where labels go, as measured in Chromium at a desk's size and a phone's. Each of the 200 caves,
   drawn as it really is, has a clear place for every label.
 - A passage's ink on the map touches just the chambers that it joins.
+- What the list of caves tells a screen reader, and that the notice of lost work is an alert. No real
+  screen reader has been tried.
 - The rest of the drawing tools, saving, two tabs at once, and the figures and bars that the page shows.
 
 ## The code

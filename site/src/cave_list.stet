@@ -29,21 +29,20 @@ pub view CaveList(on.close) {
 view CaveCard(number: CaveNumber, on.choose) {
   live cave = game.outside_numbered(number)
   live survey = game.logbook.survey(number)
+  live openings = "{@cave.hill.sinkholes.size.with_noun("sinkhole", "sinkholes")}, {@cave.hill.springs.size} springs"
+  live progress = progress_of(@survey)
 
   <li>
     <button
       class="plain"
-      aria-label={@cave.name}
+      aria-label="{number}, {@cave.name}, {@openings}, {@progress}{spoken_stars(@survey)}"
       aria-current={number == game.number}
       autofocus={number == game.number}
       on.click={on.choose()}
     >
       <span class="numeral">"{number}"</span>
       <strong>{@cave.name}</strong>
-      <small>
-        "{@cave.hill.sinkholes.size.with_noun("sinkhole", "sinkholes")}, "
-        "{@cave.hill.springs.size} springs"
-      </small>
+      <small>{@openings}</small>
       <small class="progress">
         if @survey.is_solved {
           <span class="stars">
@@ -51,13 +50,18 @@ view CaveCard(number: CaveNumber, on.choose) {
               if @survey.stars.has(star) { "★" } else { "☆" }
             }
           </span>
-          "Mapped"
-        } else if @survey == Survey() {
-          "Unexplored"
-        } else {
-          "Under way"
         }
+        {@progress}
       </small>
     </button>
   </li>
+}
+
+fn progress_of(survey: Survey) -> Str {
+  if survey.is_solved { "Mapped" } else if survey == Survey() { "Unexplored" } else { "Under way" }
+}
+
+fn spoken_stars(survey: Survey) -> Text {
+  if not survey.is_solved { return "" }
+  ", {Star.all.count(it => survey.stars.has(it))} of {Star.all.size} stars"
 }

@@ -39,7 +39,7 @@ pub fn press_spots(tab: BrowserTab, spots: [(Int, Int)]) {
 
 pub fn open_cave(tab: BrowserTab, name: Str) {
   tab.click("Caves")
-  tab.click(name)
+  tab.click(css(".caves strong", text: name))
 }
 
 // Draws the real network of the fifth cave, "Meeting of the Waters".
