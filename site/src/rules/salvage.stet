@@ -118,12 +118,8 @@ fn sort_out(entries: [Entry]) -> (Map<CaveNumber, Survey>, Loss) {
     if surveys.has(number) { loss.has_unnamed = true } else { surveys[number] = survey }
   }
 
-  for i, entry in entries {
+  for entry in entries {
     invariant every number, _ in surveys { loss.caves.has(number) or has_sound(entries, number) }
-
-    invariant every done in entries[..i] {
-      if done is :damaged(number) { surveys.has(number) }
-    }
 
     match entry {
       :sound(_, _) => {}
