@@ -21,6 +21,14 @@ The list of caves tells a screen reader all that it shows, with the stars in wor
 
 It's written in Stet, whose pages are experimental. This one has been tried only in Chromium.
 
+## Questions for the owner
+
+- **Should each cave be saved under a key of its own?** They share one text, so a stray quote or
+  bracket in one cave's work stops it being JSON. That's taken as a save that "can't be read at all",
+  and every cave starts afresh, with the notice. Likewise, if damage turns one cave's number into
+  another's, there's no telling which work is whose. Separate keys would close both gaps, but would
+  change the form of saves.
+
 ## How the water behaves
 
 The brief left these open.
@@ -58,8 +66,8 @@ The brief left these open.
 
 ## How saves behave
 
-Damage to one cave's saved work never costs another cave's, and the player is always told when a
-damaged save has lost work.
+Damage to one cave's saved work never costs another cave's, short of the two gaps in the question
+above. The player is always told when a damaged save has lost work.
 
 - A cave whose saved work can't be read starts afresh, whole. A passage that doesn't descend, a trial
   that breaks the rules and a misspelled name in place of one of the game's all count as unreadable.
@@ -103,9 +111,10 @@ every network, and not just the caves that come with the game.
 - A passage or a pool that's put on the middle of a passage is joined to it, or else refused. Which
   strokes are allowed, and what the pointer is aimed at, are only tested.
 - A trial never has two dyes in one sinkhole, one dye in two, or more than two springs watched.
-- **Once a damaged save has been split into its caves,** each that could be read keeps its work,
-  whatever is wrong with the others. Whatever isn't kept is noted as lost, and a cave that's named
-  as lost was damaged and starts afresh. Splitting the text, and showing the notice, are only tested.
+- **Once a damaged save has been split into its caves,** each keeps the first work that could be read
+  under its number, whatever is wrong with the others. Whatever isn't kept is noted as lost, and a
+  cave that's named as lost was damaged and starts afresh. Splitting the text, showing the notice, and
+  showing none for a sound save are only tested.
 
 A cave is *fair* only if its springs are at different spots, and all of each dose comes out of them
 by hour 32. These are proved for fair caves.
@@ -132,9 +141,9 @@ by hour 32. These are proved for fair caves.
 
 - **By the compiler.** Outside rules/, only game.stet can look up a cave's network. The rest of the
   page has just what that file makes `pub`.
-- **As it runs.** The generator checks that a wild cave is fair each time that it grows one. A save
-  isn't loaded if it has a passage that doesn't descend, or a trial that breaks the rule above. The
-  notebook checks that it's given the cave and the map of the same hill.
+- **As it runs.** The generator checks that a wild cave is fair each time that it grows one. A cave's
+  saved work isn't loaded if it has a passage that doesn't descend, or a trial that breaks the rule
+  above. The notebook checks that it's given the cave and the map of the same hill.
 
 ## What's only tested
 

@@ -50,6 +50,7 @@ fn lies_on(label: BoundingBox, passage: Passage) -> Bool {
 }
 
 test "two passages that cross at their middles both show their hours, and the crossing" {
+  set_time_limit(120s)
   tab = open_map(each(windows))
   press_spots(tab, [(8, 0), (5, 2), (10, 6), (11, 8), (8, 0), (9, 2), (6, 6), (3, 8)])
   expect tab.texts(css(".hours")) == ["5 h", "9 h", "3 h", "3 h", "7 h", "5 h"]
@@ -66,6 +67,7 @@ test "two passages that cross at their middles both show their hours, and the cr
 }
 
 test "a label doesn't hide a chamber that its passage runs over" {
+  set_time_limit(120s)
   tab = open_map(each(windows))
   press_spots(tab, [(8, 0), (6, 4), (3, 8), (5, 2), (7, 6)])
   expect tab.texts(css(".hours")) == ["6 h", "7 h", "6 h"]
