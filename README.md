@@ -23,11 +23,8 @@ It's written in Stet, whose pages are experimental. This one has been tried only
 
 ## Questions for the owner
 
-- **Should each cave be saved under a key of its own?** They share one text, so a stray quote or
-  bracket in one cave's work stops it being JSON. That's taken as a save that "can't be read at all",
-  and every cave starts afresh, with the notice. Likewise, if damage turns one cave's number into
-  another's, there's no telling which work is whose. Separate keys would close both gaps, but would
-  change the form of saves.
+- **Should a chosen route stay chosen when Undo or Redo moves or bends it?** They're taken as "any
+  other change", so the choice is dropped whenever they take one of its passages from where it was.
 
 ## How the water behaves
 
@@ -64,10 +61,48 @@ The brief left these open.
 - A passage that runs over a chamber or a pool without joining it breaks off on each side. In the
   cutaway it runs in front, between its own walls.
 
+## How following works
+
+In the Map step you can follow one sinkhole's dye through your own map, even before any trial.
+
+- Passages that carry its dye stand out, and their labels give their total units too. The others
+  fade, and can still be edited. Each dead end that traps some says how much, and a sinkhole with no
+  passage traps the whole dose. A tally gives each spring's units, however late, and those trapped.
+- You can read when dye reaches each chamber, and when it leaves each pool, without using a tool.
+- A **route** is one chain of passages from the sinkhole to a spring. Its share is divided at each
+  fork and ignores odd units, so a route is listed even if no whole unit takes it.
+- The earliest route comes first, and then the larger share. After that it goes by where they part:
+  the higher next spot, and then the one further left. A spring lists six, and counts the rest.
+- Choosing a route picks it out on the map, and marks its first hour on the chart. It stays chosen
+  while its chambers are moved, its passages are bent or joined, or its pools are changed. Below
+  sixth it's listed as a seventh, and isn't counted again. Any other change that removes one of its
+  passages drops the choice for good, including Undo, Redo and another tab's.
+- Following costs nothing, isn't saved, and isn't a step for Undo. It waits while you visit the other
+  steps, and ends when you stop it, open another cave or start over.
+- At 1366 by 768, starting to follow puts all of that sinkhole's charts in view beside the map. At
+  390 by 800, the map, the tools and the chosen route's chart are in view together.
+- A passage that a hand-edited save has twice is two passages, as it is to the water. Each has its
+  own units and routes, and routes that differ in nothing else are chosen together.
+
+## What the notebook says is wrong
+
+- Followed or not, a spring that "differs" says what's "Missing" and what's "Too much". In each hour,
+  those are the measured units beyond your map's, and your map's beyond the measured. An empty one is
+  left out. All that your map gives after hour 32, or at a spring that's ruled out, is too much.
+- A route is flagged when its first hour has too much.
+- "Hour by hour" is offered for a measured tail, and for any spring that differs. Once the sinkhole
+  has a passage, it gives your map's units beside the measured ones.
+
 ## How saves behave
 
-Damage to one cave's saved work never costs another cave's, short of the two gaps in the question
-above. The player is always told when a damaged save has lost work.
+Damage to one cave's saved work never costs another cave's, and the player is always told when a
+damaged save has lost work. All of the caves share one saved text, so the first of those has two limits.
+
+1. A stray quote or bracket in one cave's work stops the whole text being JSON. Every cave then starts
+   afresh, with the notice.
+2. If damage turns one cave's number into another's, there's no telling which work is whose.
+
+In detail:
 
 - A cave whose saved work can't be read starts afresh, whole. A passage that doesn't descend, a trial
   that breaks the rules and a misspelled name in place of one of the game's all count as unreadable.
