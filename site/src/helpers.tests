@@ -1,5 +1,11 @@
 // Steps that several page tests share.
-import test_tabs { BrowserTab, css }
+import json
+import test_tabs { BrowserTab, css, open_tab }
+import ./rules/atlas { CaveNumber, cave_numbered }
+import ./rules/named_caves { network }
+import ./rules/network as networks { Network }
+import ./rules/survey { Logbook }
+import ./rules/trial { Trial }
 
 // Pours at each sinkhole, watches each spring and skips the wait.
 pub fn run_trial(tab: BrowserTab, sinkholes: [Str], springs: [Str]) {
@@ -61,3 +67,44 @@ pub fn bar_hour(tab: BrowserTab, selector: Str) -> Int {
   middle = number(tab, selector, "x") + number(tab, selector, "width") / 2.0
   ((middle - 22.0) / 11.6).round().to_int_clamped(-1, 99)
 }
+
+// A save with this map of a cave, where every spring has been watched from every sinkhole.
+pub fn traced_save(cave: CaveNumber, map: Network) -> Text {
+  hill = cave_numbered(cave).hill
+  var logbook = Logbook { last_open: cave }
+  for sinkhole in hill.sinkholes {
+    for spring in hill.springs {
+      var tried = Trial()
+      tried.place_bottle(:green, sinkhole.spot)
+      tried.toggle_logger(spring.spot)
+      logbook.edit_survey(cave, work => work.record(tried))
+    }
+  }
+
+  logbook.edit_survey(cave, work => work.map = map)
+  json.encode(logbook)
+}
+
+// Opens such a save, in the Map step.
+pub fn open_traced(cave: CaveNumber, map: Network) -> BrowserTab {
+  tab = open_tab("/")
+  tab.store(:local, "logbook", traced_save(cave, map))
+  tab.reload()
+  tab.click("Map")
+  tab
+}
+
+// These maps each have something wrong. They're of caves 8, 3, 1 and 7.
+pub const master_map = network(
+  [[(2, 2), (4, 4), (2, 6), (3, 8)], [(5, 0), (6, 2), (4, 4), (7, 6), (8, 8)], [(6, 2), (8, 3)]],
+  pools: [(2, 6)],
+)
+
+pub const echo_map = network([[(5, 0), (6, 2), (7, 6), (9, 8)], [(6, 2), (10, 4), (7, 6)]])
+
+pub const thirds_map = network([
+  [(8, 0), (9, 2)], [(8, 0), (11, 3)], [(8, 0), (4, 1)], [(9, 2), (8, 5)], [(11, 3), (8, 5), (3, 8)],
+  [(4, 1), (3, 8)],
+])
+
+pub const lakes_map = network([[(4, 0), (4, 3), (2, 8)], [(4, 3), (7, 5), (8, 8)]], pools: [(4, 3)])

@@ -11,10 +11,14 @@ strong::before { content: ""; display: inline-block; width: 0.6em; height: 0.6em
 .verdict { margin-left: auto; font-weight: 600; white-space: nowrap }
 .agrees { color: #0b7439 }
 .differs { color: #b3380b }
-.entry .prediction { margin-block: 0.2rem 0.6rem; color: var(--faded-ink); font-size: 0.78rem }
+.entry .prediction { margin-top: 0.2rem; color: var(--faded-ink); font-size: 0.78rem }
 .prediction::before { content: ""; width: 0.6em; height: 0.8em; margin-left: 1.4rem; border: 1px solid var(--ink); border-bottom: 0 }
+.entry .fault { display: block; margin-left: 1.4rem; font-size: 0.78rem }
+.fault b { color: #b3380b; font-weight: 600 }
+.entry .prediction:last-child { margin-bottom: 0.6rem }
 
 .hourly { margin: 0 0 0 1.4rem; padding: 0; border: 0; color: var(--faded-ink); font-size: 0.78rem }
 .hourly summary { width: fit-content; padding: 0.2rem 0; font-weight: 400 }
 .hourly ul { columns: 5.5rem; margin: 0 0 0.3rem; padding: 0; list-style: none; font-variant-numeric: tabular-nums }
+.compared ul { columns: 13rem }
 .hourly li { margin: 0 }

@@ -1,6 +1,7 @@
 // The notebook's record of each sinkhole.
 import ../rules/flow { dose }
 import ../rules/notebook { Entry, Reading, Sheet }
+import ../rules/pulses { units_at }
 import ./chart { Chart }
 import ./words { describe, has_long_pulse }
 
@@ -25,8 +26,6 @@ pub view SinkholeSheet(sheet: Sheet, cursor: Int?) {
 }
 
 view SpringEntry(entry: Entry, is_mapped: Bool, cursor: Int?) {
-  live has_chart = entry.reading is :logging(_) or entry.measured.sum() + entry.predicted.sum() > 0
-
   <div class="entry dye-{dye_name(entry.reading)}">
     <p>
       <strong>{entry.spring.name}</strong>
@@ -36,23 +35,59 @@ view SpringEntry(entry: Entry, is_mapped: Bool, cursor: Int?) {
         <span class="verdict differs">"≠ differs"</span>
       }
     </p>
-    if @has_chart {
+    if has_chart(entry) {
       <Chart measured={entry.measured} predicted={entry.predicted} cursor={cursor}/>
     }
-    if is_mapped and @has_chart and entry.verdict != :agrees {
-      <p class="prediction">"Your map gives {describe(entry.predicted)}"</p>
-    }
-    if has_long_pulse(entry.measured) { <HourByHour pulses={entry.measured}/> }
+    <Comparison entry={entry} is_mapped={is_mapped}/>
   </div>
 }
 
+fn has_chart(entry: Entry) -> Bool {
+  entry.reading is :logging(_) or entry.measured.sum() + entry.predicted.sum() > 0
+}
+
+// How the map's pulses compare with the measured ones, in words.
+view Comparison(entry: Entry, is_mapped: Bool) {
+  live differs = is_mapped and entry.verdict == :differs
+
+  if is_mapped and has_chart(entry) and entry.verdict != :agrees {
+    <p class="prediction">"Your map gives {describe(entry.predicted)}"</p>
+  }
+  if @differs {
+    <Fault label="Missing" pulses={entry.missing()}/>
+    <Fault label="Too much" pulses={entry.too_much()}/>
+  }
+  if @differs or has_long_pulse(entry.measured) {
+    <HourByHour entry={entry} is_mapped={is_mapped}/>
+  }
+}
+
+view Fault(label: Str, pulses: [Int]) {
+  if pulses.sum() > 0 {
+    <p class="fault"><b>"{label}: "</b> <span>{describe(pulses)}</span></p>
+  }
+}
+
 // The finding has only the total of a long pulse, and the bars' tooltips need a mouse.
-view HourByHour(pulses: [Int]) {
-  <details class="hourly">
+view HourByHour(entry: Entry, is_mapped: Bool) {
+  // A logger that's still running hasn't measured the hours to come.
+  live hours = if entry.reading is :logging(_) {
+    entry.measured.size
+  } else {
+    max(entry.measured.size, entry.predicted.size)
+  }
+
+  <details class="hourly" class.compared={is_mapped}>
     <summary>"Hour by hour"</summary>
     <ul>
-      for hour, units in pulses key hour {
-        if units > 0 { <li>"{units.with_commas()} at {hour} h"</li> }
+      for hour in 0..@hours {
+        (measured, drawn) = (units_at(entry.measured, hour), units_at(entry.predicted, hour))
+        if measured + drawn == 0 { continue }
+        if is_mapped {
+          <li>"{hour} h: {measured.with_commas()} measured, {drawn.with_commas()} on the map"</li>
+        } else {
+          <li>"{measured.with_commas()} at {hour} h"</li>
+        }
       }
     </ul>
   </details>

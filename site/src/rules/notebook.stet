@@ -3,6 +3,7 @@ import ./cave { Cave, have_same_pulses, trial_hours }
 import ./flow { Flow, dose }
 import ./grid { Spot }
 import ./hill { Opening }
+import ./pulses { beyond, units_at }
 import ./traces { Traces }
 import ./trial { Dye, Pour, Trial }
 import ./water { Dosing }
@@ -138,6 +139,16 @@ fn dye_seen(trial: Trial, sinkhole: Spot, spring: Spot) -> Dye? {
   claim if result is some(dye) { trial.pours.has(Pour { dye, sinkhole }) }
 
   if trial.watched.has(spring) { trial.dye_in(sinkhole) } else { none }
+}
+
+// In each hour, the measured units beyond the map's. Nothing is said until a spring differs.
+pub fn Entry.missing(self) -> List<Int> {
+  if @verdict == :differs { beyond(@measured, @predicted) } else { [] }
+}
+
+// In each hour, the map's units beyond the measured.
+pub fn Entry.too_much(self) -> List<Int> {
+  if @verdict == :differs { beyond(@predicted, @measured) } else { [] }
 }
 
 // The units of this sinkhole's dose that the loggers have caught.
