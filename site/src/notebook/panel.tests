@@ -106,3 +106,18 @@ test "every hour that a logger caught is written down, within the keyboard's rea
     }
   }
 }
+
+test "the field guide has a sketch for each lesson" {
+  tab = open_tab("/")
+  expect tab.texts(css(".lesson strong")) == [
+    "A late pulse.",
+    "Half a dose.",
+    "Two pulses.",
+    "A fading tail.",
+    "Overlapping tails.",
+    "Two pools in a row.",
+  ]
+
+  expect tab.count(css(".lesson:last-child ellipse")) == 2
+  expect tab.count(css(".lesson:last-child rect")) == 13
+}
