@@ -14,6 +14,18 @@ pub Spot is Json
 
 pub fn spot(column: Column, row: Row) -> Spot { Spot { column, row } }
 
+// Spots are numbered row by row from the top left, so water always goes on to a greater number.
+pub const spot_count = (last_column + 1) * (last_row + 1)
+pub type SpotNumber = Int where 0 <= it < spot_count
+
+pub fn Spot.number(self) -> SpotNumber { (last_column + 1) * @row + @column }
+
+pub fn numbered(number: SpotNumber) -> Spot {
+  claim result.number() == number
+
+  Spot { column: number % (last_column + 1), row: number / (last_column + 1) }
+}
+
 // Water never flows uphill, because a passage that doesn't descend can't be made. It follows that
 // no network has a loop.
 pub data Passage { from: Spot, to: Spot } where from.row < to.row

@@ -2,8 +2,8 @@
 // with the real flow. That moves parcels an hour at a time, while this goes down the hill a spot at
 // a time, and deals out single units.
 import random
-import ./grid { Spot, spot }
-import ./hill { Hill, Opening }
+import ./grid { Passage, Spot, spot }
+import ./hill { Hill, Opening, rock_spots }
 import ./network { Network }
 
 // This is longer than any dye can take.
@@ -36,7 +36,7 @@ pub fn modeled(hill: Hill, network: Network, start: Spot) -> Map<Spot, List<Int>
 
 fn no_dye() -> List<Int> { List.filled(model_hours, 0) }
 
-fn through_a_pool(arrived: [Int]) -> List<Int> {
+pub fn through_a_pool(arrived: [Int]) -> List<Int> {
   var leaving = copy arrived[..]
   for hour, units in arrived {
     if units == 0 { continue }
@@ -82,6 +82,37 @@ pub fn scribble(seed: Int) -> Network {
   }
 
   network.pools = network.chambers().filter(_ => rng.chance(0.3))
+  network
+}
+
+// The same, as a hand-edited save might have it. Passages may be there twice, leave a spring, enter
+// a sinkhole or end in the air, and any spot may be a pool.
+pub fn forgery(seed: Int) -> Network {
+  var rng = random.new(seed), network = Network {}
+  ends = stops[..] + [spot(0, 3), spot(7, 8)]
+  for _ in 0..rng.between(0, 90) {
+    (from, to) = (ends[rng.below(ends.size)], ends[rng.below(ends.size)])
+    network.passages.push(Passage.between(from, to) else continue)
+  }
+
+  network.pools = ends.filter(_ => rng.chance(0.3))
+  network
+}
+
+// Joins each of these spots to every lower one.
+pub fn joining(spots: [Spot]) -> Network {
+  Network { passages: spots.flat_map(from => spots.filter_map(to => Passage.between(from, to))) }
+}
+
+// Every passage that can be drawn in a hill.
+pub fn every_passage(hill: Hill) -> Network {
+  var network = Network {}
+  for from in hill.sinkholes.map(it => it.spot) + rock_spots {
+    for to in rock_spots + hill.springs.map(it => it.spot) {
+      network.passages.push(Passage.between(from, to) else continue)
+    }
+  }
+
   network
 }
 

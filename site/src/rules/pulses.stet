@@ -13,3 +13,23 @@ pub fn beyond(pulses: [Int], others: [Int]) -> List<Int> {
 
 expect beyond([0, 5, 2, 7], [1, 3, 4]) == [0, 2, 0, 7]
 expect beyond([], [1]) == []
+
+// Adds some pulses, which come this many hours later.
+pub fn add_later(edit total: List<Int>, added: [Int], delay: Size) {
+  claim total.sum() == (old total).sum() + added.sum()
+  claim every hour: Int {
+    units_at(total, hour) == units_at(old total, hour) + units_at(added, hour - delay)
+  }
+
+  for hour, units in added {
+    if units == 0 { continue }
+    while total.size <= hour + delay { total.push(0) }
+    total[hour + delay] += units
+  }
+}
+
+test "pulses that are added later make the list just long enough" {
+  var total: List<Int> = [0, 1, 2]
+  add_later(edit total, [5, 0, 7, 0], 2)
+  expect total == [0, 1, 7, 0, 7]
+}
