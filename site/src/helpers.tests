@@ -43,6 +43,16 @@ pub fn press_spots(tab: BrowserTab, spots: [(Int, Int)]) {
   for (column, row) in spots { press_spot(tab, column, row) }
 }
 
+pub fn point_at_spot(tab: BrowserTab, column: Int, row: Int) {
+  tab.point_at(css(".board"), 94.0 + 58.0 * F64(column), 172.0 + 58.0 * F64(row))
+}
+
+pub fn begin_drag(tab: BrowserTab, from: (Int, Int), to: (Int, Int)) {
+  point_at_spot(tab, from.0, from.1)
+  tab.pointer_down()
+  point_at_spot(tab, to.0, to.1)
+}
+
 pub fn open_cave(tab: BrowserTab, name: Str) {
   tab.click("Caves")
   tab.click(css(".caves strong", text: name))

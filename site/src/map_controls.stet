@@ -1,9 +1,11 @@
 // The drawing tools, and a line on how to use the one in hand.
 import icons { Icon }
 import widgets/dialog
+import ./following
 import ./game
 import ./mapping
 import ./navigation
+import ./notebook/words
 import ./rules/tools { Tool }
 import ./tracing
 
@@ -82,11 +84,21 @@ fn complaint() -> Text? {
   "Not yet. Your map fits your notebook, but it's wrong about something that you haven't traced. Run another trial."
 }
 
+// What the followed dye does at the chamber that's pointed at.
+fn reading() -> Text? {
+  spread = try following.spread
+  stop = spread.at((try mapping.aim).spot)
+  if not words.is_read(spread.dosing, stop) { return none }
+  "{words.title(spread.dosing, stop.spot)} {words.reading(spread.dosing, stop)}"
+}
+
 fn advice() -> Text {
   if mapping.anchor is not none {
-    return "Now choose where it goes. To stop, press Escape, or the same spot again."
+    next = "Now choose where it goes. To stop, press Escape, or the same spot again."
+    return if reading() is some(said) { "{said} {next}" } else { next }
   }
 
+  if reading() is some(said) { return said }
   if tracing.sheets.all(it => it.fits()) { return "Every pulse fits. Test your map!" }
 
   has_dead_end = game.map.chambers().any(it => game.map.ways_out(it).is_empty())

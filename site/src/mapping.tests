@@ -1,6 +1,6 @@
 import random
 import test_tabs { BrowserTab, css, open_tab }
-import ./helpers { bar_hour, press_spots, run_trial }
+import ./helpers { bar_hour, begin_drag, point_at_spot, press_spots, run_trial }
 
 with test_tabs
 
@@ -13,16 +13,6 @@ fn open_map() -> BrowserTab {
 }
 
 fn hours(tab: BrowserTab) -> List<Text> { tab.texts(css(".hours")) }
-
-fn point_at_spot(tab: BrowserTab, column: Int, row: Int) {
-  tab.point_at(css(".board"), 94.0 + 58.0 * F64(column), 172.0 + 58.0 * F64(row))
-}
-
-fn begin_drag(tab: BrowserTab, from: (Int, Int), to: (Int, Int)) {
-  point_at_spot(tab, from.0, from.1)
-  tab.pointer_down()
-  point_at_spot(tab, to.0, to.1)
-}
 
 test "a route is drawn press by press, and the notebook compares its pulses" {
   tab = open_map()

@@ -1,4 +1,5 @@
 // Moving between the parts of the game, which ends whatever was under way in the last.
+import ./following
 import ./game
 import ./mapping
 import ./playback
@@ -40,6 +41,7 @@ pub fn start_over() {
 
 fn leave_cave() {
   show(:trace)
+  following.stop()
   mapping.forget_history()
   tracing.put_bottles_away()
   Window.scroll("notebook", 0, 0)

@@ -1,5 +1,6 @@
 // The caver's notebook, beside the hill.
 import widgets/dialog
+import ../following
 import ../game
 import ../navigation
 import ../playback
@@ -7,6 +8,7 @@ import ../rules/survey { Survey, trials_needed }
 import ../tracing
 import ./certificate { Certificate }
 import ./field_guide { FieldGuide }
+import ./followed { FollowBar, FollowedSheet }
 import ./sheets { SinkholeSheet }
 
 pub view Notebook() {
@@ -26,7 +28,12 @@ pub view Notebook() {
     </hgroup>
     if game.revealed is some(cave) { <Certificate cave={cave}/> }
     <div class="sheets">
+      if navigation.mode == :map { <FollowBar/> }
+      if following.sheet is some(sheet) and following.spread is some(spread) {
+        <FollowedSheet sheet={sheet} spread={spread}/>
+      }
       for sheet in tracing.sheets key sheet.sinkhole.name {
+        if following.sinkhole == sheet.sinkhole.spot { continue }
         <SinkholeSheet sheet={sheet} cursor={@cursor}/>
       }
       if game.trials.is_empty() and not game.survey.is_solved { <Briefing/> }

@@ -8,26 +8,32 @@ import ./words { describe, has_long_pulse }
 // `cursor` is the hour that the picture of the hill is showing.
 pub view SinkholeSheet(sheet: Sheet, cursor: Int?) {
   <details class="sheet" open>
-    <summary>
-      <h3>"From {sheet.sinkhole.name}"</h3>
-      <span class="tally">
-        if sheet.is_untried() {
-          "no dye poured yet"
-        } else {
-          "{sheet.accounted_for().with_commas()} of {dose.with_commas()} units found"
-        }
-      </span>
-    </summary>
+    <summary><SheetHeading sheet={sheet}/></summary>
     for entry in sheet.entries key entry.spring.name {
       if sheet.is_untried() and entry.predicted.sum() == 0 { continue }
-      <SpringEntry entry={entry} is_mapped={sheet.is_mapped} cursor={cursor}/>
+      <SpringEntry entry={entry} is_mapped={sheet.is_mapped} cursor={cursor}>
+        <Comparison entry={entry} is_mapped={sheet.is_mapped}/>
+      </SpringEntry>
     }
   </details>
 }
 
-view SpringEntry(entry: Entry, is_mapped: Bool, cursor: Int?) {
+pub view SheetHeading(sheet: Sheet) {
+  <div class="heading">
+    <h3>"From {sheet.sinkhole.name}"</h3>
+    <span class="tally">
+      if sheet.is_untried() {
+        "no dye poured yet"
+      } else {
+        "{sheet.accounted_for().with_commas()} of {dose.with_commas()} units found"
+      }
+    </span>
+  </div>
+}
+
+pub view SpringEntry(entry: Entry, is_mapped: Bool, cursor: Int?, children: view() = view() {}) {
   <div class="entry dye-{dye_name(entry.reading)}">
-    <p>
+    <p class="line">
       <strong>{entry.spring.name}</strong>
       <span class="finding">{finding(entry)}</span>
       if is_mapped and entry.verdict == :agrees { <span class="verdict agrees">"✓ fits"</span> }
@@ -38,7 +44,7 @@ view SpringEntry(entry: Entry, is_mapped: Bool, cursor: Int?) {
     if has_chart(entry) {
       <Chart measured={entry.measured} predicted={entry.predicted} cursor={cursor}/>
     }
-    <Comparison entry={entry} is_mapped={is_mapped}/>
+    children()
   </div>
 }
 
@@ -47,7 +53,7 @@ fn has_chart(entry: Entry) -> Bool {
 }
 
 // How the map's pulses compare with the measured ones, in words.
-view Comparison(entry: Entry, is_mapped: Bool) {
+pub view Comparison(entry: Entry, is_mapped: Bool) {
   live differs = is_mapped and entry.verdict == :differs
 
   if is_mapped and has_chart(entry) and entry.verdict != :agrees {
