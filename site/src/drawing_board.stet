@@ -1,4 +1,5 @@
 // The layer over the hill on which the map is drawn, by pointer or by keyboard.
+import ./following
 import ./game
 import ./mapping
 import ./picture/aiming { aim_at, passage_near }
@@ -38,7 +39,7 @@ pub view DrawingBoard() {
     on.keydown={use_key(event)}
   >
     <PencilSketch known={game.hinted}/>
-    <InkedMap map={mapping.shown_map} marked={marked_passage()}/>
+    <InkedMap map={mapping.shown_map} marked={marked_passage()} spread={following.spread}/>
     if mapping.anchor is some(from) and mapping.tool == :passage {
       <circle class="anchor" r="7" transform={translation(from.spot)}/>
       if mapping.objection is not none and mapping.aim is some(to) {

@@ -113,3 +113,37 @@ test "following ends when it's stopped, or the page or the cave is left, or it's
   tab.click("Map")
   expect followed(tab) == [] and tab.attribute("Follow Crow Pot", "aria-pressed") == "false"
 }
+
+test "passages that carry the dye give their units, the rest fade, and a dead end gives its trap" {
+  tab = open_traced(8, master_map)
+  expect tab.count(css(".dyed, .faded, .trap")) == 0
+  tab.click("Follow Gaping Ann")
+  expect tab.texts(css(".hours.dyed"))
+    == ["400 4 h", "400 3 h", "1,600 3 h", "800 4 h", "400 5 h", "400 3 h", "800 3 h"]
+  expect tab.texts(css(".hours.faded")) == ["4 h"] and tab.texts(css(".trap")) == ["800 trapped"]
+  expect tab.count(css(".passage.dyed")) == 7 and tab.count(css(".passage.faded")) == 1
+
+  // Lost Pot has no passage.
+  tab.click("Follow Lost Pot")
+  expect tab.count(css(".dyed")) == 0 and tab.texts(css(".trap")) == ["1,600 trapped"]
+}
+
+test "a label has all that its passage carries, at whatever hours" {
+  tab = open_traced(1, thirds_map)
+  tab.click("Follow Crow Pot")
+  expect tab.texts(css(".units")) == ["534", "533", "533", "534", "533", "1,067", "533"]
+}
+
+test "a faded passage can be erased" {
+  tab = open_traced(8, master_map)
+  for step in ["Follow Gaping Ann", "Erase"] { tab.click(step) }
+  press_spots(tab, [(3, 3)])
+  expect tab.count(css(".faded")) == 0 and tab.count(css(".passage")) == 7
+}
+
+test "a passage that's on a saved map twice shares its units between its two labels" {
+  tab = open_traced(1, network([[(8, 0), (3, 8)], [(8, 0), (11, 8)], [(8, 0), (3, 8)]]))
+  tab.click("Follow Crow Pot")
+  expect tab.texts(css(".hours")) == ["534 13 h", "533 11 h", "533 13 h"]
+  expect tally(tab) == ["Lady Well 1,067", "Mill Keld 533", "Trapped 0"]
+}

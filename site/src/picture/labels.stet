@@ -1,6 +1,8 @@
-// Finds a place on each passage for the label that gives its hours.
-import ../rules/grid { Passage }
+// Finds a place on each passage for the label that gives its hours, and beside each dead end for
+// the one that gives what it traps.
+import ../rules/grid { Passage, Spot }
 import ../rules/network { Network }
+import ../rules/spread { Spread }
 import ./layout { Oval, Point, along, chamber_oval, course, point, point_of }
 
 // A label's letters have a halo of paper, which hides what's under it too.
@@ -19,25 +21,61 @@ const elbow_room = 22.0
 // How far apart the places are that a label is tried at.
 const stride = 4.0
 
+// The mouth of a sinkhole or a spring.
+const opening_radius = 26.0
+
+// What the labels add while a dose is followed. `carried` has the units of each passage.
+pub data Figures { carried: List<Int> = [], traps: List<Trap> = [], openings: List<Spot> = [] }
+pub data Trap { key spot: Spot, units: Int }
+
+pub fn figures_of(spread: Spread) -> Figures {
+  dead_ends = spread.stops.filter(it => it.trapped() > 0)
+  Figures {
+    carried: spread.carried(),
+    traps: dead_ends.map(it => Trap { spot: it.spot, units: it.trapped() }),
+    openings: (spread.dosing.hill.sinkholes + spread.dosing.hill.springs).map(it => it.spot),
+  }
+}
+
+pub fn Figures.units_of(self, passage: Int) -> Int { @carried.get(passage) else 0 }
+
 data Label { at: Point, half_width: F64, half_height: F64 }
 
 // A straight piece of a passage's course.
 data Piece { passage: Int, top: Point, foot: Point }
 
-// Every label starts at the middle of its passage. One that isn't clear there moves to a clear
-// place, if it has any. None moves onto another, so one that's clear stays so, and this ends.
-pub fn label_places(map: Network, font_size: F64) -> List<Point> {
+// The places of the passages' labels, and then of the traps'.
+//
+// Every label starts at the middle of its passage, or on the emptiest side of its dead end. One
+// that isn't clear there moves to a clear place, if it has any. None moves onto another, so one
+// that's clear stays so, and this ends.
+pub fn label_places(map: Network, font_size: F64, figures: Figures = Figures {}) -> List<Point> {
   chambers = map.chambers().map(it => chamber_oval(it, map.pools.has(it)).grown(half_wall))
   courses = map.passages.map(it => course(it))
-  var labels = map.passages.map(it => label_at_middle(it, font_size))
+  sides = figures.traps.map(it => places_beside(it.spot, map, font_size, figures.openings))
+  var labels = List<Label>()
+  for i, passage in map.passages {
+    labels.push(label_at_middle(passage, font_size, units: figures.units_of(i)))
+  }
+
+  for places in sides {
+    emptiest = places.min_by(it => crowding(it, labels.size, chambers, courses))
+    labels.push(emptiest else panic("the openings are too far apart to be on every side"))
+  }
+
   loop {
     var has_moved = false
 
     // The newest gives way first, so that drawing a passage disturbs the others least.
-    for own, passage in reverse map.passages {
+    for own in reverse 0..labels.size {
       if is_clear(labels[own], own, labels, chambers, courses) { continue }
-      clear = places_along(passage, labels[own])
-        .filter(it => is_clear(it, own, labels, chambers, courses))
+      places = if map.passages.get(own) is some(passage) {
+        places_along(passage, labels[own])
+      } else {
+        sides[own - map.passages.size]
+      }
+
+      clear = places.filter(it => is_clear(it, own, labels, chambers, courses))
       labels[own] = clear.min_by(it => crowding(it, own, chambers, courses)) else continue
       has_moved = true
     }
@@ -47,13 +85,53 @@ pub fn label_places(map: Network, font_size: F64) -> List<Point> {
 }
 
 // These are the sizes of bold digits and " h" in the usual fonts, with a little to spare.
-fn label_at_middle(passage: Passage, font_size: F64) -> Label {
+fn label_at_middle(passage: Passage, font_size: F64, units: Int = 0) -> Label {
   letters = if passage.hours() < 10 { 1.5 } else { 2.1 }
-  Label {
+  hours = Label {
     at: along(passage, 0.5),
     half_width: letters * font_size / 2.0 + halo,
     half_height: 0.4 * font_size + halo,
   }
+
+  if units == 0 { return hours }
+
+  // The units go on a line above the hours.
+  digits = if units >= 1000 { 2.6 } else if units >= 100 { 1.75 } else { 1.2 }
+  Label {
+    ..hours,
+    half_width: max(hours.half_width, digits * units_size(font_size) / 2.0 + halo),
+    half_height: half_of_two_lines(font_size),
+  }
+}
+
+// Units in a phone's letters wouldn't fit between a pool and a chamber that's close to it.
+fn units_size(font_size: F64) -> F64 { min(font_size, 20.0) }
+
+fn half_of_two_lines(font_size: F64) -> F64 { 0.47 * (font_size + units_size(font_size)) + halo }
+
+// Below a dead end is best, since no passage leaves it.
+const directions = [
+  (0.0, 1.0), (1.0, 0.0), (-1.0, 0.0), (0.8, 0.9), (-0.8, 0.9), (0.8, -0.9), (-0.8, -0.9),
+  (0.0, -1.0),
+]
+
+// A trap's label has its units, and "trapped" in smaller letters below them.
+fn places_beside(spot: Spot, map: Network, font_size: F64, openings: [Spot]) -> List<Label> {
+  wall = chamber_oval(spot, map.pools.has(spot)).grown(2.0 * half_wall)
+  label = Label {
+    at: wall.center,
+    half_width: 1.35 * font_size + halo,
+    half_height: half_of_two_lines(font_size),
+  }
+
+  (wide, high) = (wall.half_width + label.half_width, wall.half_height + label.half_height)
+  mouths = openings.filter(it => it != spot).map(it => circle(point_of(it), opening_radius))
+  directions
+    .map(((across, down)) => Label {
+      ..label,
+      at: point(label.at.x + across * wide, label.at.y + down * high),
+    })
+    .filter(place => not mouths.any(it => place.covers(it)))
 }
 
 // From the middle outward, and short of the ends, where there may be a sinkhole or a spring.

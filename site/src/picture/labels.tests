@@ -1,6 +1,7 @@
 import ../rules/atlas { CaveNumber, cave_numbered, last_cave }
 import ../rules/grid { spot }
 import ../rules/named_caves { network }
+import ../rules/water { Dosing }
 
 test "every real cave, drawn as it is, has a clear place for each label" {
   map = cave_numbered(CaveNumber(each(1..=last_cave))).network
@@ -39,4 +40,24 @@ test "a label that has to move leaves the gap beside a pool to be seen" {
 
   // That is half of the pool, the gap, and half of the label.
   expect label_places(map, 16.0)[2].distance(point_of(spot(10, 4))) > 27.0 + 12.0 + 17.0
+}
+
+test "every real cave has a clear place for each label while any of its sinkholes is followed" {
+  cave = cave_numbered(CaveNumber(each(1..=last_cave)))
+  map = cave.network
+  chambers = map.chambers().map(it => chamber_oval(it, map.pools.has(it)))
+  for sinkhole in cave.hill.sinkholes {
+    figures = figures_of(Spread(Dosing { hill: cave.hill, network: map, sinkhole: sinkhole.spot }))
+    for font_size in [16.0, 26.0] {
+      places = label_places(map, font_size, figures: figures)
+      labels = List.filled_by(places.size, i => Label {
+        ..label_at_middle(map.passages[i], font_size, units: figures.carried[i]),
+        at: places[i],
+      })
+
+      for i, label in labels {
+        expect is_clear(label, i, labels, chambers, map.passages.map(it => course(it)))
+      }
+    }
+  }
 }

@@ -11,27 +11,39 @@
 .broken path { stroke-linecap: butt }
 .walls { stroke: var(--ink); stroke-width: 11 }
 .stream { stroke: #a9d8e6; stroke-width: 6 }
+.dyed .stream { stroke: #2fe07c }
+.passage.faded:not(.marked) :is(.walls, .stream) { opacity: 0.25 }
 .marked .stream { stroke: #ffc83d }
 
 .chamber { fill: #fff; stroke: var(--ink); stroke-width: 3 }
 .pool { fill: #7cc3dc }
 .pool path { fill: none; stroke: #fff; stroke-width: 2; stroke-linecap: round }
 .dead-end { stroke: #c2410c; stroke-dasharray: 5 3.6 }
+.chamber.faded { stroke-opacity: 0.35 }
+.pool.faded { fill: #cfe3e2 }
 
-.hours text {
+.label text {
   fill: var(--ink);
   stroke: var(--paper);
   stroke-width: 0.6em;
   stroke-linejoin: round;
   paint-order: stroke;
-  font-size: 16px;
   font-weight: 700;
   text-anchor: middle;
   dominant-baseline: central;
 }
 
+.label { --size: 16px; --units-size: 16px; font-size: var(--size) }
+.label.faded text { fill: #6b7268; font-weight: 400 }
+.label .units { fill: #0b7439; font-size: var(--units-size); translate: 0 calc(-0.54 * var(--size)) }
+
+/* A wider halo would hide the comma above it. */
+.label .units + text { stroke-width: calc(0.35 * var(--units-size)); translate: 0 calc(0.54 * var(--units-size)) }
+.label.trap text { fill: #b3380b }
+.trap .units + text { font-size: 0.7em }
+
 @container (width < 600px) {
-  .hours { transform: translate(var(--large-x), var(--large-y)) }
-  .hours text { font-size: 26px; stroke-width: 0.35em }
+  .label { --size: 26px; --units-size: 20px; transform: translate(var(--large-x), var(--large-y)) }
+  .label text { stroke-width: 0.35em }
   .dot { r: 4px }
 }

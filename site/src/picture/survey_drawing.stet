@@ -2,8 +2,9 @@
 import ../rules/grid { Passage, Spot, last_column, last_row }
 import ../rules/hill { rock_spots }
 import ../rules/network { Network }
-import ./labels { label_places }
-import ./layout { Oval, chamber_oval, course, point_of, polyline, translation }
+import ../rules/spread { Spread }
+import ./labels { Figures, figures_of, label_places }
+import ./layout { Oval, Point, chamber_oval, course, point_of, polyline, translation }
 import ./passing { Stretch, stretches }
 import ./scenery { outline }
 
@@ -34,30 +35,59 @@ pub view PencilSketch(known: Network) {
   </g>
 }
 
-// `marked` is the passage that the tool in hand would act on.
-pub view InkedMap(map: Network, marked: Passage?) {
-  live chambers = map.chambers().map(it => chamber_oval(it, map.pools.has(it)))
+// How a part of the map is drawn. All are plain until a dose is followed.
+type Emphasis = faded | plain | dyed
 
-  for passage in map.passages key passage {
-    <InkedPassage passage={passage} chambers={@chambers} is_marked={marked == passage}/>
+// `marked` is the passage that the tool in hand would act on, and `spread` is the followed dose.
+pub view InkedMap(map: Network, marked: Passage?, spread: Spread?) {
+  live chambers = map.chambers().map(it => chamber_oval(it, map.pools.has(it)))
+  live figures = spread.map(it => figures_of(it))
+  live layers = layered(map, @figures)
+
+  for layer in @layers key layer.passage {
+    <InkedPassage
+      passage={layer.passage}
+      chambers={@chambers}
+      is_marked={marked == layer.passage}
+      emphasis={layer.emphasis}
+    />
   }
   for place in map.chambers() key place {
     <Chamber
       place={place}
       is_pool={map.pools.has(place)}
       is_dead_end={map.ways_out(place).is_empty()}
+      is_faded={spread is some(followed) and followed.at(place).gets.sum() == 0}
     />
   }
-  <Labels map={map}/>
+  <Labels map={map} layers={@layers} figures={@figures else Figures {}}/>
+}
+
+// A passage, with its place in the map's list.
+data Layer { index: Int, passage: Passage, emphasis: Emphasis }
+
+// A passage that stands out is drawn over those that fade, and so is its label.
+fn layered(map: Network, figures: Figures?) -> List<Layer> {
+  var layers = List<Layer>()
+  for index, passage in map.passages {
+    emphasis: Emphasis = match figures {
+      none => :plain
+      some(followed) => if followed.units_of(index) > 0 { :dyed } else { :faded }
+    }
+
+    layers.push(Layer { index, passage, emphasis })
+  }
+
+  layers.sorted_by(it => Int(it.emphasis))
 }
 
 // A passage breaks off on each side of a chamber that it doesn't join, as it does under another
 // passage. The casing makes that gap in the passages that it crosses.
-view InkedPassage(passage: Passage, chambers: [Oval], is_marked: Bool) {
+view InkedPassage(passage: Passage, chambers: [Oval], is_marked: Bool, emphasis: Emphasis) {
   live seen = stretches(passage, chambers, reach: 9.0, berth: 12.0).filter(it => not it.is_passing)
   live line = ink(passage, @seen, 0.0, 1.0)
 
-  <g class="passage" class.marked={is_marked} class.broken={@seen.size > 1}>
+  <g class="passage {emphasis.name}" class.marked={is_marked} class.broken={@seen.size > 1}>
     <path class="casing" d={ink(passage, @seen, 0.2, 0.8)}/>
     <path class="walls" d={@line}/>
     <path class="stream" d={@line}/>
@@ -74,29 +104,50 @@ fn ink(passage: Passage, seen: [Stretch], start: F64, end: F64) -> Text {
 
 // A small picture has larger labels, which need other places. The style sheet chooses between them,
 // and has the same two sizes.
-view Labels(map: Network) {
-  live places = label_places(map, 16.0)
-  live large_places = label_places(map, 26.0)
+view Labels(map: Network, layers: [Layer], figures: Figures) {
+  live places = label_places(map, 16.0, figures: figures)
+  live large_places = label_places(map, 26.0, figures: figures)
 
-  for i, passage in map.passages key i {
-    <g
-      class="hours"
-      transform="translate({@places[i].pair()})"
-      style.--large-x="{@large_places[i].x.round_to(1)}px"
-      style.--large-y="{@large_places[i].y.round_to(1)}px"
+  for layer in layers key layer.index {
+    units = figures.units_of(layer.index)
+    <Label
+      class="hours {layer.emphasis.name}"
+      at={@places[layer.index]}
+      large_at={@large_places[layer.index]}
     >
-      <text>"{passage.hours()} h"</text>
-    </g>
+      if units > 0 { <text class="units">"{units.with_commas()} "</text> }
+      <text>"{layer.passage.hours()} h"</text>
+    </Label>
+  }
+  for i, trap in figures.traps {
+    own = map.passages.size + i
+    <Label class="trap" at={@places[own]} large_at={@large_places[own]}>
+      <text class="units">"{trap.units.with_commas()} "</text>
+      <text>"trapped"</text>
+    </Label>
   }
 }
 
-view Chamber(place: Spot, is_pool: Bool, is_dead_end: Bool) {
+view Label(at: Point, large_at: Point, children: view(), ...g) {
+  <g
+    class="label"
+    transform="translate({at.pair()})"
+    style.--large-x="{large_at.x.round_to(1)}px"
+    style.--large-y="{large_at.y.round_to(1)}px"
+    ...
+  >
+    children()
+  </g>
+}
+
+view Chamber(place: Spot, is_pool: Bool, is_dead_end: Bool, is_faded: Bool) {
   live oval = chamber_oval(place, is_pool)
 
   <g
     class="chamber"
     class.pool={is_pool}
     class.dead-end={is_dead_end}
+    class.faded={is_faded}
     transform={translation(place)}
   >
     if is_pool {

@@ -3,7 +3,9 @@ import json
 import random
 import test_tabs { BoundingBox, BrowserTab, css, open_tab }
 import ../helpers { press_spots, run_trial }
+import ../rules/atlas { cave_numbered }
 import ../rules/grid { spot }
+import ../rules/model { modeled }
 import ../rules/survey { Logbook }
 import ./layout { Point, along, point }
 
@@ -22,6 +24,7 @@ fn open_map(window: (Int, Int)) -> BrowserTab {
 
 // Each match's box, in the picture's units.
 fn boxes(tab: BrowserTab, selector: Str) -> List<BoundingBox> {
+  if tab.count(css(selector)) == 0 { return [] }
   board = tab.bounding_box(css(".board"))
   scale = layout.width / board.width
   tab.bounding_boxes(css(selector)).map(it => BoundingBox {
@@ -153,26 +156,84 @@ test "each label is on its passage, at the middle if that's clear, and clear if 
     show(tab, map)
     expect tab.texts(css(".hours")) == map.passages.map(it => "{it.hours()} h")
 
-    (labels, chambers) = (boxes(tab, ".hours"), boxes(tab, ".chamber"))
-    (crossings, touches) = meetings(map)
-    hidden = chambers + crossings.map(it => box_round(it, 8.0, 8.0))
-    near = chambers + touches.map(it => box_round(it, 20.0, 20.0))
-    middles = map.passages.map(it => along(it, 0.5))
-    unmoved =
-      List.filled_by(labels.size, i => box_round(middles[i], labels[i].width, labels[i].height))
-    for i, label in labels {
-      passage = map.passages[i]
-      expect lies_on(label, passage)
-      if is_free(with_room(label, middles[i]), unmoved, i, near) { expect is_at(label, middles[i]) }
-      if is_free(label, labels, i, hidden) { continue }
+    expect_placed(tab, map, boxes(tab, ".hours"))
+  }
+}
 
-      // It has no clear place, short of the mouth of a sinkhole or a spring.
-      ends = [passage.from, passage.to].map(it => box_round(point_of(it), 24.0, 24.0))
-      expect not fine_course(passage)
-        .any(it => is_free(with_room(label, it), labels, i, near + ends))
-      expect is_at(label, middles[i])
+// These are the boxes of the passages' labels, in the order drawn, and then those of any traps.
+fn expect_placed(tab: BrowserTab, map: Network, labels: [BoundingBox]) {
+  chambers = boxes(tab, ".chamber")
+  (crossings, touches) = meetings(map)
+  hidden = chambers + crossings.map(it => box_round(it, 8.0, 8.0))
+  near = chambers + touches.map(it => box_round(it, 20.0, 20.0))
+  middles = map.passages.map(it => along(it, 0.5))
+  unmoved = List.filled_by(
+    middles.size,
+    i => box_round(middles[i], labels[i].width, labels[i].height),
+  ) + labels[middles.size..]
+  for i, passage in map.passages {
+    label = labels[i]
+    expect lies_on(label, passage)
+    if is_free(with_room(label, middles[i]), unmoved, i, near) { expect is_at(label, middles[i]) }
+    if is_free(label, labels, i, hidden) { continue }
+
+    // It has no clear place, short of the mouth of a sinkhole or a spring.
+    ends = [passage.from, passage.to].map(it => box_round(point_of(it), 24.0, 24.0))
+    expect not fine_course(passage).any(it => is_free(with_room(label, it), labels, i, near + ends))
+    expect is_at(label, middles[i])
+  }
+}
+
+test "labels keep clear by the same rules while they give units, and a trap's is by its dead end" {
+  set_time_limit(120s)
+  tab = open_map(each(windows))
+  tab.click("Follow Crow Pot")
+  var roomy_traps = 0
+  for seed in 0..30 {
+    var map = tangle(seed)
+    top = map.chambers().first() else continue
+    if map.ways_out(spot(8, 0)).is_empty() {
+      map.passages.push(Passage { from: spot(8, 0), to: top })
+    }
+
+    show(tab, map)
+
+    // The faded labels are drawn first.
+    reaching = modeled(cave_numbered(1).hill, map, spot(8, 0))
+    var faded = boxes(tab, ".hours.faded").reversed(), dyed = boxes(tab, ".hours.dyed").reversed()
+    var labels = List<BoundingBox>()
+    for passage in map.passages {
+      next = if reaching.has(passage.from) { dyed.pop() } else { faded.pop() }
+      labels.push(next else panic("a passage has no label"))
+    }
+
+    traps = boxes(tab, ".trap")
+    labels.extend(traps)
+    expect_placed(tab, map, labels)
+
+    dead_ends = ([spot(8, 0)][..] + map.chambers()).filter(
+      it => reaching.has(it) and map.ways_out(it).is_empty()
+    )
+    expect traps.size == dead_ends.size
+    for i, trap in traps {
+      at = point_of(dead_ends[i])
+      expect covers(with_room(trap, center(trap)), box_round(at, 80.0, 60.0))
+
+      // It's clear, unless there's no room for it on any side.
+      (own, chambers) = (map.passages.size + i, boxes(tab, ".chamber"))
+      near = chambers + meetings(map).1.map(it => box_round(it, 20.0, 20.0))
+      (wide, high) = if map.pools.has(dead_ends[i]) { (27.0, 17.0) } else { (11.0, 11.0) }
+      (across, down) = (wide + trap.width / 2.0 + 13.0, high + trap.height / 2.0 + 7.0)
+      has_room = [(0.0, down), (across, 0.0), (-across, 0.0), (0.0, -down)].any(((x, y)) => {
+        is_free(with_room(trap, point(at.x + x, at.y + y)), labels, own, near)
+      })
+
+      expect is_free(trap, labels, own, chambers) or not has_room
+      if has_room { roomy_traps += 1 }
     }
   }
+
+  expect roomy_traps >= 20
 }
 
 // The unbroken lines of a path.
