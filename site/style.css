@@ -11,6 +11,7 @@
   --ink: #26302c;
   --faded-ink: #5f665c;
   --glow: #4dff9a;
+  --highlighter: #ffe066;
 }
 
 body { background: var(--night) }

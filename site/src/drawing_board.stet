@@ -39,7 +39,12 @@ pub view DrawingBoard() {
     on.keydown={use_key(event)}
   >
     <PencilSketch known={game.hinted}/>
-    <InkedMap map={mapping.shown_map} marked={marked_passage()} spread={following.spread}/>
+    <InkedMap
+      map={mapping.shown_map}
+      marked={marked_passage()}
+      spread={following.spread}
+      route={following.route}
+    />
     if mapping.anchor is some(from) and mapping.tool == :passage {
       <circle class="anchor" r="7" transform={translation(from.spot)}/>
       if mapping.objection is not none and mapping.aim is some(to) {

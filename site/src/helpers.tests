@@ -113,7 +113,11 @@ pub const master_map = network(
 pub const echo_map = network([[(5, 0), (6, 2), (7, 6), (9, 8)], [(6, 2), (10, 4), (7, 6)]])
 
 pub const thirds_map = network([
-  [(8, 0), (9, 2)], [(8, 0), (11, 3)], [(8, 0), (4, 1)], [(9, 2), (8, 5)], [(11, 3), (8, 5), (3, 8)],
+  [(8, 0), (9, 2)],
+  [(8, 0), (11, 3)],
+  [(8, 0), (4, 1)],
+  [(9, 2), (8, 5)],
+  [(11, 3), (8, 5), (3, 8)],
   [(4, 1), (3, 8)],
 ])
 

@@ -1,9 +1,11 @@
 // Drawing the map: the tool in hand, the stroke that's under way, and Undo.
 import extra/undo
+import ./following
 import ./game
+import ./rules/grid { Passage }
 import ./rules/hill { is_rock }
 import ./rules/network { Network, Refusal }
-import ./rules/tools { Aim, Tool, stroke }
+import ./rules/tools { Aim, Tool, carry, stroke }
 import ./rules/traces { Traces }
 
 pub var tool = Tool.passage
@@ -26,18 +28,31 @@ pub live can_redo = @history.can_redo()
 var last_saved = Network {}
 
 // The map as it would be if the stroke ended now, so that the notebook follows the player's hand.
-live draft = try_stroke(game.map, @tool, @anchor, @aim)
-pub live shown_map = @draft.0
-pub live objection = @draft.1
+live draft = try_stroke(@anchor, @aim)
+pub live shown_map = @draft.map
+pub live shown_route = @draft.route
+pub live objection = @draft.objection
 
 pub live drawn = Traces(game.hill, @shown_map)
 
-fn try_stroke(map: Network, with_tool: Tool, start: Aim?, end: Aim?) -> (Network, Refusal?) {
-  (some(from), some(to)) = (start, end) else return (map, none)
-  if from.spot == to.spot { return (map, none) }
-  edited = stroke(map, game.hill, with_tool, from, to) catch Refusal(why) { return (map, why) }
-  (edited, none)
+// The map and the chosen route after a stroke. One that's refused leaves them as they were.
+data Draft { map: Network, route: List<Passage>, objection: Refusal? = none }
+
+fn try_stroke(start: Aim?, end: Aim?) -> Draft {
+  (some(from), some(to)) = (start, end) else return unedited()
+  if from.spot == to.spot { unedited() } else { edited_by(from, to) }
 }
+
+fn edited_by(from: Aim, to: Aim) -> Draft {
+  (Draft {
+    map: stroke(game.map, game.hill, @tool, from, to),
+    route: carry(following.chosen, game.map, @tool, from, to),
+  }) catch Refusal(why) {
+    Draft { ..unedited(), objection: why }
+  }
+}
+
+fn unedited() -> Draft { Draft { map: game.map, route: following.chosen } }
 
 pub fn choose(chosen: Tool) {
   cancel()
@@ -101,12 +116,10 @@ pub fn submit() -> Bool {
 }
 
 fn apply(from: Aim, to: Aim) {
-  edited = stroke(game.map, game.hill, @tool, from, to) catch Refusal(why) {
-    @refusal = why
-    return
-  }
-
-  replace_map(edited)
+  edited = edited_by(from, to)
+  @refusal = edited.objection
+  replace_map(edited.map)
+  following.choose(edited.route)
 }
 
 fn replace_map(edited: Network) {
@@ -121,6 +134,7 @@ fn replace_map(edited: Network) {
 fn save(map: Network) {
   @last_saved = map
   game.set_map(map)
+  following.drop_choice_if_broken()
 }
 
 pub fn clear() {

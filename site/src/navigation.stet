@@ -52,4 +52,5 @@ pub fn catch_up() {
   tracing.finish()
   mapping.cancel()
   mapping.forget_history_if_outdated()
+  following.drop_choice_if_broken()
 }

@@ -7,3 +7,6 @@ text { fill: var(--faded-ink); font-size: 9.5px; text-anchor: middle }
 .measured { fill: var(--dye-ink) }
 .predicted { fill: none; stroke: var(--ink); stroke-width: 1.2; stroke-linejoin: round }
 .cursor { stroke: #f2b632; stroke-width: 11; opacity: 0.4 }
+.mark path { stroke: var(--highlighter); stroke-width: 13 }
+.mark text { fill: var(--ink); font-size: 10.5px; font-weight: 700; text-anchor: start }
+.late text { text-anchor: end }

@@ -14,8 +14,10 @@ fn height_of(units: Int) -> F64 { full_height * share(units) }
 const levels: List<(Text, Int)> = [("all", dose), ("½", dose / 2), ("¼", dose / 4)]
 
 // The measured pulses are solid bars, and those that the map predicts are outlines round them.
-pub view Chart(measured: [Int], predicted: [Int], cursor: Int?) {
+// `mark` is the first hour of the chosen route.
+pub view Chart(measured: [Int], predicted: [Int], cursor: Int?, mark: Int?) {
   <svg class="chart" viewBox="0 0 404 80" aria-hidden="true">
+    if mark is some(hour) { <Mark hour={hour}/> }
     <Axes/>
     if cursor is some(hour) and hour <= trial_hours {
       <path class="cursor" d="M {x_of(hour)} 4 V {floor}"/>
@@ -39,6 +41,19 @@ pub view Chart(measured: [Int], predicted: [Int], cursor: Int?) {
       <text class="later" x="402" y="24">"more later →"</text>
     }
   </svg>
+}
+
+// An hour that's too late for the chart is marked just past its end.
+view Mark(hour: Int) {
+  live x = x_of(min(hour, trial_hours + 1))
+  live is_late = hour > trial_hours - 4
+
+  <g class="mark" class.late={@is_late}>
+    <path d="M {@x} 0 V {floor}"/>
+    <text x={if @is_late { @x - 13.0 } else { @x + 13.0 }} y="8">
+      "{hour} h" if hour > trial_hours { " →" }
+    </text>
+  </g>
 }
 
 view Axes() {

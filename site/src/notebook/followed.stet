@@ -6,11 +6,17 @@ import ../rules/grid { Spot }
 import ../rules/notebook { Sheet }
 import ../rules/spread { Spread }
 import ../rules/tools { Aim }
+import ./route_list { RouteList }
 import ./sheets { Comparison, SheetHeading, SpringEntry }
 import ./words { is_read, onward, reading, title }
 
 pub view FollowBar() {
-  <div id="follow" class="follow" role="group" aria-label="Follow a sinkhole's dye through your map">
+  <div
+    id="follow"
+    class="follow"
+    role="group"
+    aria-label="Follow a sinkhole's dye through your map"
+  >
     <span aria-hidden="true">"Follow"</span>
     for sinkhole in game.hill.sinkholes {
       is_followed = following.sinkhole == sinkhole.spot
@@ -33,13 +39,19 @@ pub view FollowedSheet(sheet: Sheet, spread: Spread) {
     <SheetHeading sheet={sheet}/>
     <div class="charts">
       for entry in sheet.entries key entry.spring.name {
-        <SpringEntry entry={entry} is_mapped={sheet.is_mapped} cursor={none}/>
+        <SpringEntry
+          entry={entry}
+          is_mapped={sheet.is_mapped}
+          cursor={none}
+          mark={following.first_hour_at(entry.spring.spot)}
+        />
       }
     </div>
     <Tally spread={spread}/>
     for entry in sheet.entries key entry.spring.name {
       <section class="spring" aria-label="To {entry.spring.name}">
         <h4>"To {entry.spring.name}"</h4>
+        <RouteList entry={entry} dosing={spread.dosing}/>
         <Comparison entry={entry} is_mapped={sheet.is_mapped}/>
       </section>
     }

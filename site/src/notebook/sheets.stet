@@ -31,7 +31,13 @@ pub view SheetHeading(sheet: Sheet) {
   </div>
 }
 
-pub view SpringEntry(entry: Entry, is_mapped: Bool, cursor: Int?, children: view() = view() {}) {
+pub view SpringEntry(
+  entry: Entry,
+  is_mapped: Bool,
+  cursor: Int?,
+  mark: Int? = none,
+  children: view() = view() {},
+) {
   <div class="entry dye-{dye_name(entry.reading)}">
     <p class="line">
       <strong>{entry.spring.name}</strong>
@@ -41,8 +47,8 @@ pub view SpringEntry(entry: Entry, is_mapped: Bool, cursor: Int?, children: view
         <span class="verdict differs">"≠ differs"</span>
       }
     </p>
-    if has_chart(entry) {
-      <Chart measured={entry.measured} predicted={entry.predicted} cursor={cursor}/>
+    if has_chart(entry) or mark is not none {
+      <Chart measured={entry.measured} predicted={entry.predicted} cursor={cursor} mark={mark}/>
     }
     children()
   </div>

@@ -23,6 +23,15 @@ pub fn has_long_pulse(pulses: [Int]) -> Bool {
   any hour in 1..pulses.size { pulses[hour - 1] > 0 and pulses[hour] > 0 }
 }
 
+// This is `with_commas` for a number that an Int may not hold.
+pub fn grouped(number: i128) -> Text {
+  if number < 1000 {
+    "{number}"
+  } else {
+    "{grouped(number / 1000)},{Int(number % 1000).zero_pad(3)}"
+  }
+}
+
 // An opening goes by its name, and any other spot by its squares across and down.
 pub fn name_of(hill: Hill, spot: Spot) -> Text {
   opening = (hill.sinkholes + hill.springs).first_where(it => it.spot == spot)
@@ -61,3 +70,4 @@ pub fn onward(dosing: Dosing, stop: Stop) -> Text {
 expect describe([]) == "nothing" and describe([0, 0]) == "nothing"
 expect describe([0, 1600]) == "1,600 at 1 h"
 expect describe([0, 800, 0, 70, 20, 10, 0, 0, 5, 5]) == "800 at 1 h, 100 over 3–5 h, 10 over 8–9 h"
+expect grouped(999) == "999" and grouped(22_002_674) == "22,002,674"

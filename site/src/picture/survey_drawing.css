@@ -11,7 +11,8 @@
 .broken path { stroke-linecap: butt }
 .walls { stroke: var(--ink); stroke-width: 11 }
 .stream { stroke: #a9d8e6; stroke-width: 6 }
-.dyed .stream { stroke: #2fe07c }
+.highlight { stroke: var(--highlighter); stroke-width: 32 }
+.dyed .stream, .chosen .stream { stroke: #2fe07c }
 .passage.faded:not(.marked) :is(.walls, .stream) { opacity: 0.25 }
 .marked .stream { stroke: #ffc83d }
 
@@ -35,6 +36,7 @@
 
 .label { --size: 16px; --units-size: 16px; font-size: var(--size) }
 .label.faded text { fill: #6b7268; font-weight: 400 }
+.label.chosen text { stroke: var(--highlighter) }
 .label .units { fill: #0b7439; font-size: var(--units-size); translate: 0 calc(-0.54 * var(--size)) }
 
 /* A wider halo would hide the comma above it. */

@@ -36,13 +36,14 @@ pub view PencilSketch(known: Network) {
 }
 
 // How a part of the map is drawn. All are plain until a dose is followed.
-type Emphasis = faded | plain | dyed
+type Emphasis = faded | plain | dyed | chosen
 
-// `marked` is the passage that the tool in hand would act on, and `spread` is the followed dose.
-pub view InkedMap(map: Network, marked: Passage?, spread: Spread?) {
+// `marked` is the passage that the tool in hand would act on. `spread` is the dose that's followed,
+// and `route` the passages of the route that's chosen.
+pub view InkedMap(map: Network, marked: Passage?, spread: Spread?, route: [Passage]) {
   live chambers = map.chambers().map(it => chamber_oval(it, map.pools.has(it)))
   live figures = spread.map(it => figures_of(it))
-  live layers = layered(map, @figures)
+  live layers = layered(map, @figures, route)
 
   for layer in @layers key layer.passage {
     <InkedPassage
@@ -67,11 +68,12 @@ pub view InkedMap(map: Network, marked: Passage?, spread: Spread?) {
 data Layer { index: Int, passage: Passage, emphasis: Emphasis }
 
 // A passage that stands out is drawn over those that fade, and so is its label.
-fn layered(map: Network, figures: Figures?) -> List<Layer> {
+fn layered(map: Network, figures: Figures?, route: [Passage]) -> List<Layer> {
   var layers = List<Layer>()
   for index, passage in map.passages {
     emphasis: Emphasis = match figures {
       none => :plain
+      some(_) if route.has(passage) => :chosen
       some(followed) => if followed.units_of(index) > 0 { :dyed } else { :faded }
     }
 
@@ -89,6 +91,7 @@ view InkedPassage(passage: Passage, chambers: [Oval], is_marked: Bool, emphasis:
 
   <g class="passage {emphasis.name}" class.marked={is_marked} class.broken={@seen.size > 1}>
     <path class="casing" d={ink(passage, @seen, 0.2, 0.8)}/>
+    if emphasis == :chosen { <path class="highlight" d={@line}/> }
     <path class="walls" d={@line}/>
     <path class="stream" d={@line}/>
   </g>

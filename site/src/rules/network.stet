@@ -23,6 +23,8 @@ pub fn Network.ways_out(self, place: Spot) -> List<Passage> {
   @passages.filter(passage => passage.from == place)
 }
 
+pub fn Network.has_all(self, passages: [Passage]) -> Bool { passages.all(it => @passages.has(it)) }
+
 pub fn Network.has_chamber(self, place: Spot) -> Bool {
   is_rock(place) and @passages.any(passage => passage.touches(place))
 }

@@ -151,6 +151,9 @@ pub fn Entry.too_much(self) -> List<Int> {
   if @verdict == :differs { beyond(@predicted, @measured) } else { [] }
 }
 
+// A route is flagged if this is true of its first hour.
+pub fn Entry.has_too_much_at(self, hour: Int) -> Bool { units_at(@too_much(), hour) > 0 }
+
 // The units of this sinkhole's dose that the loggers have caught.
 pub fn Sheet.accounted_for(self) -> Int { @entries.sum(it => it.measured.sum()) }
 

@@ -37,6 +37,28 @@ pub fn stroke(map: Network, hill: Hill, tool: Tool, from: Aim, to: Aim) -> Netwo
   edited
 }
 
+// A route of the map, after the same stroke. It goes with its chambers as they're moved, and
+// through any that are opened in its passages. Erasing leaves it as it was, whether or not it's
+// still there.
+pub fn carry(route: [Passage], map: Network, tool: Tool, from: Aim, to: Aim) -> List<Passage>
+    fails Refusal {
+  var track = Network { passages: route }
+  match tool {
+    :passage | :pool => for aim in [from, to] {
+      passage = passage_to_open(map, aim) else continue
+      if track.passages.has(passage) { track.bend(passage, aim.spot) }
+    }
+    :move => if passage_to_bend(map, from) is some(passage) {
+      track.bend(passage, to.spot)
+    } else if track.has_chamber(from.spot) {
+      track.move_chamber(from.spot, to.spot)
+    }
+    :erase => {}
+  }
+
+  track.passages
+}
+
 // If the aim was at a bare dot on a passage, that passage's water now runs through the dot.
 spec fn is_joined(aim: Aim, before: Network, after: Network) -> Bool {
   passage = aim.passage else return true
@@ -73,8 +95,12 @@ fn passage_to_open(map: Network, aim: Aim) -> Passage? {
   if is_rock(aim.spot) and not map.has_chamber(aim.spot) { aim.passage } else { none }
 }
 
+fn passage_to_bend(map: Network, aim: Aim) -> Passage? {
+  if map.has_chamber(aim.spot) { none } else { aim.passage }
+}
+
 fn move(edit map: Network, from: Aim, to: Spot) {
-  if not map.has_chamber(from.spot) and from.passage is some(passage) {
+  if passage_to_bend(map, from) is some(passage) {
     map.bend(passage, to)
   } else {
     map.move_chamber(from.spot, to)

@@ -1,4 +1,7 @@
+import random { Rng }
 import ./grid { Column, Row, spot }
+import ./hill { rock_spots }
+import ./model { scribble, small_hill }
 import ./named_caves { named_caves, network }
 
 // This hill has a sinkhole at (8, 0), and springs at (3, 8) and (11, 8).
@@ -45,4 +48,44 @@ test "erasing takes one passage, or a chamber with all of its own" {
   map = network([[(8, 0), (3, 8)], [(8, 0), (10, 4), (11, 8)]])
   expect stroke(map, first_hill, :erase, on_passage(6, 3), on_passage(6, 3)).passages.size == 2
   expect stroke(map, first_hill, :erase, bare(10, 4), bare(10, 4)) == direct
+}
+
+// An aim at a chamber or an opening, at a bare dot, or at a dot by some passage.
+fn any_aim(edit rng: Rng, map: Network) -> Aim {
+  passage = map.passages[rng.below(map.passages.size)]
+  dot = rock_spots[rng.below(rock_spots.size)]
+  match rng.below(5) {
+    0 => Aim { spot: passage.from }
+    1 => Aim { spot: passage.to }
+    2 => Aim { spot: dot }
+    else => Aim { spot: dot, passage }
+  }
+}
+
+fn stops_of(route: [Passage]) -> List<Spot> { [route[0].from] + route.map(it => it.to) }
+
+test "a chain of passages is carried through any stroke that doesn't erase" (seed: Int) {
+  var rng = random.new(seed), map = scribble(seed), route = List<Passage>()
+  var at = small_hill.sinkholes[0].spot
+  while rng.choice(map.ways_out(at)) is some(way) {
+    route.push(way)
+    at = way.to
+  }
+
+  if route.is_empty() or is_rock(at) { return }
+  for _ in 0..40 {
+    tool: Tool = [Tool.passage, :move, :pool][rng.below(3)]
+    to = any_aim(edit rng, map)
+    from = if tool.has_two_ends() { any_aim(edit rng, map) } else { to }
+    edited = stroke(map, small_hill, tool, from, to) catch _ { continue }
+    carried = carry(route, map, tool, from, to)
+    expect edited.has_all(carried)
+    for i in 1..carried.size { expect carried[i].from == carried[i - 1].to }
+
+    // It has its old stops, wherever they've gone, and otherwise only new chambers.
+    is_moved = tool == :move and map.has_chamber(from.spot)
+    kept = stops_of(route).map(it => if is_moved and it == from.spot { to.spot } else { it })
+    expect stops_of(carried).filter(it => kept.has(it) or map.has_chamber(it)) == kept
+    (map, route) = (edited, carried)
+  }
 }
