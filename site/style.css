@@ -60,11 +60,21 @@ h1 em { color: var(--glow); text-shadow: 0 0 1em #4dff9a66 }
 
 /* On a narrow screen the notebook goes below the hill. */
 @media (width < 56rem) {
-  .page { max-width: 46rem; padding-inline: 0.5rem }
+  .page { --hill-height: calc((min(100vw, 46rem) - 1rem) * 730 / 1000); max-width: 46rem; padding-inline: 0.5rem }
   .page > header { grid-template-columns: 1fr auto; padding-block: 0.25rem 0.5rem }
   .modes { grid-area: 2 / 1 / 3 / 3; justify-self: stretch }
   main { display: block }
   .field { display: contents }
   .controls { gap: 0.5rem; margin-bottom: 0.9rem }
   .coach { min-height: 4.4rem; font-size: 0.88rem }
+}
+
+/* While dye is followed on an upright phone, the tools stay under the hill, and so does any complaint. */
+@media (width < 36rem) and (height > 40rem) {
+  main { --above-tools: calc(var(--hill-height) + 0.5rem); --pinned-height: calc(var(--above-tools) + 6.5rem) }
+  main:has(.complaint) { --above-tools: calc(var(--hill-height) + 4.4rem) }
+  main:has(.followed) :is(.controls, .complaint) { position: sticky; z-index: 2; background: var(--night); box-shadow: 0 0 0 0.5rem var(--night) }
+  main:has(.followed) .complaint { top: var(--hill-height); z-index: 3; box-shadow: -0.5rem 0 var(--night), 0.5rem 0 var(--night) }
+  main:has(.followed) .controls { top: var(--above-tools); min-height: 6rem; column-gap: 0 }
+  .controls [aria-label="Tool"] button { padding-inline: 0.45rem }
 }

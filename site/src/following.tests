@@ -119,13 +119,13 @@ test "passages that carry the dye give their units, the rest fade, and a dead en
   expect tab.count(css(".dyed, .faded, .trap")) == 0
   tab.click("Follow Gaping Ann")
   expect tab.texts(css(".hours.dyed"))
-    == ["400 4 h", "400 3 h", "1,600 3 h", "800 4 h", "400 5 h", "400 3 h", "800 3 h"]
-  expect tab.texts(css(".hours.faded")) == ["4 h"] and tab.texts(css(".trap")) == ["800 trapped"]
+    == ["4 h 400", "3 h 400", "3 h 1,600", "4 h 800", "5 h 400", "3 h 400", "3 h 800"]
+  expect tab.texts(css(".hours.faded")) == ["4 h"] and tab.texts(css(".trap")) == ["traps 800"]
   expect tab.count(css(".passage.dyed")) == 7 and tab.count(css(".passage.faded")) == 1
 
   // Lost Pot has no passage.
   tab.click("Follow Lost Pot")
-  expect tab.count(css(".dyed")) == 0 and tab.texts(css(".trap")) == ["1,600 trapped"]
+  expect tab.count(css(".dyed")) == 0 and tab.texts(css(".trap")) == ["traps 1,600"]
 }
 
 test "a label has all that its passage carries, at whatever hours" {
@@ -144,6 +144,6 @@ test "a faded passage can be erased" {
 test "a passage that's on a saved map twice shares its units between its two labels" {
   tab = open_traced(1, network([[(8, 0), (3, 8)], [(8, 0), (11, 8)], [(8, 0), (3, 8)]]))
   tab.click("Follow Crow Pot")
-  expect tab.texts(css(".hours")) == ["534 13 h", "533 11 h", "533 13 h"]
+  expect tab.texts(css(".hours")) == ["13 h 534", "11 h 533", "13 h 533"]
   expect tally(tab) == ["Lady Well 1,067", "Mill Keld 533", "Trapped 0"]
 }

@@ -44,5 +44,5 @@ svg { display: block; width: 100% }
 
 /* On an upright phone, the hill stays in view while the notebook scrolls under it. */
 @media (width < 36rem) and (height > 40rem) {
-  .stage { position: sticky; top: 0; z-index: 1; box-shadow: 0 0 0 0.5rem var(--night) }
+  .stage { position: sticky; top: 0; z-index: 4; box-shadow: 0 0 0 0.5rem var(--night) }
 }

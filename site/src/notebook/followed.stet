@@ -17,20 +17,25 @@ pub view FollowBar() {
     role="group"
     aria-label="Follow a sinkhole's dye through your map"
   >
-    <span aria-hidden="true">"Follow"</span>
+    <span aria-hidden="true">"Follow" <span class="narrow-only">" the dye from"</span></span>
     for sinkhole in game.hill.sinkholes {
       is_followed = following.sinkhole == sinkhole.spot
       <button
         class="small"
         aria-label="Follow {sinkhole.name}"
         aria-pressed={is_followed}
-        on.click={if is_followed { following.stop() } else { following.start(sinkhole.spot) }}
+        on.click={if is_followed { following.stop() } else { start(sinkhole.spot) }}
       >
         {sinkhole.name}
         if is_followed { <span aria-hidden="true">"×"</span> }
       </button>
     }
   </div>
+}
+
+fn start(sinkhole: Spot) {
+  following.start(sinkhole)
+  Window.scroll_to("follow")
 }
 
 // The charts come together, so that no amount of words about one can push another out of view.
@@ -49,7 +54,7 @@ pub view FollowedSheet(sheet: Sheet, spread: Spread) {
     </div>
     <Tally spread={spread}/>
     for entry in sheet.entries key entry.spring.name {
-      <section class="spring" aria-label="To {entry.spring.name}">
+      <section aria-label="To {entry.spring.name}">
         <h4>"To {entry.spring.name}"</h4>
         <RouteList entry={entry} dosing={spread.dosing}/>
         <Comparison entry={entry} is_mapped={sheet.is_mapped}/>
@@ -62,12 +67,15 @@ pub view FollowedSheet(sheet: Sheet, spread: Spread) {
 view Tally(spread: Spread) {
   live tally = spread.tally()
 
-  <ul class="ends" aria-label="Where your map sends the dose">
-    for i, spring in spread.dosing.hill.springs key spring.name {
-      <li>"{spring.name} " <b>{@tally.springs[i].with_commas()}</b></li>
-    }
-    <li class.trapping={@tally.trapped > 0}>"Trapped " <b>{@tally.trapped.with_commas()}</b></li>
-  </ul>
+  <section aria-label="Tally">
+    <h4>"Where your map sends the dose"</h4>
+    <ul class="ends">
+      for i, spring in spread.dosing.hill.springs key spring.name {
+        <li>"{spring.name} " <b>{@tally.springs[i].with_commas()}</b></li>
+      }
+      <li class.trapping={@tally.trapped > 0}>"Trapped " <b>{@tally.trapped.with_commas()}</b></li>
+    </ul>
+  </section>
 }
 
 // A finger can't point at the map without using the tool, and a screen reader can't see its labels.

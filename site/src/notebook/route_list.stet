@@ -12,11 +12,13 @@ pub view RouteList(entry: Entry, dosing: Dosing) {
   // A route changes as it's dragged, so a row is known by its position.
   <ol class="routes" aria-label="Routes to {entry.spring.name}" tabindex="-1">
     for i, route in @listed.routes key i {
+      is_chosen = route.passages == following.route
       <li>
         <button
+          id={if is_chosen { "chosen-route" } else { none }}
           class="plain route"
-          aria-pressed={route.passages == following.route}
-          on.click={following.toggle(route.passages)}
+          aria-pressed={is_chosen}
+          on.click={toggle(route)}
         >
           <span class="figures">{figures(route, dosing)}</span>
           <span class="way">" {way(route, dosing)}"</span>
@@ -36,6 +38,12 @@ pub view RouteList(entry: Entry, dosing: Dosing) {
       "{grouped(@listed.more)} more {if @listed.more == 1 { "route" } else { "routes" }}"
     </p>
   }
+}
+
+// On a phone, the route's chart comes into view just where its row may have been.
+fn toggle(route: Route) {
+  following.toggle(route.passages)
+  Window.scroll_into_view("chosen-route")
 }
 
 fn figures(route: Route, dosing: Dosing) -> Text {

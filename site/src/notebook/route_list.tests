@@ -99,7 +99,7 @@ test "a chosen route follows a drag, and is dropped with a passage that's erased
   ]
 
   choose(tab, "Twice Well", 2)
-  expect tab.texts(css(".hours.chosen")) == ["1,600 3 h", "1,600 4 h", "800 6 h", "800 5 h"]
+  expect tab.texts(css(".hours.chosen")) == ["3 h 1,600", "4 h 1,600", "6 h 800", "5 h 800"]
   tab.click("Move")
   begin_drag(tab, (10, 4), (11, 4))
   expect choice(tab) == (["20 h, no pool, 1/2"], ["20 h"], 4)

@@ -95,7 +95,7 @@ fn label_at_middle(passage: Passage, font_size: F64, units: Int = 0) -> Label {
 
   if units == 0 { return hours }
 
-  // The units go on a line above the hours.
+  // The units go on a line below the hours.
   digits = if units >= 1000 { 2.6 } else if units >= 100 { 1.75 } else { 1.2 }
   Label {
     ..hours,
@@ -115,12 +115,12 @@ const directions = [
   (0.0, -1.0),
 ]
 
-// A trap's label has its units, and "trapped" in smaller letters below them.
+// A trap's label says "traps", with the units below that.
 fn places_beside(spot: Spot, map: Network, font_size: F64, openings: [Spot]) -> List<Label> {
   wall = chamber_oval(spot, map.pools.has(spot)).grown(2.0 * half_wall)
   label = Label {
     at: wall.center,
-    half_width: 1.35 * font_size + halo,
+    half_width: 1.35 * units_size(font_size) + halo,
     half_height: half_of_two_lines(font_size),
   }
 

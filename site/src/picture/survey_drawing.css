@@ -37,12 +37,9 @@
 .label { --size: 16px; --units-size: 16px; font-size: var(--size) }
 .label.faded text { fill: #6b7268; font-weight: 400 }
 .label.chosen text { stroke: var(--highlighter) }
-.label .units { fill: #0b7439; font-size: var(--units-size); translate: 0 calc(-0.54 * var(--size)) }
-
-/* A wider halo would hide the comma above it. */
-.label .units + text { stroke-width: calc(0.35 * var(--units-size)); translate: 0 calc(0.54 * var(--units-size)) }
-.label.trap text { fill: #b3380b }
-.trap .units + text { font-size: 0.7em }
+.label .units { fill: #0b7439; font-size: var(--units-size); translate: 0 calc(0.54 * var(--size)) }
+.label text:has(+ .units) { translate: 0 calc(-0.54 * var(--units-size)) }
+.label.trap text { fill: #b3380b; font-size: var(--units-size) }
 
 @container (width < 600px) {
   .label { --size: 26px; --units-size: 20px; transform: translate(var(--large-x), var(--large-y)) }

@@ -118,15 +118,15 @@ view Labels(map: Network, layers: [Layer], figures: Figures) {
       at={@places[layer.index]}
       large_at={@large_places[layer.index]}
     >
-      if units > 0 { <text class="units">"{units.with_commas()} "</text> }
       <text>"{layer.passage.hours()} h"</text>
+      if units > 0 { <text class="units">" {units.with_commas()}"</text> }
     </Label>
   }
   for i, trap in figures.traps {
     own = map.passages.size + i
     <Label class="trap" at={@places[own]} large_at={@large_places[own]}>
-      <text class="units">"{trap.units.with_commas()} "</text>
-      <text>"trapped"</text>
+      <text>"traps"</text>
+      <text class="units">" {trap.units.with_commas()}"</text>
     </Label>
   }
 }
