@@ -27,6 +27,14 @@ pub view Help(on.close) {
         "Watch green water run through your map. Once that's accepted, you can see the real cave too."
       </li>
     </ol>
+    <p>
+      <strong>"Following. "</strong>
+      "To see which part of your map is to blame, press a sinkhole's name at the top of the notebook, "
+      "in the Map step. Passages show the units of its dye that they carry, and dead ends what they "
+      "trap. Point at a chamber, or find it in the notebook, to read when dye gets there. Each spring "
+      "lists its routes, and flags any whose first hour has too much. Choose one to pick it out on "
+      "the map and the chart. It's all free, and pressing the name again stops it."
+    </p>
     <details>
       <summary>"Keys"</summary>
       <p>"On the map, the arrow keys move a ring, and Enter uses the tool there."</p>

@@ -24,3 +24,9 @@ test "the help opens over the game, and keeps its keys to itself" {
   tab.click("Back to the hill")
   expect tab.count(css("dialog")) == 0 and tab.is_visible("Pour the dye")
 }
+
+test "the help explains following" {
+  tab = open_tab("/")
+  tab.click("How to play")
+  expect tab.texts(css("dialog strong")) == ["Trace.", "Map.", "Cutaway.", "Following."]
+}
