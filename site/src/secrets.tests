@@ -44,10 +44,17 @@ fn click_through(tab: BrowserTab, targets: [Str], edit seen: List<Text>) {
 fn look_around(tab: BrowserTab, edit seen: List<Text>) {
   click_through(tab, ["Trace", "Caves", "Close", "Cutaway", "Pause"], edit seen)
   tab.type("Hour", "5")
-  click_through(tab, ["Play", "Map"], edit seen)
+  click_through(tab, ["Play", "Map", "Follow Bell Pot"], edit seen)
+  for spring in ["Moss Keld", "Fern Spout"] {
+    route = css("[aria-label='To {spring}'] .route")
+    if tab.count(route) > 0 { tab.press_in(route, "enter") }
+    seen.push(look(tab))
+  }
+
+  click_through(tab, ["Follow Bell Pot"], edit seen)
 }
 
-// Visits every screen, and ends with Still Water drawn exactly but not yet tested.
+// Visits every screen, follows the dye, and ends with Still Water drawn exactly but not yet tested.
 fn tour(tab: BrowserTab) -> List<Text> {
   var seen: List<Text> = [look(tab)]
   look_around(tab, edit seen)
@@ -107,7 +114,8 @@ test "the page is the same in two caves until the player has earned the differen
   expect seen[last] != seen_in_twin[last]
 }
 
-// Where each shape is in each step, after a trial and a hint, with part of a map.
+// Where each shape is in each step and while following, after a trial and a hint, with part of a
+// map.
 fn places(tab: BrowserTab) -> List<List<BoundingBox>> {
   run_trial(tab, ["Bell Pot"], ["Moss Keld"])
   for step in ["Map", "Hint", "Take a hint"] { tab.click(step) }
@@ -121,6 +129,9 @@ fn places(tab: BrowserTab) -> List<List<BoundingBox>> {
     seen.push(tab.bounding_boxes(shapes))
   }
 
+  for step in ["Map", "Follow Bell Pot"] { tab.click(step) }
+  tab.click(css(".route"))
+  seen.push(tab.bounding_boxes(shapes))
   seen
 }
 

@@ -4,8 +4,9 @@ import ../helpers {
   begin_drag, echo_map, lakes_map, master_map, open_traced, press_spots, run_trial, thirds_map,
   traced_save,
 }
+import ../rules/atlas { cave_numbered }
 import ../rules/grid { Column, Passage, Row, spot }
-import ../rules/model { joining }
+import ../rules/model { every_passage, joining }
 import ../rules/named_caves { network }
 
 with test_tabs
@@ -223,4 +224,13 @@ test "a route that no whole unit takes is still listed, and can be picked out" {
   expect tab.texts(css(".ends li")) == ["Lady Well 0", "Mill Keld 0", "Trapped 1,600"]
   choose(tab, "Mill Keld", 1)
   expect choice(tab) == (["11 h, no pool, 1/6,561"], ["11 h"], 4)
+}
+
+test "with every possible passage, each spring lists six routes and counts the rest" {
+  set_time_limit(240s)
+  tab = open_traced(1, every_passage(cave_numbered(1).hill))
+  tab.click("Follow Crow Pot")
+  choose(tab, "Mill Keld", 1)
+  expect tab.count(css(".route")) == 12 and tab.count(css(".mark")) == 1
+  expect tab.texts(css(".rest")) == ["22,702,674 more routes", "22,702,674 more routes"]
 }
