@@ -220,6 +220,13 @@ proof fn out_as_pulses(flow: Flow, spring: Spot, hour: Int) {
   all_has_come_out(flow, spring)
 }
 
+pub proof fn no_pulse_is_negative(flow: Flow, spring: Spot, hour: Int) {
+  require flow.is_settled(), 0 <= hour <= Int.max_value()
+  claim flow.dosing.pulse(spring, hour) >= 0
+
+  out_as_pulses(flow, spring, hour)
+}
+
 // The units that have come out of a spring in the first so many hours.
 spec fn total_out(parcels: [Parcel], spring: Spot, hours: Int) -> Int {
   parcels.sum(it => if it.place is :out(at, hour) and at == spring and hour < hours {

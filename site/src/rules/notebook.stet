@@ -3,7 +3,7 @@ import ./cave { Cave, have_same_pulses, trial_hours }
 import ./flow { Flow, dose }
 import ./grid { Spot }
 import ./hill { Opening }
-import ./pulses { beyond, units_at }
+import ./pulses { beyond, in_hour, units_at }
 import ./traces { Traces }
 import ./trial { Dye, Pour, Trial }
 import ./water { Dosing }

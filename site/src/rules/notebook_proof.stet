@@ -163,6 +163,34 @@ proof fn none_found(real: Dosing, spring: Spot, hours: Size) {
   if hours > 0 { none_found(real, spring, hours - 1) }
 }
 
+// In a fair cave, what's missing and what's too much are just how the map's pulses differ from the
+// real ones, in every hour. Nothing is said of a spring that hasn't been checked.
+pub proof fn faults_are_true(
+  line: Entry,
+  real: Flow,
+  drawn: Flow,
+  finished: [Trial],
+  running: Running?,
+  hour: Int,
+) {
+  require is_true_entry(line, real.dosing, drawn, finished, running), real.dosing.is_fair()
+  require real.is_settled(), drawn.is_settled(), 0 <= hour <= Int.max_value()
+
+  spec spring = line.spring.spot
+  spec gap = real.dosing.pulse(spring, hour) - drawn.dosing.pulse(spring, hour)
+  spec lack = if line.verdict == :unchecked { 0 } else { gap }
+  claim if line.missing() returns missing { in_hour(missing, hour) == max(0, lack) }
+  claim if line.too_much() returns too_much { in_hour(too_much, hour) == max(0, -lack) }
+  claim if line.has_too_much_at(hour) returns is_flagged { is_flagged == (lack < 0) }
+
+  flow.no_pulse_is_negative(real, spring, hour)
+  flow.no_pulse_is_negative(drawn, spring, hour)
+  prove in_hour(line.predicted, hour) == drawn.dosing.pulse(spring, hour)
+  prove line.verdict != :agrees or gap == 0
+  prove line.verdict == :unchecked
+    or in_hour(line.measured, hour) == real.dosing.pulse(spring, hour)
+}
+
 // The notebook gives nothing away. Put any other fair cave under the same hill, with the same
 // pulses where and while a logger was watching, and the whole notebook is the same, for any map.
 pub proof fn gives_nothing_away(

@@ -3,10 +3,17 @@
 // There's no dye in an hour that the list doesn't reach.
 pub fn units_at(pulses: [Int], hour: Int) -> Int { pulses.get(hour) else 0 }
 
+// The same for a claim, whose hours have no limit.
+pub spec fn in_hour(pulses: [Int], hour: Int) -> Int {
+  if 0 <= hour < pulses.size { pulses[hour] } else { 0 }
+}
+
 // In each hour, the units that these pulses have and the others don't.
 pub fn beyond(pulses: [Int], others: [Int]) -> List<Int> {
-  claim result.size == pulses.size
-  claim every hour, units in result { units == max(0, pulses[hour] - units_at(others, hour)) }
+  claim every hour: Int {
+    in_hour(others, hour) < 0
+      or in_hour(result, hour) == max(0, in_hour(pulses, hour) - in_hour(others, hour))
+  }
 
   List.filled_by(pulses.size, hour => max(0, pulses[hour] - units_at(others, hour)))
 }
@@ -18,12 +25,17 @@ expect beyond([], [1]) == []
 pub fn add_later(edit total: List<Int>, added: [Int], delay: Size) {
   claim total.sum() == (old total).sum() + added.sum()
   claim every hour: Int {
-    units_at(total, hour) == units_at(old total, hour) + units_at(added, hour - delay)
+    in_hour(total, hour) == in_hour(old total, hour) + in_hour(added, hour - delay)
   }
 
   for hour, units in added {
+    invariant total.sum() == (old total).sum() + added[..hour].sum()
+    invariant every other: Int {
+      in_hour(total, other) == in_hour(old total, other) + in_hour(added[..hour], other - delay)
+    }
+
     if units == 0 { continue }
-    while total.size <= hour + delay { total.push(0) }
+    if total.size <= hour + delay { total.grow_by(hour + delay + 1 - total.size, 0) }
     total[hour + delay] += units
   }
 }
