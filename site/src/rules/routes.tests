@@ -1,6 +1,6 @@
-import ./atlas { cave_numbered }
+import ./atlas { CaveNumber, cave_numbered, last_cave }
 import ./grid { Row, spot }
-import ./model { every_passage, forgery, joining, scribble, small_hill }
+import ./model { every_passage, forgery, joining, modeled_pulses, scribble, small_hill }
 import ./network { Network }
 
 const first_hill = cave_numbered(1).hill
@@ -105,4 +105,18 @@ test "a pool counts only where it holds dye back, which isn't at an opening" {
   map.pools = [spot(8, 0), spot(6, 3), spot(6, 3), lady_well]
   dosing = from_crow_pot(map)
   expect first_routes(dosing, lady_well).routes.map(it => it.pools(dosing)) == [1, 0]
+}
+
+test "in a real cave, the routes' shares are the dye that comes out, from the first one's hour" {
+  cave = cave_numbered(CaveNumber(each(1..=last_cave)))
+  for sinkhole in cave.hill.sinkholes {
+    dosing = Dosing { hill: cave.hill, network: cave.network, sinkhole: sinkhole.spot }
+    for spring in cave.hill.springs {
+      pulses = modeled_pulses(cave.hill, cave.network, sinkhole.spot, spring.spot)
+      routes = first_routes(dosing, spring.spot).routes
+      expect routes.sum(it => 1600 / Int(it.parts)) == pulses.sum()
+      expect routes.first()?.hours == pulses.find_where(it => it > 0)
+      expect routes.all(it => pulses[it.hours] > 0)
+    }
+  }
 }
