@@ -183,12 +183,9 @@ pub proof fn faults_are_true(
   claim if line.too_much() returns too_much { in_hour(too_much, hour) == max(0, -lack) }
   claim if line.has_too_much_at(hour) returns is_flagged { is_flagged == (lack < 0) }
 
+  // Past the end of its list, neither side can be beyond the other.
   flow.no_pulse_is_negative(real, spring, hour)
   flow.no_pulse_is_negative(drawn, spring, hour)
-  prove in_hour(line.predicted, hour) == drawn.dosing.pulse(spring, hour)
-  prove line.verdict != :agrees or gap == 0
-  prove line.verdict == :unchecked
-    or in_hour(line.measured, hour) == real.dosing.pulse(spring, hour)
 }
 
 // The notebook gives nothing away. Put any other fair cave under the same hill, with the same

@@ -29,6 +29,7 @@ pub fn add_later(edit total: List<Int>, added: [Int], delay: Size) {
   }
 
   for hour, units in added {
+    // The hours so far have been added, in all and hour by hour.
     invariant total.sum() == (old total).sum() + added[..hour].sum()
     invariant every other: Int {
       in_hour(total, other) == in_hour(old total, other) + in_hour(added[..hour], other - delay)

@@ -40,6 +40,7 @@ pub fn first_routes(dosing: Dosing, spring: Spot) -> Listing {
 
   var from_spot = List.filled(spot_count, Listing {})
   for number in reverse 0..spot_count {
+    // Every spot that a passage from here could lead to has been done.
     invariant are_known(dosing, number, spring, from_spot)
 
     from_spot[number] = first_from(dosing, numbered(number), spring, from_spot)

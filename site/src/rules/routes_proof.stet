@@ -145,12 +145,6 @@ spec fn are_candidates(
     }
 }
 
-// Two routes that begin with the same passage are in the order of what's left of them.
-proof fn same_start(dosing: Dosing, a: [Passage], b: [Passage]) {
-  require a.size > 0, b.size > 0, a[0] == b[0], ways_from(dosing, a[0].from).size > 0
-  claim precedes(dosing, a, b) == precedes(dosing, a[1..], b[1..])
-}
-
 proof fn way_is_covered(
   dosing: Dosing,
   from: Spot,
@@ -167,20 +161,11 @@ proof fn way_is_covered(
 
   rest: List<Passage> = chain[1..]
   prove is_route(dosing, way.to, spring, rest) and is_placed(dosing, onward.routes, rest)
-  prove ways_from(dosing, way.from).has(way)
-  if onward.routes.find_where(it => it.passages == rest) is some(at) {
-    prove added[at].passages == chain
-  } else {
-    prove every i, route in added { not precedes(dosing, chain, route.passages) } by {
-      prove route.passages[1..] == onward.routes[i].passages
-      same_start(dosing, chain, route.passages)
-    }
-  }
-}
 
-proof fn ways_differ(dosing: Dosing, from: Spot) {
-  require has_no_twins(dosing)
-  claim ways_from(dosing, from).all_distinct(it => it)
+  // Two routes that begin with the same passage are in the order of what's left of them.
+  if not onward.routes.any(it => it.passages == rest) {
+    prove every i, route in added { not precedes(dosing, chain, route.passages) }
+  }
 }
 
 proof fn one_more_way(
@@ -204,19 +189,6 @@ proof fn one_more_way(
   claim are_candidates(dosing, from, spring, ways[..at + 1], routes + added, more + onward.more)
 
   way = ways[at]
-  prove way.from == from and dosing.network.passages.has(way)
-  prove every i, route in added {
-    route.passages[1..] == onward.routes[i].passages
-      and route.passages[0] == way
-      and is_true(dosing, from, spring, route)
-  }
-
-  if has_no_twins(dosing) {
-    ways_differ(dosing, from)
-    prove not ways[..at].has(way)
-    prove added.all_distinct(it => it.passages)
-    prove (routes + added).all_distinct(it => it.passages)
-  }
 
   prove every chain: List<Passage> {
     if is_route(dosing, from, spring, chain) and chain.size > 0 and ways[..at + 1].has(chain[0]) {
@@ -225,12 +197,7 @@ proof fn one_more_way(
   } by {
     if chain[0] == way {
       way_is_covered(dosing, from, spring, way, onward, added, chain)
-    } else {
-      prove is_covered(dosing, routes, chain)
     }
-
-    prove ahead_of(dosing, routes + added, chain)
-      == ahead_of(dosing, routes, chain) + ahead_of(dosing, added, chain)
   }
 }
 
@@ -259,8 +226,8 @@ proof fn ranks_as_rules(dosing: Dosing, from: Spot, spring: Spot, routes: [Route
   }
 }
 
+// If `a` turns before `c`, any other chain is after the one or before the other.
 proof fn turns_are_ordered(a: [Passage], b: [Passage], c: [Passage]) {
-  claim not turns_first(a, a)
   claim not turns_first(a, c) or turns_first(a, b) or turns_first(b, c)
 
   if a.size > 0 and b.size > 0 and c.size > 0 { turns_are_ordered(a[1..], b[1..], c[1..]) }
@@ -271,15 +238,13 @@ proof fn sorted_is_placed(dosing: Dosing, sorted: [Route], chain: [Passage]) {
   require are_in_order(dosing, sorted), is_covered(dosing, sorted, chain)
   claim is_placed(dosing, sorted[..min(6, sorted.size)], chain)
 
-  if sorted.find_where(it => it.passages == chain) is some(at) {
-    if at < 6 { prove sorted[..min(6, sorted.size)][at].passages == chain }
-  } else if sorted[..6].find_where(it => precedes(dosing, chain, it.passages)) is some(at) {
+  if sorted.size >= 6
+      and sorted[..6].find_where(it => precedes(dosing, chain, it.passages)) is some(at) {
     prove every route in sorted[at..] { precedes(dosing, chain, route.passages) } by {
       turns_are_ordered(chain, route.passages, sorted[at].passages)
     }
 
     prove ahead_of(dosing, sorted[at..], chain) == 0
-    prove ahead_of(dosing, sorted, chain) == ahead_of(dosing, sorted[..at], chain)
   }
 }
 
@@ -299,12 +264,9 @@ proof fn keeping_the_first(
     first.routes.size + first.more == sorted.size + more
   claim are_first(dosing, from, spring, first)
 
-  permutation_distinct(sorted, candidates, it => it.passages)
   prove every chain: List<Passage> {
     if is_route(dosing, from, spring, chain) { is_placed(dosing, first.routes, chain) }
   } by {
-    prove ways_from(dosing, from).has(chain[0]) and is_covered(dosing, candidates, chain)
-    prove ahead_of(dosing, sorted, chain) == ahead_of(dosing, candidates, chain)
     sorted_is_placed(dosing, sorted, chain)
   }
 }

@@ -50,12 +50,7 @@ fn arrivals(above: [Stop], spot: Spot) -> List<Int> {
   claim every hour: Int { in_hour(result, hour) == arriving(above, spot, hour) }
 
   var gets = List<Int>()
-  for i, stop in above {
-    invariant gets.sum() == inflow(above[..i], spot)
-    invariant every hour: Int { in_hour(gets, hour) == arriving(above[..i], spot, hour) }
-
-    add_loads(edit gets, stop.loads, spot)
-  }
+  for stop in above { add_loads(edit gets, stop.loads, spot) }
 
   gets
 }
@@ -68,9 +63,6 @@ fn add_loads(edit gets: List<Int>, sent: [Load], spot: Spot) {
 
   for i, load in sent {
     invariant gets.sum() == (old gets).sum() + sent_to(sent[..i], spot)
-    invariant every hour: Int {
-      in_hour(gets, hour) == in_hour(old gets, hour) + due_at(sent[..i], spot, hour)
-    }
 
     if load.passage.to == spot { add_later(edit gets, load.pulses, load.passage.hours()) }
   }
@@ -96,11 +88,9 @@ fn pooled(gets: [Int]) -> List<Int> {
 
   var lets_go = List<Int>()
   for now, units in gets {
-    invariant lets_go.sum() == gets[..now].sum()
     invariant every hour: Int { in_hour(lets_go, hour) == from_pool(gets[..now], hour) }
 
     shares = pool_shares(units).map(it => Int(it))
-    proof one_more_hour(gets, now, shares)
     add_later(edit lets_go, shares, now)
   }
 

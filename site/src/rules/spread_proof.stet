@@ -82,14 +82,6 @@ spec fn are_true(dosing: Dosing, stops: [Stop]) -> Bool {
   }
 }
 
-proof fn one_more_hour(gets: [Int], now: Int, shares: [Int]) {
-  require 0 <= now < gets.size, shares.size == 7
-  require every delay, share in shares { share == pool_share(gets[now], delay) }
-  claim every hour: Int {
-    from_pool(gets[..now + 1], hour) == from_pool(gets[..now], hour) + in_hour(shares, hour - now)
-  }
-}
-
 proof fn shares_add_up(lets_go: [Int], shares: [List<Size>], sent: [Load]) {
   require shares.size == lets_go.size
   require every hour, row in shares {
@@ -104,13 +96,6 @@ proof fn shares_add_up(lets_go: [Int], shares: [List<Size>], sent: [Load]) {
   claim total(sent) == lets_go.sum()
 
   (hours, ways) = (range_list(0, shares.size), range_list(0, sent.size))
-  prove every hour in hours {
-    in_hour(lets_go, hour) == ways.sum(way => sent_at(sent, way, hour))
-  }
-
-  prove every way in ways {
-    units_by(sent, way) == hours.sum(hour => sent_at(sent, way, hour))
-  }
 
   sum_by_rows_or_columns(
     hours,
@@ -129,33 +114,10 @@ spec fn units_by(sent: [Load], way: Int) -> Int {
   if 0 <= way < sent.size { sent[way].pulses.sum() } else { 0 }
 }
 
-proof fn shared_as_formulas(
-  ways: [Passage],
-  lets_go: [Int],
-  sent: [Load],
-  from: Spot,
-  to: Spot,
-  hour: Int,
-) {
-  require are_shared(ways, lets_go, sent), every way in ways { way.from == from }
-  claim due_at(sent, to, hour + squares(from, to)) == shared_to(ways, to, in_hour(lets_go, hour))
-
-  prove every way, load in sent {
-    in_hour(load.pulses, hour) == fork_share(in_hour(lets_go, hour), ways.size, way)
-  }
-
-  prove due_at(sent, to, hour + squares(from, to))
-    == sent.sum(it => if it.passage.to == to { in_hour(it.pulses, hour) } else { 0 })
-}
-
 proof fn sends_as_formulas(dosing: Dosing, stop: Stop, to: Spot, hour: Int) {
   require is_true(dosing, stop), 0 < hour <= Int.max_value(), stop.spot.row < to.row
   claim due_at(stop.loads, to, hour)
     == dosing.setting_off(stop.spot, to, hour - squares(stop.spot, to))
-
-  departs = hour - squares(stop.spot, to)
-  shared_as_formulas(ways_from(dosing, stop.spot), stop.lets_go, stop.loads, stop.spot, to, departs)
-  prove in_hour(stop.lets_go, departs) == dosing.leaving(stop.spot, departs, 0)
 }
 
 proof fn sends_downhill(dosing: Dosing, stop: Stop) {
@@ -174,14 +136,7 @@ proof fn arrives_as_formulas(dosing: Dosing, stops: [Stop], to: Spot, hour: Int)
   if stops.size > 0 {
     last = stops[stops.size - 1]
     arrives_as_formulas(dosing, stops[..stops.size - 1], to, hour)
-    sends_downhill(dosing, last)
-    if hour > 0 and last.spot.row < to.row {
-      sends_as_formulas(dosing, last, to, hour)
-    } else {
-      prove due_at(last.loads, to, hour) == 0
-    }
-
-    prove last.spot == spot_numbered(stops.size - 1)
+    if hour > 0 and last.spot.row < to.row { sends_as_formulas(dosing, last, to, hour) }
   }
 }
 
@@ -214,8 +169,6 @@ proof fn next_is_true(dosing: Dosing, stops: [Stop], stop: Stop) {
   } by {
     leaves_as_formulas(dosing, stop.spot, stop.gets, hour)
   }
-
-  prove is_true(dosing, stop)
 }
 
 spec fn trapped_at(stop: Stop) -> Int {
@@ -234,11 +187,6 @@ spec fn sent_past(sent: [Load], number: Int) -> Int {
 proof fn passing_one_spot(stops: [Stop], spot: Spot) {
   claim stops.sum(it => sent_past(it.loads, spot.number()))
     == inflow(stops, spot) + stops.sum(it => sent_past(it.loads, spot.number() + 1))
-
-  prove every stop in stops {
-    sent_past(stop.loads, spot.number())
-      == sent_to(stop.loads, spot) + sent_past(stop.loads, spot.number() + 1)
-  }
 }
 
 // All that has been poured in above some spot has come out, is trapped, or is on its way past.
@@ -269,12 +217,6 @@ proof fn by_spring(stops: [Stop], springs: [Opening]) {
   if springs.size > 0 {
     (rest, last) = (springs[..springs.size - 1], springs[springs.size - 1].spot)
     by_spring(stops, rest)
-    sum_differs_at(
-      stops,
-      last.number(),
-      stop => if springs.any(it => it.spot == stop.spot) { stop.gets.sum() } else { 0 },
-      stop => if rest.any(it => it.spot == stop.spot) { stop.gets.sum() } else { 0 },
-    )
   }
 }
 
@@ -286,7 +228,6 @@ proof fn ends_add_up(spread: Spread) {
   }
 
   none_is_lost(spread.dosing, spread.stops)
-  prove every stop in spread.stops { sent_past(stop.loads, spot_count) == 0 }
   if are_apart(spread.dosing.hill.springs) { by_spring(spread.stops, spread.dosing.hill.springs) }
 }
 
@@ -351,7 +292,6 @@ proof fn labels_are_loads(
     prove stop.spot == last.from
       and are_shared(ways_from(spread.dosing, stop.spot), stop.lets_go, stop.loads)
     prove stop.loads[way].passage == last
-    prove ways_among(spread, count, last.from) == way + 1
     prove loaded(stop, way + 1, is_wanted)
       == loaded(stop, way, is_wanted) + (if is_wanted(last) { carried[count - 1] } else { 0 })
     sum_differs_at(
@@ -408,7 +348,6 @@ proof fn same_total(a: [Int], b: [Int]) {
 
   size = max(a.size, b.size)
   if size > 0 {
-    prove in_hour(a, size - 1) == in_hour(b, size - 1)
     same_total(a[..min(a.size, size - 1)], b[..min(b.size, size - 1)])
   }
 }
@@ -418,8 +357,6 @@ pub proof fn figure_is_sum_of_pulses(spread: Spread, spring: Spot, pulses: [Int]
   require spread.dosing.has_spring(spring)
   require every hour: Int { in_hour(pulses, hour) == spread.dosing.pulse(spring, hour) }
   claim spread.stops[spring.number()].gets.sum() == pulses.sum()
-
-  prove spread.stops[spring.number()].spot == spring
 
   same_total(spread.stops[spring.number()].gets, pulses)
 }
