@@ -6,7 +6,8 @@ Nobody can get in, so you map the cave with dye.
 1. **Trace.** Stand up to three dyes at sinkholes, put your two loggers at springs, and pour. The
    notebook charts what arrives in each hour.
 2. **Map.** Draw passages and pools until your pulses sit on the measured ones. The charts follow
-   your hand as you drag. It works by mouse, by touch and by keyboard.
+   your hand as you drag, and you can follow one sinkhole's dye through your map to see which part
+   is to blame. It works by mouse, by touch and by keyboard.
 3. **Cutaway.** Watch green water run through your map. Once that's accepted, you can see the real
    cave too, which often has another shape.
 
@@ -58,25 +59,33 @@ The brief left these open.
 - **A label that has no clear place stays at the middle,** and may cover something or be covered.
   That can happen on a passage of a square or two, or on a crowded map, and sooner on a phone, whose
   labels are larger. Labels move one at a time, and a clear one never makes way for another.
+- While dye is followed, a label that gives units too is larger, and is placed by the same rules. A
+  dead end's label goes on its emptiest side, and to another if that isn't clear. With no clear side
+  it stays where it began.
 - A passage that runs over a chamber or a pool without joining it breaks off on each side. In the
   cutaway it runs in front, between its own walls.
 
 ## How following works
 
-In the Map step you can follow one sinkhole's dye through your own map, even before any trial.
+In the Map step you can follow one sinkhole's dye through your own map, even before any trial. Press
+its name at the top of the notebook, and again to stop. Its sheet then comes first, with its charts
+together and the words about each spring below them. Spots are written as (across, down).
 
 - Passages that carry its dye stand out, and their labels give their total units too. The others
   fade, and can still be edited. Each dead end that traps some says how much, and a sinkhole with no
   passage traps the whole dose. A tally gives each spring's units, however late, and those trapped.
-- You can read when dye reaches each chamber, and when it leaves each pool, without using a tool.
+- The notebook lists when dye reaches each chamber, when it leaves each pool, and what each passage
+  carries on. Pointing at a chamber, or pressing it in that list, reads it in the line under the hill.
+  A pool that's a dead end traps its dye, and lets none go.
 - A **route** is one chain of passages from the sinkhole to a spring. Its share is divided at each
   fork and ignores odd units, so a route is listed even if no whole unit takes it.
 - The earliest route comes first, and then the larger share. After that it goes by where they part:
   the higher next spot, and then the one further left. A spring lists six, and counts the rest.
-- Choosing a route picks it out on the map, and marks its first hour on the chart. It stays chosen
-  while its chambers are moved, its passages are bent or joined, or its pools are changed. Below
-  sixth it's listed as a seventh, and isn't counted again. Any other change that removes one of its
-  passages drops the choice for good, including Undo, Redo and another tab's.
+- Choosing a route picks it out on the map, and marks its first hour on the chart, or at the chart's
+  end if that's after 32. It stays chosen while its chambers are moved, its passages are bent or
+  joined, or its pools are changed. Below sixth it's listed as a seventh, and isn't counted again.
+- Any other change that removes one of its passages drops the choice for good, including Undo, Redo
+  and another tab's. So does pressing the route again, or following another sinkhole.
 - Following costs nothing, isn't saved, and isn't a step for Undo. It waits while you visit the other
   steps, and ends when you stop it, open another cave or start over.
 - At 1366 by 768, starting to follow puts all of that sinkhole's charts in view beside the map. At
@@ -138,6 +147,15 @@ every network, and not just the caves that come with the game.
 - **The notebook agrees with the test.** A spring "fits" exactly when it's been logged or ruled out,
   and the map has its real pulses. If everything fits, the map is accepted. If the map would be
   accepted, nothing "differs".
+- **A followed dose adds up.** What each spot gets and lets go is what the formulas give, in every
+  hour. The figures of the passages into a chamber come to what it gets, and that's just what its
+  passages carry on and it traps. Each spring's figure is the sum of the map's pulses there. With
+  those trapped they come to 1,600, in any hill whose springs are at different spots.
+- **The routes listed are really the first,** in order, with their true hours and shares. There are
+  six unless there are fewer, and with "more" they come to the number of routes on the map. None is
+  listed twice, unless a hand-edited save has a passage twice, which is only tested. A chosen route
+  that's on the map is always listed, and leaves the total as it was. Its number of pools, and that
+  the choice stays with a route as it's edited, are only tested.
 - **Hints show only real passages,** and no more chambers than were asked for. With no hints they
   show nothing, and otherwise every passage that touches no secret chamber. Apart from hints, the
   cave is handed over only for a survey that's marked as solved.
@@ -156,8 +174,13 @@ by hour 32. These are proved for fair caves.
 
 - A spring that hasn't been watched is ruled out exactly when finished trials have found the whole
   dose elsewhere. Once every spring is logged or ruled out, 1,600 units have been found.
+- **"Missing" and "Too much" are true.** In every hour they're just how the map's pulses differ from
+  the real ones, and a route's flag is for an hour in which the map has more. A spring that hasn't
+  been logged or ruled out has none of these.
 - **The notebook gives nothing away.** Two caves in the same hill have the same notebook, whatever
-  the map, if they had the same pulses where and while a logger was watching.
+  the map, if they had the same pulses where and while a logger was watching. What's missing, too
+  much or flagged is worked out from the notebook alone, and a followed dose's units and routes from
+  just the hill and your map.
 
 ### Where the proofs stop
 
@@ -185,16 +208,19 @@ by hour 32. These are proved for fair caves.
 - Each of the 200 caves is fair, needs no rounding, can be drawn with the player's tools, and can be
   won with three stars. Its full notebook is the slow model's. Growing it comes to an end.
 - That game.stet passes on no secret. The same game is played in two caves in one hill, through all
-  three steps, a hint and a wrong map. The pages' words, controls and numbers of shapes must stay
-  the same until a logger, a hint or an accepted map tells them apart. The shapes' positions are
-  compared once in each step.
+  three steps, following, a hint and a wrong map. The pages' words, controls and numbers of shapes
+  must stay the same until a logger, a hint or an accepted map tells them apart. The shapes' positions
+  are compared once in each step, and once with a route chosen.
 - The cutaway's film has the model's pulses, and its three figures have the model's values.
 - A passage is drawn on screen going downhill all the way.
 - Where labels go, as measured in Chromium at a desk's size and a phone's. Each of the 200 caves,
-  drawn as it really is, has a clear place for every label.
+  drawn as it really is, has a clear place for every label, whichever sinkhole is followed.
+- What's in view while following, as measured in Chromium at the two sizes above.
+- That following copes with all 2,547 possible passages. It takes about a second to start on that
+  map, as any edit of it does. A slow model that makes every route agrees on smaller maps.
 - A passage's ink on the map touches just the chambers that it joins.
-- What the list of caves tells a screen reader, and that the notice of lost work is an alert. No real
-  screen reader has been tried.
+- What the list of caves tells a screen reader, the names and states of following's buttons, and that
+  the notice of lost work is an alert. No real screen reader has been tried.
 - The rest of the drawing tools, saving, two tabs at once, and the figures and bars that the page shows.
 
 ## The code
@@ -202,10 +228,10 @@ by hour 32. These are proved for fair caves.
 | In site/src | |
 |-|-|
 | rules/ | The game, with no vars or views. Begin with flow.stet and cave.stet. |
-| rules/water, flow_proof, notebook_proof | The formulas, and the longer proofs. None of it runs. |
-| game, saving, tracing, mapping, playback, navigation | The page's state. |
+| rules/water, and the four _proof files | The formulas, and the longer proofs. None of it runs. |
+| game, saving, tracing, mapping, following, playback, navigation | The page's state. |
 | picture/ | The hill's geometry and drawings. |
-| notebook/ | The charts, the field guide and the result. |
+| notebook/ | The charts, the followed sheet and its routes, the field guide and the result. |
 | The rest | The page, its controls and its dialogs. |
 
 A saved survey knows its cave only by number, so changing a cave or the generator spoils saves. A
@@ -213,6 +239,7 @@ test in rules/atlas.tests has a fingerprint of every cave's openings, passages a
 
 The page uses Stet's look, icons, tabs, dialogs, toasts, tooltips, shortcuts and extra/undo. It
 leaves out extra/zoomable, since dragging on the hill draws, and extra/panes, since the hill's size
-follows the window's height. It has no table for extra/data_table: "Hour by hour" is a short list,
-with nothing to sort or filter. Only the notice of lost work is a toast. Other messages stay in the
-line under the hill, since they change in the middle of a drag.
+follows the window's height. It has no table for extra/data_table: "Hour by hour", the routes and the
+chambers are short lists in a fixed order, with nothing to sort or filter. Only the notice of lost
+work is a toast. Other messages stay in the line under the hill, since they change in the middle of
+a drag. So does a chamber's reading, where a tooltip would cover the map.
