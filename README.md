@@ -24,8 +24,9 @@ It's written in Stet, whose pages are experimental. This one has been tried only
 
 ## Questions for the owner
 
-- **Should a chosen route stay chosen when Undo or Redo moves or bends it?** They're taken as "any
-  other change", so the choice is dropped whenever they take one of its passages from where it was.
+- **Should two chambers merge when that costs a passage?** No passage can be level, and the tools never
+  draw one twice, so a merged chamber can't keep a passage that joined the two, or two that come from
+  or go to the same spot. The merge is made, as "How merging works" says, rather than refused.
 
 ## How the water behaves
 
@@ -50,6 +51,21 @@ The brief left these open.
 - Undo is emptied when another tab changes the same cave's map.
 - "Clear the map" doesn't ask first, since Undo is beside it.
 - "Start this cave over" forgets hints and trials. The stars are for the player's own pleasure.
+
+## How merging works
+
+With Move, dropping a chamber on another merges them. It's shown before you let go, when the line
+under the hill says that they'll merge, and it's one step for Undo.
+
+- The merged chamber is where you dropped it, and is a pool if either was. It has the passages of
+  both, in the order they were drawn. No other passage or pool changes.
+- A passage between the two goes.
+- If both had a passage from the same spot, or to the same spot, those become one, which counts as
+  drawn when the first was. A fork that had both then has one way fewer. A passage that a hand-edited
+  save has twice is still there twice.
+- A merge is refused, with the reason, if any other passage would be level or run uphill. So is one
+  of two chambers that have only the passage between them, since no chamber would be left.
+- A chamber can't be dropped on a sinkhole or a spring, nor the middle of a passage on a chamber.
 
 ## How the map is drawn
 
@@ -82,10 +98,12 @@ together and the words about each spring below them. Spots are written as (acros
 - The earliest route comes first, and then the larger share. After that it goes by where they part:
   the higher next spot, and then the one further left. A spring lists six, and counts the rest.
 - Choosing a route picks it out on the map, and marks its first hour on the chart, or at the chart's
-  end if that's after 32. It stays chosen while its chambers are moved, its passages are bent or
-  joined, or its pools are changed. Below sixth it's listed as a seventh, and isn't counted again.
-- Any other change that removes one of its passages drops the choice for good, including Undo, Redo
-  and another tab's. So does pressing the route again, or following another sinkhole.
+  end if that's after 32. It stays chosen while its chambers are moved or merged, its passages are
+  bent or joined, or its pools are changed. Below sixth it's listed as a seventh, and isn't counted
+  again.
+- Any other change that takes one of its passages from where it was drops the choice for good. That
+  includes another tab's, and Undo or Redo, even of a move or a merge. So does pressing the route
+  again, or following another sinkhole.
 - Following costs nothing, isn't saved, and isn't a step for Undo. It waits while you visit the other
   steps, and ends when you stop it, open another cave or start over.
 - At 1366 by 768, starting to follow puts all of that sinkhole's charts in view beside the map. At
