@@ -15,6 +15,7 @@ pub table Refusal | reason: Str {
   occupied        | "There's already a chamber there."
   not_a_chamber   | "There's no chamber there."
   no_room         | "That passage has no room for a chamber there. Use a dot that's below its top and above its foot."
+  nothing_left    | "Those two chambers have only the passage between them, so merging would leave nothing."
 }
 
 pub fn Network.ways_out(self, place: Spot) -> List<Passage> {
@@ -54,22 +55,31 @@ pub fn Network.dig(edit self, hill: Hill, from: Spot, to: Spot) {
   @passages.push(passage)
 }
 
-// The chamber takes its passages and its pool with it.
+// The chamber takes its passages and its pool with it, and merges with any chamber that's there.
 pub fn Network.move_chamber(edit self, from: Spot, to: Spot) {
   claim if fails { identical(self, old self) }
 
   if not @has_chamber(from) { fail Refusal.not_a_chamber }
   if from == to { return }
-  @check_vacant(to)
+  if not is_rock(to) { fail Refusal.outside }
 
   var moved = List<Passage>()
-  for passage in @passages {
+  for i, passage in @passages {
     start = if passage.from == from { to } else { passage.from }
     end = if passage.to == from { to } else { passage.to }
-    moved.push(Passage.between(start, end) else fail Refusal.uphill)
+
+    // A passage between two chambers that merge has no length left.
+    if start == end { continue }
+    landed = Passage.between(start, end) else fail Refusal.uphill
+
+    // Two passages that the merge brings together become one. One that was saved twice stays so.
+    if landed.touches(to) and moved.has(landed) and not @passages[..i].has(passage) { continue }
+    moved.push(landed)
   }
 
+  if not moved.any(it => it.touches(to)) { fail Refusal.nothing_left }
   @passages = moved
+  if @pools.has(to) { @pools.retain(pool => pool != from) }
   @pools = @pools.map(pool => if pool == from { to } else { pool })
 }
 
@@ -79,13 +89,9 @@ pub fn Network.bend(edit self, passage: Passage, through: Spot) {
 
   upper = Passage.between(passage.from, through) else fail Refusal.uphill
   lower = Passage.between(through, passage.to) else fail Refusal.uphill
-  @check_vacant(through)
+  if not is_rock(through) { fail Refusal.outside }
+  if @has_chamber(through) { fail Refusal.occupied }
   @passages = @passages.flat_map(other => if other == passage { [upper, lower] } else { [other] })
-}
-
-fn Network.check_vacant(self, place: Spot) {
-  if not is_rock(place) { fail Refusal.outside }
-  if @has_chamber(place) { fail Refusal.occupied }
 }
 
 pub fn Network.toggle_pool(edit self, place: Spot) {

@@ -37,8 +37,8 @@ pub fn stroke(map: Network, hill: Hill, tool: Tool, from: Aim, to: Aim) -> Netwo
   edited
 }
 
-// A route of the map, after the same stroke. It goes with its chambers as they're moved, and
-// through any that are opened in its passages. Erasing leaves it as it was, whether or not it's
+// A route of the map, after the same stroke. It goes with its chambers as they're moved or merged,
+// and through any that are opened in its passages. Erasing leaves it as it was, whether or not it's
 // still there.
 pub fn carry(route: [Passage], map: Network, tool: Tool, from: Aim, to: Aim) -> List<Passage>
     fails Refusal {

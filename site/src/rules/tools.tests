@@ -64,15 +64,43 @@ fn any_aim(edit rng: Rng, map: Network) -> Aim {
 
 fn stops_of(route: [Passage]) -> List<Spot> { [route[0].from] + route.map(it => it.to) }
 
-test "a chain of passages is carried through any stroke that doesn't erase" (seed: Int) {
-  var rng = random.new(seed), map = scribble(seed), route = List<Passage>()
-  var at = small_hill.sinkholes[0].spot
+// A chain of passages from the first sinkhole, or none if it doesn't reach a spring.
+fn any_route(edit rng: Rng, map: Network) -> List<Passage>? {
+  var route = List<Passage>(), at = small_hill.sinkholes[0].spot
   while rng.choice(map.ways_out(at)) is some(way) {
     route.push(way)
     at = way.to
   }
 
-  if route.is_empty() or is_rock(at) { return }
+  if route.is_empty() or is_rock(at) { none } else { route }
+}
+
+// The route's stops once a chamber has moved. Two that merge are one.
+fn stops_after_move(route: [Passage], from: Spot, to: Spot) -> List<Spot> {
+  stops = stops_of(route)
+  if from != to and stops.has(to) { return stops.filter(it => it != from) }
+  stops.map(it => if it == from { to } else { it })
+}
+
+test "a route is carried through any merge, whether it has one chamber, both or neither" (
+  seed: Int,
+) {
+  var rng = random.new(seed)
+  map = scribble(seed)
+  route = any_route(edit rng, map) else return
+  for from in map.chambers() {
+    for to in map.chambers() {
+      (held, onto) = (Aim { spot: from }, Aim { spot: to })
+      merged = stroke(map, small_hill, :move, held, onto) catch _ { continue }
+      carried = carry(route, map, :move, held, onto)
+      expect merged.has_all(carried) and stops_of(carried) == stops_after_move(route, from, to)
+    }
+  }
+}
+
+test "a chain of passages is carried through any stroke that doesn't erase" (seed: Int) {
+  var rng = random.new(seed), map = scribble(seed)
+  var route = any_route(edit rng, map) else return
   for _ in 0..40 {
     tool: Tool = [Tool.passage, :move, :pool][rng.below(3)]
     to = any_aim(edit rng, map)
@@ -84,7 +112,7 @@ test "a chain of passages is carried through any stroke that doesn't erase" (see
 
     // It has its old stops, wherever they've gone, and otherwise only new chambers.
     is_moved = tool == :move and map.has_chamber(from.spot)
-    kept = stops_of(route).map(it => if is_moved and it == from.spot { to.spot } else { it })
+    kept = if is_moved { stops_after_move(route, from.spot, to.spot) } else { stops_of(route) }
     expect stops_of(carried).filter(it => kept.has(it) or map.has_chamber(it)) == kept
     (map, route) = (edited, carried)
   }
