@@ -20,7 +20,8 @@ pub view Help(on.close) {
       <li>
         <strong>"Map. "</strong>
         "Draw passages downhill until your pulses, the outlines, sit on the measured ones. Any "
-        "shape will do. Start or end on another passage to join it, since those that only cross don't mix."
+        "shape will do. Start or end on another passage to join it, since those that only cross don't mix. "
+        "With Move, drop one chamber on another to merge them."
       </li>
       <li>
         <strong>"Cutaway. "</strong>

@@ -15,8 +15,8 @@ pub fn run_trial(tab: BrowserTab, sinkholes: [Str], springs: [Str]) {
   tab.click("Skip to the end")
 }
 
-// Moves the keyboard's aim to a spot of the map, and presses Enter there.
-fn press_spot(tab: BrowserTab, column: Int, row: Int) {
+// Moves the keyboard's aim to a spot of the map.
+pub fn step_to_spot(tab: BrowserTab, column: Int, row: Int) {
   tab.focus(css(".board"))
   if tab.count(css(".aim")) == 0 { tab.press("up") }
   (x, y) = (tab.attribute(css(".aim"), "transform") else panic("there's no aim")).cut(' ')
@@ -29,8 +29,6 @@ fn press_spot(tab: BrowserTab, column: Int, row: Int) {
   for _ in 0..down.abs() {
     tab.press(if down < 0 { "up" } else { "down" })
   }
-
-  tab.press("enter")
 }
 
 fn squares(position: Str, origin: F64) -> Int {
@@ -40,7 +38,10 @@ fn squares(position: Str, origin: F64) -> Int {
 
 // Presses each of these spots in turn, which with the passage tool draws a route through them.
 pub fn press_spots(tab: BrowserTab, spots: [(Int, Int)]) {
-  for (column, row) in spots { press_spot(tab, column, row) }
+  for (column, row) in spots {
+    step_to_spot(tab, column, row)
+    tab.press("enter")
+  }
 }
 
 pub fn point_at_spot(tab: BrowserTab, column: Int, row: Int) {

@@ -11,7 +11,7 @@ import ./tracing
 
 table instructions(tool: Tool) -> Str {
   :passage => "Drag downhill from a sinkhole, by way of any dots, to a spring. Water takes an hour for each square across, and each square down."
-  :move    => "Drag a chamber, or the middle of a passage, and watch your pulses slide along the charts."
+  :move    => "Drag a chamber, or the middle of a passage, and watch your pulses slide along the charts. Drop one chamber on another to merge them."
   :pool    => "Press a chamber or a passage to flood it. Press a pool to drain it."
   :erase   => "Press a passage to rub it out, or a chamber to rub out all of its passages."
 }
@@ -93,6 +93,11 @@ fn reading() -> Text? {
 }
 
 fn advice() -> Text {
+  if mapping.will_merge {
+    warning = "These two chambers will merge. To stop, press Escape, or move on."
+    return if reading() is some(said) { "{warning} {said}" } else { warning }
+  }
+
   if mapping.anchor is not none {
     next = "Now choose where it goes. To stop, press Escape, or the same spot again."
     return if reading() is some(said) { "{said} {next}" } else { next }

@@ -5,7 +5,7 @@ import ./game
 import ./rules/grid { Passage }
 import ./rules/hill { is_rock }
 import ./rules/network { Network, Refusal }
-import ./rules/tools { Aim, Tool, carry, stroke }
+import ./rules/tools { Aim, Tool, carry, is_merge, stroke }
 import ./rules/traces { Traces }
 
 pub var tool = Tool.passage
@@ -32,11 +32,17 @@ live draft = try_stroke(@anchor, @aim)
 pub live shown_map = @draft.map
 pub live shown_route = @draft.route
 pub live objection = @draft.objection
+pub live will_merge = @draft.is_merge
 
 pub live drawn = Traces(game.hill, @shown_map)
 
 // The map and the chosen route after a stroke. One that's refused leaves them as they were.
-data Draft { map: Network, route: List<Passage>, objection: Refusal? = none }
+data Draft {
+  map: Network,
+  route: List<Passage>,
+  is_merge: Bool = false,
+  objection: Refusal? = none,
+}
 
 fn try_stroke(start: Aim?, end: Aim?) -> Draft {
   (some(from), some(to)) = (start, end) else return unedited()
@@ -47,6 +53,7 @@ fn edited_by(from: Aim, to: Aim) -> Draft {
   (Draft {
     map: stroke(game.map, game.hill, @tool, from, to),
     route: carry(following.chosen, game.map, @tool, from, to),
+    is_merge: is_merge(game.map, @tool, from, to),
   }) catch Refusal(why) {
     Draft { ..unedited(), objection: why }
   }

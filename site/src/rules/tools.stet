@@ -59,6 +59,11 @@ pub fn carry(route: [Passage], map: Network, tool: Tool, from: Aim, to: Aim) -> 
   track.passages
 }
 
+// Whether the same stroke drops one chamber on another.
+pub fn is_merge(map: Network, tool: Tool, from: Aim, to: Aim) -> Bool {
+  tool == :move and from.spot != to.spot and map.has_chamber(from.spot) and map.has_chamber(to.spot)
+}
+
 // If the aim was at a bare dot on a passage, that passage's water now runs through the dot.
 spec fn is_joined(aim: Aim, before: Network, after: Network) -> Bool {
   passage = aim.passage else return true
