@@ -51,6 +51,7 @@ h1 em { color: var(--glow); text-shadow: 0 0 1em #4dff9a66 }
 .clock { min-width: 4.2rem; font-weight: 600; font-variant-numeric: tabular-nums }
 .controls .bottle-icon { width: 0.9rem; height: 1.5rem }
 .complaint { color: #ffb4a0 }
+.merging { color: var(--highlighter) }
 .history { display: flex }
 
 /* A notice may name 200 caves, and still has to leave room to play. */
@@ -69,12 +70,12 @@ h1 em { color: var(--glow); text-shadow: 0 0 1em #4dff9a66 }
   .coach { min-height: 4.4rem; font-size: 0.88rem }
 }
 
-/* While dye is followed on an upright phone, the tools stay under the hill, and so does any complaint. */
+/* While dye is followed on an upright phone, the tools stay under the hill, and so does any complaint, or warning of a merge. */
 @media (width < 36rem) and (height > 40rem) {
   main { --above-tools: calc(var(--hill-height) + 0.5rem); --pinned-height: calc(var(--above-tools) + 6.5rem) }
-  main:has(.complaint) { --above-tools: calc(var(--hill-height) + 4.4rem) }
-  main:has(.followed) :is(.controls, .complaint) { position: sticky; z-index: 2; background: var(--night); box-shadow: 0 0 0 0.5rem var(--night) }
-  main:has(.followed) .complaint { top: var(--hill-height); z-index: 3; box-shadow: -0.5rem 0 var(--night), 0.5rem 0 var(--night) }
+  main:has(.complaint, .merging) { --above-tools: calc(var(--hill-height) + 4.4rem) }
+  main:has(.followed) :is(.controls, .complaint, .merging) { position: sticky; z-index: 2; background: var(--night); box-shadow: 0 0 0 0.5rem var(--night) }
+  main:has(.followed) :is(.complaint, .merging) { top: var(--hill-height); z-index: 3; box-shadow: -0.5rem 0 var(--night), 0.5rem 0 var(--night) }
   main:has(.followed) .controls { top: var(--above-tools); min-height: 6rem; column-gap: 0 }
   .controls [aria-label="Tool"] button { padding-inline: 0.45rem }
 }

@@ -19,7 +19,12 @@ table instructions(tool: Tool) -> Str {
 live is_blank = game.map.passages.is_empty()
 
 pub view MapControls() {
-  <p class="coach" class.complaint={complaint() is not none} role="status">
+  <p
+    class="coach"
+    class.complaint={complaint() is not none}
+    class.merging={mapping.will_merge}
+    role="status"
+  >
     {complaint() else advice()}
   </p>
   <div class="controls">

@@ -1,6 +1,6 @@
 // What's in view while a sinkhole is followed, as Chromium lays it out.
 import test_tabs { BoundingBox, BrowserTab, css, open_blank_tab }
-import ../helpers { master_map, open_traced, press_spots, traced_save }
+import ../helpers { master_map, open_traced, press_spots, step_to_spot, traced_save }
 import ../rules/grid { spot }
 import ../rules/model { joining }
 
@@ -69,6 +69,15 @@ test "on a phone, the map, the tools and the chosen route's chart are in view to
   // The reason for a refusal isn't left under the hill.
   press_spots(tab, [(6, 4), (9, 4)])
   expect_chart_under_tools(tab, ".complaint")
+
+  // Nor is the warning of a merge.
+  tab.click("Move")
+  press_spots(tab, [(8, 3)])
+  step_to_spot(tab, 4, 4)
+  tab.scroll_by(css("html"), 0.0, 300.0)
+  expect tab.has_text(css(".coach"), "will merge")
+  expect_chart_under_tools(tab, ".coach")
+  tab.press("escape")
 
   tab.store(:local, "logbook", traced_save(8, crowded_map))
   for spring in ["Last Well", "Black Keld"] {
