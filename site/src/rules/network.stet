@@ -58,6 +58,31 @@ pub fn Network.dig(edit self, hill: Hill, from: Spot, to: Spot) {
 // The chamber takes its passages and its pool with it, and merges with any chamber that's there.
 pub fn Network.move_chamber(edit self, from: Spot, to: Spot) {
   claim if fails { identical(self, old self) }
+  claim succeeds == can_move(old self, from, to)
+  claim if succeeds and from != to {
+    @has_chamber(to)
+      and not @has_chamber(from)
+      and not @pools.has(from)
+      and @pools.has(to) == ((old @pools).has(from) or (old @pools).has(to))
+  }
+
+  // It has the passages of both and no others, in the order they were drawn.
+  claim if succeeds and from != to { @passages == landings(old @passages, from, to) }
+  claim if succeeds {
+    every passage in old @passages { landing(passage, from, to).all(it => @passages.has(it)) }
+  }
+
+  // Nothing changes away from the two spots, and no passage is doubled.
+  claim if succeeds {
+    @passages.filter(it => not it.touches(to))
+      == (old @passages).filter(it => not it.touches(to) and not it.touches(from))
+  }
+
+  claim every place: Spot {
+    place == from or place == to or @pools.has(place) == (old @pools).has(place)
+  }
+
+  claim if has_no_double(old @passages) { has_no_double(@passages) }
 
   if not @has_chamber(from) { fail Refusal.not_a_chamber }
   if from == to { return }
@@ -65,6 +90,12 @@ pub fn Network.move_chamber(edit self, from: Spot, to: Spot) {
 
   var moved = List<Passage>()
   for i, passage in @passages {
+    invariant every kept in moved { kept.touches(to) or @passages[..i].has(kept) }
+    invariant if has_no_double(@passages) { has_no_double(moved) }
+    invariant @passages[..i].all(it => can_land(it, from, to))
+    invariant moved.any(it => it.touches(to))
+      == @passages[..i].any(it => it.touches(from) != it.touches(to))
+
     start = if passage.from == from { to } else { passage.from }
     end = if passage.to == from { to } else { passage.to }
 
@@ -81,6 +112,43 @@ pub fn Network.move_chamber(edit self, from: Spot, to: Spot) {
   @passages = moved
   if @pools.has(to) { @pools.retain(pool => pool != from) }
   @pools = @pools.map(pool => if pool == from { to } else { pool })
+}
+
+spec fn shifted(place: Spot, from: Spot, to: Spot) -> Spot {
+  if place == from { to } else { place }
+}
+
+// What a passage becomes when a chamber moves. That's nothing if it no longer descends.
+spec fn landing(passage: Passage, from: Spot, to: Spot) -> [Passage] {
+  (start, end) = (shifted(passage.from, from, to), shifted(passage.to, from, to))
+  if start.row < end.row { [Passage { from: start, to: end }] } else { [] }
+}
+
+// Of two passages that come together, the later is left out.
+spec fn landings(passages: [Passage], from: Spot, to: Spot) -> [Passage] {
+  last = passages.last() else return []
+  earlier = passages[..passages.size - 1]
+  landed = landings(earlier, from, to)
+  landed + landing(last, from, to)
+    .filter(it => not it.touches(to) or earlier.has(last) or not landed.has(it))
+}
+
+// A passage has to descend still, unless it joins the two chambers.
+spec fn can_land(passage: Passage, from: Spot, to: Spot) -> Bool {
+  (passage.touches(from) and passage.touches(to)) or not landing(passage, from, to).is_empty()
+}
+
+spec fn can_move(network: Network, from: Spot, to: Spot) -> Bool {
+  if not network.has_chamber(from) { return false }
+  if from == to { return true }
+  is_any_left = network.passages.any(it => it.touches(from) != it.touches(to))
+  is_rock(to) and is_any_left and network.passages.all(it => can_land(it, from, to))
+}
+
+spec fn has_no_double(passages: [Passage]) -> Bool {
+  every later in 0..passages.size {
+    every earlier in 0..later { passages[earlier] != passages[later] }
+  }
 }
 
 // Sends a passage through a new chamber. Its two halves take its place in the list.
