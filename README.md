@@ -107,7 +107,8 @@ together and the words about each spring below them. Spots are written as (acros
 - Following costs nothing, isn't saved, and isn't a step for Undo. It waits while you visit the other
   steps, and ends when you stop it, open another cave or start over.
 - At 1366 by 768, starting to follow puts all of that sinkhole's charts in view beside the map. At
-  390 by 800, the map, the tools and the chosen route's chart are in view together.
+  390 by 800, the map, the tools and the chosen route's chart are in view together, with any refusal
+  or warning of a merge.
 - A passage that a hand-edited save has twice is two passages, as it is to the water. Each has its
   own units and routes, and routes that differ in nothing else are chosen together.
 
@@ -181,6 +182,11 @@ every network, and not just the caves that come with the game.
   won. Recording a trial or taking a hint adds just that to the survey.
 - A passage or a pool that's put on the middle of a passage is joined to it, or else refused. Which
   strokes are allowed, and what the pointer is aimed at, are only tested.
+- **A merge keeps the passages of both chambers,** in order, but for one between them and the later
+  of two that come together. The merged chamber is where it was dropped, and is a pool exactly when
+  either was. No passage or pool changes away from the two, and a map that had no passage twice still
+  has none. It's refused just when "How merging works" says so, and the map is then as it was. That
+  Move calls for it, the reason that's given, what's shown before you let go and Undo are only tested.
 - A trial never has two dyes in one sinkhole, one dye in two, or more than two springs watched.
 - **Once a damaged save has been split into its caves,** each keeps the first work that could be read
   under its number, whatever is wrong with the others. Whatever isn't kept is noted as lost, and a
@@ -236,6 +242,7 @@ by hour 32. These are proved for fair caves.
 - What's in view while following, as measured in Chromium at the two sizes above.
 - That following copes with all 2,547 possible passages. It takes about a second to start on that
   map, as any edit of it does. A slow model that makes every route agrees on smaller maps.
+- A merge agrees with a slow model for every pair of chambers in generated maps, hand-edited ones too.
 - A passage's ink on the map touches just the chambers that it joins.
 - What the list of caves tells a screen reader, the names and states of following's buttons, and that
   the notice of lost work is an alert. No real screen reader has been tried.
