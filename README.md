@@ -147,13 +147,13 @@ In detail:
 
 ## What's proved
 
-rules/water.stet has the rules above as formulas, which call none of the game's code. These hold for
-every network, and not just the caves that come with the game.
+rules/water.stet has "How the water behaves" as formulas, which call none of the game's code. The rules
+below hold for every network, and not just the caves that come with the game.
 
 - **The pulses are those of the formulas,** to the unit, at every spring and in every hour. That
   covers travel times, forks of any width, pools and odd units.
-- **Following a dose always ends,** within 168 hours and with no panic. So do testing a map and
-  working out the hours of the cutaway's film.
+- **Working out a dose's pulses always ends,** with no panic, and all of its dye has stopped by hour
+  168. Testing a map and working out the cutaway's film always end too.
 - **No dye is lost or made.** In every hour, each whole unit of a dose is underground or has left by
   a spring. The three figures that are worked out for the cutaway always add up.
 - **Water never flows uphill.** No passage can exist that doesn't descend, no step sends a parcel
@@ -161,40 +161,41 @@ every network, and not just the caves that come with the game.
 - **A map is accepted exactly when its pulses match** the real cave's, for every sinkhole, spring
   and hour, watched or not. Testing a wrong map changes nothing, and testing never takes a star away.
 - **The notebook is true.** A spring that was watched has the real pulses of hours 0 to 32, or up to
-  the clock while its trial runs, and any other has none. "Units found" is their sum. What it says
-  that your map gives is what the formulas give. It never rules out a spring that dye really reaches.
+  the clock while its trial runs, and any other has none. "Units found" is their sum. Your map's pulses
+  are those of the formulas. A spring that dye really reaches is never ruled out.
 - **The notebook agrees with the test.** A spring "fits" exactly when it's been logged or ruled out,
   and the map has its real pulses. If everything fits, the map is accepted. If the map would be
   accepted, nothing "differs".
 - **A followed dose adds up.** What each spot gets and lets go is what the formulas give, in every
-  hour. The figures of the passages into a chamber come to what it gets, and that's just what its
-  passages carry on and it traps. Each spring's figure is the sum of the map's pulses there. With
-  those trapped they come to 1,600, in any hill whose springs are at different spots.
+  hour. The units on the passages into a chamber equal those that it sends on or traps. Each spring's
+  units are the sum of the map's pulses there. The springs' units and those trapped come to 1,600, in
+  any hill whose springs are at different spots.
 - **The routes listed are really the first,** in order, with their true hours and shares. There are
-  six unless there are fewer, and with "more" they come to the number of routes on the map. None is
-  listed twice, unless a hand-edited save has a passage twice, which is only tested. A chosen route
-  that's on the map is always listed, and leaves the total as it was. Its number of pools, and that
-  the choice stays with a route as it's edited, are only tested.
+  six unless there are fewer, and the rest are counted exactly. None is listed twice, on a map that has
+  no passage twice. A chosen route that's on the map is always listed, and is counted just once. A
+  route's number of pools, and that it stays chosen through a merge or another edit, are only tested.
 - **Hints show only real passages,** and no more chambers than were asked for. With no hints they
   show nothing, and otherwise every passage that touches no secret chamber. Apart from hints, the
   cave is handed over only for a survey that's marked as solved.
 - An accepted map wins each star exactly when it's within that star's limit, or the star was already
   won. Recording a trial or taking a hint adds just that to the survey.
-- A passage or a pool that's put on the middle of a passage is joined to it, or else refused. Which
-  strokes are allowed, and what the pointer is aimed at, are only tested.
+- If you start or end a passage, or put a pool, at a bare dot on a passage, that passage then runs
+  through the dot, or else the stroke is refused. That the new passage or pool appears, which strokes
+  are allowed, and what the pointer is aimed at are only tested.
 - **A merge keeps the passages of both chambers,** in order, but for one between them and the later
   of two that come together. The merged chamber is where it was dropped, and is a pool exactly when
   either was. No passage or pool changes away from the two, and a map that had no passage twice still
-  has none. It's refused just when "How merging works" says so, and the map is then as it was. That
-  Move calls for it, the reason that's given, what's shown before you let go and Undo are only tested.
+  has none. A merge is refused just when another passage would be level or uphill, or no chamber would
+  be left, and the map is then as it was. What Move picks up, its refusal to drop the middle of a
+  passage on a chamber, the reasons given, what's shown before you let go and Undo are only tested.
 - A trial never has two dyes in one sinkhole, one dye in two, or more than two springs watched.
 - **Once a damaged save has been split into its caves,** each keeps the first work that could be read
-  under its number, whatever is wrong with the others. Whatever isn't kept is noted as lost, and a
-  cave that's named as lost was damaged and starts afresh. Splitting the text, showing the notice, and
-  showing none for a sound save are only tested.
+  under its number, whatever is wrong with the others. Work that's set aside is noted as lost, and a
+  cave that's named as lost starts afresh. Splitting the text, noticing damage and showing the notice
+  are only tested, so it isn't proved that you're told of every loss.
 
 A cave is *fair* only if its springs are at different spots, and all of each dose comes out of them
-by hour 32. These are proved for fair caves.
+by hour 32. The next three rules are proved for fair caves. That all 200 caves are fair is only tested.
 
 - A spring that hasn't been watched is ruled out exactly when finished trials have found the whole
   dose elsewhere. Once every spring is logged or ruled out, 1,600 units have been found.
@@ -210,7 +211,8 @@ by hour 32. These are proved for fair caves.
 
 - They're about the values in rules/. That the page passes them the open cave, its trials and its
   map, and shows what they return, is only tested.
-- Apart from the three jobs that are proved to end, they're about calls that return.
+- Only a dose's pulses, testing a map and the cutaway's film are proved to end with no panic. The rest,
+  including following a sinkhole and merging, is proved right whenever it gives an answer.
 - That the formulas say what this README says is for a reader to check. The simulation is also tested
   against sums worked by hand, and against a slow model that deals out single units.
 - The claims about hints and stars use the game's own list of a network's chambers, and its own
