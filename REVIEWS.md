@@ -60,3 +60,55 @@ saves, and work in all 200 caves. I found no wrong pulse, verdict or merge.
   "Unexplored", and 6 is "Mapped", with 5's stars.
 - **A label with no clear place hides what's under it,** as README.md says. On a phone, while
   following, the label between pools at (5,3) and (5,4) covers much of the lower one.
+
+## 2027-01-09, a second look: trials, hints, stars, the cutaway and small screens
+
+The code is as it was for the review above, so its findings are still open. I played the released
+page in Chromium, and compared it with a model of the water that I wrote separately.
+
+- I played all 200 caves by mouse, from the first pour to three stars, and the first 50 by touch at
+  390 by 800. Every measured pulse agreed with the model, as did the cutaway's three figures at every
+  third hour.
+- I took every hint in 67 caves. Each showed the right chambers, pools and number of passages.
+- I made 4,000 random presses, drags, keys and reloads in two tabs that shared a save. Nothing
+  panicked, and the notebook agreed with the saved trials and map whenever I checked.
+- I also tried the cutaway's controls, a trial by keyboard, shortcuts behind a dialog, double clicks,
+  starting wild caves over, a list of 200 solved caves, maps of up to 120 passages, and windows from
+  320 to 1920 pixels wide.
+
+I found no wrong pulse, verdict, hint or star, no lost work and nothing slow.
+
+### Bugs, worst first
+
+Both are small.
+
+1. **Erase at either end of a pool can take a passage, and leave the pool.** At 1366 by 768, draw the
+   real cave 7: (4,0)-(4,3)-(2,8), (4,3)-(7,5)-(8,8), (9,0)-(10,3)-(7,5) and (10,3)-(14,7), with pools
+   at (4,3) and (7,5). Choose Erase, and click 19 pixels to the right of (7,5). That's inside the pool,
+   which is 44 wide, and isn't on any passage.
+   - Right: the pool goes with its three passages, as it does for a click on its middle. README.md
+     says "Erase takes the chamber under the pointer, or else the passage".
+   - Seen: only (10,3)-(7,5) goes. About a ninth of that pool's area aims at a passage in this way.
+     The passage is marked while the mouse is there, and Undo brings it back.
+2. **On a small upright phone, Erase runs off the screen.** Open the Map step at 360 by 640, by touch.
+   - Right: the four tools fit the screen, as they do at 360 by 641.
+   - Seen: Erase is cut off, and the page is 381 pixels wide. It's also too wide at 375 by 629 and at
+     320 by 700. At 320 by 568 only Erase's icon shows, though it can still be pressed.
+
+### For the owner to decide
+
+- **On a phone, "Map accepted" can be out of sight.** At 390 by 800, with the real cave 8 drawn, follow
+  Cat Hole, scroll down 300 pixels, and press "Test my map", which has stayed under the hill. The
+  cutaway plays, but the result, the stars and "Next cave" are behind the hill, and the three figures
+  have scrolled away. At a desk the notebook goes back to its top to show the result.
+- **A drag after a tap doesn't start where the finger does.** In cave 5, tap Hare Hole and then (5,3).
+  Now drag from Rook Pot to (12,5). That draws (5,3)-(12,5), and nothing from Rook Pot, since drawing
+  goes on from the loose end. Undo takes it back.
+- **A double click with Erase can take much more than a passage.** On bug 1's map, double-click
+  (7,5)-(8,8) just below the pool. The first click takes the passage, and the second takes the pool
+  and its other two passages, as "a chamber close by". Each is a step for Undo.
+- **A hint is never put into words.** In cave 8, the first hint pencils in (6,2). The line under the
+  hill doesn't change, and the words for a screen reader at that spot are still "Rock, 6 across and 2
+  down". So a player who can't see the map gives up a star and learns nothing.
+- **At 320 pixels wide, openings' names overlap in 44 caves** once they're ticked. In cave 71, "Toad
+  Sink" cuts its neighbor to "Crow P". None do at 390.
