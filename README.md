@@ -22,12 +22,6 @@ The list of caves tells a screen reader all that it shows, with the stars in wor
 
 It's written in Stet, whose pages are experimental. This one has been tried only in Chromium.
 
-## Questions for the owner
-
-- **Should two chambers merge when that costs a passage?** No passage can be level, and the tools never
-  draw one twice, so a merged chamber can't keep a passage that joined the two, or two that come from
-  or go to the same spot. The merge is made, as "How merging works" says, rather than refused.
-
 ## How the water behaves
 
 The brief left these open.
@@ -63,6 +57,7 @@ under the hill says that they'll merge, and it's one step for Undo.
 - If both had a passage from the same spot, or to the same spot, those become one, which counts as
   drawn when the first was. A fork that had both then has one way fewer. A passage that a hand-edited
   save has twice is still there twice.
+- Two chambers merge even when that costs a passage, and changes the pulses at another spring.
 - A merge is refused, with the reason, if any other passage would be level or run uphill. So is one
   of two chambers that have only the passage between them, since no chamber would be left.
 - A chamber can't be dropped on a sinkhole or a spring, nor the middle of a passage on a chamber.
