@@ -113,6 +113,47 @@ test "a bad number for the open cave opens the first, and loses nothing" {
   expect progress(tab)[..3] == ["★★★ Mapped", "Under way", "Unexplored"]
 }
 
+const mapped_eighth = entry(
+  8,
+  trial([spot(2, 2)], [spot(3, 8)]),
+  drawn: passage(spot(2, 2), spot(2, 6)),
+  stars: `"unaided"`,
+).replace(`"pools":[]`, `"pools":[` + spot(2, 6) + "]")
+
+test "a list of caves that's null or missing is announced, and the text is kept" {
+  save = each(`{"last_open":8,"surveys":null}`, `{"last_open":8}`)
+  tab = open_with(save)
+  expect notices(tab) == [lost_unknown] and progress(tab).all(it => it == "Unexplored")
+  open_cave(tab, "The Echo")
+  expect tab.stored(:local, "logbook.unread") == save
+}
+
+test "a cave that has a list null or missing starts afresh, whole, and the notice names it" {
+  (before, name, list, after) = each([
+    ("", "trials", trial([spot(2, 2)], [spot(3, 8)]), ","),
+    ("", "passages", passage(spot(2, 2), spot(2, 6)), ","),
+    (",", "pools", spot(2, 6), ""),
+    (",", "stars", Text(`"unaided"`), ""),
+  ])
+
+  spoiled = mapped_eighth.replace(
+    "{before}\"{name}\":[{list}]{after}",
+    each("{before}\"{name}\":null{after}", Text("")),
+  )
+
+  tab = open_with(save_of("8", [mapped_first, spoiled]))
+  expect notices(tab)
+    == ["Your saved work in The Master Cave couldn't be read, so that cave starts afresh."]
+  expect tab.is_visible("Cave 8 · 0 trials")
+  shown = progress(tab)
+  expect shown[0] == "★★★ Mapped" and shown[7] == "Unexplored"
+}
+
+test "an empty list isn't damage" {
+  tab = open_with(save_of("1", each([mapped_first, mapped_eighth, entry(2, "")][..], [])))
+  expect notices(tab) == []
+}
+
 const names: List<Text> = ["The First Pour", "The Long Way Round", "The Echo", "Still Water"]
 
 // Work that has every part of a survey, and differs from cave to cave.
