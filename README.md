@@ -128,9 +128,10 @@ damaged save has lost work. All of the caves share one saved text, so the first 
 In detail:
 
 - A cave whose saved work can't be read starts afresh, whole. A passage that doesn't descend, a trial
-  that breaks the rules and a misspelled name in place of one of the game's all count as unreadable.
-- A save that isn't JSON, or whose list of caves is spoiled, can't be read at all. Every cave then
-  starts afresh.
+  that breaks the rules, and any part that's null, missing or misnamed all count as unreadable. That
+  goes for its hints and "solved" as well as its lists. An empty list isn't damage.
+- A save that isn't JSON, or whose list of caves is spoiled, null or missing, can't be read at all.
+  Every cave then starts afresh.
 - Work whose cave's number is bad is lost. If two lots of work have one number, the first that can be
   read is kept.
 - If only the number of the open cave is bad, cave 1 opens, and nothing is lost or announced.
@@ -138,7 +139,8 @@ In detail:
   play and reloads, in every tab, until it's dismissed. It doesn't come back for the same damage.
 - Damaged text is copied to "logbook.unread" before anything replaces it. If an earlier copy is
   there, the next is "logbook.unread.2", and so on.
-- A hand-edited save that can be read is believed, even with a passage twice.
+- A hand-edited save that can be read is believed, even with a passage twice. So is one with whole
+  items taken out of a list, since the game could have written that.
 
 ## What's proved
 

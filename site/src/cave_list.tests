@@ -19,15 +19,17 @@ test "a screen reader is told each cave's number, openings, progress and stars" 
   ]
 }
 
+fn entry(number: Int, hints: Int, is_solved: Bool, stars: Str) -> Text {
+  blank = `{"trials":[],"map":{"passages":[],"pools":[]}`
+  "[{number},{blank},\"hints\":{hints},\"is_solved\":{is_solved},\"stars\":[{stars}]\}]"
+}
+
 // The first eight caves have each set of stars. Cave 10 is under way, and 11 has one star twice.
 fn varied_save() -> Text {
-  var entries: List<Text> = [
-    `[10,{"hints":1,"stars":["tidy"]}]`,
-    `[11,{"is_solved":true,"stars":["tidy","tidy"]}]`,
-  ]
+  var entries: List<Text> = [entry(10, 1, false, `"tidy"`), entry(11, 0, true, `"tidy","tidy"`)]
   for number in 1..=8 {
     won = Star.all.filter(it => (number >> Int(it)) % 2 == 1).map(it => "\"{it.name}\"")
-    entries.push("[{number}," + `{"is_solved":true,"stars":[` + won.join(",") + `]}]`)
+    entries.push(entry(number, 0, true, won.join(",")))
   }
 
   `{"surveys":[` + entries.join(",") + `]}`

@@ -173,7 +173,8 @@ test "a saved trial with three loggers, or one dye in two sinkholes, isn't loade
   greens = pours.map(it => `{"dye":"green","sinkhole":` + it + `}`).join(",")
   trial = `{"pours":[` + greens + `],"watched":[` + watched.join(",") + `]}`
   tab = open_tab("/")
-  tab.store(:local, "logbook", `{"last_open":1,"surveys":[[1,{"trials":[` + trial + `]}]]}`)
+  rest = `"map":{"passages":[],"pools":[]},"hints":0,"is_solved":false,"stars":[]`
+  tab.store(:local, "logbook", `{"surveys":[[1,{"trials":[` + "{trial}],{rest}" + `}]]}`)
   tab.reload()
   expect tab.is_visible(expected)
 }

@@ -268,7 +268,7 @@ test "nothing is lost or announced if the open cave's number is all that's wrong
 test "edited work that can be read is believed, even beside a damaged cave" {
   way = passage(spot(8, 0), spot(3, 8))
   twice = entry(1, "", drawn: "{way},{way}").replace(`"hints"`, `"note":"mine","hints"`)
-  var entries: List<Text> = [twice, `[2,{"is_solved":true}]`], expected = List<Text>()
+  var entries: List<Text> = [twice, entry(2, "").replace("false", "true")], expected = List<Text>()
   if each(false, true) {
     entries.push(uphill_third)
     expected.push(lost_the_echo)

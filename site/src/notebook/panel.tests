@@ -92,7 +92,7 @@ test "every hour that a logger caught is written down, within the keyboard's rea
   cave = cave_numbered(cave_number)
   (sinkhole, springs) = (cave.hill.sinkholes[0], cave.hill.springs[..2])
   tab = open_tab("/")
-  tab.store(:local, "logbook", "\{\"last_open\":{cave_number}\}")
+  tab.store(:local, "logbook", "\{\"last_open\":{cave_number},\"surveys\":[]\}")
   tab.reload()
   run_trial(tab, [sinkhole.name], [springs[0].name, springs[1].name])
 

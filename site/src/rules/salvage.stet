@@ -14,7 +14,12 @@ const unnamed_loss = Loss { has_unnamed: true }
 // The logbook, unless its text has any damage.
 pub fn read_sound(text: Str) -> Logbook? {
   logbook = try json.try_decode<Logbook>(text)
-  if json.encode(logbook) == text or salvage(text) == logbook { logbook } else { none }
+  if json.encode(logbook) == text { return logbook }
+
+  // A loss that's already noted can hide a new one, so the entries are looked at too.
+  save = json.parse_with(text, leniently) catch _ { return none }
+  is_sound = entries_of(save.root()).all(it => it is :sound(_, _)) and salvage(text) == logbook
+  if is_sound { logbook } else { none }
 }
 
 // All that can be read of any text, with a note of what couldn't.
@@ -41,14 +46,11 @@ pub fn salvage(text: Str) -> Logbook {
 
 fn entries_of(save: Node) -> List<Entry> {
   members = save.as_object() else return [:stray]
+  if save.get("surveys") is none { return [:stray] }
   var entries = List<Entry>()
   for member in members {
-    if member.name == "surveys" and member.value.has_value() {
-      entries.append(member.value.as_list()?.map(it => entry_of(it)) else [:stray])
-    } else if member.name is not "surveys" | "last_open" | "loss" and save.get("surveys") is none {
-      // This may be the list, with its name misspelled.
-      entries.push(:stray)
-    }
+    if member.name != "surveys" { continue }
+    entries.append(member.value.as_list()?.map(it => entry_of(it)) else [:stray])
   }
 
   entries
@@ -60,24 +62,22 @@ fn entry_of(item: Node) -> Entry {
   if item.item(2).value() is :missing { :sound(number, survey) } else { :damaged(number) }
 }
 
-// Decoding skips a name that it doesn't know and fills in one that's missing, so by itself it would
-// drop all that's under a misspelled name without a word.
+// Decoding fills in whatever is null, missing or misspelled, so by itself it would drop work
+// without a word.
 fn read_whole<T: Json + Owned>(saved: Node) -> T? {
   value = saved.decode<T>() catch _ { return none }
   written = json.parse(json.encode(value)) catch _ { panic("what was encoded is JSON") }
-  if has_misspelling(saved, written.root()) { none } else { value }
+  if has_gap(saved, written.root()) { none } else { value }
 }
 
-// Whether some record has a name that the game doesn't write, in place of one that it does.
-fn has_misspelling(saved: Node, written: Node) -> Bool {
+// Whether anything that the game would write is null or missing in what was saved.
+fn has_gap(saved: Node, written: Node) -> Bool {
+  if not saved.has_value() { return true }
   if written.as_list() is some(items) {
-    return any i, item in items.list() { has_misspelling(saved.item(i), item) }
+    return any i, item in items.list() { has_gap(saved.item(i), item) }
   }
 
-  fields = (written.as_object() else return false).list()
-  names = (saved.as_object() else return false).map(it => it.name)
-  names.any(name => written.get(name) is none) and fields.any(it => not names.has(it.name))
-    or fields.any(it => has_misspelling(saved.at(it.name), it.value))
+  (written.as_object() else return false).any(it => has_gap(saved.at(it.name), it.value))
 }
 
 // A damaged cave gets an empty survey, so that the wild caves up to it are still on offer.
