@@ -1,8 +1,14 @@
 // Erasing by keyboard.
+import json
+import random
 import test_tabs { BrowserTab, css }
 import ./helpers { open_traced, step_to_spot }
 import ./rules/atlas { cave_numbered }
+import ./rules/grid { Passage, Spot }
+import ./rules/model { forgery }
 import ./rules/named_caves { network }
+import ./rules/network as networks { Network }
+import ./rules/survey { Logbook }
 
 with test_tabs
 
@@ -42,4 +48,77 @@ test "the help gives the keys" {
   tab.click("How to play")
   tab.click(css("summary", text: "Keys"))
   expect tab.has_text(css(".help"), "With Erase, N marks each passage at the ring in turn")
+}
+
+fn saved_passages(tab: BrowserTab) -> List<Passage> {
+  text = tab.stored(:local, "logbook") else panic("nothing was saved")
+  json.decode<Logbook>(text).survey(1).map.passages
+}
+
+fn in_words(place: Spot) -> Text { "{place.column} across and {place.row} down" }
+
+fn is_spoken(tab: BrowserTab, passage: Passage) -> Bool {
+  spoken(tab).contains("passage from {in_words(passage.from)} to {in_words(passage.to)}")
+}
+
+// Passages that lie along each other, end in the air or are there twice, and one from a sinkhole to
+// a spring.
+fn awkward_map(seed: Int) -> Network {
+  var map = forgery(seed)
+  map.passages.truncate(6)
+  map.passages += network([[(8, 0), (3, 8)], [(8, 0), (3, 8)], [(8, 0), (7, 1), (7, 2)]]).passages
+  map
+}
+
+test "each passage can be erased alone from either end, and each chamber whole" {
+  set_time_limit(120s)
+  map = awkward_map(each(0..4))
+  tab = open_traced(1, map)
+  tab.press("e")
+  for passage in map.passages {
+    for end in [passage.from, passage.to] {
+      step_to_spot(tab, end.column, end.row)
+      for _ in map.passages {
+        if not is_spoken(tab, passage) { tab.press("n") }
+      }
+
+      expect is_spoken(tab, passage) and tab.count(css(".marked")) > 0
+      tab.press("enter")
+      expect saved_passages(tab) == map.passages.filter(it => it != passage)
+      tab.press("ctrl+z")
+    }
+  }
+
+  // N comes round to the chamber again.
+  for place in map.chambers() {
+    step_to_spot(tab, place.column, place.row)
+    tab.press("n")
+    for _ in map.passages {
+      if tab.count(css(".marked")) > 0 { tab.press("n") }
+    }
+
+    tab.press("enter")
+    expect saved_passages(tab) == map.passages.filter(it => not it.touches(place))
+    tab.press("ctrl+z")
+  }
+}
+
+test "after any keys, Enter erases what's marked and spoken, and never anything else" {
+  set_time_limit(120s)
+  seed = each(0..4)
+  var rng = random.new(seed)
+  tab = open_traced(1, awkward_map(seed))
+  tab.press("e")
+  tab.focus(css(".board"))
+  keys: List<Str> = ["left", "right", "up", "down", "n", "n", "ctrl+z", "ctrl+z", "ctrl+shift+z"]
+  for _ in 0..40 {
+    before = saved_passages(tab)
+    marked = before.filter(it => is_spoken(tab, it))
+    chambers = Network { passages: before }.chambers()
+    chamber = chambers.first_where(it => spoken(tab).ends_with(", {in_words(it)}"))
+    tab.press("enter")
+    expect saved_passages(tab)
+      == before.filter(it => not marked.has(it) and not (chamber is some(at) and it.touches(at)))
+    for _ in 0..rng.below(4) { tab.press(keys[rng.below(keys.size)]) }
+  }
 }
