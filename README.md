@@ -41,6 +41,9 @@ The brief left these open.
 - A stroke that starts or ends on a passage joins it at the nearest dot. If that dot is level with
   one of the passage's ends, or the stroke runs along one passage, it's refused with the reason.
 - Erase takes the chamber under the pointer, or else the passage, or else a chamber close by.
+- By keyboard, Erase takes the passage that's marked, or else the chamber at the ring. N marks each
+  passage that ends at the ring in turn, and then none if that's a chamber. Away from a chamber it
+  also marks those that run by. A screen reader is told the marked passage's two ends.
 - Nothing is drawn while several fingers are on the hill.
 - Undo is emptied when another tab changes the same cave's map.
 - "Clear the map" doesn't ask first, since Undo is beside it.

@@ -3,7 +3,7 @@ import ./following
 import ./game
 import ./mapping
 import ./picture/aiming { aim_at, passage_near }
-import ./picture/layout { height, point, point_of, translation, width }
+import ./picture/layout { course, height, point, point_of, polyline, translation, width }
 import ./picture/survey_drawing { InkedMap, PencilSketch }
 import ./rules/grid { Passage, Spot, last_column, last_row }
 import ./rules/hill { is_rock }
@@ -12,13 +12,14 @@ import ./rules/tools { Aim }
 pub view DrawingBoard() {
   // The fingers that are on the board. Several are a pinch or a slip, and not a stroke.
   var fingers = Set<Int>()
+  live to_erase = if mapping.tool == :erase { marked_passage() } else { none }
 
   <svg
     class="layer board tool-{mapping.tool.name}"
     viewBox="0 0 {width} {height}"
     role="application"
     aria-label="Your map"
-    aria-description="Move with the arrow keys, and press Enter to use the tool."
+    aria-description="Move with the arrow keys, and press Enter to use the tool. With Erase, press N to mark each passage there in turn."
     tabindex="0"
     on.pointerdown={
       if event.touch { @fingers.add(event.id) }
@@ -45,6 +46,8 @@ pub view DrawingBoard() {
       spread={following.spread}
       route={following.route}
     />
+    // A label or another passage can hide all of a short passage's own mark.
+    if @to_erase is some(passage) { <path class="to-erase" d={polyline(course(passage))}/> }
     if mapping.anchor is some(from) and mapping.tool == :passage {
       <circle class="anchor" r="7" transform={translation(from.spot)}/>
       if mapping.objection is not none and mapping.aim is some(to) {
@@ -62,6 +65,9 @@ pub view DrawingBoard() {
   </svg>
   <p class="sr-only" aria-live="polite">
     if mapping.aim is some(at) { {describe(at.spot)} }
+    if @to_erase is some(passage) {
+      ". Marked: the passage from {in_words(passage.from)} to {in_words(passage.to)}."
+    }
   </p>
 }
 
@@ -70,11 +76,16 @@ fn describe(place: Spot) -> Text {
   chamber = if game.map.pools.has(place) { "A pool" } else { "A chamber" }
   bare = if is_rock(place) { "Rock" } else { "Outside" }
   what: Text = opening?.name else (if game.map.has_chamber(place) { chamber } else { bare })
-  "{what}, {place.column} across and {place.row} down"
+  "{what}, {in_words(place)}"
 }
+
+fn in_words(place: Spot) -> Text { "{place.column} across and {place.row} down" }
 
 fn marked_passage() -> Passage? {
   at = try (mapping.anchor else mapping.aim)
+
+  // Another tab may have erased it.
+  if not game.map.passages.has(try at.passage) { return none }
   match mapping.tool {
     :passage => none
     :move | :pool => if game.map.has_chamber(at.spot) { none } else { at.passage }
@@ -100,15 +111,19 @@ fn use_key(event: KeyEvent) {
     "ArrowRight" => step(1, 0)
     "ArrowUp" => step(0, -1)
     "ArrowDown" => step(0, 1)
-    "Enter" | " " => if not event.repeat {
-      step(0, 0)
-      mapping.press_down()
-      mapping.release()
-    }
+    "Enter" | " " => if not event.repeat { use_tool() }
     else => return
   }
 
   event.prevent_default()
+}
+
+// Erase takes only what has been marked, so it aims afresh after the press and not before.
+fn use_tool() {
+  if mapping.tool != :erase { step(0, 0) }
+  mapping.press_down()
+  mapping.release()
+  if mapping.tool == :erase { step(0, 0) }
 }
 
 // The keyboard's aim starts at the first sinkhole.

@@ -38,7 +38,11 @@ pub view Help(on.close) {
     </p>
     <details>
       <summary>"Keys"</summary>
-      <p>"On the map, the arrow keys move a ring, and Enter uses the tool there."</p>
+      <p>
+        "On the map, the arrow keys move a ring, and Enter uses the tool there. With Erase, N marks "
+        "each passage at the ring in turn, and Enter rubs out the one that's marked. On a chamber "
+        "with none marked, Enter rubs out the whole chamber."
+      </p>
       <shortcuts.Sheet commands={keys.commands}/>
     </details>
     <footer><button class="primary" on.click={on.close()}>"Back to the hill"</button></footer>

@@ -4,7 +4,7 @@ import ./mapping
 import ./navigation { Mode }
 import ./rules/tools { Tool }
 
-pub type Action = show(Mode) | choose(Tool) | undo | redo | cancel
+pub type Action = show(Mode) | choose(Tool) | mark_next | undo | redo | cancel
 
 pub const commands: List<Command<Action>> = [
   Command { id: :show(:trace), label: "Trace", keys: "1" },
@@ -14,6 +14,7 @@ pub const commands: List<Command<Action>> = [
   Command { id: :choose(:move), label: "Move chambers", keys: "m" },
   Command { id: :choose(:pool), label: "Flood or drain pools", keys: "p" },
   Command { id: :choose(:erase), label: "Erase", keys: "e" },
+  Command { id: :mark_next, label: "Mark the next passage to erase", keys: "n" },
   Command { id: :undo, label: "Undo", keys: "mod+z" },
   Command { id: :redo, label: "Redo", keys: "mod+shift+z" },
   Command { id: :cancel, label: "Stop drawing", keys: "escape" },
@@ -29,6 +30,7 @@ pub fn press(key: KeyEvent) {
   match chosen {
     :show(mode) => navigation.show(mode)
     :choose(tool) => mapping.choose(tool)
+    :mark_next => mapping.mark_next_passage()
     :undo => mapping.undo_edit()
     :redo => mapping.redo_edit()
     :cancel => mapping.cancel()

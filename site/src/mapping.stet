@@ -2,6 +2,7 @@
 import extra/undo
 import ./following
 import ./game
+import ./picture/aiming { next_aim }
 import ./rules/grid { Passage }
 import ./rules/hill { is_rock }
 import ./rules/network { Network, Refusal }
@@ -70,6 +71,10 @@ pub fn point(at: Aim?) {
   if at != @aim { @aim = at }
 }
 
+pub fn mark_next_passage() {
+  if @tool == :erase { point(@aim.map(it => next_aim(it, game.map))) }
+}
+
 pub fn press_down() {
   // Another press in the middle of a drag, as of a palm beside a pen, is a slip.
   if @press != :released { return cancel() }
@@ -133,15 +138,15 @@ fn replace_map(edited: Network) {
   if edited == game.map { return }
   @history.record(game.map)
   save(edited)
-
-  // The passage that was aimed at may have gone.
-  @aim = @aim.map(it => Aim { spot: it.spot })
 }
 
 fn save(map: Network) {
   @last_saved = map
   game.set_map(map)
   following.drop_choice_if_broken()
+
+  // The passage that was aimed at may have gone.
+  @aim = @aim.map(it => Aim { spot: it.spot })
 }
 
 pub fn clear() {

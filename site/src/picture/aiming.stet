@@ -32,6 +32,21 @@ pub fn passage_near(at: Point, map: Network) -> Passage? {
   if distance_to(nearest, at) <= passage_reach { nearest } else { none }
 }
 
+// Steps through the passages that end at the aim's spot or run by it, so that the keyboard can reach
+// one that has no dot of its own. A chamber that's there has a turn too.
+pub fn next_aim(aim: Aim, map: Network) -> Aim {
+  is_chamber = map.has_chamber(aim.spot)
+  var turns: List<Passage?> = if is_chamber { [none] } else { [] }
+  for passage in map.passages {
+    runs_by = not is_chamber and distance_to(passage, point_of(aim.spot)) <= passage_reach
+    if (passage.touches(aim.spot) or runs_by) and not turns.has(passage) { turns.push(passage) }
+  }
+
+  if turns.is_empty() { return aim }
+  next = turns.find(aim.passage).map(it => (it + 1) % turns.size) else 0
+  Aim { spot: aim.spot, passage: turns[next] }
+}
+
 fn distance_to(passage: Passage, at: Point) -> F64 {
   course(passage).map(it => it.distance(at)).min() else panic("a course has at least two points")
 }
