@@ -1,6 +1,6 @@
 // Steps that several page tests share.
 import json
-import test_tabs { BrowserTab, css, open_tab }
+import test_tabs { BoundingBox, BrowserTab, css, open_tab }
 import ./rules/atlas { CaveNumber, cave_numbered }
 import ./rules/named_caves { network }
 import ./rules/network as networks { Network }
@@ -77,6 +77,15 @@ pub fn number(tab: BrowserTab, selector: Str, attribute: Str) -> F64 {
 pub fn bar_hour(tab: BrowserTab, selector: Str) -> Int {
   middle = number(tab, selector, "x") + number(tab, selector, "width") / 2.0
   ((middle - 22.0) / 11.6).round().to_int_clamped(-1, 99)
+}
+
+// Each of these is wholly in the window, and none is over another.
+pub fn expect_in_view(boxes: [BoundingBox], width: F64, height: F64) {
+  for i, box in boxes {
+    expect box.x >= 0.0 and box.x + box.width <= width
+    expect box.y >= 0.0 and box.y + box.height <= height
+    expect not boxes[..i].any(it => it.overlaps(box))
+  }
 }
 
 // A save with this map of a cave, where every spring has been watched from every sinkhole.

@@ -1,6 +1,6 @@
 // What's in view while a sinkhole is followed, as Chromium lays it out.
-import test_tabs { BoundingBox, BrowserTab, css, open_blank_tab }
-import ../helpers { master_map, open_traced, press_spots, step_to_spot, traced_save }
+import test_tabs { BrowserTab, css, open_blank_tab }
+import ../helpers { expect_in_view, master_map, open_traced, press_spots, step_to_spot, traced_save }
 import ../rules/grid { spot }
 import ../rules/model { joining }
 
@@ -11,15 +11,6 @@ const crowded_map = joining([
   spot(5, 0), spot(9, 1), spot(3, 2), spot(12, 4), spot(1, 5), spot(10, 6), spot(3, 8), spot(8, 8),
   spot(13, 8),
 ])
-
-// Each of these is wholly in the window, and none is over another.
-fn expect_in_view(boxes: [BoundingBox], width: F64, height: F64) {
-  for i, box in boxes {
-    expect box.x >= 0.0 and box.x + box.width <= width
-    expect box.y >= 0.0 and box.y + box.height <= height
-    expect not boxes[..i].any(it => it.overlaps(box))
-  }
-}
 
 fn expect_charts_beside_map(tab: BrowserTab) {
   (charts, notebook) =
