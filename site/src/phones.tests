@@ -1,6 +1,7 @@
 // What's within reach on a small screen, as Chromium lays it out.
 import test_tabs { BrowserTab, css, open_blank_tab }
-import ./helpers { expect_in_view, traced_save }
+import ./helpers { expect_in_view, press_spots, step_to_spot, traced_save }
+import ./rules/atlas { cave_numbered }
 import ./rules/network { Network }
 
 with test_tabs
@@ -55,4 +56,59 @@ test "Erase is all on a small upright phone's screen" {
     erase = tab.bounding_box("Erase")
     expect erase.x + erase.width <= F64(width) and not tab.overflows_horizontally(css("html"))
   }
+}
+
+const upright = [(320, 568), (320, 700), (340, 640), (360, 640), (375, 629), (390, 600), (600, 900)]
+const on_its_side = [(568, 320), (640, 360), (667, 375), (740, 360), (844, 390), (932, 430)]
+
+// Goes through each set of controls that the page has, and its longest lines.
+fn tour(tab: BrowserTab, check: fn()) {
+  check()
+  for step in ["Pour at Cat Hole", "Watch Black Keld", "Pour the dye"] { tab.click(step) }
+  check()
+  for step in ["Map", "Follow Gaping Ann", "Move"] { tab.click(step) }
+  check()
+  press_spots(tab, [(8, 3)])
+  step_to_spot(tab, 11, 4)
+  step_to_spot(tab, 4, 4)
+  expect tab.has_text(css(".coach"), "will merge")
+  check()
+  for step in ["Test my map", "Pause"] { tab.click(step) }
+  expect tab.is_visible("The real cave")
+  check()
+}
+
+fn expect_none_cut_off(tab: BrowserTab, within: Str) {
+  for (width, height) in upright[..] + on_its_side {
+    tab.resize(width, height)
+    expect not tab.overflows_horizontally(css("html, dialog"))
+    for box in tab.bounding_boxes(css("{within} :is(button, input, select, summary)")) {
+      expect box.x >= 0.0 and box.x + box.width <= F64(width)
+    }
+  }
+}
+
+test "from 320 pixels wide, no control is cut off at the side, in any step or dialog" {
+  set_time_limit(120s)
+  tab = open_on_phone(traced_save(8, cave_numbered(8).network), 390, 800)
+  tour(tab, () => expect_none_cut_off(tab, ".page"))
+  for (opener, closer) in [("Caves", "Close"), ("How to play", "Back to the hill")] {
+    tab.click(opener)
+    expect_none_cut_off(tab, "dialog")
+    tab.click(closer)
+  }
+}
+
+test "any phone on its side shows the hill, its line and all of each step's controls together" {
+  set_time_limit(120s)
+  tab = open_on_phone(traced_save(8, cave_numbered(8).network), 667, 375)
+  parts = css(".stage, .coach, header button, :is(.caption, .controls) :is(button, input, select)")
+  tour(
+    tab,
+    () => for (width, height) in on_its_side {
+      tab.resize(width, height)
+      tab.scroll_by(css("html"), 0.0, -5000.0)
+      expect_in_view(tab.bounding_boxes(parts), F64(width), F64(height))
+    },
+  )
 }
