@@ -49,6 +49,13 @@ The brief left these open.
 - "Clear the map" doesn't ask first, since Undo is beside it.
 - "Start this cave over" forgets hints and trials. The stars are for the player's own pleasure.
 
+## On a small screen
+
+- A phone on its side, or any wide window up to 512 pixels high, has the hill and its line on the left
+  and the step's controls on the right. The notebook is below. In the Map step a swipe on the hill
+  draws, and one anywhere else scrolls. Starting to follow brings that sinkhole's charts into view.
+- From 320 pixels wide, no control is cut off at the side.
+
 ## How merging works
 
 With Move, dropping a chamber on another merges them. It's shown before you let go, when the line
@@ -241,7 +248,8 @@ by hour 32. The next three rules are proved for fair caves. That all 200 caves a
 - A passage is drawn on screen going downhill all the way.
 - Where labels go, as measured in Chromium at a desk's size and a phone's. Each of the 200 caves,
   drawn as it really is, has a clear place for every label, whichever sinkhole is followed.
-- What's in view while following, as measured in Chromium at the two sizes above.
+- What's in view while following, as measured in Chromium at the two sizes above. What's in view on a
+  small screen, at thirteen sizes with touch emulated. No real phone has been tried.
 - That following copes with all 2,547 possible passages. It takes about a second to start on that
   map, as any edit of it does. A slow model that makes every route agrees on smaller maps.
 - A merge agrees with a slow model for every pair of chambers in generated maps, hand-edited ones too.

@@ -79,3 +79,45 @@ h1 em { color: var(--glow); text-shadow: 0 0 1em #4dff9a66 }
   main:has(.followed) .controls { top: var(--above-tools); min-height: 6rem; column-gap: 0 }
   .controls [aria-label="Tool"] button { padding-inline: 0.45rem }
 }
+
+/* The tools fit a narrow phone, and wrap if their words are larger than expected. */
+@media (width < 25rem) {
+  .controls [aria-label="Tool"] { flex-wrap: wrap; max-width: 100% }
+  .controls [aria-label="Tool"] button { padding-inline: 0.45rem }
+}
+
+@media (width < 22rem) {
+  .controls button:not(.icon), .controls [aria-label="Tool"] button { gap: 0.25rem; padding-inline: 0.35rem; font-size: 0.875rem }
+}
+
+/* A phone on its side has the hill and its line on the left, the header and the controls on the right,
+   and the notebook below. Its edge shows, as a sign that there's more. */
+@media (orientation: landscape) and (height <= 32rem) {
+  .page {
+    --field-width: min((100svh - 4.75rem) * 1000 / 730, 100vw - 15rem);
+    display: grid;
+    grid-template: auto 1fr minmax(3.5rem, auto) auto / var(--field-width) minmax(0, 1fr);
+    align-content: start;
+    column-gap: 0.5rem;
+    max-width: calc(var(--field-width) + 26rem);
+    min-height: 0;
+    padding: 0.5rem;
+  }
+
+  main, .field { display: contents }
+  .page > header { grid-area: 1 / 2; grid-template-columns: 1fr auto; gap: 0; min-height: 0; padding: 0 0 0.4rem }
+  h1 { font-size: 1rem; line-height: 1.1; white-space: normal }
+  h1 em { white-space: nowrap }
+  .menu .wide-only { display: none }
+  .modes { grid-area: 2 / 1 / 3 / 3; justify-self: stretch }
+  .modes [role="tab"] { gap: 0.25rem; padding: 0 0.3rem; font-size: 0.8rem }
+  .stage { grid-area: 1 / 1 / 3; align-self: start }
+  .coach { grid-area: 3 / 1; min-height: 0; font-size: 0.8rem; line-height: 1.25 }
+  .controls { grid-area: 2 / 2 / 4; align-content: start; gap: 0.3rem; margin: 0 }
+  .controls :is(button, select) { font-size: 0.875rem }
+  .controls > :is(.segmented, .primary, select) { flex: 1 0 100% }
+  .controls .segmented button { padding-inline: 0.3rem }
+  .controls [aria-label="Tool"] { display: grid; grid-template-columns: 1fr 1fr }
+  .controls .ghost.end { padding-inline: 0.4rem }
+  .notebook { grid-area: 4 / 1 / 5 / 3 }
+}

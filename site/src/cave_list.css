@@ -1,6 +1,6 @@
 .caves { width: 46rem }
 h2 { font: 600 1.5rem var(--font-heading) }
-ol { display: grid; grid-template-columns: repeat(auto-fill, minmax(17rem, 1fr)); gap: 0.5rem; margin: 1rem 0; padding: 0; list-style: none }
+ol { display: grid; grid-template-columns: repeat(auto-fill, minmax(min(17rem, 100%), 1fr)); gap: 0.5rem; margin: 1rem 0; padding: 0; list-style: none }
 li { margin: 0 }
 
 li button {

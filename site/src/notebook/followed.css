@@ -32,6 +32,11 @@ section section { margin: 0.5rem 0 0; padding: 0; border: 0 }
   .follow { scroll-margin-top: min(var(--hill-height) + 15rem, 76dvh) }
 }
 
+/* A phone on its side has room for the hill or the charts, and not both. */
+@media (orientation: landscape) and (height <= 32rem) {
+  .follow { scroll-margin-top: 0.6rem }
+}
+
 /* On an upright phone there's room for just the chosen route's chart to stay, under the tools. */
 @media (width < 36rem) and (height > 40rem) {
   .follow { gap: 0.2rem; scroll-margin-top: calc(var(--pinned-height) + 0.3rem) }

@@ -1,6 +1,8 @@
 // What's in view while a sinkhole is followed, as Chromium lays it out.
 import test_tabs { BrowserTab, css, open_blank_tab }
-import ../helpers { expect_in_view, master_map, open_traced, press_spots, step_to_spot, traced_save }
+import ../helpers {
+  expect_in_view, master_map, open_traced, press_spots, step_to_spot, traced_save,
+}
 import ../rules/grid { spot }
 import ../rules/model { joining }
 

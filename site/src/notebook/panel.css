@@ -14,7 +14,7 @@ h2 { font: 600 1.6rem/1.25 var(--font-heading) }
 .sheets { margin-bottom: 1rem }
 footer { margin-top: 0.5rem; font-size: 0.85rem }
 
-@media (width >= 56rem) {
+@media (width >= 56rem) and (height > 32rem) {
   .notebook { height: calc(100dvh - 4.5rem); overflow-y: auto }
 }
 
