@@ -1,8 +1,8 @@
 // Following one sinkhole's dye through the player's map.
 import test_tabs { BrowserTab, css, open_tab }
 import ./helpers {
-  begin_drag, echo_map, lakes_map, master_map, open_cave, open_traced, point_at_spot, press_spots,
-  thirds_map,
+  begin_drag, echo_map, lakes_map, line, master_map, meeting_map, open_cave, open_traced,
+  point_at_spot, press_spots, thirds_map,
 }
 import ./rules/named_caves { network }
 
@@ -72,6 +72,35 @@ test "a chamber is read by pointing, by the arrow keys or from the list, with an
   expect tab.texts(css(".coach")) == ["Chamber (8,5) gets 534 at 7 h, 533 at 11 h."]
   expect tab.attribute(css(".aim"), "transform") == "translate(558.0 462.0)"
   expect tab.stored(:local, "logbook") == saved
+}
+
+const not_yet =
+  "Not yet. From Rook Pot to Monk's Well, your map's pulses differ from the notebook's."
+
+const uphill = "Water never flows uphill. Each passage has to end lower than it starts."
+const dead_end_reading = "Chamber (8,3) gets 800 at 4 h, and traps 800."
+
+test "a chamber is read after a wrong map is tested, and the verdict comes back" {
+  tab = open_traced(5, meeting_map)
+  for step in ["Test my map", "Follow Rook Pot"] { tab.click(step) }
+  point_at_spot(tab, 8, 3)
+  expect line(tab) == dead_end_reading
+  point_at_spot(tab, 3, 5)
+  expect line(tab) == not_yet
+}
+
+test "a stroke that's refused over a chamber gives its reason, until another is pointed at" {
+  tab = open_traced(5, meeting_map)
+  for step in ["Follow Rook Pot", "Move"] { tab.click(step) }
+  begin_drag(tab, (8, 2), (6, 5))
+  tab.pointer_up()
+  expect line(tab) == uphill
+
+  // A hand that shakes is still on the same chamber.
+  tab.point_at(css(".board"), 445.0, 487.0)
+  expect line(tab) == uphill
+  point_at_spot(tab, 8, 3)
+  expect line(tab) == dead_end_reading
 }
 
 test "a second pool spreads the first one's tail" {

@@ -69,6 +69,9 @@ pub fn map_the_meeting(tab: BrowserTab) {
   press_spots(tab, [(6, 5)])
 }
 
+// The line under the hill.
+pub fn line(tab: BrowserTab) -> Text { tab.texts(css(".coach"))[0] }
+
 pub fn number(tab: BrowserTab, selector: Str, attribute: Str) -> F64 {
   tab.attribute(css(selector), attribute)?.to_float() else panic("{attribute} isn't a number")
 }
@@ -114,7 +117,12 @@ pub fn open_traced(cave: CaveNumber, map: Network) -> BrowserTab {
   tab
 }
 
-// These maps each have something wrong. They're of caves 8, 3, 1 and 7.
+// These maps each have something wrong. They're of caves 5, 8, 3, 1 and 7.
+pub const meeting_map = network(
+  [[(3, 1), (5, 3), (6, 5), (3, 8)], [(10, 1), (8, 2), (12, 5), (10, 8)], [(8, 2), (8, 3)]],
+  pools: [(6, 5)],
+)
+
 pub const master_map = network(
   [[(2, 2), (4, 4), (2, 6), (3, 8)], [(5, 0), (6, 2), (4, 4), (7, 6), (8, 8)], [(6, 2), (8, 3)]],
   pools: [(2, 6)],

@@ -1,6 +1,6 @@
 // Dropping one chamber on another.
 import test_tabs { BrowserTab, css }
-import ./helpers { begin_drag, open_traced, point_at_spot, press_spots, step_to_spot }
+import ./helpers { begin_drag, line, meeting_map, open_traced, point_at_spot, press_spots, step_to_spot }
 import ./rules/atlas { CaveNumber }
 import ./rules/grid { Column, Row }
 import ./rules/named_caves { network }
@@ -10,12 +10,7 @@ with test_tabs
 
 const warning = "These two chambers will merge. To stop, press Escape, or move on."
 
-// These are maps of caves 5, 8 and 1, with each sinkhole mapped by itself.
-const meeting_map = network(
-  [[(3, 1), (5, 3), (6, 5), (3, 8)], [(10, 1), (8, 2), (12, 5), (10, 8)], [(8, 2), (8, 3)]],
-  pools: [(6, 5)],
-)
-
+// These are maps of caves 8 and 1, with each sinkhole mapped by itself.
 fn apart_map(pools: List<(Column, Row)> = []) -> Network {
   network(
     [[(2, 2), (3, 4), (2, 6), (3, 8)], [(5, 0), (6, 2), (5, 4), (7, 6), (8, 8)]],
@@ -36,7 +31,6 @@ fn drag(tab: BrowserTab, from: (Int, Int), to: (Int, Int)) {
   tab.pointer_up()
 }
 
-fn line(tab: BrowserTab) -> Text { tab.texts(css(".coach"))[0] }
 fn chamber_count(tab: BrowserTab) -> Int { tab.count(css(".chamber")) }
 fn saved(tab: BrowserTab) -> Text? { tab.stored(:local, "logbook") }
 fn predictions(tab: BrowserTab) -> List<Text> { tab.texts(css(".prediction")) }
