@@ -2,7 +2,7 @@
 import test_tabs { BrowserTab, css, open_tab }
 import ./helpers {
   begin_drag, echo_map, lakes_map, line, master_map, meeting_map, open_cave, open_traced,
-  point_at_spot, press_spots, thirds_map,
+  point_at_spot, press_spots, step_to_spot, thirds_map,
 }
 import ./rules/named_caves { network }
 
@@ -101,6 +101,53 @@ test "a stroke that's refused over a chamber gives its reason, until another is 
   expect line(tab) == uphill
   point_at_spot(tab, 8, 3)
   expect line(tab) == dead_end_reading
+}
+
+// Makes the line complain, with the ring left on (6,5) or on a bare dot, and returns its words.
+fn provoke(tab: BrowserTab, complaint: Str) -> Text {
+  tab.click("Move")
+  match complaint {
+    "verdict" => {
+      step_to_spot(tab, 6, 5)
+      tab.click("Test my map")
+      not_yet
+    }
+    "refusal" => {
+      press_spots(tab, [(8, 2), (6, 5)])
+      uphill
+    }
+    else => {
+      press_spots(tab, [(9, 6)])
+      "There's no chamber there."
+    }
+  }
+}
+
+test "every complaint shows first, gives way to every reading by every means, and comes back" {
+  set_time_limit(120s)
+  tab = open_traced(5, meeting_map)
+  tab.click("Follow Rook Pot")
+  (complaint, means) = (each("verdict", "refusal", "miss"), each("pointer", "keys", "list"))
+  places: List<(Int, Int, Str)> = [
+    (10, 1, "Rook Pot"),
+    (8, 3, "Chamber (8,3)"),
+    (5, 3, "Chamber (5,3)"),
+    (6, 5, "Pool (6,5)"),
+  ]
+
+  for (column, row, name) in places {
+    said = provoke(tab, complaint)
+    expect line(tab) == said and tab.count(css(".complaint")) == 1
+    match means {
+      "pointer" => for at in [(3, 5), (column, row)] { point_at_spot(tab, at.0, at.1) }
+      "keys" => for at in [(3, 5), (column, row)] { step_to_spot(tab, at.0, at.1) }
+      else => tab.click(name)
+    }
+
+    expect line(tab).starts_with("{name} gets") and tab.count(css(".complaint")) == 0
+    step_to_spot(tab, 3, 5)
+    expect line(tab) == said and tab.count(css(".complaint")) == 1
+  }
 }
 
 test "a second pool spreads the first one's tail" {
