@@ -98,6 +98,9 @@ together and the words about each spring below them. Spots are written as (acros
 - The notebook lists when dye reaches each chamber, when it leaves each pool, and what each passage
   carries on. Pointing at a chamber, or pressing it in that list, reads it in the line under the hill.
   A pool that's a dead end traps its dye, and lets none go.
+- "Not yet" or a refusal's reason shows first, even over a chamber. It gives way when you next point at
+  a chamber or press one in the list, and comes back when you point away. To read the chamber that a
+  stroke was refused on, point away and back, or press it in the list.
 - A **route** is one chain of passages from the sinkhole to a spring. Its share is divided at each
   fork and ignores odd units, so a route is listed even if no whole unit takes it.
 - The earliest route comes first, and then the larger share. After that it goes by where they part:

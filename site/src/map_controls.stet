@@ -75,7 +75,11 @@ action ask_for_hint() {
 }
 
 fn complaint() -> Text? {
-  if (mapping.objection else mapping.refusal) is some(why) { return why.reason }
+  if mapping.objection is some(why) { return why.reason }
+
+  // One that has been seen waits while a chamber is read.
+  if mapping.has_pointed_since and reading() is not none { return none }
+  if mapping.refusal is some(why) { return why.reason }
   if not mapping.was_rejected { return none }
   for sheet in tracing.sheets {
     if not sheet.is_mapped {

@@ -3,7 +3,7 @@ import extra/undo
 import ./following
 import ./game
 import ./picture/aiming { next_aim }
-import ./rules/grid { Passage }
+import ./rules/grid { Passage, Spot }
 import ./rules/hill { is_rock }
 import ./rules/network { Network, Refusal }
 import ./rules/tools { Aim, Tool, carry, is_merge, stroke }
@@ -15,6 +15,9 @@ pub var refusal: Refusal? = none
 
 // Whether the last thing that the player did was to test a map that turned out wrong.
 pub var was_rejected = false
+
+// Whether the player has pointed somewhere since that test, or since the last stroke.
+pub var has_pointed_since = false
 
 // Where the stroke began. It's made either by dragging, or by pressing one end and then the other.
 pub var anchor: Aim? = none
@@ -68,7 +71,16 @@ pub fn choose(chosen: Tool) {
 }
 
 pub fn point(at: Aim?) {
+  // A hand that shakes where a stroke was refused hasn't pointed anywhere new.
+  if @refusal is none or at?.spot != @aim?.spot { @has_pointed_since = true }
   if at != @aim { @aim = at }
+}
+
+// Points at a spot from outside the map, which ends any stroke.
+pub fn point_out(spot: Spot) {
+  drop_stroke()
+  @aim = Aim { spot }
+  @has_pointed_since = true
 }
 
 pub fn mark_next_passage() {
@@ -81,6 +93,7 @@ pub fn press_down() {
 
   @refusal = none
   @was_rejected = false
+  @has_pointed_since = false
   @press = if @anchor is none { :began_stroke } else { :ending_stroke }
   at = @aim else return
   if @anchor is not none or not @tool.has_two_ends() { return }
@@ -114,22 +127,28 @@ pub fn release() {
 }
 
 pub fn cancel() {
-  @anchor = none
-  @press = :released
+  drop_stroke()
   @refusal = none
   @was_rejected = false
+}
+
+fn drop_stroke() {
+  @anchor = none
+  @press = :released
 }
 
 // Returns whether the map was accepted.
 pub fn submit() -> Bool {
   cancel()
   @was_rejected = not game.submit_map()
+  @has_pointed_since = false
   not @was_rejected
 }
 
 fn apply(from: Aim, to: Aim) {
   edited = edited_by(from, to)
   @refusal = edited.objection
+  @has_pointed_since = false
   replace_map(edited.map)
   following.choose(edited.route)
 }

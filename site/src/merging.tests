@@ -1,6 +1,8 @@
 // Dropping one chamber on another.
 import test_tabs { BrowserTab, css }
-import ./helpers { begin_drag, line, meeting_map, open_traced, point_at_spot, press_spots, step_to_spot }
+import ./helpers {
+  begin_drag, line, meeting_map, open_traced, point_at_spot, press_spots, step_to_spot,
+}
 import ./rules/atlas { CaveNumber }
 import ./rules/grid { Column, Row }
 import ./rules/named_caves { network }

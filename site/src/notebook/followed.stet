@@ -5,7 +5,6 @@ import ../mapping
 import ../rules/grid { Spot }
 import ../rules/notebook { Sheet }
 import ../rules/spread { Spread }
-import ../rules/tools { Aim }
 import ./route_list { RouteList }
 import ./sheets { Comparison, SheetHeading, SpringEntry }
 import ./words { is_read, onward, reading, title }
@@ -86,7 +85,7 @@ view Chambers(spread: Spread) {
       for stop in spread.stops key stop.spot {
         if not is_read(spread.dosing, stop) { continue }
         <li>
-          <button class="link" on.click={show_on_map(stop.spot)}>
+          <button class="link" on.click={mapping.point_out(stop.spot)}>
             {title(spread.dosing, stop.spot)}
           </button>
           " {reading(spread.dosing, stop)} "
@@ -95,9 +94,4 @@ view Chambers(spread: Spread) {
       }
     </ul>
   </details>
-}
-
-fn show_on_map(spot: Spot) {
-  mapping.cancel()
-  mapping.point(Aim { spot })
 }
