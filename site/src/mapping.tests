@@ -220,6 +220,17 @@ test "erasing a short passage leaves the chambers at its ends" {
   expect hours(tab) == ["5 h", "7 h"]
 }
 
+test "erasing at the end of a pool takes the pool, and not a passage that's close by" {
+  tab = open_map()
+  press_spots(tab, [(8, 0), (10, 3), (7, 5), (3, 8)])
+  tab.click("Pool")
+  press_spots(tab, [(7, 5)])
+
+  // The pool reaches 27 to each side of (7, 5).
+  erase_at_point(tab, 523.0, 462.0)
+  expect hours(tab) == ["5 h"]
+}
+
 test "erasing in the sky above a sinkhole leaves its passages" {
   tab = open_map()
   press_spots(tab, [(8, 0), (3, 8), (8, 0), (11, 8)])

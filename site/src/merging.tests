@@ -187,6 +187,27 @@ test "a drop that's refused says why, before and after, and changes nothing" {
   }
 }
 
+test "the middle of a short passage is that passage, and not a chamber at its end" {
+  set_time_limit(120s)
+  tab = open_to_move(5, meeting_map)
+  tab.resize(1366, 768)
+  (before, pixel) = (saved(tab), 1000.0 / tab.bounding_box(css(".board")).width)
+  for off in [2.0, 0.0, -2.0] {
+    for (column, row) in [(5, 3), (10, 5), (8, 3), (8, 2)] {
+      // This is halfway from (8, 2) to (8, 3).
+      tab.point_at(css(".board"), 558.0, 317.0 + off * pixel)
+      tab.pointer_down()
+      point_at_spot(tab, column, row)
+      expect not line(tab).contains("will merge")
+      tab.pointer_up()
+      expect tab.count(css(".complaint")) == 1 and chamber_count(tab) == 5 and saved(tab) == before
+    }
+  }
+
+  drag(tab, (8, 3), (5, 3))
+  expect chamber_count(tab) == 4
+}
+
 test "only Move warns of a merge, and its advice and the help mention merging" {
   tab = open_traced(1, stray_map)
   press_spots(tab, [(10, 3)])
