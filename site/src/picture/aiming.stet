@@ -32,8 +32,8 @@ pub fn passage_near(at: Point, map: Network) -> Passage? {
   if distance_to(nearest, at) <= passage_reach { nearest } else { none }
 }
 
-// Steps through the passages that end at the aim's spot or run by it, so that the keyboard can reach
-// one that has no dot of its own. A chamber that's there has a turn too.
+// Steps through the passages that end at the aim's spot or run by it, so that the keyboard can
+// reach one that has no dot of its own. A chamber that's there has a turn too.
 pub fn next_aim(aim: Aim, map: Network) -> Aim {
   is_chamber = map.has_chamber(aim.spot)
   var turns: List<Passage?> = if is_chamber { [none] } else { [] }

@@ -1,5 +1,5 @@
 import random
-import ../rules/grid { spot }
+import ../rules/grid { Column, Row, spot }
 import ../rules/atlas { CaveNumber, cave_numbered, last_cave }
 import ../rules/model { scribble, small_hill }
 import ../rules/named_caves { network }
@@ -62,6 +62,57 @@ test "Erase takes the passage or the chamber that's pressed, and nothing else" (
       // A chamber is drawn with a radius of 11, and a pool reaches 27 to each side.
       if within.any(it => point_of(it).distance(at) <= 11.0) { expect is_chamber }
       if at == on_it and within.all(it => point_of(it).distance(at) > 27.0) { expect is_passage }
+    }
+  }
+}
+
+// A few passages of a square or two, close together, with pools.
+fn huddle(seed: Int) -> Network {
+  var rng = random.new(seed), drawn = Network {}
+  for _ in 0..5 {
+    (column, row) = (rng.between(6, 8), rng.between(2, 4))
+    to = spot(Column(column + rng.between(-2, 2)), Row(row + rng.between(1, 2)))
+    drawn.dig(small_hill, spot(Column(column), Row(row)), to) catch _ { continue }
+  }
+
+  drawn.pools = drawn.chambers().filter(_ => rng.chance(0.4))
+  drawn
+}
+
+// The chamber whose ink is at this point.
+fn chamber_under(drawn: Network, at: Point) -> Spot? {
+  drawn.chambers().first_where(it => {
+    (wide, high) = if drawn.pools.has(it) { (27.0, 17.0) } else { (11.0, 11.0) }
+    ((at.x - point_of(it).x) / wide).hypot((at.y - point_of(it).y) / high) < 1.0
+  })
+}
+
+// Whether Move picks up this chamber. A drop on its own spot is refused for a passage.
+fn grabs(drawn: Network, aim: Aim, chamber: Spot) -> Bool {
+  moved = stroke(drawn, small_hill, :move, aim, Aim { spot: chamber }) catch _ { return false }
+  moved == drawn and aim.spot == chamber
+}
+
+test "Move and Erase take the chamber or the passage's middle that's pressed" (seed: u16) {
+  drawn = huddle(seed)
+  var rng = random.new(seed)
+  middles = drawn.passages.map(it => along(it, 0.5))
+  for center in middles + drawn.chambers().map(it => point_of(it)) {
+    for spread in [8.0, 14.0, 40.0, 58.0, 58.0] {
+      at = point(center.x + spread * (rng.float() - 0.5), center.y + spread * (rng.float() - 0.5))
+      aim = aim_at(at, small_hill, drawn) else panic("nothing to aim at")
+      gap = middles.map(it => it.distance(at)).min() else panic("there's no passage")
+      nearest = rock_spots.min_by(it => point_of(it).distance(at)) else panic("there's no rock")
+      if chamber_under(drawn, at) is some(chamber) {
+        expect grabs(drawn, aim, chamber)
+        expect erased(drawn, at) == drawn.passages.filter(it => it.touches(chamber))
+      } else if gap < 6.6 and drawn.chambers().all(it => point_of(it).distance(at) > 21.0) {
+        expect not drawn.chambers().any(it => grabs(drawn, aim, it))
+        expect erased(drawn, at).size == 1
+      } else if gap > 8.0 and drawn.has_chamber(nearest) and aim.spot == nearest {
+        // Anywhere else in a chamber's square will do for Move, which a finger needs.
+        expect grabs(drawn, aim, nearest)
+      }
     }
   }
 }
