@@ -40,7 +40,10 @@ The brief left these open.
 
 - A stroke that starts or ends on a passage joins it at the nearest dot. If that dot is level with
   one of the passage's ends, or the stroke runs along one passage, it's refused with the reason.
-- Erase takes the chamber under the pointer, or else the passage, or else a chamber close by.
+- Move and Pool take a chamber from anywhere in its square, except within a few pixels of a passage's
+  middle, where they take the passage. One that goes down just one square can't be bent or flooded, so
+  that's refused with a reason. A new passage joins a chamber from anywhere in its square.
+- Erase takes the chamber or pool under the pointer, or else the passage, or else a chamber close by.
 - By keyboard, Erase takes the passage that's marked, or else the chamber at the ring. N marks each
   passage that ends at the ring in turn, and then none if that's a chamber. Away from a chamber it
   also marks those that run by. A screen reader is told the marked passage's two ends.

@@ -7,7 +7,7 @@ import ./picture/layout { course, height, point, point_of, polyline, translation
 import ./picture/survey_drawing { InkedMap, PencilSketch }
 import ./rules/grid { Passage, Spot, last_column, last_row }
 import ./rules/hill { is_rock }
-import ./rules/tools { Aim }
+import ./rules/tools { Aim, passage_pressed }
 
 pub view DrawingBoard() {
   // The fingers that are on the board. Several are a pinch or a slip, and not a stroke.
@@ -88,7 +88,7 @@ fn marked_passage() -> Passage? {
   if not game.map.passages.has(try at.passage) { return none }
   match mapping.tool {
     :passage => none
-    :move | :pool => if game.map.has_chamber(at.spot) { none } else { at.passage }
+    :move | :pool => passage_pressed(game.map, at)
     :erase => at.passage
   }
 }

@@ -6,7 +6,7 @@ import ./picture/aiming { next_aim }
 import ./rules/grid { Passage, Spot }
 import ./rules/hill { is_rock }
 import ./rules/network { Network, Refusal }
-import ./rules/tools { Aim, Tool, carry, is_merge, stroke }
+import ./rules/tools { Aim, Tool, carry, is_in_place, is_merge, stroke }
 import ./rules/traces { Traces }
 
 pub var tool = Tool.passage
@@ -50,7 +50,7 @@ data Draft {
 
 fn try_stroke(start: Aim?, end: Aim?) -> Draft {
   (some(from), some(to)) = (start, end) else return unedited()
-  if from.spot == to.spot { unedited() } else { edited_by(from, to) }
+  if is_in_place(game.map, @tool, from, to) { unedited() } else { edited_by(from, to) }
 }
 
 fn edited_by(from: Aim, to: Aim) -> Draft {
@@ -111,7 +111,7 @@ pub fn release() {
   if not @tool.has_two_ends() { return apply(to, to) }
 
   from = @anchor else return
-  if from.spot == to.spot {
+  if is_in_place(game.map, @tool, from, to) {
     if ended == :ending_stroke { cancel() }
     return
   }

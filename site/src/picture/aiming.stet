@@ -3,12 +3,15 @@ import ../rules/grid { Passage, Spot }
 import ../rules/hill { Hill, is_rock, rock_spots }
 import ../rules/network { Network }
 import ../rules/tools { Aim }
-import ./layout { Point, course, point_of, square }
+import ./layout { Point, along, chamber_oval, course, point_of, square }
 
 const passage_reach = 22.0
 
 // This is less than half a square, so that the shortest passage can be aimed at between its ends.
 const chamber_reach = 21.0
+
+// This is a few pixels, even on a phone.
+const middle_reach = 7.0
 
 // An opening is drawn larger than a dot, so it draws the aim from this much further off.
 const opening_pull = 14.0
@@ -18,7 +21,13 @@ pub fn aim_at(at: Point, hill: Hill, map: Network) -> Aim? {
   openings = (hill.sinkholes + hill.springs).map(it => it.spot)
   nearest = try (rock_spots + openings).min_by(it => gap(at, it))
   if gap(at, nearest) > square { return none }
-  Aim { spot: nearest, passage: passage_near(at, map) }
+  passage = passage_near(at, map)
+  Aim { spot: nearest, passage, middle: if passage is none { none } else { middle_at(at, map) } }
+}
+
+fn middle_at(at: Point, map: Network) -> Passage? {
+  nearest = try map.passages.min_by(it => along(it, 0.5).distance(at))
+  if along(nearest, 0.5).distance(at) <= middle_reach { nearest } else { none }
 }
 
 fn gap(at: Point, place: Spot) -> F64 {
@@ -27,9 +36,13 @@ fn gap(at: Point, place: Spot) -> F64 {
 
 // A chamber covers any passage that's under it.
 pub fn passage_near(at: Point, map: Network) -> Passage? {
-  if map.chambers().any(it => at.distance(point_of(it)) <= chamber_reach) { return none }
+  if map.chambers().any(it => is_on_chamber(at, it, map)) { return none }
   nearest = try map.passages.min_by(it => distance_to(it, at))
   if distance_to(nearest, at) <= passage_reach { nearest } else { none }
+}
+
+fn is_on_chamber(at: Point, place: Spot, map: Network) -> Bool {
+  at.distance(point_of(place)) <= chamber_reach or chamber_oval(place, map.pools.has(place)).has(at)
 }
 
 // Steps through the passages that end at the aim's spot or run by it, so that the keyboard can

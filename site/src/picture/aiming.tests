@@ -93,7 +93,7 @@ fn grabs(drawn: Network, aim: Aim, chamber: Spot) -> Bool {
   moved == drawn and aim.spot == chamber
 }
 
-test "Move and Erase take the chamber or the passage's middle that's pressed" (seed: u16) {
+test "the tools take the chamber or the passage's middle that's pressed" (seed: u16) {
   drawn = huddle(seed)
   var rng = random.new(seed)
   middles = drawn.passages.map(it => along(it, 0.5))
@@ -109,6 +109,8 @@ test "Move and Erase take the chamber or the passage's middle that's pressed" (s
       } else if gap < 6.6 and drawn.chambers().all(it => point_of(it).distance(at) > 21.0) {
         expect not drawn.chambers().any(it => grabs(drawn, aim, it))
         expect erased(drawn, at).size == 1
+        flooded = stroke(drawn, small_hill, :pool, aim, aim) catch _ { continue }
+        expect drawn.chambers().all(it => flooded.pools.has(it) == drawn.pools.has(it))
       } else if gap > 8.0 and drawn.has_chamber(nearest) and aim.spot == nearest {
         // Anywhere else in a chamber's square will do for Move, which a finger needs.
         expect grabs(drawn, aim, nearest)

@@ -14,8 +14,8 @@ pub table Tool | label: Str {
 pub fn Tool.has_two_ends(self) -> Bool { self is :passage | :move }
 
 // What the player is pointing at: the nearest spot, and any passage that runs close by, unless the
-// pointer is on a chamber.
-pub data Aim { spot: Spot, passage: Passage? = none }
+// pointer is on a chamber. `middle` is a passage whose very middle the pointer is on.
+pub data Aim { spot: Spot, passage: Passage? = none, middle: Passage? = none }
 
 // The map after a stroke of the tool. For a tool that has one end, `from` and `to` are the same.
 pub fn stroke(map: Network, hill: Hill, tool: Tool, from: Aim, to: Aim) -> Network fails Refusal {
@@ -28,6 +28,7 @@ pub fn stroke(map: Network, hill: Hill, tool: Tool, from: Aim, to: Aim) -> Netwo
     :passage => draw_passage(edit edited, hill, from, to)
     :move => move(edit edited, from, to.spot)
     :pool => {
+      if is_middle_by_chamber(map, to) { fail Refusal.no_room }
       open_chamber(edit edited, to)
       edited.toggle_pool(to.spot)
     }
@@ -48,7 +49,7 @@ pub fn carry(route: [Passage], map: Network, tool: Tool, from: Aim, to: Aim) -> 
       passage = passage_to_open(map, aim) else continue
       if track.passages.has(passage) { track.bend(passage, aim.spot) }
     }
-    :move => if passage_to_bend(map, from) is some(passage) {
+    :move => if passage_pressed(map, from) is some(passage) {
       track.bend(passage, to.spot)
     } else if track.has_chamber(from.spot) {
       track.move_chamber(from.spot, to.spot)
@@ -61,7 +62,19 @@ pub fn carry(route: [Passage], map: Network, tool: Tool, from: Aim, to: Aim) -> 
 
 // Whether the same stroke drops one chamber on another.
 pub fn is_merge(map: Network, tool: Tool, from: Aim, to: Aim) -> Bool {
-  tool == :move and from.spot != to.spot and map.has_chamber(from.spot) and map.has_chamber(to.spot)
+  holds_chamber = map.has_chamber(from.spot) and from.middle is none
+  tool == :move and from.spot != to.spot and holds_chamber and map.has_chamber(to.spot)
+}
+
+// Whether the stroke is still where it began. A short passage's middle has no spot of its own.
+pub fn is_in_place(map: Network, tool: Tool, from: Aim, to: Aim) -> Bool {
+  holds_middle = tool == :move and is_middle_by_chamber(map, from)
+  if holds_middle { from.middle == to.middle } else { from.spot == to.spot }
+}
+
+// Whether the aim is at a passage's middle, though the nearest spot is a chamber.
+fn is_middle_by_chamber(map: Network, aim: Aim) -> Bool {
+  map.has_chamber(aim.spot) and aim.middle is not none
 }
 
 // If the aim was at a bare dot on a passage, that passage's water now runs through the dot.
@@ -100,12 +113,13 @@ fn passage_to_open(map: Network, aim: Aim) -> Passage? {
   if is_rock(aim.spot) and not map.has_chamber(aim.spot) { aim.passage } else { none }
 }
 
-fn passage_to_bend(map: Network, aim: Aim) -> Passage? {
-  if map.has_chamber(aim.spot) { none } else { aim.passage }
+// Move and Pool take a chamber from anywhere in its square, apart from the middle of a passage.
+pub fn passage_pressed(map: Network, aim: Aim) -> Passage? {
+  if map.has_chamber(aim.spot) { aim.middle } else { aim.passage }
 }
 
 fn move(edit map: Network, from: Aim, to: Spot) {
-  if passage_to_bend(map, from) is some(passage) {
+  if passage_pressed(map, from) is some(passage) {
     map.bend(passage, to)
   } else {
     map.move_chamber(from.spot, to)
