@@ -1,0 +1,137 @@
+// Which of the cutaway's hollows are open to each other. Its paths are painted onto a grid in the
+// page's order, and then darkness is followed from cell to cell.
+import test_tabs { BrowserTab, css }
+import ../helpers { meeting_map, open_traced }
+import ../rules/grid { spot }
+import ../rules/named_caves { network }
+import ./layout { along }
+
+with test_tabs
+
+// A cell is one unit of the picture across. A wall is 6 thick, and half of it is under darkness.
+type Cell = rock | wall | dark
+const columns = 1000
+const rows = 730
+
+type Painting { cells: List<Cell> = List.filled(columns * rows, Cell.rock) }
+
+fn whole(units: F64) -> Int { units.round().to_int_clamped(0, columns - 1) }
+fn cell_at(at: Point) -> Int { whole(at.y) * columns + whole(at.x) }
+
+// The unbroken lines of a path. A curve is taken as straight from each of its points to the next.
+fn lines_of(path: Str) -> List<List<Point>> {
+  path.split('M').list()[1..].map(line => {
+    var points = line.replace("C", "L").split('L').map(piece => {
+      numbers = piece.words().filter_map(it => it.to_float())
+      point(numbers[numbers.size - 2], numbers[numbers.size - 1])
+    })
+
+    if line.contains("Z") { points.push(points[0]) }
+    points
+  })
+}
+
+fn Painting.stroke(edit self, line: [Point]) {
+  for i in 1..line.size {
+    (from, to) = (line[i - 1], line[i])
+    steps = whole(from.distance(to)) + 1
+    for step in 0..=steps {
+      part = F64(step) / F64(steps)
+      middle = cell_at(point(from.x + (to.x - from.x) * part, from.y + (to.y - from.y) * part))
+      for down in -3..=3 {
+        for across in -3..=3 {
+          if down * down + across * across <= 9 { @cells[middle + down * columns + across] = :wall }
+        }
+      }
+    }
+  }
+}
+
+fn Painting.fill(edit self, shape: [Point]) {
+  heights = shape.map(it => whole(it.y)).sorted()
+  for row in heights[0]..=heights[heights.size - 1] {
+    var edges = List<Int>()
+    for i in 1..shape.size {
+      (from, to, y) = (shape[i - 1], shape[i], F64(row))
+      if (from.y < y) == (to.y < y) { continue }
+      edges.push(whole(from.x + (to.x - from.x) * (y - from.y) / (to.y - from.y)))
+    }
+
+    for pair in edges.sorted().chunks(2) {
+      for column in pair[0]..pair[1] { @cells[row * columns + column] = :dark }
+    }
+  }
+}
+
+fn Painting.paint(edit self, tab: BrowserTab, parent: Str) {
+  for i in 1..=tab.count(css("{parent} > :is(.wall, .darkness, .bypass)")) {
+    child = "{parent} > :nth-child({i} of .wall, .darkness, .bypass)"
+    path = tab.attribute(css(child), "d") else {
+      @paint(tab, child)
+      continue
+    }
+
+    is_wall = tab.attribute(css(child), "class")?.contains("wall") == true
+    for line in lines_of(path) {
+      if is_wall { @stroke(line) } else { @fill(line) }
+    }
+  }
+}
+
+fn painted(tab: BrowserTab) -> Painting {
+  var painting = Painting {}
+  painting.paint(tab, ".caverns")
+  painting
+}
+
+// The dark cells that can be reached from this point without crossing a wall.
+fn Painting.open_to(self, start: Point) -> Set<Int> {
+  expect @cells[cell_at(start)] == :dark
+  var reached = Set.of([cell_at(start)]), waiting: List<Int> = [cell_at(start)]
+  while waiting.pop() is some(cell) {
+    for next in [cell - 1, cell + 1, cell - columns, cell + columns] {
+      if @cells[next] != :dark or reached.has(next) { continue }
+      reached.add(next)
+      waiting.push(next)
+    }
+  }
+
+  reached
+}
+
+fn open_cutaway(map: Network) -> BrowserTab {
+  tab = open_traced(5, map)
+  tab.set_frame_rate(4)
+  for step in ["Cutaway", "Pause"] { tab.click(step) }
+  tab
+}
+
+const crossing_map = network([[(3, 1), (10, 8)], [(10, 1), (3, 8)]])
+
+test "of two passages that only cross, one runs in front between its own walls" {
+  set_time_limit(120s)
+  tab = open_cutaway(crossing_map)
+  painting = painted(tab)
+  [behind, in_front] = crossing_map.passages else panic("there are two passages")
+  reached = painting.open_to(along(in_front, 0.1))
+  expect reached.has(cell_at(along(in_front, 0.9)))
+  expect not [0.1, 0.9].any(it => reached.has(cell_at(along(behind, it))))
+
+  tab.click("Map")
+  expect tab.texts(css(".prediction")) == [
+    "Your map gives nothing",
+    "Your map gives 1,600 at 14 h",
+    "Your map gives 1,600 at 14 h",
+    "Your map gives nothing",
+  ]
+}
+
+test "no wall divides three passages that share a chamber" {
+  set_time_limit(120s)
+  painting = painted(open_cutaway(meeting_map))
+  for passage in meeting_map.passages.filter(it => it.touches(spot(8, 2))) {
+    for step in 1..400 {
+      expect painting.cells[cell_at(along(passage, F64(step) / 400.0))] == :dark
+    }
+  }
+}
