@@ -1,8 +1,10 @@
 // Which of the cutaway's hollows are open to each other. Its paths are painted onto a grid in the
 // page's order, and then darkness is followed from cell to cell.
+import random
 import test_tabs { BrowserTab, css }
 import ../helpers { meeting_map, open_traced }
 import ../rules/grid { spot }
+import ../rules/hill { rock_spots }
 import ../rules/named_caves { network }
 import ./layout { along }
 
@@ -132,6 +134,86 @@ test "no wall divides three passages that share a chamber" {
   for passage in meeting_map.passages.filter(it => it.touches(spot(8, 2))) {
     for step in 1..400 {
       expect painting.cells[cell_at(along(passage, F64(step) / 400.0))] == :dark
+    }
+  }
+}
+
+// Three caves that share no spot, each with a fork, and with some pools.
+fn tangled_caves(seed: Int) -> List<Network> {
+  var rng = random.new(seed)
+  stops = rng.sample(rock_spots.filter(it => 3 <= it.column <= 11), 12)
+  stops.chunks(4).map(own => {
+    passages = [(0, 1), (1, 2), (1, 3)].filter_map(((a, b)) => {
+      Passage.between(own[a], own[b]) else Passage.between(own[b], own[a])
+    })
+
+    Network { passages, pools: Network { passages }.chambers().filter(_ => rng.chance(0.2)) }
+  })
+}
+
+// These cross in one square, three at a dot, and by a fork, and then have rooms side by side.
+const awkward_caves: List<List<Network>> = [
+  [network([[(3, 1), (7, 2), (8, 3), (10, 8)]]), network([[(10, 1), (8, 2), (7, 3), (3, 8)]])],
+  [network([[(4, 2), (10, 6)]]), network([[(10, 2), (4, 6)]]), network([[(7, 1), (7, 7)]])],
+  [network([[(3, 1), (5, 2), (3, 8)], [(5, 2), (5, 7)]]), network([[(10, 1), (2, 5)]])],
+  [network([[(3, 1), (6, 4), (3, 8)]], pools: [(6, 4)]), network([[(10, 1), (7, 4), (10, 8)]])],
+]
+
+fn is_by_passage(at: Point, passage: Passage) -> Bool {
+  course(passage).any(it => it.distance(at) < 24.0)
+}
+
+// A chamber's hollow is at most 31 by 27 from its middle, and a pool's 62 by 41.
+fn is_by_chamber(at: Point, place: Spot, map: Network) -> Bool {
+  (wide, high) = if map.pools.has(place) { (70.0, 49.0) } else { (39.0, 35.0) }
+  ((at.x - point_of(place).x) / wide).hypot((at.y - point_of(place).y) / high) < 1.0
+}
+
+fn is_by(at: Point, map: Network) -> Bool {
+  map.passages.any(it => is_by_passage(at, it))
+    or map.chambers().any(it => is_by_chamber(at, it, map))
+}
+
+fn points_along(passage: Passage) -> List<Point> {
+  List.filled_by(99, i => along(passage, F64(i + 1) / 100.0))
+}
+
+test "caves that share no spot are never open to each other, and no other wall is in the way" {
+  set_time_limit(120s)
+  caves = each(awkward_caves + List.filled_by(12, seed => tangled_caves(seed)))
+  map = Network {
+    passages: caves.flat_map(it => it.passages),
+    pools: caves.flat_map(it => it.pools),
+  }
+
+  painting = painted(open_cutaway(map))
+  clear = caves.map(own => {
+    own.passages
+      .flat_map(it => points_along(it))
+      .filter(at => not caves.any(it => it != own and is_by(at, it)))
+  })
+
+  for own, starts in clear {
+    var reached = Set<Int>()
+    for start in starts {
+      if reached.has(cell_at(start)) or painting.cells[cell_at(start)] != :dark { continue }
+      for cell in painting.open_to(start) { reached.add(cell) }
+    }
+
+    expect every other, ends in clear {
+      other == own or not ends.any(it => reached.has(cell_at(it)))
+    }
+  }
+
+  // A passage is open all along, apart from where it's by something that it doesn't join.
+  for passage in map.passages {
+    strangers =
+      map.passages.filter(it => not it.touches(passage.from) and not it.touches(passage.to))
+    chambers = map.chambers().filter(it => not passage.touches(it))
+    for at in points_along(passage) {
+      expect painting.cells[cell_at(at)] == :dark
+        or strangers.any(it => is_by_passage(at, it))
+        or chambers.any(it => is_by_chamber(at, it, map))
     }
   }
 }
