@@ -86,8 +86,20 @@ under the hill says that they'll merge, and it's one step for Undo.
 - While dye is followed, a label that gives units too is larger, and is placed by the same rules. A
   dead end's label goes on its emptiest side, and to another if that isn't clear. With no clear side
   it stays where it began.
-- A passage that runs over a chamber or a pool without joining it breaks off on each side. In the
-  cutaway it runs in front, between its own walls.
+- A passage that runs over a chamber or a pool without joining it breaks off on each side.
+
+## How the cutaway is drawn
+
+- Passages open into each other where they share an end. Of two that only cross, one runs in front
+  between its own walls, and the other's dye goes out of sight behind it.
+- A passage runs in front of a chamber or a pool that it doesn't join. Two chambers side by side have
+  a wall between them, unless a passage joins them.
+- Some overlaps can't be shown clearly:
+  - A passage that lies along another can hide much of it.
+  - Two passages that share an end are open to each other for as long as they overlap.
+  - If two passages each run over one of the other's chambers, one is in front at both. It may then
+    look closed at its own chamber.
+  - Dye that's held in a chamber or a pool shows through whatever is in front.
 
 ## How following works
 
@@ -259,9 +271,12 @@ by hour 32. The next three rules are proved for fair caves. That all 200 caves a
 - That following copes with all 2,547 possible passages. It takes about a second to start on that
   map, as any edit of it does. A slow model that makes every route agrees on smaller maps.
 - A merge agrees with a slow model for every pair of chambers in generated maps, hand-edited ones too.
-- A passage's ink on the map touches just the chambers that it joins.
-- What the list of caves tells a screen reader, the names and states of following's buttons, and that
-  the notice of lost work is an alert. No real screen reader has been tried.
+- A passage's ink on the map touches just the chambers that it joins. In the cutaway, caves that share
+  no spot have a wall between them, and no other wall is in a passage's way.
+- The keyboard can erase each passage and each chamber, and takes only what it has marked.
+- What the list of caves tells a screen reader, the names and states of following's buttons, the
+  marked passage's ends, and that the notice of lost work is an alert. No real screen reader has been
+  tried.
 - The rest of the drawing tools, saving, two tabs at once, and the figures and bars that the page shows.
 
 ## The code

@@ -10,7 +10,7 @@ pub view RunningWater() {
   live outflows = game.hill.springs.map(it => (it.spot, playback.film.pulses(it.spot)))
 
   <svg class="layer" viewBox="0 0 {width} {height}" aria-hidden="true">
-    <GreenWater network={playback.network} film={playback.film} hour={playback.hour}/>
+    <GreenWater hollows={playback.hollows} film={playback.film} hour={playback.hour}/>
     for sinkhole in playback.sinkholes key sinkhole {
       <Pouring sinkhole={sinkhole} dye={:green} hour={playback.hour}/>
     }

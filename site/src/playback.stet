@@ -1,6 +1,7 @@
 // The cutaway's film: what it shows, and how far it has played.
 import ./game
 import ./navigation
+import ./picture/hollows { Hollows }
 import ./rules/film { Film }
 
 const hours_per_second = 3.0
@@ -22,6 +23,8 @@ pub live network = if @wants_real_cave and game.revealed is some(real) {
 } else {
   game.map
 }
+
+pub live hollows = Hollows(@network)
 
 pub live sinkholes =
   game.hill.sinkholes.filter(it => @source.is_empty() or it.name == @source).map(it => it.spot)

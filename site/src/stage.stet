@@ -30,7 +30,7 @@ pub view Stage() {
       if navigation.mode == :map { <SquaredPaper/> }
       if navigation.mode == :cutaway {
         <Bedrock/>
-        <Caverns network={playback.network}/>
+        <Caverns hollows={playback.hollows}/>
       }
       <Hillside is_cut_away={navigation.mode != :trace}/>
       <River/>

@@ -3,10 +3,11 @@
 import random
 import test_tabs { BrowserTab, css }
 import ../helpers { meeting_map, open_traced }
-import ../rules/grid { spot }
+import ../rules/grid { Passage, Spot, spot }
 import ../rules/hill { rock_spots }
 import ../rules/named_caves { network }
-import ./layout { along }
+import ../rules/network as networks { Network }
+import ./layout { Point, along, point_of }
 
 with test_tabs
 
@@ -20,12 +21,12 @@ type Painting { cells: List<Cell> = List.filled(columns * rows, Cell.rock) }
 fn whole(units: F64) -> Int { units.round().to_int_clamped(0, columns - 1) }
 fn cell_at(at: Point) -> Int { whole(at.y) * columns + whole(at.x) }
 
-// The unbroken lines of a path. A curve is taken as straight from each of its points to the next.
+// The unbroken lines of a path.
 fn lines_of(path: Str) -> List<List<Point>> {
   path.split('M').list()[1..].map(line => {
-    var points = line.replace("C", "L").split('L').map(piece => {
+    var points = line.split('L').map(piece => {
       numbers = piece.words().filter_map(it => it.to_float())
-      point(numbers[numbers.size - 2], numbers[numbers.size - 1])
+      point(numbers[0], numbers[1])
     })
 
     if line.contains("Z") { points.push(points[0]) }
@@ -108,16 +109,27 @@ fn open_cutaway(map: Network) -> BrowserTab {
   tab
 }
 
+// These stop short of the wall that closes a passage at an opening.
+fn points_along(passage: Passage) -> List<Point> {
+  List.filled_by(97, i => along(passage, F64(i + 2) / 100.0))
+}
+
 const crossing_map = network([[(3, 1), (10, 8)], [(10, 1), (3, 8)]])
 
 test "of two passages that only cross, one runs in front between its own walls" {
   set_time_limit(120s)
   tab = open_cutaway(crossing_map)
   painting = painted(tab)
-  [behind, in_front] = crossing_map.passages else panic("there are two passages")
-  reached = painting.open_to(along(in_front, 0.1))
-  expect reached.has(cell_at(along(in_front, 0.9)))
-  expect not [0.1, 0.9].any(it => reached.has(cell_at(along(behind, it))))
+
+  // The first passage's two arms, and then the second's.
+  arms = crossing_map.passages.flat_map(it => [along(it, 0.1), along(it, 0.9)])
+  open_arms = arms.map(from => {
+    reached = painting.open_to(from)
+    arms.count(it => reached.has(cell_at(it)))
+  })
+
+  expect open_arms == [2, 2, 1, 1] or open_arms == [1, 1, 2, 2]
+  expect painting.open_to(arms[0]).has(cell_at(arms[1])) == (open_arms[0] == 2)
 
   tab.click("Map")
   expect tab.texts(css(".prediction")) == [
@@ -132,9 +144,26 @@ test "no wall divides three passages that share a chamber" {
   set_time_limit(120s)
   painting = painted(open_cutaway(meeting_map))
   for passage in meeting_map.passages.filter(it => it.touches(spot(8, 2))) {
-    for step in 1..400 {
-      expect painting.cells[cell_at(along(passage, F64(step) / 400.0))] == :dark
-    }
+    for at in points_along(passage) { expect painting.cells[cell_at(at)] == :dark }
+  }
+}
+
+test "dye goes out of sight where its passage is behind another, and nowhere else" {
+  set_time_limit(120s)
+  tab = open_cutaway(crossing_map)
+  tab.type("Hour", "20")
+  expect tab.count(css(".stained")) == 2 and tab.count(css("[clip-path] > .stained")) == 1
+  dyed = lines_of(tab.attribute(css("[clip-path] > .stained"), "d") else "")[0]
+  in_front = lines_of(tab.attribute(css(".bypass .water"), "d") else "")[0]
+  expect in_front.any(at => dyed.all(it => it.distance(at) > 12.0))
+
+  // The clip is the whole picture, and then the holes in it.
+  clip = tab.attribute(css(".green-water clipPath path"), "d") else panic("there's no clip")
+  var holes = Painting {}
+  for hole in lines_of(clip.cut('Z').1 else "") { holes.fill(hole) }
+  for at in dyed {
+    gap = in_front.map(it => it.distance(at)).min() else panic("nothing is in front")
+    expect if holes.cells[cell_at(at)] == :dark { gap < 28.0 } else { gap > 15.0 }
   }
 }
 
@@ -174,10 +203,6 @@ fn is_by(at: Point, map: Network) -> Bool {
     or map.chambers().any(it => is_by_chamber(at, it, map))
 }
 
-fn points_along(passage: Passage) -> List<Point> {
-  List.filled_by(99, i => along(passage, F64(i + 1) / 100.0))
-}
-
 test "caves that share no spot are never open to each other, and no other wall is in the way" {
   set_time_limit(120s)
   caves = each(awkward_caves + List.filled_by(12, seed => tangled_caves(seed)))
@@ -205,15 +230,15 @@ test "caves that share no spot are never open to each other, and no other wall i
     }
   }
 
-  // A passage is open all along, apart from where it's by something that it doesn't join.
+  // A wall lies in a passage only by a passage that it doesn't join, or where one passes a chamber.
   for passage in map.passages {
-    strangers =
-      map.passages.filter(it => not it.touches(passage.from) and not it.touches(passage.to))
-    chambers = map.chambers().filter(it => not passage.touches(it))
     for at in points_along(passage) {
-      expect painting.cells[cell_at(at)] == :dark
-        or strangers.any(it => is_by_passage(at, it))
-        or chambers.any(it => is_by_chamber(at, it, map))
+      if painting.cells[cell_at(at)] == :dark { continue }
+      chambers = map.chambers().filter(it => is_by_chamber(at, it, map))
+      expect map.passages.filter(it => is_by_passage(at, it)).any(other => {
+        is_stranger = not other.touches(passage.from) and not other.touches(passage.to)
+        is_stranger or chambers.any(it => not other.touches(it))
+      })
     }
   }
 }

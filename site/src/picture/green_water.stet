@@ -1,26 +1,37 @@
 // The dye in the cutaway, at one moment of a film.
 import ../rules/film { Film, Leg }
 import ../rules/grid { Passage }
-import ../rules/network { Network }
 import ./caverns { lake }
 import ./equipment { share }
-import ./layout { course, polyline, translation }
+import ./hollows { Hollows }
+import ./layout { course, height, polyline, translation, width }
 
 // How many hours of passage a pulse's bright head and its fainter wake take up.
 const head_hours = 0.9
 const wake_hours = 3.0
 
-pub view GreenWater(network: Network, film: Film, hour: F64) {
+pub view GreenWater(hollows: Hollows, film: Film, hour: F64) {
   live legs = film.legs()
   live whole_hour = Size(hour.to_int_clamped(0, film.last_hour()))
 
   <g class="green-water">
-    for passage in network.passages key passage {
-      <DyedPassage passage={passage} legs={@legs} hour={hour}/>
+    for i, tunnel in hollows.tunnels key i {
+      if tunnel.hidden.is_empty() {
+        <DyedPassage passage={tunnel.passage} legs={@legs} hour={hour}/>
+      } else {
+        // The dye goes out of sight behind a passage that's in front.
+        <clipPath id="in-sight-{i}">
+          <path clip-rule="evenodd" d="M 0 0 H {width} V {height} H 0 Z {tunnel.hidden}"/>
+        </clipPath>
+        <g clip-path="url(#in-sight-{i})">
+          <DyedPassage passage={tunnel.passage} legs={@legs} hour={hour}/>
+        </g>
+      }
     }
-    for place in network.chambers() key place {
+    for room in hollows.rooms {
+      place = room.place
       held = share(film.held(place, @whole_hour))
-      if network.pools.has(place) {
+      if room.is_pool {
         <path class="held" d={lake} transform={translation(place)} style.opacity={held * 1.3}/>
       } else if held > 0.0 {
         <circle class="held" r={5.0 + 12.0 * min(held, 1.0)} transform={translation(place)}/>
