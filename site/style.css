@@ -55,7 +55,7 @@ h1 em { color: var(--glow); text-shadow: 0 0 1em #4dff9a66 }
 .history { display: flex }
 
 /* A notice may name 200 caves, and still has to leave room to play. */
-.toast > span { max-height: 20dvh; overflow-y: auto }
+.toast > span { max-height: max(20dvh, 6.5rem); overflow-y: auto }
 
 .layer { position: absolute; inset: 0; width: 100%; will-change: transform }
 
