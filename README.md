@@ -273,6 +273,8 @@ by hour 32. The next three rules are proved for fair caves. That all 200 caves a
 - A merge agrees with a slow model for every pair of chambers in generated maps, hand-edited ones too.
 - A passage's ink on the map touches just the chambers that it joins. In the cutaway, caves that share
   no spot have a wall between them, and no other wall is in a passage's way.
+- That a part of a save that's null or missing is told of, wherever it is, and that a save which the
+  game wrote never is.
 - The keyboard can erase each passage and each chamber, and takes only what it has marked.
 - What the list of caves tells a screen reader, the names and states of following's buttons, the
   marked passage's ends, and that the notice of lost work is an alert. No real screen reader has been

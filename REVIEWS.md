@@ -1,5 +1,7 @@
 # Reviews
 
+The bugs in both reviews below have since been fixed, as has the layout on a phone on its side.
+
 ## 2027-01-09, after merging was added
 
 I played the built page in Chromium, by mouse, touch and keyboard, at a desk's size and a phone's.

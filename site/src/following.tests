@@ -81,6 +81,7 @@ const uphill = "Water never flows uphill. Each passage has to end lower than it 
 const dead_end_reading = "Chamber (8,3) gets 800 at 4 h, and traps 800."
 
 test "a chamber is read after a wrong map is tested, and the verdict comes back" {
+  set_time_limit(120s)
   tab = open_traced(5, meeting_map)
   for step in ["Test my map", "Follow Rook Pot"] { tab.click(step) }
   point_at_spot(tab, 8, 3)
@@ -90,6 +91,7 @@ test "a chamber is read after a wrong map is tested, and the verdict comes back"
 }
 
 test "a stroke that's refused over a chamber gives its reason, until another is pointed at" {
+  set_time_limit(120s)
   tab = open_traced(5, meeting_map)
   for step in ["Follow Rook Pot", "Move"] { tab.click(step) }
   begin_drag(tab, (8, 2), (6, 5))

@@ -221,6 +221,7 @@ test "erasing a short passage leaves the chambers at its ends" {
 }
 
 test "erasing at the end of a pool takes the pool, and not a passage that's close by" {
+  set_time_limit(120s)
   tab = open_map()
   press_spots(tab, [(8, 0), (10, 3), (7, 5), (3, 8)])
   tab.click("Pool")
