@@ -1,5 +1,5 @@
 import test_tabs { BrowserTab, css, open_tab, wait }
-import ./helpers { map_the_meeting, open_cave, press_spots }
+import ./helpers { map_the_meeting, meeting_map, open_cave, open_traced, press_spots }
 
 with test_tabs
 
@@ -50,6 +50,20 @@ test "the film plays, pauses and starts again at its end" {
   tab.click("Play")
   wait(1s)
   expect ledger(tab) == ["3,200", "3,200", "0"]
+}
+
+test "the film starts afresh, with every sinkhole, after a visit to the map" {
+  tab = open_traced(5, meeting_map)
+  tab.click("Cutaway")
+  tab.type("Pour into", "Rook Pot")
+  tab.type("Hour", "15")
+  expect ledger(tab) == ["1,600", "800", "800"]
+
+  for step in ["Map", "Cutaway"] { tab.click(step) }
+  expect tab.is_visible("Pause") and tab.texts(css(".clock")) == ["Hour 0"]
+  expect tab.value("Pour into") == ""
+  tab.type("Hour", "15")
+  expect ledger(tab) == ["3,200", "1,280", "1,920"]
 }
 
 test "dye at a dead end stays underground" {

@@ -2,8 +2,8 @@
 import json
 import random
 import test_tabs { BrowserTab, css }
-import ./helpers { open_traced, step_to_spot }
-import ./rules/atlas { cave_numbered }
+import ./helpers { meeting_map, open_traced, press_spots, step_to_spot }
+import ./rules/atlas { CaveNumber, cave_numbered }
 import ./rules/grid { Passage, Spot }
 import ./rules/model { forgery }
 import ./rules/named_caves { network }
@@ -43,6 +43,37 @@ test "a passage of one square is erased without the two that it joins" {
   expect tab.texts(css(".hours")) == ["5 h", "7 h"]
 }
 
+test "at a crossing, N goes from one passage to the other, with no turn between them" {
+  tab = open_traced(5, Network {})
+  press_spots(tab, [(4, 2), (10, 6)])
+  tab.press("escape")
+  press_spots(tab, [(10, 2), (4, 6)])
+  tab.click("Erase")
+  step_to_spot(tab, 7, 4)
+  first = "Rock, 7 across and 4 down. Marked: the passage from 4 across and 2 down to 10 across and 6 down."
+  second = "Rock, 7 across and 4 down. Marked: the passage from 10 across and 2 down to 4 across and 6 down."
+  expect spoken(tab) == first
+  for next in [second, first, second] {
+    tab.press("n")
+    expect spoken(tab) == next
+  }
+
+  tab.press("enter")
+  expect saved_passages(tab, 5) == network([[(4, 2), (10, 6)]]).passages
+}
+
+test "N marks nothing for Move, and a screen reader is told what's at the ring" {
+  tab = open_traced(5, meeting_map)
+  tab.click("Move")
+  step_to_spot(tab, 6, 5)
+  tab.press("n")
+  expect tab.count(css(".marked, .to-erase")) == 0 and spoken(tab) == "A pool, 6 across and 5 down"
+  step_to_spot(tab, 3, 8)
+  expect spoken(tab) == "Monk's Well, 3 across and 8 down"
+  step_to_spot(tab, 0, 0)
+  expect spoken(tab) == "Outside, 0 across and 0 down"
+}
+
 test "the help gives the keys" {
   tab = open_traced(1, network([]))
   tab.click("How to play")
@@ -50,9 +81,9 @@ test "the help gives the keys" {
   expect tab.has_text(css(".help"), "With Erase, N marks each passage at the ring in turn")
 }
 
-fn saved_passages(tab: BrowserTab) -> List<Passage> {
+fn saved_passages(tab: BrowserTab, cave: CaveNumber) -> List<Passage> {
   text = tab.stored(:local, "logbook") else panic("nothing was saved")
-  json.decode<Logbook>(text).survey(1).map.passages
+  json.decode<Logbook>(text).survey(cave).map.passages
 }
 
 fn in_words(place: Spot) -> Text { "{place.column} across and {place.row} down" }
@@ -84,7 +115,7 @@ test "each passage can be erased alone from either end, and each chamber whole" 
 
       expect is_spoken(tab, passage) and tab.count(css(".marked")) > 0
       tab.press("enter")
-      expect saved_passages(tab) == map.passages.filter(it => it != passage)
+      expect saved_passages(tab, 1) == map.passages.filter(it => it != passage)
       tab.press("ctrl+z")
     }
   }
@@ -98,7 +129,7 @@ test "each passage can be erased alone from either end, and each chamber whole" 
     }
 
     tab.press("enter")
-    expect saved_passages(tab) == map.passages.filter(it => not it.touches(place))
+    expect saved_passages(tab, 1) == map.passages.filter(it => not it.touches(place))
     tab.press("ctrl+z")
   }
 }
@@ -112,12 +143,12 @@ test "after any keys, Enter erases what's marked and spoken, and never anything 
   tab.focus(css(".board"))
   keys: List<Str> = ["left", "right", "up", "down", "n", "n", "ctrl+z", "ctrl+z", "ctrl+shift+z"]
   for _ in 0..40 {
-    before = saved_passages(tab)
+    before = saved_passages(tab, 1)
     marked = before.filter(it => is_spoken(tab, it))
     chambers = Network { passages: before }.chambers()
     chamber = chambers.first_where(it => spoken(tab).ends_with(", {in_words(it)}"))
     tab.press("enter")
-    expect saved_passages(tab)
+    expect saved_passages(tab, 1)
       == before.filter(it => not marked.has(it) and not (chamber is some(at) and it.touches(at)))
     for _ in 0..rng.below(4) { tab.press(keys[rng.below(keys.size)]) }
   }

@@ -1,6 +1,8 @@
 import random
 import test_tabs { BrowserTab, css, open_tab }
-import ./helpers { bar_hour, begin_drag, point_at_spot, press_spots, run_trial }
+import ./helpers {
+  bar_hour, begin_drag, line, meeting_map, open_traced, point_at_spot, press_spots, run_trial,
+}
 
 with test_tabs
 
@@ -202,6 +204,26 @@ test "a passage can't be joined or flooded at a dot that's level with one of its
   tab.click(button)
   press_spots(tab, spots)
   expect hours(tab) == ["5 h", "8 h", "4 h"] and tab.has_text(css(".coach"), "no room")
+}
+
+test "Pool is refused at a short passage's middle, and takes a chamber from a corner of its square" {
+  set_time_limit(120s)
+  tab = open_traced(5, meeting_map)
+  tab.click("Pool")
+
+  // This is halfway from (8, 2) to (8, 3).
+  tab.point_at(css(".board"), 558.0, 317.0)
+  tab.pointer_down()
+  tab.pointer_up()
+  expect line(tab)
+    == "That passage has no room for a chamber there. Use a dot that's below its top and above its foot."
+  expect tab.attribute(css(".pool"), "transform") == "translate(442.0 462.0)"
+
+  tab.point_at(css(".board"), 558.0 + 58.0 / 3.0, 346.0 + 58.0 / 3.0)
+  tab.pointer_down()
+  tab.pointer_up()
+  expect tab.count(css(".pool")) == 2
+  expect tab.attribute(css(".pool.dead-end"), "transform") == "translate(558.0 346.0)"
 }
 
 fn erase_at_point(tab: BrowserTab, x: F64, y: F64) {

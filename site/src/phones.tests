@@ -1,6 +1,6 @@
 // What's within reach on a small screen, as Chromium lays it out.
 import test_tabs { BrowserTab, css, open_blank_tab }
-import ./helpers { expect_in_view, press_spots, step_to_spot, traced_save }
+import ./helpers { expect_in_view, open_traced, press_spots, step_to_spot, traced_save }
 import ./rules/atlas { cave_numbered }
 import ./rules/network { Network }
 
@@ -45,6 +45,22 @@ test "a phone on its side shows the hill with its tools, and swiping reaches the
 
   expect_in_view([last_chart], F64(width), F64(height))
   expect tab.stored(:local, "logbook") == drawn
+}
+
+test "a wide window is laid out as a phone on its side up to 512 pixels high, and no further" {
+  set_time_limit(120s)
+  tab = open_traced(1, Network {})
+  height = each(512, 513)
+  tab.resize(1280, height)
+  (hill, tools) = (tab.bounding_box(css(".stage")), tab.bounding_box(css(".controls")))
+  notebook = tab.bounding_box(css(".notebook"))
+  if height == 512 {
+    expect tools.x >= hill.x + hill.width
+    expect notebook.y >= hill.y + hill.height and notebook.y >= tools.y + tools.height
+  } else {
+    expect tools.y >= hill.y + hill.height and tools.x == hill.x
+    expect notebook.x >= hill.x + hill.width and notebook.y == hill.y
+  }
 }
 
 test "Erase is all on a small upright phone's screen" {

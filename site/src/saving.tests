@@ -107,6 +107,18 @@ test "a save that can't be read at all is announced, and a first visit has no no
   expect notices(open_tab("/", browser: "new")) == []
 }
 
+test "each damaged text has a copy of its own" {
+  tab = open_tab("/")
+  for text in ["first", "second"] {
+    tab.store(:local, "logbook", text, is_heard: false)
+    tab.reload()
+    tab.click("OK")
+  }
+
+  expect tab.stored(:local, "logbook.unread") == "first"
+  expect tab.stored(:local, "logbook.unread.2") == "second" and notices(tab) == []
+}
+
 test "a bad number for the open cave opens the first, and loses nothing" {
   tab = open_with(save_of("999", [mapped_first, begun_second]))
   expect tab.is_visible("Cave 1 · 1 trial") and notices(tab) == []
