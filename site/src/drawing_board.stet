@@ -50,14 +50,14 @@ pub view DrawingBoard() {
     if @to_erase is some(passage) { <path class="to-erase" d={polyline(course(passage))}/> }
     if mapping.anchor is some(from) and mapping.tool == :passage {
       <circle class="anchor" r="7" transform={translation(from.spot)}/>
-      if mapping.objection is not none and mapping.aim is some(to) {
+      if mapping.will_refuse is not none and mapping.aim is some(to) {
         <path class="refused" d="M {point_of(from.spot).pair()} L {point_of(to.spot).pair()}"/>
       }
     }
     if mapping.aim is some(at) {
       <circle
         class="aim"
-        class.refused={mapping.objection is not none}
+        class.refused={mapping.will_refuse is not none}
         r="21"
         transform={translation(at.spot)}
       />

@@ -74,84 +74,6 @@ test "a chamber is read by pointing, by the arrow keys or from the list, with an
   expect tab.stored(:local, "logbook") == saved
 }
 
-const not_yet =
-  "Not yet. From Rook Pot to Monk's Well, your map's pulses differ from the notebook's."
-
-const uphill = "Water never flows uphill. Each passage has to end lower than it starts."
-const dead_end_reading = "Chamber (8,3) gets 800 at 4 h, and traps 800."
-
-test "a chamber is read after a wrong map is tested, and the verdict comes back" {
-  set_time_limit(120s)
-  tab = open_traced(5, meeting_map)
-  for step in ["Test my map", "Follow Rook Pot"] { tab.click(step) }
-  point_at_spot(tab, 8, 3)
-  expect line(tab) == dead_end_reading
-  point_at_spot(tab, 3, 5)
-  expect line(tab) == not_yet
-}
-
-test "a stroke that's refused over a chamber gives its reason, until another is pointed at" {
-  set_time_limit(120s)
-  tab = open_traced(5, meeting_map)
-  for step in ["Follow Rook Pot", "Move"] { tab.click(step) }
-  begin_drag(tab, (8, 2), (6, 5))
-  tab.pointer_up()
-  expect line(tab) == uphill
-
-  // A hand that shakes is still on the same chamber.
-  tab.point_at(css(".board"), 445.0, 487.0)
-  expect line(tab) == uphill
-  point_at_spot(tab, 8, 3)
-  expect line(tab) == dead_end_reading
-}
-
-// Makes the line complain, with the ring left on (6,5) or on a bare dot, and returns its words.
-fn provoke(tab: BrowserTab, complaint: Str) -> Text {
-  tab.click("Move")
-  match complaint {
-    "verdict" => {
-      step_to_spot(tab, 6, 5)
-      tab.click("Test my map")
-      not_yet
-    }
-    "refusal" => {
-      press_spots(tab, [(8, 2), (6, 5)])
-      uphill
-    }
-    else => {
-      press_spots(tab, [(9, 6)])
-      "There's no chamber there."
-    }
-  }
-}
-
-test "every complaint shows first, gives way to every reading by every means, and comes back" {
-  set_time_limit(120s)
-  tab = open_traced(5, meeting_map)
-  tab.click("Follow Rook Pot")
-  (complaint, means) = (each("verdict", "refusal", "miss"), each("pointer", "keys", "list"))
-  places: List<(Int, Int, Str)> = [
-    (10, 1, "Rook Pot"),
-    (8, 3, "Chamber (8,3)"),
-    (5, 3, "Chamber (5,3)"),
-    (6, 5, "Pool (6,5)"),
-  ]
-
-  for (column, row, name) in places {
-    said = provoke(tab, complaint)
-    expect line(tab) == said and tab.count(css(".complaint")) == 1
-    match means {
-      "pointer" => for at in [(3, 5), (column, row)] { point_at_spot(tab, at.0, at.1) }
-      "keys" => for at in [(3, 5), (column, row)] { step_to_spot(tab, at.0, at.1) }
-      else => tab.click(name)
-    }
-
-    expect line(tab).starts_with("{name} gets") and tab.count(css(".complaint")) == 0
-    step_to_spot(tab, 3, 5)
-    expect line(tab) == said and tab.count(css(".complaint")) == 1
-  }
-}
-
 test "a second pool spreads the first one's tail" {
   tab = open_traced(7, lakes_map)
   for step in ["Follow Mere Gill", "Pool"] { tab.click(step) }

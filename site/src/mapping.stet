@@ -1,5 +1,6 @@
 // Drawing the map: the tool in hand, the stroke that's under way, and Undo.
 import extra/undo
+import ./coach
 import ./following
 import ./game
 import ./picture/aiming { next_aim }
@@ -11,13 +12,6 @@ import ./rules/traces { Traces }
 
 pub var tool = Tool.passage
 pub var aim: Aim? = none
-pub var refusal: Refusal? = none
-
-// Whether the last thing that the player did was to test a map that turned out wrong.
-pub var was_rejected = false
-
-// Whether the player has pointed somewhere since that test, or since the last stroke.
-pub var has_pointed_since = false
 
 // Where the stroke began. It's made either by dragging, or by pressing one end and then the other.
 pub var anchor: Aim? = none
@@ -35,18 +29,13 @@ var last_saved = Network {}
 live draft = try_stroke(@anchor, @aim)
 pub live shown_map = @draft.map
 pub live shown_route = @draft.route
-pub live objection = @draft.objection
+pub live will_refuse = @draft.refusal
 pub live will_merge = @draft.is_merge
 
 pub live drawn = Traces(game.hill, @shown_map)
 
 // The map and the chosen route after a stroke. One that's refused leaves them as they were.
-data Draft {
-  map: Network,
-  route: List<Passage>,
-  is_merge: Bool = false,
-  objection: Refusal? = none,
-}
+data Draft { map: Network, route: List<Passage>, is_merge: Bool = false, refusal: Refusal? = none }
 
 fn try_stroke(start: Aim?, end: Aim?) -> Draft {
   (some(from), some(to)) = (start, end) else return unedited()
@@ -59,7 +48,7 @@ fn edited_by(from: Aim, to: Aim) -> Draft {
     route: carry(following.chosen, game.map, @tool, from, to),
     is_merge: is_merge(game.map, @tool, from, to),
   }) catch Refusal(why) {
-    Draft { ..unedited(), objection: why }
+    Draft { ..unedited(), refusal: why }
   }
 }
 
@@ -71,8 +60,7 @@ pub fn choose(chosen: Tool) {
 }
 
 pub fn point(at: Aim?) {
-  // A hand that shakes where a stroke was refused hasn't pointed anywhere new.
-  if @refusal is none or at?.spot != @aim?.spot { @has_pointed_since = true }
+  coach.notice_pointing(is_same_spot: at?.spot == @aim?.spot)
   if at != @aim { @aim = at }
 }
 
@@ -80,7 +68,7 @@ pub fn point(at: Aim?) {
 pub fn point_out(spot: Spot) {
   drop_stroke()
   @aim = Aim { spot }
-  @has_pointed_since = true
+  coach.notice_pointing()
 }
 
 pub fn mark_next_passage() {
@@ -91,14 +79,12 @@ pub fn press_down() {
   // Another press in the middle of a drag, as of a palm beside a pen, is a slip.
   if @press != :released { return cancel() }
 
-  @refusal = none
-  @was_rejected = false
-  @has_pointed_since = false
+  coach.drop_complaint()
   @press = if @anchor is none { :began_stroke } else { :ending_stroke }
   at = @aim else return
   if @anchor is not none or not @tool.has_two_ends() { return }
   if @tool == :move and at.passage is none and not game.map.has_chamber(at.spot) {
-    @refusal = :not_a_chamber
+    coach.complain(:refused(:not_a_chamber))
   } else {
     @anchor = at
   }
@@ -108,7 +94,10 @@ pub fn release() {
   ended = replace(edit @press, :released)
   if ended == :released { return }
   to = @aim else return cancel()
-  if not @tool.has_two_ends() { return apply(to, to) }
+  if not @tool.has_two_ends() {
+    _ = apply(to, to)
+    return
+  }
 
   from = @anchor else return
   if is_in_place(game.map, @tool, from, to) {
@@ -117,19 +106,16 @@ pub fn release() {
   }
 
   @anchor = none
-  apply(from, to)
+  if not apply(from, to) { return }
 
   // A passage that's drawn press by press goes on from its loose end.
   is_loose = is_rock(to.spot) and game.map.ways_out(to.spot).is_empty()
-  if ended == :ending_stroke and @tool == :passage and @refusal is none and is_loose {
-    @anchor = Aim { spot: to.spot }
-  }
+  if ended == :ending_stroke and @tool == :passage and is_loose { @anchor = Aim { spot: to.spot } }
 }
 
 pub fn cancel() {
   drop_stroke()
-  @refusal = none
-  @was_rejected = false
+  coach.drop_complaint()
 }
 
 fn drop_stroke() {
@@ -140,17 +126,18 @@ fn drop_stroke() {
 // Returns whether the map was accepted.
 pub fn submit() -> Bool {
   cancel()
-  @was_rejected = not game.submit_map()
-  @has_pointed_since = false
-  not @was_rejected
+  is_accepted = game.submit_map()
+  if not is_accepted { coach.complain(:wrong_map) }
+  is_accepted
 }
 
-fn apply(from: Aim, to: Aim) {
+// Returns false if the stroke was refused.
+fn apply(from: Aim, to: Aim) -> Bool {
   edited = edited_by(from, to)
-  @refusal = edited.objection
-  @has_pointed_since = false
+  if edited.refusal is some(why) { coach.complain(:refused(why)) }
   replace_map(edited.map)
   following.choose(edited.route)
+  edited.refusal is none
 }
 
 fn replace_map(edited: Network) {
