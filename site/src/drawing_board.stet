@@ -2,17 +2,16 @@
 import ./following
 import ./game
 import ./mapping
-import ./picture/aiming { aim_at, passage_near }
+import ./picture/aiming { aim_at, aim_at_spot }
 import ./picture/layout { course, height, point, point_of, polyline, translation, width }
 import ./picture/survey_drawing { InkedMap, PencilSketch }
-import ./rules/grid { Passage, Spot, last_column, last_row }
+import ./rules/grid { Spot, last_column, last_row }
 import ./rules/hill { is_rock }
-import ./rules/tools { Aim, passage_pressed }
 
 pub view DrawingBoard() {
   // The fingers that are on the board. Several are a pinch or a slip, and not a stroke.
   var fingers = Set<Int>()
-  live to_erase = if mapping.tool == :erase { marked_passage() } else { none }
+  live to_erase = if mapping.tool == :erase { mapping.marked } else { none }
 
   <svg
     class="layer board tool-{mapping.tool.name}"
@@ -25,10 +24,10 @@ pub view DrawingBoard() {
       if event.touch { @fingers.add(event.id) }
       if @fingers.size > 1 { mapping.cancel() } else { press(event) }
     }
-    on.pointermove={follow(event)}
+    on.pointermove={aim_at_pointer(event)}
     on.pointerup={
       @fingers.swap_remove(event.id)
-      follow(event)
+      aim_at_pointer(event)
       mapping.release()
     }
     on.pointercancel={
@@ -42,7 +41,7 @@ pub view DrawingBoard() {
     <PencilSketch known={game.hinted}/>
     <InkedMap
       map={mapping.shown_map}
-      marked={marked_passage()}
+      marked={mapping.marked}
       spread={following.spread}
       route={following.route}
     />
@@ -81,36 +80,24 @@ fn describe(place: Spot) -> Text {
 
 fn in_words(place: Spot) -> Text { "{place.column} across and {place.row} down" }
 
-fn marked_passage() -> Passage? {
-  at = try (mapping.anchor else mapping.aim)
-
-  // Another tab may have erased it.
-  if not game.map.passages.has(try at.passage) { return none }
-  match mapping.tool {
-    :passage => none
-    :move | :pool => passage_pressed(game.map, at)
-    :erase => at.passage
-  }
-}
-
 // The event gives pixels on the screen, and the picture may be drawn at any size.
-fn follow(event: PointerEvent) {
+fn aim_at_pointer(event: PointerEvent) {
   scale = width / event.width
   mapping.point(aim_at(point(event.x * scale, event.y * scale), game.hill, game.map))
 }
 
 fn press(event: PointerEvent) {
   if event.button != 0 { return mapping.cancel() }
-  follow(event)
+  aim_at_pointer(event)
   mapping.press_down()
 }
 
 fn use_key(event: KeyEvent) {
   match event.key {
-    "ArrowLeft" => step(-1, 0)
-    "ArrowRight" => step(1, 0)
-    "ArrowUp" => step(0, -1)
-    "ArrowDown" => step(0, 1)
+    "ArrowLeft" => move_ring(-1, 0)
+    "ArrowRight" => move_ring(1, 0)
+    "ArrowUp" => move_ring(0, -1)
+    "ArrowDown" => move_ring(0, 1)
     "Enter" | " " => if not event.repeat { use_tool() }
     else => return
   }
@@ -120,19 +107,23 @@ fn use_key(event: KeyEvent) {
 
 // Erase takes only what has been marked, so it aims afresh after the press and not before.
 fn use_tool() {
-  if mapping.tool != :erase { step(0, 0) }
+  if mapping.tool != :erase { aim_afresh() }
   mapping.press_down()
   mapping.release()
-  if mapping.tool == :erase { step(0, 0) }
+  if mapping.tool == :erase { aim_afresh() }
 }
 
-// The keyboard's aim starts at the first sinkhole.
-fn step(across: Int, down: Int) {
-  from = mapping.aim?.spot else game.hill.sinkholes[0].spot
+fn aim_afresh() { mapping.point(aim_at_spot(ring(), game.map)) }
+
+fn move_ring(across: Int, down: Int) {
+  from = ring()
   to = Spot {
     column: (from.column + across).clamp(0, last_column),
     row: (from.row + down).clamp(0, last_row),
   }
 
-  mapping.point(Aim { spot: to, passage: passage_near(point_of(to), game.map) })
+  mapping.point(aim_at_spot(to, game.map))
 }
+
+// The ring starts at the first sinkhole.
+fn ring() -> Spot { mapping.aim?.spot else game.hill.sinkholes[0].spot }

@@ -18,6 +18,9 @@ pub var anchor: Aim? = none
 type Press = released | began_stroke | ending_stroke
 var press = Press.released
 
+// The passage that the tool has hold of, or would take.
+pub live marked = if (@anchor else @aim) is some(at) { @tool.marked(game.map, at) } else { none }
+
 var history = undo.History<Network>.new(max_steps: 200)
 pub live can_undo = @history.can_undo()
 pub live can_redo = @history.can_redo()
@@ -67,7 +70,7 @@ pub fn point(at: Aim?) {
 // Points at a spot from outside the map, which ends any stroke.
 pub fn point_out(spot: Spot) {
   drop_stroke()
-  @aim = Aim { spot }
+  @aim = Aim(spot)
   coach.notice_pointing()
 }
 
@@ -83,7 +86,7 @@ pub fn press_down() {
   @press = if @anchor is none { :began_stroke } else { :ending_stroke }
   at = @aim else return
   if @anchor is not none or not @tool.has_two_ends() { return }
-  if @tool == :move and at.passage is none and not game.map.has_chamber(at.spot) {
+  if @tool == :move and @tool.target(game.map, at) == :bare_spot {
     coach.complain(:refused(:not_a_chamber))
   } else {
     @anchor = at
@@ -110,7 +113,7 @@ pub fn release() {
 
   // A passage that's drawn press by press goes on from its loose end.
   is_loose = is_rock(to.spot) and game.map.ways_out(to.spot).is_empty()
-  if ended == :ending_stroke and @tool == :passage and is_loose { @anchor = Aim { spot: to.spot } }
+  if ended == :ending_stroke and @tool == :passage and is_loose { @anchor = Aim(to.spot) }
 }
 
 pub fn cancel() {
@@ -152,7 +155,7 @@ fn save(map: Network) {
   following.drop_choice_if_broken()
 
   // The passage that was aimed at may have gone.
-  @aim = @aim.map(it => Aim { spot: it.spot })
+  @aim = @aim.map(it => Aim(it.spot))
 }
 
 pub fn clear() {

@@ -2,7 +2,7 @@
 import ../rules/grid { Passage, Spot }
 import ../rules/hill { Hill, is_rock, rock_spots }
 import ../rules/network { Network }
-import ../rules/tools { Aim }
+import ../rules/tools { Aim, Tool }
 import ./layout { Point, along, chamber_oval, course, point_of, square }
 
 const passage_reach = 22.0
@@ -22,7 +22,12 @@ pub fn aim_at(at: Point, hill: Hill, map: Network) -> Aim? {
   nearest = try (rock_spots + openings).min_by(it => gap(at, it))
   if gap(at, nearest) > square { return none }
   passage = passage_near(at, map)
-  Aim { spot: nearest, passage, middle: if passage is none { none } else { middle_at(at, map) } }
+  Aim(nearest, passage: passage, middle: if passage is none { none } else { middle_at(at, map) })
+}
+
+// The keyboard aims right at a spot, which may be anywhere on the grid.
+pub fn aim_at_spot(place: Spot, map: Network) -> Aim {
+  Aim(place, passage: passage_near(point_of(place), map))
 }
 
 fn middle_at(at: Point, map: Network) -> Passage? {
@@ -35,7 +40,7 @@ fn gap(at: Point, place: Spot) -> F64 {
 }
 
 // A chamber covers any passage that's under it.
-pub fn passage_near(at: Point, map: Network) -> Passage? {
+fn passage_near(at: Point, map: Network) -> Passage? {
   if map.chambers().any(it => is_on_chamber(at, it, map)) { return none }
   nearest = try map.passages.min_by(it => distance_to(it, at))
   if distance_to(nearest, at) <= passage_reach { nearest } else { none }
@@ -46,7 +51,7 @@ fn is_on_chamber(at: Point, place: Spot, map: Network) -> Bool {
 }
 
 // Steps through the passages that end at the aim's spot or run by it, so that the keyboard can
-// reach one that has no dot of its own. A chamber that's there has a turn too.
+// erase one that has no dot of its own. A chamber that's there has a turn too.
 pub fn next_aim(aim: Aim, map: Network) -> Aim {
   is_chamber = map.has_chamber(aim.spot)
   var turns: List<Passage?> = if is_chamber { [none] } else { [] }
@@ -56,8 +61,8 @@ pub fn next_aim(aim: Aim, map: Network) -> Aim {
   }
 
   if turns.is_empty() { return aim }
-  next = turns.find(aim.passage).map(it => (it + 1) % turns.size) else 0
-  Aim { spot: aim.spot, passage: turns[next] }
+  current = turns.find(Tool.erase.target(map, aim).as_passage())
+  Aim(aim.spot, passage: turns[current.map(it => (it + 1) % turns.size) else 0])
 }
 
 fn distance_to(passage: Passage, at: Point) -> F64 {

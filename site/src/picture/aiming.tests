@@ -3,7 +3,7 @@ import ../rules/grid { Column, Row, spot }
 import ../rules/atlas { CaveNumber, cave_numbered, last_cave }
 import ../rules/model { scribble, small_hill }
 import ../rules/named_caves { network }
-import ../rules/tools { Tool, stroke }
+import ../rules/tools { stroke }
 import ./layout { along, point }
 
 const first_hill = cave_numbered(1).hill
@@ -89,7 +89,7 @@ fn chamber_under(drawn: Network, at: Point) -> Spot? {
 
 // Whether Move picks up this chamber. A drop on its own spot is refused for a passage.
 fn grabs(drawn: Network, aim: Aim, chamber: Spot) -> Bool {
-  moved = stroke(drawn, small_hill, :move, aim, Aim { spot: chamber }) catch _ { return false }
+  moved = stroke(drawn, small_hill, :move, aim, Aim(chamber)) catch _ { return false }
   moved == drawn and aim.spot == chamber
 }
 

@@ -13,9 +13,51 @@ pub table Tool | label: Str {
 // The other tools act on a single spot.
 pub fn Tool.has_two_ends(self) -> Bool { self is :passage | :move }
 
-// What the player is pointing at: the nearest spot, and any passage that runs close by, unless the
-// pointer is on a chamber. `middle` is a passage whose very middle the pointer is on.
-pub data Aim { spot: Spot, passage: Passage? = none, middle: Passage? = none }
+// Where the player is pointing, whatever tool is in hand. Other files can't read its passages, and
+// ask for a tool's `target` instead.
+pub type Aim {
+  // The nearest spot.
+  pub readonly spot: Spot,
+  // The nearest passage that runs close by, unless the pointer is on a chamber.
+  passage: Passage? = none,
+  // A passage whose very middle the pointer is on. Where two cross, it may not be the nearest.
+  middle: Passage? = none,
+}
+
+pub fn Aim.new(spot: Spot, passage: Passage? = none, middle: Passage? = none) -> Aim {
+  Aim { spot, passage, middle }
+}
+
+// What a tool takes: a passage, the chamber at the aim's spot, or just that spot, which is then a
+// dot or an opening.
+pub type Target = passage(Passage) | chamber | bare_spot
+
+pub fn Target.as_passage(self) -> Passage? {
+  if self is :passage(passage) { passage } else { none }
+}
+
+pub fn Tool.target(self, map: Network, aim: Aim) -> Target {
+  if not map.has_chamber(aim.spot) {
+    return if aim.passage is some(passage) { :passage(passage) } else { :bare_spot }
+  }
+
+  // A new passage joins a chamber from anywhere in its square. Move and Pool make way for the
+  // middle of a passage, and Erase for any part of one.
+  rival = match self {
+    :passage => none
+    :move | :pool => aim.middle
+    :erase => aim.passage
+  }
+
+  if rival is some(passage) { :passage(passage) } else { :chamber }
+}
+
+// The passage that's marked on the map, to show what the tool would take. Drawing marks none.
+pub fn Tool.marked(self, map: Network, aim: Aim) -> Passage? {
+  // Another tab may have erased the passage that was aimed at.
+  if self == :passage or not map.passages.has(try aim.passage) { return none }
+  @target(map, aim).as_passage()
+}
 
 // The map after a stroke of the tool. For a tool that has one end, `from` and `to` are the same.
 pub fn stroke(map: Network, hill: Hill, tool: Tool, from: Aim, to: Aim) -> Network fails Refusal {
@@ -28,8 +70,7 @@ pub fn stroke(map: Network, hill: Hill, tool: Tool, from: Aim, to: Aim) -> Netwo
     :passage => draw_passage(edit edited, hill, from, to)
     :move => move(edit edited, from, to.spot)
     :pool => {
-      if is_middle_by_chamber(map, to) { fail Refusal.no_room }
-      open_chamber(edit edited, to)
+      open_chamber(edit edited, tool, to)
       edited.toggle_pool(to.spot)
     }
     :erase => erase(edit edited, to)
@@ -46,10 +87,10 @@ pub fn carry(route: [Passage], map: Network, tool: Tool, from: Aim, to: Aim) -> 
   var track = Network { passages: route }
   match tool {
     :passage | :pool => for aim in [from, to] {
-      passage = passage_to_open(map, aim) else continue
+      passage = passage_to_open(map, tool, aim) else continue
       if track.passages.has(passage) { track.bend(passage, aim.spot) }
     }
-    :move => if passage_pressed(map, from) is some(passage) {
+    :move => if tool.target(map, from) is :passage(passage) {
       track.bend(passage, to.spot)
     } else if track.has_chamber(from.spot) {
       track.move_chamber(from.spot, to.spot)
@@ -62,19 +103,17 @@ pub fn carry(route: [Passage], map: Network, tool: Tool, from: Aim, to: Aim) -> 
 
 // Whether the same stroke drops one chamber on another.
 pub fn is_merge(map: Network, tool: Tool, from: Aim, to: Aim) -> Bool {
-  holds_chamber = map.has_chamber(from.spot) and from.middle is none
-  tool == :move and from.spot != to.spot and holds_chamber and map.has_chamber(to.spot)
+  holds_chamber = tool == :move and tool.target(map, from) == :chamber
+  holds_chamber and from.spot != to.spot and map.has_chamber(to.spot)
 }
 
-// Whether the stroke is still where it began. A short passage's middle has no spot of its own.
+// Whether a stroke that has two ends is still where it began.
 pub fn is_in_place(map: Network, tool: Tool, from: Aim, to: Aim) -> Bool {
-  holds_middle = tool == :move and is_middle_by_chamber(map, from)
-  if holds_middle { from.middle == to.middle } else { from.spot == to.spot }
-}
-
-// Whether the aim is at a passage's middle, though the nearest spot is a chamber.
-fn is_middle_by_chamber(map: Network, aim: Aim) -> Bool {
-  map.has_chamber(aim.spot) and aim.middle is not none
+  match tool.target(map, from) {
+    // A passage's middle that's in a chamber's square has no spot of its own.
+    :passage(held) if map.has_chamber(from.spot) => to.middle == held
+    else => from.spot == to.spot
+  }
 }
 
 // If the aim was at a bare dot on a passage, that passage's water now runs through the dot.
@@ -93,43 +132,40 @@ spec fn is_joined(aim: Aim, before: Network, after: Network) -> Bool {
 fn draw_passage(edit map: Network, hill: Hill, from: Aim, to: Aim) {
   is_backward = hill.is_spring(from.spot) or hill.is_sinkhole(to.spot)
   (upper, lower) = if is_backward { (to, from) } else { (from, to) }
-  if passage_to_open(map, upper) is some(passage) and passage_to_open(map, lower) == passage {
+  if passage_to_open(map, :passage, upper) is some(passage)
+      and passage_to_open(map, :passage, lower) == passage {
     fail Refusal.already_drawn
   }
 
-  open_chamber(edit map, upper)
-  open_chamber(edit map, lower)
+  open_chamber(edit map, :passage, upper)
+  open_chamber(edit map, :passage, lower)
   map.dig(hill, upper.spot, lower.spot)
 }
 
-// Aiming at the middle of a passage opens a chamber there, to be a fork, a junction or a pool.
-fn open_chamber(edit map: Network, aim: Aim) {
-  passage = passage_to_open(map, aim) else return
+// Taking a passage opens a chamber in it, at the aim's spot, to be a fork, a junction or a pool.
+// There's no room for one if that spot is level with an end, or is a chamber already.
+fn open_chamber(edit map: Network, tool: Tool, aim: Aim) {
+  passage = passage_to_open(map, tool, aim) else return
   map.bend(passage, aim.spot) catch Refusal(_) { fail Refusal.no_room }
 }
 
-// A chamber or an opening is used as it is, whatever passage runs close by.
-fn passage_to_open(map: Network, aim: Aim) -> Passage? {
-  if is_rock(aim.spot) and not map.has_chamber(aim.spot) { aim.passage } else { none }
-}
-
-// Move and Pool take a chamber from anywhere in its square, apart from the middle of a passage.
-pub fn passage_pressed(map: Network, aim: Aim) -> Passage? {
-  if map.has_chamber(aim.spot) { aim.middle } else { aim.passage }
+// A sinkhole or a spring is used as it is, whatever passage runs close by.
+fn passage_to_open(map: Network, tool: Tool, aim: Aim) -> Passage? {
+  if is_rock(aim.spot) { tool.target(map, aim).as_passage() } else { none }
 }
 
 fn move(edit map: Network, from: Aim, to: Spot) {
-  if passage_pressed(map, from) is some(passage) {
-    map.bend(passage, to)
-  } else {
-    map.move_chamber(from.spot, to)
+  match Tool.move.target(map, from) {
+    :passage(passage) => map.bend(passage, to)
+    :chamber => map.move_chamber(from.spot, to)
+    :bare_spot => fail Refusal.not_a_chamber
   }
 }
 
 fn erase(edit map: Network, aim: Aim) {
-  if aim.passage is some(passage) {
-    map.erase_passage(passage)
-  } else if map.has_chamber(aim.spot) {
-    map.erase_at(aim.spot)
+  match Tool.erase.target(map, aim) {
+    :passage(passage) => map.erase_passage(passage)
+    :chamber => map.erase_at(aim.spot)
+    :bare_spot => {}
   }
 }

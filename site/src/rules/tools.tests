@@ -50,6 +50,20 @@ test "erasing takes one passage, or a chamber with all of its own" {
   expect stroke(map, first_hill, :erase, bare(10, 4), bare(10, 4)) == direct
 }
 
+test "in a chamber's square, each tool makes way for its own share of a passage" {
+  map = network([[(8, 0), (6, 3), (6, 4), (3, 8)]])
+  short = map.passages[1]
+  beside = Aim { spot: spot(6, 3), passage: short }
+  at_middle = Aim { ..beside, middle: short }
+  for tool in Tool.all {
+    expect tool.target(map, bare(6, 3)) == :chamber and tool.target(map, bare(9, 3)) == :bare_spot
+    expect tool.target(map, Aim { ..beside, spot: spot(7, 3) }) == :passage(short)
+  }
+
+  expect Tool.all.filter(it => it.target(map, beside) == :chamber) == [:passage, :move, :pool]
+  expect Tool.all.filter(it => it.target(map, at_middle) == :chamber) == [:passage]
+}
+
 // An aim at a chamber or an opening, at a bare dot, or at a dot by some passage.
 fn any_aim(edit rng: Rng, map: Network) -> Aim {
   passage = map.passages[rng.below(map.passages.size)]
