@@ -1,5 +1,6 @@
 import test_tabs { BrowserTab, css, open_tab }
-import ./helpers { open_cave, press_spots, run_trial }
+import ./helpers { press_spots, run_trial }
+import ./testing/saves { entry_text, save_text, store_save }
 
 with test_tabs
 
@@ -19,25 +20,24 @@ test "a screen reader is told each cave's number, openings, progress and stars" 
   ]
 }
 
-fn entry(number: Int, hints: Int, is_solved: Bool, stars: Str) -> Text {
-  blank = `{"trials":[],"map":{"passages":[],"pools":[]}`
-  "[{number},{blank},\"hints\":{hints},\"is_solved\":{is_solved},\"stars\":[{stars}]\}]"
-}
-
 // The first eight caves have each set of stars. Cave 10 is under way, and 11 has one star twice.
 fn varied_save() -> Text {
-  var entries: List<Text> = [entry(10, 1, false, `"tidy"`), entry(11, 0, true, `"tidy","tidy"`)]
+  var entries: List<Text> = [
+    entry_text(10, hints: 1, stars: ["tidy"]),
+    entry_text(11, is_solved: true, stars: ["tidy", "tidy"]),
+  ]
+
   for number in 1..=8 {
-    won = Star.all.filter(it => (number >> Int(it)) % 2 == 1).map(it => "\"{it.name}\"")
-    entries.push(entry(number, 0, true, won.join(",")))
+    won = Star.all.filter(it => (number >> Int(it)) % 2 == 1).map(it => Text(it.name))
+    entries.push(entry_text(number, is_solved: true, stars: won))
   }
 
-  `{"surveys":[` + entries.join(",") + `]}`
+  save_text(entries, last_open: none)
 }
 
 test "each cave's button says all that it shows, with its stars in words" {
   tab = open_tab("/")
-  tab.store(:local, "logbook", varied_save())
+  store_save(tab, varied_save())
   tab.click("Caves")
   expect tab.count(css(".caves li")) == 12
   for number in 1..=12 {

@@ -1,8 +1,7 @@
 // What the line under the hill says in the Map step.
 import test_tabs { BrowserTab, css }
-import ./helpers {
-  begin_drag, line, meeting_map, open_traced, point_at_spot, press_spots, step_to_spot,
-}
+import ./helpers { begin_drag, line, meeting_map, point_at_spot, press_spots, step_to_spot }
+import ./testing/saves { open_traced }
 
 with test_tabs
 

@@ -1,5 +1,6 @@
 import test_tabs { BrowserTab, css, open_tab, wait }
-import ./helpers { map_the_meeting, meeting_map, open_cave, open_traced, press_spots }
+import ./helpers { map_the_meeting, meeting_map, open_cave, press_spots }
+import ./testing/saves { open_traced }
 
 with test_tabs
 

@@ -2,13 +2,14 @@
 import json
 import random
 import test_tabs { BrowserTab, css }
-import ./helpers { meeting_map, open_traced, press_spots, step_to_spot }
+import ./helpers { meeting_map, press_spots, step_to_spot }
 import ./rules/atlas { CaveNumber, cave_numbered }
 import ./rules/grid { Passage, Spot }
 import ./rules/model { forgery }
 import ./rules/named_caves { network }
 import ./rules/network as networks { Network }
 import ./rules/survey { Logbook }
+import ./testing/saves { open_traced, saved }
 
 with test_tabs
 
@@ -16,7 +17,7 @@ fn spoken(tab: BrowserTab) -> Text { tab.texts(css(".stage [aria-live]"))[0] }
 
 test "a passage that has no dot on it is marked, spoken and erased, and Undo brings it back" {
   tab = open_traced(8, cave_numbered(8).network)
-  before = tab.stored(:local, "logbook")
+  before = saved(tab)
   for step in ["Follow Gaping Ann", "Erase"] { tab.click(step) }
   step_to_spot(tab, 6, 2)
   expect spoken(tab) == "A chamber, 6 across and 2 down" and tab.count(css(".marked")) == 0
@@ -32,7 +33,7 @@ test "a passage that has no dot on it is marked, spoken and erased, and Undo bri
   expect tab.texts(css(".followed .prediction"))
     == ["Your map gives 800 over 14–20 h", "Your map gives 800 at 15 h", "Your map gives nothing"]
   tab.press("ctrl+z")
-  expect tab.stored(:local, "logbook") == before
+  expect saved(tab) == before
 }
 
 test "a passage of one square is erased without the two that it joins" {
@@ -82,7 +83,7 @@ test "the help gives the keys" {
 }
 
 fn saved_passages(tab: BrowserTab, cave: CaveNumber) -> List<Passage> {
-  text = tab.stored(:local, "logbook") else panic("nothing was saved")
+  text = saved(tab) else panic("nothing was saved")
   json.decode<Logbook>(text).survey(cave).map.passages
 }
 

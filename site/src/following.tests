@@ -1,10 +1,10 @@
 // Following one sinkhole's dye through the player's map.
 import test_tabs { BrowserTab, css, open_tab }
 import ./helpers {
-  begin_drag, echo_map, lakes_map, line, master_map, meeting_map, open_cave, open_traced,
-  point_at_spot, press_spots, step_to_spot, thirds_map,
+  begin_drag, echo_map, lakes_map, master_map, open_cave, point_at_spot, press_spots, thirds_map,
 }
 import ./rules/named_caves { network }
+import ./testing/saves { open_traced, saved }
 
 with test_tabs
 
@@ -61,7 +61,7 @@ test "a pool that's a dead end lets nothing go" {
 
 test "a chamber is read by pointing, by the arrow keys or from the list, with any tool in hand" {
   tab = open_traced(1, thirds_map)
-  saved = tab.stored(:local, "logbook")
+  before = saved(tab)
   for step in ["Follow Crow Pot", "Erase"] { tab.click(step) }
   match each("pointer", "keys", "list") {
     "pointer" => point_at_spot(tab, 8, 5)
@@ -71,7 +71,7 @@ test "a chamber is read by pointing, by the arrow keys or from the list, with an
 
   expect tab.texts(css(".coach")) == ["Chamber (8,5) gets 534 at 7 h, 533 at 11 h."]
   expect tab.attribute(css(".aim"), "transform") == "translate(558.0 462.0)"
-  expect tab.stored(:local, "logbook") == saved
+  expect saved(tab) == before
 }
 
 test "a second pool spreads the first one's tail" {

@@ -1,5 +1,6 @@
 import test_tabs { BrowserTab, css, open_tab }
 import ./helpers { open_cave, press_spots, run_trial }
+import ./testing/saves { entry_text, open_with, save_text, saved, store_save, trial_text }
 
 with test_tabs
 
@@ -136,14 +137,13 @@ test "the game can be played when the browser won't save it" {
   expect tab.texts(css(".verdict")) == ["✓ fits", "✓ fits"]
 }
 
+// This text is as that version wrote it, so it stays whole here.
 test "a logbook that was saved by the first version still loads" {
   text = `{"last_open":1,"surveys":[[1,{"trials":[{"pours":[{"dye":"green",`
     + `"sinkhole":{"column":8,"row":0}}],"watched":[{"column":3,"row":8}]}],`
     + `"map":{"passages":[{"from":{"column":8,"row":0},"to":{"column":3,"row":8}}],"pools":[]},`
     + `"hints":1,"is_solved":true,"stars":["thrifty","tidy"]}]]}`
-  tab = open_tab("/")
-  tab.store(:local, "logbook", text)
-  tab.reload()
+  tab = open_with(text)
   expect tab.is_visible("Cave 1 · 1 trial") and tab.count(css(".won")) == 2
   expect tab.texts(css(".finding"))[0] == "1,600 at 13 h"
   expect tab.texts(css(".verdict")) == ["✓ fits", "✓ fits"]
@@ -153,29 +153,23 @@ test "a saved map that runs uphill isn't loaded" {
   tab = open_tab("/")
   tab.click("Map")
   press_spots(tab, [(6, 2), (3, 8)])
-  text = tab.stored(:local, "logbook") else panic("nothing was saved")
+  text = saved(tab) else panic("nothing was saved")
   expect text.contains(`"row":8`)
-  tab.store(:local, "logbook", text.replace(`"row":8`, `"row":1`))
+  store_save(tab, text.replace(`"row":8`, `"row":1`))
   tab.reload()
   tab.click("Map")
   expect tab.is_visible("Cave 1 · 0 trials") and tab.count(css(".hours")) == 0
 }
 
 test "a saved trial with three loggers, or one dye in two sinkholes, isn't loaded" {
-  (a, b, c) = (`{"column":8,"row":0}`, `{"column":3,"row":8}`, `{"column":11,"row":8}`)
-  saves: List<(List<Str>, List<Str>, Str)> = [
-    ([a], [b, c], "Cave 1 · 1 trial"),
-    ([a], [a, b, c], "Cave 1 · 0 trials"),
-    ([a, b], [c], "Cave 1 · 0 trials"),
+  saves: List<(Text, Str)> = [
+    (trial_text([(8, 0)], [(3, 8), (11, 8)]), "Cave 1 · 1 trial"),
+    (trial_text([(8, 0)], [(8, 0), (3, 8), (11, 8)]), "Cave 1 · 0 trials"),
+    (trial_text([(8, 0), (3, 8)], [(11, 8)]), "Cave 1 · 0 trials"),
   ]
 
-  (pours, watched, expected) = each(saves)
-  greens = pours.map(it => `{"dye":"green","sinkhole":` + it + `}`).join(",")
-  trial = `{"pours":[` + greens + `],"watched":[` + watched.join(",") + `]}`
-  tab = open_tab("/")
-  rest = `"map":{"passages":[],"pools":[]},"hints":0,"is_solved":false,"stars":[]`
-  tab.store(:local, "logbook", `{"surveys":[[1,{"trials":[` + "{trial}],{rest}" + `}]]}`)
-  tab.reload()
+  (trial, expected) = each(saves)
+  tab = open_with(save_text([entry_text(1, trials: [trial])], last_open: none))
   expect tab.is_visible(expected)
 }
 

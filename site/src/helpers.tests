@@ -1,11 +1,6 @@
 // Steps that several page tests share.
-import json
 import test_tabs { BoundingBox, BrowserTab, css, open_tab }
-import ./rules/atlas { CaveNumber, cave_numbered }
 import ./rules/named_caves { network }
-import ./rules/network as networks { Network }
-import ./rules/survey { Logbook }
-import ./rules/trial { Trial }
 
 // Pours at each sinkhole, watches each spring and skips the wait.
 pub fn run_trial(tab: BrowserTab, sinkholes: [Str], springs: [Str]) {
@@ -89,32 +84,6 @@ pub fn expect_in_view(boxes: [BoundingBox], width: F64, height: F64) {
     expect box.y >= 0.0 and box.y + box.height <= height
     expect not boxes[..i].any(it => it.overlaps(box))
   }
-}
-
-// A save with this map of a cave, where every spring has been watched from every sinkhole.
-pub fn traced_save(cave: CaveNumber, map: Network) -> Text {
-  hill = cave_numbered(cave).hill
-  var logbook = Logbook { last_open: cave }
-  for sinkhole in hill.sinkholes {
-    for spring in hill.springs {
-      var tried = Trial()
-      tried.place_bottle(:green, sinkhole.spot)
-      tried.toggle_logger(spring.spot)
-      logbook.edit_survey(cave, work => work.record(tried))
-    }
-  }
-
-  logbook.edit_survey(cave, work => work.map = map)
-  json.encode(logbook)
-}
-
-// Opens such a save, in the Map step.
-pub fn open_traced(cave: CaveNumber, map: Network) -> BrowserTab {
-  tab = open_tab("/")
-  tab.store(:local, "logbook", traced_save(cave, map))
-  tab.reload()
-  tab.click("Map")
-  tab
 }
 
 // These maps each have something wrong. They're of caves 5, 8, 3, 1 and 7.

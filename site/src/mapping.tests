@@ -1,8 +1,7 @@
 import random
 import test_tabs { BrowserTab, css, open_tab }
-import ./helpers {
-  bar_hour, begin_drag, line, meeting_map, open_traced, point_at_spot, press_spots, run_trial,
-}
+import ./helpers { bar_hour, begin_drag, line, meeting_map, point_at_spot, press_spots, run_trial }
+import ./testing/saves { open_traced }
 
 with test_tabs
 

@@ -1,12 +1,11 @@
 // Dropping one chamber on another.
 import test_tabs { BrowserTab, css }
-import ./helpers {
-  begin_drag, line, meeting_map, open_traced, point_at_spot, press_spots, step_to_spot,
-}
+import ./helpers { begin_drag, line, meeting_map, point_at_spot, press_spots, step_to_spot }
 import ./rules/atlas { CaveNumber }
 import ./rules/grid { Column, Row }
 import ./rules/named_caves { network }
 import ./rules/network as networks { Network }
+import ./testing/saves { open_traced, saved }
 
 with test_tabs
 
@@ -34,7 +33,6 @@ fn drag(tab: BrowserTab, from: (Int, Int), to: (Int, Int)) {
 }
 
 fn chamber_count(tab: BrowserTab) -> Int { tab.count(css(".chamber")) }
-fn saved(tab: BrowserTab) -> Text? { tab.stored(:local, "logbook") }
 fn predictions(tab: BrowserTab) -> List<Text> { tab.texts(css(".prediction")) }
 fn chosen(tab: BrowserTab) -> List<Text> { tab.texts(css(".route[aria-pressed=true] .figures")) }
 

@@ -1,18 +1,15 @@
 // What's within reach on a small screen, as Chromium lays it out.
 import test_tabs { BrowserTab, css, open_blank_tab }
-import ./helpers { expect_in_view, open_traced, press_spots, step_to_spot, traced_save }
+import ./helpers { expect_in_view, press_spots, step_to_spot }
 import ./rules/atlas { cave_numbered }
 import ./rules/network { Network }
+import ./testing/saves { open_traced, open_with, saved, traced_save }
 
 with test_tabs
 
 fn open_on_phone(save: Str, width: Int, height: Int) -> BrowserTab {
-  tab = open_blank_tab()
-  tab.add_touch_screen()
-  tab.resize(width, height)
+  tab = open_with(save, window: (width, height), has_touch: true)
   tab.set_frame_rate(4)
-  tab.store(:local, "logbook", save)
-  tab.visit("/")
   tab
 }
 
@@ -31,7 +28,7 @@ test "a phone on its side shows the hill with its tools, and swiping reaches the
   expect tab.texts(css(".hours")) == ["4 h"]
 
   // Each swipe goes up the right of the screen.
-  drawn = tab.stored(:local, "logbook")
+  drawn = saved(tab)
   var last_chart = tab.bounding_boxes(css(".chart")).last() else panic("there's no chart")
   for _ in 0..20 {
     if last_chart.y + last_chart.height <= F64(height) { break }
@@ -44,7 +41,7 @@ test "a phone on its side shows the hill with its tools, and swiping reaches the
   }
 
   expect_in_view([last_chart], F64(width), F64(height))
-  expect tab.stored(:local, "logbook") == drawn
+  expect saved(tab) == drawn
 }
 
 test "a wide window is laid out as a phone on its side up to 512 pixels high, and no further" {

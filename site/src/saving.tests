@@ -2,62 +2,31 @@
 import random
 import test_tabs { BrowserTab, css, open_blank_tab, open_tab, role, wait }
 import ./helpers { open_cave, run_trial }
+import ./testing/saves {
+  entry_text, open_with, passage_text, save_text, saved, spot_text, store_save, trial_text,
+}
 
 with test_tabs
 
-// Saves are written out here as text, so that they don't depend on the game's own writer.
-fn spot(column: Int, row: Int) -> Text { `{"column":` + "{column}" + `,"row":` + "{row}" + `}` }
-fn passage(from: Str, to: Str) -> Text { `{"from":` + from + `,"to":` + to + `}` }
-
-fn trial(sinkholes: [Text], watched: [Text]) -> Text {
-  pours = sinkholes.map(it => `{"dye":"green","sinkhole":` + it + `}`)
-  `{"pours":[` + pours.join(",") + `],"watched":[` + watched.join(",") + `]}`
-}
-
-fn entry(number: Int, tried: Str, drawn: Str = "", hints: Int = 0, stars: Str = "") -> Text {
-  "[{number},"
-    + `{"trials":[`
-    + tried
-    + `],"map":{"passages":[`
-    + drawn
-    + `],"pools":[]},"hints":`
-    + "{hints}"
-    + `,"is_solved":`
-    + "{not stars.is_empty()}"
-    + `,"stars":[`
-    + stars
-    + `]}]`
-}
-
-fn save_of(last_open: Str, entries: [Text]) -> Text {
-  `{"last_open":` + last_open + `,"surveys":[` + entries.join(",") + `]}`
-}
-
-const mapped_first = entry(
+const mapped_first = entry_text(
   1,
-  trial([spot(8, 0)], [spot(3, 8)]),
-  drawn: passage(spot(8, 0), spot(3, 8)),
-  stars: `"thrifty","tidy","unaided"`,
+  trials: [trial_text([(8, 0)], [(3, 8)])],
+  passages: [passage_text((8, 0), (3, 8))],
+  is_solved: true,
+  stars: ["thrifty", "tidy", "unaided"],
 )
 
-const begun_second = entry(2, trial([spot(6, 0)], [spot(5, 8)]))
+const begun_second = entry_text(2, trials: [trial_text([(6, 0)], [(5, 8)])])
 
 const uphill_third =
-  entry(3, trial([spot(5, 0)], [spot(9, 8)]), drawn: passage(spot(5, 3), spot(6, 1)))
+  entry_text(3, trials: [trial_text([(5, 0)], [(9, 8)])], passages: [passage_text((5, 3), (6, 1))])
 
-const uphill_save = save_of("1", [mapped_first, uphill_third])
+const uphill_save = save_text([mapped_first, uphill_third])
 
 const lost_the_echo = "Your saved work in The Echo couldn't be read, so that cave starts afresh."
 
 const lost_unknown =
   "Saved work couldn't be read, and there's no telling which caves it was for. They start afresh."
-
-fn open_with(save: Str) -> BrowserTab {
-  tab = open_blank_tab()
-  tab.store(:local, "logbook", save)
-  tab.visit("/")
-  tab
-}
 
 fn notices(tab: BrowserTab) -> List<Text> { tab.texts(css(".toast > span")) }
 
@@ -88,9 +57,9 @@ test "a notice that's been dismissed stays away, and the damaged text is kept" {
 }
 
 test "two caves whose trials break the rules start afresh, and the open one stays open" {
-  three_loggers = entry(3, trial([spot(5, 0)], [spot(0, 6), spot(9, 8), spot(3, 8)]))
-  one_dye_twice = entry(5, trial([spot(3, 1), spot(10, 1)], [spot(3, 8)]))
-  tab = open_with(save_of("3", [three_loggers, one_dye_twice, begun_second]))
+  three_loggers = entry_text(3, trials: [trial_text([(5, 0)], [(0, 6), (9, 8), (3, 8)])])
+  one_dye_twice = entry_text(5, trials: [trial_text([(3, 1), (10, 1)], [(3, 8)])])
+  tab = open_with(save_text([three_loggers, one_dye_twice, begun_second], last_open: "3"))
   expect tab.is_visible("Cave 3 · 0 trials")
   expect notices(tab) == [
     "Your saved work in The Echo and Meeting of the Waters couldn't be read, so those caves start afresh.",
@@ -110,7 +79,7 @@ test "a save that can't be read at all is announced, and a first visit has no no
 test "each damaged text has a copy of its own" {
   tab = open_tab("/")
   for text in ["first", "second"] {
-    tab.store(:local, "logbook", text, is_heard: false)
+    store_save(tab, text, is_heard: false)
     tab.reload()
     tab.click("OK")
   }
@@ -120,17 +89,19 @@ test "each damaged text has a copy of its own" {
 }
 
 test "a bad number for the open cave opens the first, and loses nothing" {
-  tab = open_with(save_of("999", [mapped_first, begun_second]))
+  tab = open_with(save_text([mapped_first, begun_second], last_open: "999"))
   expect tab.is_visible("Cave 1 · 1 trial") and notices(tab) == []
   expect progress(tab)[..3] == ["★★★ Mapped", "Under way", "Unexplored"]
 }
 
-const mapped_eighth = entry(
+const mapped_eighth = entry_text(
   8,
-  trial([spot(2, 2)], [spot(3, 8)]),
-  drawn: passage(spot(2, 2), spot(2, 6)),
-  stars: `"unaided"`,
-).replace(`"pools":[]`, `"pools":[` + spot(2, 6) + "]")
+  trials: [trial_text([(2, 2)], [(3, 8)])],
+  passages: [passage_text((2, 2), (2, 6))],
+  pools: [spot_text((2, 6))],
+  is_solved: true,
+  stars: ["unaided"],
+)
 
 test "a list of caves that's null or missing is announced, and the text is kept" {
   save = each(`{"last_open":8,"surveys":null}`, `{"last_open":8}`)
@@ -142,9 +113,9 @@ test "a list of caves that's null or missing is announced, and the text is kept"
 
 test "a cave that has a list null or missing starts afresh, whole, and the notice names it" {
   (before, name, list, after) = each([
-    ("", "trials", trial([spot(2, 2)], [spot(3, 8)]), ","),
-    ("", "passages", passage(spot(2, 2), spot(2, 6)), ","),
-    (",", "pools", spot(2, 6), ""),
+    ("", "trials", trial_text([(2, 2)], [(3, 8)]), ","),
+    ("", "passages", passage_text((2, 2), (2, 6)), ","),
+    (",", "pools", spot_text((2, 6)), ""),
     (",", "stars", Text(`"unaided"`), ""),
   ])
 
@@ -153,7 +124,7 @@ test "a cave that has a list null or missing starts afresh, whole, and the notic
     each("{before}\"{name}\":null{after}", Text("")),
   )
 
-  tab = open_with(save_of("8", [mapped_first, spoiled]))
+  tab = open_with(save_text([mapped_first, spoiled], last_open: "8"))
   expect notices(tab)
     == ["Your saved work in The Master Cave couldn't be read, so that cave starts afresh."]
   expect tab.is_visible("Cave 8 · 0 trials")
@@ -162,7 +133,7 @@ test "a cave that has a list null or missing starts afresh, whole, and the notic
 }
 
 test "an empty list isn't damage" {
-  tab = open_with(save_of("1", each([mapped_first, mapped_eighth, entry(2, "")][..], [])))
+  tab = open_with(save_text(each([mapped_first, mapped_eighth, entry_text(2)][..], [])))
   expect notices(tab) == []
 }
 
@@ -170,13 +141,13 @@ const names: List<Text> = ["The First Pour", "The Long Way Round", "The Echo", "
 
 // Work that has every part of a survey, and differs from cave to cave.
 fn full_entry(number: Int) -> Text {
-  tried = trial([spot(8, 0)], [spot(3, 8), spot(11, 8)])
-  entry(
+  entry_text(
     number,
-    tried,
-    drawn: passage(spot(number + 4, 2), spot(6, 5)),
+    trials: [trial_text([(8, 0)], [(3, 8), (11, 8)])],
+    passages: [passage_text((number + 4, 2), (6, 5))],
     hints: number,
-    stars: `"tidy"`,
+    is_solved: true,
+    stars: ["tidy"],
   )
 }
 
@@ -188,9 +159,9 @@ const damages: List<(Text, Text)> = [
   (`"row":5`, `"row":"5"`),
   (`"row":5`, `"row":5,"row":6`),
   (`,"row":5`, ""),
-  (`"watched":[`, `"watched":[` + spot(0, 6) + ","),
-  (`"pours":[`, `"pours":[{"dye":"green","sinkhole":` + spot(5, 0) + `},`),
-  (`"pours":[`, `"pours":[{"dye":"red","sinkhole":` + spot(8, 0) + `},`),
+  (`"watched":[`, `"watched":[` + spot_text((0, 6)) + ","),
+  (`"pours":[`, `"pours":[{"dye":"green","sinkhole":` + spot_text((5, 0)) + `},`),
+  (`"pours":[`, `"pours":[{"dye":"red","sinkhole":` + spot_text((8, 0)) + `},`),
   (`"green"`, `"mauve"`),
   (`"tidy"`, `"shiny"`),
   (`"hints":`, `"hints":-`),
@@ -207,7 +178,7 @@ const damages: List<(Text, Text)> = [
 fn save_again(tab: BrowserTab) -> Text? {
   if not notices(tab).is_empty() { tab.click("Dismiss") }
   for name in ["The Two Lakes", "The First Pour"] { open_cave(tab, name) }
-  tab.stored(:local, "logbook")
+  saved(tab)
 }
 
 test "whatever the damage, it costs just its own caves, and the notice names just those" {
@@ -222,7 +193,7 @@ test "whatever the damage, it costs just its own caves, and the notice names jus
     if not spoiled.has(number) { expected.push(full_entry(number)) }
   }
 
-  save = save_of("{rng.between(0, 4)}", entries)
+  save = save_text(entries, last_open: "{rng.between(0, 4)}")
   tab = open_with(save)
   [notice] = notices(tab) else panic("there should be one notice")
   shown = progress(tab)
@@ -248,13 +219,13 @@ test "work that belongs to no cave is announced, and costs no cave its own" {
     full_entry(1).replace(`"hints":1`, `"hints":2`),
     `["2",{}]`,
   ])
-  tab = open_with(save_of("1", [full_entry(1), stray, full_entry(3)]))
+  tab = open_with(save_text([full_entry(1), stray, full_entry(3)]))
   expect notices(tab) == [lost_unknown]
-  expect save_again(tab) == save_of("1", [full_entry(1), full_entry(3)])
+  expect save_again(tab) == save_text([full_entry(1), full_entry(3)])
 }
 
 test "a save that has no list of caves to read is announced" {
-  sound = save_of("1", [full_entry(1)])
+  sound = save_text([full_entry(1)])
   save = each([
     "",
     "null",
@@ -272,21 +243,23 @@ test "a save that has no list of caves to read is announced" {
 
 test "nothing is lost or announced if the open cave's number is all that's wrong" {
   entries = [full_entry(1), full_entry(2)]
-  tab = open_with(save_of(each("0", "201", "-2", "2.5", "null", `"2"`, "[2]"), entries))
+  tab = open_with(
+    save_text(entries, last_open: each("0", "201", "-2", "2.5", "null", `"2"`, "[2]"))
+  )
   expect tab.is_visible("Cave 1 · 1 trial") and notices(tab) == []
-  expect save_again(tab) == save_of("1", entries)
+  expect save_again(tab) == save_text(entries)
 }
 
 test "edited work that can be read is believed, even beside a damaged cave" {
-  way = passage(spot(8, 0), spot(3, 8))
-  twice = entry(1, "", drawn: "{way},{way}").replace(`"hints"`, `"note":"mine","hints"`)
-  var entries: List<Text> = [twice, entry(2, "").replace("false", "true")], expected = List<Text>()
+  way = passage_text((8, 0), (3, 8))
+  twice = entry_text(1, passages: [way, way]).replace(`"hints"`, `"note":"mine","hints"`)
+  var entries: List<Text> = [twice, entry_text(2, is_solved: true)], expected = List<Text>()
   if each(false, true) {
     entries.push(uphill_third)
     expected.push(lost_the_echo)
   }
 
-  tab = open_with(save_of("1", entries))
+  tab = open_with(save_text(entries))
   expect notices(tab) == expected
   expect progress(tab)[..2] == ["Under way", "☆☆☆ Mapped"]
   tab.click("Map")
@@ -307,12 +280,12 @@ test "the notice is announced, and stays through play and reloads until it's dis
 }
 
 test "new damage is added to a notice that's waiting, and is announced after one that isn't" {
-  tab = open_with(save_of("1", [begun_second, uphill_third]))
+  tab = open_with(save_text([begun_second, uphill_third]))
   run_trial(tab, ["Crow Pot"], ["Lady Well"])
   is_dismissed = each(false, true)
   if is_dismissed { tab.click("Dismiss") }
-  text = tab.stored(:local, "logbook") else panic("nothing was saved")
-  tab.store(:local, "logbook", text.replace(spot(6, 0), "0").replace("[[", "[0,["))
+  text = saved(tab) else panic("nothing was saved")
+  store_save(tab, text.replace(spot_text((6, 0)), "0").replace("[[", "[0,["))
   tab.reload()
   named = if is_dismissed {
     "The Long Way Round couldn't be read, so that cave starts afresh."
@@ -328,7 +301,7 @@ test "new damage is added to a notice that's waiting, and is announced after one
 test "damage that comes while the page is open is treated in the same way" {
   tab = open_tab("/")
   is_heard = each(true, false)
-  tab.store(:local, "logbook", uphill_save, is_heard: is_heard)
+  store_save(tab, uphill_save, is_heard: is_heard)
   if is_heard { expect notices(tab) == [lost_the_echo] }
   run_trial(tab, ["Crow Pot"], ["Mill Keld"])
   expect tab.is_visible("Cave 1 · 2 trials") and notices(tab) == [lost_the_echo]
@@ -353,7 +326,7 @@ test "damaged text isn't replaced while there's no room for its copy, and the ga
     tab.click("Pour at Crow Pot")
   }
 
-  expect tab.is_visible("Cave 1 · 3 trials") and tab.stored(:local, "logbook") == uphill_save
+  expect tab.is_visible("Cave 1 · 3 trials") and saved(tab) == uphill_save
 
   tab.set_storage_full(false)
   tab.click("Map")
@@ -364,15 +337,13 @@ test "damaged text isn't replaced while there's no room for its copy, and the ga
 }
 
 test "a damaged wild cave is still on offer" {
-  tab = open_with(save_of("1", [full_entry(12).replace("green", "grey")]))
+  tab = open_with(save_text([full_entry(12).replace("green", "grey")]))
   expect progress(tab).size == 13
 }
 
 test "a notice that names every cave leaves room to play on a phone" {
   set_time_limit(120s)
-  tab = open_with(
-    save_of("1", List.filled_by(200, i => full_entry(i + 1).replace("green", "grey")))
-  )
+  tab = open_with(save_text(List.filled_by(200, i => full_entry(i + 1).replace("green", "grey"))))
   tab.resize(360, 740)
   for covered in [".stage", ".controls"] {
     expect not tab.bounding_box(css(".toast")).overlaps(tab.bounding_box(css(covered)))

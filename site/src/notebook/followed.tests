@@ -1,10 +1,9 @@
 // What's in view while a sinkhole is followed, as Chromium lays it out.
 import test_tabs { BrowserTab, css, open_blank_tab }
-import ../helpers {
-  expect_in_view, master_map, open_traced, press_spots, step_to_spot, traced_save,
-}
+import ../helpers { expect_in_view, master_map, press_spots, step_to_spot }
 import ../rules/grid { spot }
 import ../rules/model { joining }
+import ../testing/saves { open_traced, open_with, store_save, traced_save }
 
 with test_tabs
 
@@ -47,12 +46,7 @@ fn expect_chart_under_tools(tab: BrowserTab, others: Str) {
 
 test "on a phone, the map, the tools and the chosen route's chart are in view together" {
   set_time_limit(120s)
-  tab = open_blank_tab()
-  if each(true, false) { tab.add_touch_screen() }
-  tab.resize(390, 800)
-  tab.visit("/")
-  tab.store(:local, "logbook", traced_save(8, master_map))
-  tab.reload()
+  tab = open_with(traced_save(8, master_map), window: (390, 800), has_touch: each(true, false))
   for step in ["Map", "Follow Gaping Ann"] { tab.click(step) }
   tab.tap(css("[aria-label='To River Head'] .route"))
   expect tab.texts(css(".entry:has(.mark) :is(strong, .mark)")) == ["River Head", "15 h"]
@@ -72,7 +66,7 @@ test "on a phone, the map, the tools and the chosen route's chart are in view to
   expect_chart_under_tools(tab, ".coach")
   tab.press("escape")
 
-  tab.store(:local, "logbook", traced_save(8, crowded_map))
+  store_save(tab, traced_save(8, crowded_map))
   for spring in ["Last Well", "Black Keld"] {
     tab.press_in(css("[aria-label='To {spring}'] li:nth-child(6) .route"), "enter")
     expect tab.texts(css(".entry:has(.mark) strong")) == [spring]

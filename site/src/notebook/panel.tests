@@ -2,6 +2,7 @@ import test_tabs { css, open_tab, wait }
 import ../helpers { bar_hour, number, open_cave, press_spots, run_trial }
 import ../rules/atlas { CaveNumber, cave_numbered }
 import ../rules/model { modeled_pulses }
+import ../testing/saves { fresh_save, open_with }
 
 with test_tabs
 
@@ -57,9 +58,7 @@ test "the charts mark the hour that the cutaway is showing" {
 }
 
 test "a wild cave's late pulse is written down, counted and drawn to its last hour" {
-  tab = open_tab("/")
-  tab.store(:local, "logbook", `{"last_open":11,"surveys":[]}`)
-  tab.reload()
+  tab = open_with(fresh_save(11))
   run_trial(tab, ["Fox Gill"], ["Sedge Keld"])
   expect tab.texts(css(".finding"))[1] == "1,600 over 16–28 h"
   expect tab.texts(css(".tally"))[2] == "1,600 of 1,600 units found"
@@ -91,9 +90,7 @@ test "every hour that a logger caught is written down, within the keyboard's rea
   cave_number = CaveNumber(each(1..=12))
   cave = cave_numbered(cave_number)
   (sinkhole, springs) = (cave.hill.sinkholes[0], cave.hill.springs[..2])
-  tab = open_tab("/")
-  tab.store(:local, "logbook", "\{\"last_open\":{cave_number},\"surveys\":[]\}")
-  tab.reload()
+  tab = open_with(fresh_save(cave_number))
   run_trial(tab, [sinkhole.name], [springs[0].name, springs[1].name])
 
   for i, spring in springs {

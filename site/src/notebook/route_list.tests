@@ -1,13 +1,13 @@
 // Listing a spring's routes, and choosing one.
 import test_tabs { BrowserTab, css, open_tab }
 import ../helpers {
-  begin_drag, echo_map, lakes_map, master_map, open_traced, press_spots, run_trial, thirds_map,
-  traced_save,
+  begin_drag, echo_map, lakes_map, master_map, press_spots, run_trial, thirds_map,
 }
 import ../rules/atlas { cave_numbered }
 import ../rules/grid { Column, Passage, Row, spot }
 import ../rules/model { every_passage, joining }
 import ../rules/named_caves { network }
+import ../testing/saves { open_traced, saved, store_save, traced_save }
 
 with test_tabs
 
@@ -161,11 +161,11 @@ test "choosing isn't saved, isn't a step for Undo, and costs no star" {
   run_trial(tab, ["Crow Pot"], ["Lady Well"])
   tab.click("Map")
   press_spots(tab, [(8, 0), (3, 8)])
-  saved = tab.stored(:local, "logbook")
+  before = saved(tab)
   tab.click("Follow Crow Pot")
   tab.press_in(css(".route"), "space")
   expect choice(tab) == (["13 h, no pool, whole dose"], ["13 h"], 1)
-  expect tab.stored(:local, "logbook") == saved
+  expect saved(tab) == before
 
   tab.click("Undo")
   expect tab.count(css(".passage")) == 0 and has_no_choice(tab)
@@ -193,11 +193,11 @@ test "another tab's change drops the choice only if it takes one of its passages
   tab = open_traced(3, echo_map)
   tab.click("Follow Ash Sink")
   choose(tab, "Twice Well", 1)
-  tab.store(:local, "logbook", traced_save(3, network([[(5, 0), (6, 2), (7, 6), (9, 8)]])))
+  store_save(tab, traced_save(3, network([[(5, 0), (6, 2), (7, 6), (9, 8)]])))
   expect choice(tab) == (["12 h, no pool, whole dose"], ["12 h"], 3)
-  tab.store(:local, "logbook", traced_save(3, network([[(5, 0), (6, 2), (7, 6)]])))
+  store_save(tab, traced_save(3, network([[(5, 0), (6, 2), (7, 6)]])))
   expect has_no_choice(tab)
-  tab.store(:local, "logbook", traced_save(3, echo_map))
+  store_save(tab, traced_save(3, echo_map))
   expect routes(tab, "Twice Well").size == 2 and has_no_choice(tab)
 }
 

@@ -1,10 +1,9 @@
 // What the notebook says is wrong with a map.
 import test_tabs { css, open_tab, wait }
-import ../helpers {
-  echo_map, lakes_map, master_map, open_cave, open_traced, press_spots, run_trial, thirds_map,
-}
+import ../helpers { echo_map, lakes_map, master_map, open_cave, press_spots, run_trial, thirds_map }
 import ../rules/named_caves { network }
 import ../rules/network as networks { Network }
+import ../testing/saves { open_traced }
 
 with test_tabs
 

@@ -2,11 +2,12 @@
 // page's order, and then darkness is followed from cell to cell.
 import random
 import test_tabs { BrowserTab, css }
-import ../helpers { meeting_map, open_traced }
+import ../helpers { meeting_map }
 import ../rules/grid { Passage, Spot, spot }
 import ../rules/hill { rock_spots }
 import ../rules/named_caves { network }
 import ../rules/network as networks { Network }
+import ../testing/saves { open_traced }
 import ./layout { Point, along, point_of }
 
 with test_tabs

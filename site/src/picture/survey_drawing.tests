@@ -1,12 +1,11 @@
 // Where the map's labels and passages are drawn, as Chromium lays them out.
-import json
 import random
 import test_tabs { BoundingBox, BrowserTab, css, open_tab }
 import ../helpers { press_spots, run_trial }
 import ../rules/atlas { cave_numbered }
 import ../rules/grid { spot }
 import ../rules/model { modeled }
-import ../rules/survey { Logbook }
+import ../testing/saves { mapped_save, store_save }
 import ./layout { Point, along, point }
 
 with test_tabs
@@ -95,13 +94,6 @@ fn tangle(seed: Int) -> Network {
   map
 }
 
-// The page takes this as another tab's work.
-fn show(tab: BrowserTab, map: Network) {
-  var logbook = Logbook {}
-  logbook.edit_survey(1, work => work.map = map)
-  tab.store(:local, "logbook", json.encode(logbook))
-}
-
 // A passage goes downhill all the way, so it's at each height once.
 fn x_at(line: [Point], y: F64) -> F64 {
   i = line.find_where(it => it.y >= y) else panic("the passage ends above this")
@@ -153,7 +145,7 @@ test "each label is on its passage, at the middle if that's clear, and clear if 
   for seed in 0..30 {
     map = tangle(seed)
     if map.passages.is_empty() { continue }
-    show(tab, map)
+    store_save(tab, mapped_save(1, map))
     expect tab.texts(css(".hours")) == map.passages.map(it => "{it.hours()} h")
 
     expect_placed(tab, map, boxes(tab, ".hours"))
@@ -196,7 +188,7 @@ test "labels keep clear by the same rules while they give units, and a trap's is
       map.passages.push(Passage { from: spot(8, 0), to: top })
     }
 
-    show(tab, map)
+    store_save(tab, mapped_save(1, map))
 
     // The faded labels are drawn first.
     reaching = modeled(cave_numbered(1).hill, map, spot(8, 0))
@@ -275,7 +267,7 @@ test "a passage's ink touches just the chambers that it joins, and is whole away
   for seed in 0..20 {
     map = tangle(seed)
     if map.passages.is_empty() { continue }
-    show(tab, map)
+    store_save(tab, mapped_save(1, map))
     chambers = boxes(tab, ".chamber")
     for i, passage in map.passages {
       ink = ink_of(tab, i).flat_map(it => it)
