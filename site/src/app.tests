@@ -1,5 +1,5 @@
 import test_tabs { css, open_tab }
-import ./helpers { open_cave }
+import ./testing/page { open_cave }
 
 with test_tabs
 

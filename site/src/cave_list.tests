@@ -1,5 +1,6 @@
 import test_tabs { BrowserTab, css, open_tab }
-import ./helpers { press_spots, run_trial }
+import ./testing/board { press_spots }
+import ./testing/page { run_trial }
 import ./testing/saves { entry_text, save_text, store_save }
 
 with test_tabs

@@ -1,6 +1,10 @@
 // What the line under the hill says in the Map step.
 import test_tabs { BrowserTab, css }
-import ./helpers { begin_drag, line, meeting_map, point_at_spot, press_spots, step_to_spot }
+import ./testing/board {
+  click_at, drag, on_spot, point_at, point_at_spot, press_spots, step_to_spot,
+}
+import ./testing/maps { meeting_map }
+import ./testing/page { line }
 import ./testing/saves { open_traced }
 
 with test_tabs
@@ -15,9 +19,7 @@ test "a chamber is read in the middle of a stroke, which a right click ends" {
   set_time_limit(120s)
   tab = open_traced(5, meeting_map)
   tab.click("Follow Rook Pot")
-  point_at_spot(tab, 8, 3)
-  tab.pointer_down()
-  tab.pointer_up()
+  click_at(tab, on_spot(8, 3))
   point_at_spot(tab, 6, 5)
   expect line(tab)
     == "Pool (6,5) gets 800 at 8 h, and lets go 800 over 8–14 h. "
@@ -57,12 +59,11 @@ test "a stroke that's refused over a chamber gives its reason, until another is 
   set_time_limit(120s)
   tab = open_traced(5, meeting_map)
   for step in ["Follow Rook Pot", "Move"] { tab.click(step) }
-  begin_drag(tab, (8, 2), (6, 5))
-  tab.pointer_up()
+  drag(tab, (8, 2), (6, 5))
   expect line(tab) == uphill
 
   // A hand that shakes is still on the same chamber.
-  tab.point_at(css(".board"), 445.0, 487.0)
+  point_at(tab, on_spot(6, 5, right: 3.0, below: 25.0))
   expect line(tab) == uphill
   point_at_spot(tab, 8, 3)
   expect line(tab) == dead_end_reading

@@ -1,5 +1,7 @@
 import test_tabs { BrowserTab, css, open_tab, wait }
-import ./helpers { map_the_meeting, meeting_map, open_cave, press_spots }
+import ./testing/board { map_the_meeting, press_spots }
+import ./testing/maps { meeting_map }
+import ./testing/page { open_cave }
 import ./testing/saves { open_traced }
 
 with test_tabs

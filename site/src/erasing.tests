@@ -2,13 +2,15 @@
 import json
 import random
 import test_tabs { BrowserTab, css }
-import ./helpers { meeting_map, press_spots, step_to_spot }
 import ./rules/atlas { CaveNumber, cave_numbered }
 import ./rules/grid { Passage, Spot }
 import ./rules/model { forgery }
 import ./rules/named_caves { network }
 import ./rules/network as networks { Network }
 import ./rules/survey { Logbook }
+import ./testing/board { press_spots, square, step_to_spot }
+import ./testing/maps { meeting_map }
+import ./testing/page { hours }
 import ./testing/saves { open_traced, saved }
 
 with test_tabs
@@ -41,7 +43,7 @@ test "a passage of one square is erased without the two that it joins" {
   tab.press("e")
   step_to_spot(tab, 6, 4)
   for key in ["n", "enter"] { tab.press(key) }
-  expect tab.texts(css(".hours")) == ["5 h", "7 h"]
+  expect hours(tab) == ["5 h", "7 h"]
 }
 
 test "at a crossing, N goes from one passage to the other, with no turn between them" {

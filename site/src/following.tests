@@ -1,9 +1,9 @@
 // Following one sinkhole's dye through the player's map.
 import test_tabs { BrowserTab, css, open_tab }
-import ./helpers {
-  begin_drag, echo_map, lakes_map, master_map, open_cave, point_at_spot, press_spots, thirds_map,
-}
 import ./rules/named_caves { network }
+import ./testing/board { begin_drag, is_on_spot, point_at_spot, press_spots }
+import ./testing/maps { echo_map, lakes_map, master_map, thirds_map }
+import ./testing/page { hours, open_cave }
 import ./testing/saves { open_traced, saved }
 
 with test_tabs
@@ -70,7 +70,7 @@ test "a chamber is read by pointing, by the arrow keys or from the list, with an
   }
 
   expect tab.texts(css(".coach")) == ["Chamber (8,5) gets 534 at 7 h, 533 at 11 h."]
-  expect tab.attribute(css(".aim"), "transform") == "translate(558.0 462.0)"
+  expect is_on_spot(tab, ".aim", 8, 5)
   expect saved(tab) == before
 }
 
@@ -144,6 +144,6 @@ test "a faded passage can be erased" {
 test "a passage that's on a saved map twice shares its units between its two labels" {
   tab = open_traced(1, network([[(8, 0), (3, 8)], [(8, 0), (11, 8)], [(8, 0), (3, 8)]]))
   tab.click("Follow Crow Pot")
-  expect tab.texts(css(".hours")) == ["13 h 534", "11 h 533", "13 h 533"]
+  expect hours(tab) == ["13 h 534", "11 h 533", "13 h 533"]
   expect tally(tab) == ["Lady Well 1,067", "Mill Keld 533", "Trapped 0"]
 }

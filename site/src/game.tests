@@ -1,5 +1,6 @@
 import test_tabs { BrowserTab, css, open_tab }
-import ./helpers { open_cave, press_spots, run_trial }
+import ./testing/board { press_spots }
+import ./testing/page { hours, open_cave, run_trial }
 import ./testing/saves { entry_text, open_with, save_text, saved, store_save, trial_text }
 
 with test_tabs
@@ -16,7 +17,7 @@ test "each cave keeps its own trials and map, through a reload" {
   tab.reload()
   expect tab.texts(css(".finding"))[1] == "800 at 12 h, 800 at 20 h"
   tab.click("Map")
-  expect tab.texts(css(".hours")) == ["12 h"]
+  expect hours(tab) == ["12 h"]
   open_cave(tab, "The First Pour")
   tab.click("Map")
   expect tab.texts(css(".finding"))[0] == "1,600 at 13 h" and tab.count(css(".hours")) == 0

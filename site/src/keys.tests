@@ -1,5 +1,5 @@
 import test_tabs { css, open_tab }
-import ./helpers { press_spots }
+import ./testing/board { press_spots }
 
 with test_tabs
 

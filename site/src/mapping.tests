@@ -1,22 +1,17 @@
 import random
 import test_tabs { BrowserTab, css, open_tab }
-import ./helpers { bar_hour, begin_drag, line, meeting_map, point_at_spot, press_spots, run_trial }
+import ./testing/board {
+  begin_drag, click_at, halfway, is_on_spot, on_spot, point_at_spot, press_spots, slide, square,
+  touch,
+}
+import ./testing/maps { meeting_map }
+import ./testing/page { bar_hour, hours, line, open_first_map }
 import ./testing/saves { open_traced }
 
 with test_tabs
 
-// In the first cave, the sinkhole is at (8, 0), and all of its dye reaches (3, 8) at hour 13.
-fn open_map() -> BrowserTab {
-  tab = open_tab("/")
-  run_trial(tab, ["Crow Pot"], ["Lady Well"])
-  tab.click("Map")
-  tab
-}
-
-fn hours(tab: BrowserTab) -> List<Text> { tab.texts(css(".hours")) }
-
 test "a route is drawn press by press, and the notebook compares its pulses" {
-  tab = open_map()
+  tab = open_first_map()
   expect tab.count(css(".verdict")) == 0
   press_spots(tab, [(8, 0), (10, 3), (3, 8)])
   expect hours(tab) == ["5 h", "12 h"]
@@ -26,7 +21,7 @@ test "a route is drawn press by press, and the notebook compares its pulses" {
 }
 
 test "the notebook follows a chamber while it's being dragged" {
-  tab = open_map()
+  tab = open_first_map()
   press_spots(tab, [(8, 0), (10, 3), (3, 8)])
   tab.click("Move")
   begin_drag(tab, (10, 3), (9, 4))
@@ -41,7 +36,7 @@ test "the notebook follows a chamber while it's being dragged" {
 }
 
 test "a drag draws one passage, unless it's let go in the sky" {
-  tab = open_map()
+  tab = open_first_map()
   begin_drag(tab, (8, 0), (6, 3))
   tab.pointer_up()
   expect hours(tab) == ["5 h"] and tab.count(css(".dead-end")) == 1
@@ -53,7 +48,7 @@ test "a drag draws one passage, unless it's let go in the sky" {
 }
 
 test "a drag that's broken off by Escape draws nothing" {
-  tab = open_map()
+  tab = open_first_map()
   begin_drag(tab, (8, 0), (6, 3))
   expect hours(tab) == ["5 h"]
   tab.press("escape")
@@ -62,45 +57,39 @@ test "a drag that's broken off by Escape draws nothing" {
 }
 
 test "a finger draws a passage, but a pinch or a touch that's taken away doesn't" {
-  tab = open_map()
-  board = css(".board")
-  tab.finger_down(board, 558.0, 172.0)
-  tab.finger_down(board, 500.0, 404.0, finger: 2)
+  tab = open_first_map()
+  touch(tab, on_spot(8, 0))
+  touch(tab, on_spot(7, 4), finger: 2)
   tab.finger_up(finger: 2)
   tab.finger_up()
   expect hours(tab) == []
-  tab.finger_down(board, 558.0, 172.0)
-  tab.finger_move(board, 500.0, 404.0)
+  touch(tab, on_spot(8, 0))
+  slide(tab, on_spot(7, 4))
   tab.cancel_touch()
   expect hours(tab) == [] and tab.count(css(".anchor")) == 0
-  tab.finger_down(board, 558.0, 172.0)
-  tab.finger_move(board, 268.0, 636.0)
+  touch(tab, on_spot(8, 0))
+  slide(tab, on_spot(3, 8))
   tab.finger_up()
   expect hours(tab) == ["13 h"]
 }
 
 test "a swipe with three fingers draws nothing" {
-  tab = open_map()
-  board = css(".board")
-  tab.finger_down(board, 442.0, 288.0)
-  tab.finger_down(board, 500.0, 346.0, finger: 2)
-  tab.finger_down(board, 558.0, 288.0, finger: 3)
-  tab.finger_move(board, 442.0, 462.0)
+  tab = open_first_map()
+  touch(tab, on_spot(6, 2))
+  touch(tab, on_spot(7, 3), finger: 2)
+  touch(tab, on_spot(8, 2), finger: 3)
+  slide(tab, on_spot(6, 5))
   for finger in 1..=3 { tab.finger_up(finger: finger) }
   expect hours(tab) == []
 }
 
-// Two fingers land, and then any of four come and go until the board is clear.
+// Two fingers land, and then any of four come and go until the board is clear. Each lands a row
+// below the last, on the way from (8, 0) to (3, 8).
 fn fumble(tab: BrowserTab, seed: Int) {
   var rng = random.new(seed), down = List<Int>()
   for finger in [1, 2] + List.filled_by(6, _ => rng.between(1, 4)) {
     if not down.has(finger) {
-      tab.finger_down(
-        css(".board"),
-        558.0 - 36.0 * F64(finger),
-        172.0 + 58.0 * F64(finger),
-        finger: finger,
-      )
+      touch(tab, on_spot(8, finger, right: -36.0 * F64(finger)), finger: finger)
       down.push(finger)
     } else if down.size > 1 {
       tab.finger_up(finger: finger)
@@ -113,7 +102,7 @@ fn fumble(tab: BrowserTab, seed: Int) {
 
 test "no touch with several fingers changes the map, and one finger works after it" {
   set_time_limit(120s)
-  tab = open_map()
+  tab = open_first_map()
   press_spots(tab, [(8, 0), (3, 8)])
   tab.click(each("Passage", "Move", "Pool", "Erase"))
   for seed in 0..4 {
@@ -122,19 +111,19 @@ test "no touch with several fingers changes the map, and one finger works after 
   }
 
   tab.click("Erase")
-  tab.finger_down(css(".board"), 413.0, 404.0)
+  touch(tab, halfway((8, 0), (3, 8)))
   tab.finger_up()
   expect hours(tab) == []
 }
 
 test "an uphill or level passage is refused, with the reason" {
-  tab = open_map()
+  tab = open_first_map()
   press_spots(tab, [(6, 4), each((5, 2), (9, 4))])
   expect tab.has_text(css(".coach"), "Water never flows uphill") and hours(tab) == []
 }
 
 test "a stroke doesn't outlast a change of tool or of tab" {
-  tab = open_map()
+  tab = open_first_map()
   press_spots(tab, [(8, 0)])
   expect tab.count(css(".anchor")) == 1
   for button in each(["Pool", "Passage"], ["Trace", "Map"]) { tab.click(button) }
@@ -143,7 +132,7 @@ test "a stroke doesn't outlast a change of tool or of tab" {
 }
 
 test "a pool gives the map a tail, and a second press drains it" {
-  tab = open_map()
+  tab = open_first_map()
   press_spots(tab, [(8, 0), (6, 3), (3, 8)])
   tab.click("Pool")
   press_spots(tab, [(6, 3)])
@@ -154,7 +143,7 @@ test "a pool gives the map a tail, and a second press drains it" {
 }
 
 test "erasing and clearing can be undone and redone" {
-  tab = open_map()
+  tab = open_first_map()
   press_spots(tab, [(8, 0), (6, 3), (3, 8), (8, 0), (11, 8)])
   tab.click("Erase")
   press_spots(tab, [(6, 3)])
@@ -168,14 +157,14 @@ test "erasing and clearing can be undone and redone" {
 }
 
 test "a pulse that's too late for the chart is still mentioned" {
-  tab = open_map()
+  tab = open_first_map()
   press_spots(tab, [(8, 0), (2, 3), (12, 5), (1, 7), (3, 8)])
   expect tab.texts(css(".prediction")) == ["Your map gives 1,600 at 37 h"]
   expect tab.count(css(".later")) == 1
 }
 
 test "a sinkhole is ticked once all of its pulses fit, and a dead end is explained" {
-  tab = open_map()
+  tab = open_first_map()
   press_spots(tab, [(8, 0), (6, 3), (6, 3)])
   expect tab.has_text(css(".coach"), "dead end") and tab.count(css(".ticked")) == 0
   expect tab.texts(css("[aria-live].sr-only")).has("A chamber, 6 across and 3 down")
@@ -184,14 +173,14 @@ test "a sinkhole is ticked once all of its pulses fit, and a dead end is explain
 }
 
 test "a stroke along a passage leaves no dead end on it" {
-  tab = open_map()
+  tab = open_first_map()
   press_spots(tab, [(8, 0), (3, 8), (6, 3), (5, 5)])
   expect hours(tab) == ["13 h"] and tab.texts(css(".verdict")) == ["✓ fits", "✓ fits"]
   expect tab.is_visible("That passage is already on your map.")
 }
 
 test "a passage can't be joined or flooded at a dot that's level with one of its ends" {
-  tab = open_map()
+  tab = open_first_map()
   press_spots(tab, [(8, 0), (10, 3), (3, 4), (3, 8)])
   strokes: List<(Str, List<(Int, Int)>)> = [
     ("Passage", [(7, 3), (11, 8)]),
@@ -209,53 +198,41 @@ test "Pool is refused at a short passage's middle, and takes a chamber from a co
   set_time_limit(120s)
   tab = open_traced(5, meeting_map)
   tab.click("Pool")
-
-  // This is halfway from (8, 2) to (8, 3).
-  tab.point_at(css(".board"), 558.0, 317.0)
-  tab.pointer_down()
-  tab.pointer_up()
+  click_at(tab, halfway((8, 2), (8, 3)))
   expect line(tab)
     == "That passage has no room for a chamber there. Use a dot that's below its top and above its foot."
-  expect tab.attribute(css(".pool"), "transform") == "translate(442.0 462.0)"
+  expect is_on_spot(tab, ".pool", 6, 5)
 
-  tab.point_at(css(".board"), 558.0 + 58.0 / 3.0, 346.0 + 58.0 / 3.0)
-  tab.pointer_down()
-  tab.pointer_up()
+  click_at(tab, on_spot(8, 3, right: square / 3.0, below: square / 3.0))
   expect tab.count(css(".pool")) == 2
-  expect tab.attribute(css(".pool.dead-end"), "transform") == "translate(558.0 346.0)"
-}
-
-fn erase_at_point(tab: BrowserTab, x: F64, y: F64) {
-  tab.click("Erase")
-  tab.point_at(css(".board"), x, y)
-  tab.pointer_down()
-  tab.pointer_up()
+  expect is_on_spot(tab, ".pool.dead-end", 8, 3)
 }
 
 test "erasing a short passage leaves the chambers at its ends" {
-  tab = open_map()
+  tab = open_first_map()
   press_spots(tab, [(8, 0), (6, 3), (6, 4), (3, 8)])
-
-  // This is halfway from (6, 3) to (6, 4).
-  erase_at_point(tab, 442.0, 375.0)
+  tab.click("Erase")
+  click_at(tab, halfway((6, 3), (6, 4)))
   expect hours(tab) == ["5 h", "7 h"]
 }
 
 test "erasing at the end of a pool takes the pool, and not a passage that's close by" {
   set_time_limit(120s)
-  tab = open_map()
+  tab = open_first_map()
   press_spots(tab, [(8, 0), (10, 3), (7, 5), (3, 8)])
   tab.click("Pool")
   press_spots(tab, [(7, 5)])
+  tab.click("Erase")
 
-  // The pool reaches 27 to each side of (7, 5).
-  erase_at_point(tab, 523.0, 462.0)
+  // The pool reaches 27 to each side.
+  click_at(tab, on_spot(7, 5, right: 23.0))
   expect hours(tab) == ["5 h"]
 }
 
 test "erasing in the sky above a sinkhole leaves its passages" {
-  tab = open_map()
+  tab = open_first_map()
   press_spots(tab, [(8, 0), (3, 8), (8, 0), (11, 8)])
-  erase_at_point(tab, 558.0, 112.0)
+  tab.click("Erase")
+  click_at(tab, on_spot(8, 0, below: -60.0))
   expect hours(tab) == ["13 h", "11 h"]
 }

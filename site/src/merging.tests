@@ -1,10 +1,15 @@
 // Dropping one chamber on another.
 import test_tabs { BrowserTab, css }
-import ./helpers { begin_drag, line, meeting_map, point_at_spot, press_spots, step_to_spot }
 import ./rules/atlas { CaveNumber }
 import ./rules/grid { Column, Row }
 import ./rules/named_caves { network }
 import ./rules/network as networks { Network }
+import ./testing/board {
+  begin_drag, drag, halfway, is_on_spot, on_spot, point_at, point_at_spot, press_spots, slide,
+  step_to_spot, touch,
+}
+import ./testing/maps { meeting_map }
+import ./testing/page { hours, line }
 import ./testing/saves { open_traced, saved }
 
 with test_tabs
@@ -27,11 +32,6 @@ fn open_to_move(cave: CaveNumber, map: Network) -> BrowserTab {
   tab
 }
 
-fn drag(tab: BrowserTab, from: (Int, Int), to: (Int, Int)) {
-  begin_drag(tab, from, to)
-  tab.pointer_up()
-}
-
 fn chamber_count(tab: BrowserTab) -> Int { tab.count(css(".chamber")) }
 fn predictions(tab: BrowserTab) -> List<Text> { tab.texts(css(".prediction")) }
 fn chosen(tab: BrowserTab) -> List<Text> { tab.texts(css(".route[aria-pressed=true] .figures")) }
@@ -50,8 +50,8 @@ test "a merge by mouse, touch or keyboard is shown before it's made, and is save
   match hand {
     "mouse" => begin_drag(tab, (8, 3), (5, 3))
     "touch" => {
-      tab.finger_down(css(".board"), 558.0, 346.0)
-      tab.finger_move(css(".board"), 384.0, 346.0)
+      touch(tab, on_spot(8, 3))
+      slide(tab, on_spot(5, 3))
     }
     else => {
       press_spots(tab, [(8, 3)])
@@ -125,7 +125,7 @@ test "a chosen route stays chosen when a merge costs it a passage" {
 
   // The passage between the two goes, and their passages to Lady Well become one.
   press_spots(tab, [(8, 6), (6, 3)])
-  expect tab.texts(css(".hours")) == ["6 h", "5 h 1,600", "8 h 1,600"]
+  expect hours(tab) == ["6 h", "5 h 1,600", "8 h 1,600"]
   expect chosen(tab) == ["13 h, no pool, whole dose"] and tab.count(css(".route")) == 1
 }
 
@@ -135,7 +135,7 @@ test "the merged chamber is a pool if either was, and it's one step for Undo and
   tab = open_to_move(8, apart_map(pools: pools))
   before = saved(tab)
   drag(tab, (5, 4), (3, 4))
-  expect tab.attribute(css(".pool"), "transform") == "translate(268.0 404.0)"
+  expect is_on_spot(tab, ".pool", 3, 4)
   expect predictions(tab)[..2]
     == ["Your map gives 800 over 9–15 h", "Your map gives 800 over 12–18 h"]
 
@@ -192,8 +192,7 @@ test "the middle of a short passage is that passage, and not a chamber at its en
   (before, pixel) = (saved(tab), 1000.0 / tab.bounding_box(css(".board")).width)
   for off in [2.0, 0.0, -2.0] {
     for (column, row) in [(5, 3), (10, 5), (8, 3), (8, 2)] {
-      // This is halfway from (8, 2) to (8, 3).
-      tab.point_at(css(".board"), 558.0, 317.0 + off * pixel)
+      point_at(tab, halfway((8, 2), (8, 3), below: off * pixel))
       tab.pointer_down()
       point_at_spot(tab, column, row)
       expect not line(tab).contains("will merge")

@@ -1,8 +1,9 @@
 // What's within reach on a small screen, as Chromium lays it out.
 import test_tabs { BrowserTab, css, open_blank_tab }
-import ./helpers { expect_in_view, press_spots, step_to_spot }
 import ./rules/atlas { cave_numbered }
 import ./rules/network { Network }
+import ./testing/board { on_spot, press_spots, slide, step_to_spot, touch }
+import ./testing/page { expect_in_view, hours }
 import ./testing/saves { open_traced, open_with, saved, traced_save }
 
 with test_tabs
@@ -22,10 +23,10 @@ test "a phone on its side shows the hill with its tools, and swiping reaches the
   expect boxes.size == 11
   expect_in_view(boxes, F64(width), F64(height))
 
-  tab.finger_down(css(".board"), 210.0, 288.0)
-  tab.finger_move(css(".board"), 326.0, 404.0)
+  touch(tab, on_spot(2, 2))
+  slide(tab, on_spot(4, 4))
   tab.finger_up()
-  expect tab.texts(css(".hours")) == ["4 h"]
+  expect hours(tab) == ["4 h"]
 
   // Each swipe goes up the right of the screen.
   drawn = saved(tab)

@@ -1,7 +1,7 @@
 // What the page does with a save that's damaged.
 import random
 import test_tabs { BrowserTab, css, open_blank_tab, open_tab, role, wait }
-import ./helpers { open_cave, run_trial }
+import ./testing/page { hours, open_cave, run_trial }
 import ./testing/saves {
   entry_text, open_with, passage_text, save_text, saved, spot_text, store_save, trial_text,
 }
@@ -44,7 +44,7 @@ test "an uphill passage in one cave costs only that cave, which a notice names" 
   expect notices(tab) == [lost_the_echo]
   expect progress(tab)[..3] == ["★★★ Mapped", "Unexplored", "Unexplored"]
   tab.click("Map")
-  expect tab.texts(css(".hours")) == ["13 h"]
+  expect hours(tab) == ["13 h"]
 }
 
 test "a notice that's been dismissed stays away, and the damaged text is kept" {
@@ -263,7 +263,7 @@ test "edited work that can be read is believed, even beside a damaged cave" {
   expect notices(tab) == expected
   expect progress(tab)[..2] == ["Under way", "☆☆☆ Mapped"]
   tab.click("Map")
-  expect tab.texts(css(".hours")) == ["13 h", "13 h"]
+  expect hours(tab) == ["13 h", "13 h"]
 }
 
 test "the notice is announced, and stays through play and reloads until it's dismissed" {

@@ -2,11 +2,12 @@
 // map's test could tell them apart, the page has to be the same after every step.
 import test_tabs { BoundingBox, BrowserTab, css, open_tab, wait }
 import ./game { Atlas }
-import ./helpers { press_spots, run_trial }
 import ./rules/atlas { CaveNumber, cave_numbered }
 import ./rules/cave { Cave }
 import ./rules/named_caves { network }
 import ./rules/network as networks { Network }
+import ./testing/board { press_spots }
+import ./testing/page { run_trial }
 
 // Half of the dye goes through a pool to Moss Keld, and half reaches Fern Spout at 14 hours.
 const still_water = cave_numbered(4)

@@ -1,5 +1,6 @@
 import test_tabs { css, open_tab }
-import ../helpers { map_the_meeting, open_cave, press_spots, run_trial }
+import ../testing/board { map_the_meeting, press_spots }
+import ../testing/page { open_cave, run_trial }
 
 with test_tabs
 

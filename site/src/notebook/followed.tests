@@ -1,8 +1,10 @@
 // What's in view while a sinkhole is followed, as Chromium lays it out.
 import test_tabs { BrowserTab, css, open_blank_tab }
-import ../helpers { expect_in_view, master_map, press_spots, step_to_spot }
 import ../rules/grid { spot }
 import ../rules/model { joining }
+import ../testing/board { press_spots, step_to_spot }
+import ../testing/maps { master_map }
+import ../testing/page { expect_in_view }
 import ../testing/saves { open_traced, open_with, store_save, traced_save }
 
 with test_tabs

@@ -1,7 +1,8 @@
 import test_tabs { css, open_tab, wait }
-import ../helpers { bar_hour, number, open_cave, press_spots, run_trial }
 import ../rules/atlas { CaveNumber, cave_numbered }
 import ../rules/model { modeled_pulses }
+import ../testing/board { press_spots }
+import ../testing/page { bar_hour, number, open_cave, run_trial }
 import ../testing/saves { fresh_save, open_with }
 
 with test_tabs

@@ -1,12 +1,12 @@
 // Listing a spring's routes, and choosing one.
 import test_tabs { BrowserTab, css, open_tab }
-import ../helpers {
-  begin_drag, echo_map, lakes_map, master_map, press_spots, run_trial, thirds_map,
-}
 import ../rules/atlas { cave_numbered }
 import ../rules/grid { Column, Passage, Row, spot }
 import ../rules/model { every_passage, joining }
 import ../rules/named_caves { network }
+import ../testing/board { begin_drag, press_spots }
+import ../testing/maps { echo_map, lakes_map, master_map, thirds_map }
+import ../testing/page { run_trial }
 import ../testing/saves { open_traced, saved, store_save, traced_save }
 
 with test_tabs

@@ -1,8 +1,10 @@
 // What the notebook says is wrong with a map.
 import test_tabs { css, open_tab, wait }
-import ../helpers { echo_map, lakes_map, master_map, open_cave, press_spots, run_trial, thirds_map }
 import ../rules/named_caves { network }
 import ../rules/network as networks { Network }
+import ../testing/board { press_spots }
+import ../testing/maps { echo_map, lakes_map, master_map, thirds_map }
+import ../testing/page { open_cave, run_trial }
 import ../testing/saves { open_traced }
 
 with test_tabs

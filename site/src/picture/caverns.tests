@@ -2,11 +2,12 @@
 // page's order, and then darkness is followed from cell to cell.
 import random
 import test_tabs { BrowserTab, css }
-import ../helpers { meeting_map }
 import ../rules/grid { Passage, Spot, spot }
 import ../rules/hill { rock_spots }
 import ../rules/named_caves { network }
 import ../rules/network as networks { Network }
+import ../testing/maps { meeting_map }
+import ../testing/page { lines_of, path_of }
 import ../testing/saves { open_traced }
 import ./layout { Point, along, point_of }
 
@@ -21,19 +22,6 @@ type Painting { cells: List<Cell> = List.filled(columns * rows, Cell.rock) }
 
 fn whole(units: F64) -> Int { units.round().to_int_clamped(0, columns - 1) }
 fn cell_at(at: Point) -> Int { whole(at.y) * columns + whole(at.x) }
-
-// The unbroken lines of a path.
-fn lines_of(path: Str) -> List<List<Point>> {
-  path.split('M').list()[1..].map(line => {
-    var points = line.split('L').map(piece => {
-      numbers = piece.words().filter_map(it => it.to_float())
-      point(numbers[0], numbers[1])
-    })
-
-    if line.contains("Z") { points.push(points[0]) }
-    points
-  })
-}
 
 fn Painting.stroke(edit self, line: [Point]) {
   for i in 1..line.size {
@@ -154,12 +142,12 @@ test "dye goes out of sight where its passage is behind another, and nowhere els
   tab = open_cutaway(crossing_map)
   tab.type("Hour", "20")
   expect tab.count(css(".stained")) == 2 and tab.count(css("[clip-path] > .stained")) == 1
-  dyed = lines_of(tab.attribute(css("[clip-path] > .stained"), "d") else "")[0]
-  in_front = lines_of(tab.attribute(css(".bypass .water"), "d") else "")[0]
+  dyed = lines_of(path_of(tab, "[clip-path] > .stained"))[0]
+  in_front = lines_of(path_of(tab, ".bypass .water"))[0]
   expect in_front.any(at => dyed.all(it => it.distance(at) > 12.0))
 
   // The clip is the whole picture, and then the holes in it.
-  clip = tab.attribute(css(".green-water clipPath path"), "d") else panic("there's no clip")
+  clip = path_of(tab, ".green-water clipPath path")
   var holes = Painting {}
   for hole in lines_of(clip.cut('Z').1 else "") { holes.fill(hole) }
   for at in dyed {

@@ -1,10 +1,11 @@
 // Where the map's labels and passages are drawn, as Chromium lays them out.
 import random
 import test_tabs { BoundingBox, BrowserTab, css, open_tab }
-import ../helpers { press_spots, run_trial }
 import ../rules/atlas { cave_numbered }
 import ../rules/grid { spot }
 import ../rules/model { modeled }
+import ../testing/board { halfway, press_spots }
+import ../testing/page { hours, lines_of, path_of, run_trial }
 import ../testing/saves { mapped_save, store_save }
 import ./layout { Point, along, point }
 
@@ -55,9 +56,9 @@ test "two passages that cross at their middles both show their hours, and the cr
   set_time_limit(120s)
   tab = open_map(each(windows))
   press_spots(tab, [(8, 0), (5, 2), (10, 6), (11, 8), (8, 0), (9, 2), (6, 6), (3, 8)])
-  expect tab.texts(css(".hours")) == ["5 h", "9 h", "3 h", "3 h", "7 h", "5 h"]
+  expect hours(tab) == ["5 h", "9 h", "3 h", "3 h", "7 h", "5 h"]
   labels = boxes(tab, ".hours")
-  crossing = box_round(point(529.0, 404.0), 11.0, 11.0)
+  crossing = box_round(halfway((5, 2), (10, 6)), 11.0, 11.0)
   for i, label in labels {
     expect not label.overlaps(crossing) and not labels[..i].any(it => it.overlaps(label))
   }
@@ -72,10 +73,10 @@ test "a label doesn't hide a chamber that its passage runs over" {
   set_time_limit(120s)
   tab = open_map(each(windows))
   press_spots(tab, [(8, 0), (6, 4), (3, 8), (5, 2), (7, 6)])
-  expect tab.texts(css(".hours")) == ["6 h", "7 h", "6 h"]
+  expect hours(tab) == ["6 h", "7 h", "6 h"]
   labels = boxes(tab, ".hours")
   expect not boxes(tab, ".chamber").any(chamber => labels.any(it => it.overlaps(chamber)))
-  expect is_at(labels[0], point(500.0, 288.0)) and is_at(labels[1], point(355.0, 520.0))
+  expect is_at(labels[0], halfway((8, 0), (6, 4))) and is_at(labels[1], halfway((6, 4), (3, 8)))
   expect lies_on(labels[2], Passage { from: spot(5, 2), to: spot(7, 6) })
   expect tab.texts(css(".finding")) == ["1,600 at 13 h", "nothing"]
   expect tab.texts(css(".verdict")) == ["✓ fits", "✓ fits"]
@@ -146,7 +147,7 @@ test "each label is on its passage, at the middle if that's clear, and clear if 
     map = tangle(seed)
     if map.passages.is_empty() { continue }
     store_save(tab, mapped_save(1, map))
-    expect tab.texts(css(".hours")) == map.passages.map(it => "{it.hours()} h")
+    expect hours(tab) == map.passages.map(it => "{it.hours()} h")
 
     expect_placed(tab, map, boxes(tab, ".hours"))
   }
@@ -228,17 +229,8 @@ test "labels keep clear by the same rules while they give units, and a trap's is
   expect roomy_traps >= 20
 }
 
-// The unbroken lines of a path.
-fn lines_of(tab: BrowserTab, selector: Str) -> List<List<Point>> {
-  path = tab.attribute(css(selector), "d") else panic("it isn't a path")
-  path.split('M').list()[1..].map(line => line.split('L').map(pair => {
-    numbers = pair.words().filter_map(it => it.to_float())
-    point(numbers[0], numbers[1])
-  }))
-}
-
 fn ink_of(tab: BrowserTab, index: Int) -> List<List<Point>> {
-  lines_of(tab, ":nth-child({index + 1} of .passage) > .walls")
+  lines_of(path_of(tab, ":nth-child({index + 1} of .passage) > .walls"))
 }
 
 fn reach(lines: [List<Point>], at: Point) -> F64 {
@@ -257,7 +249,7 @@ test "a passage that only runs over a chamber is seen to pass it by" {
   // The cutaway gives it walls of its own, in front of the chamber.
   tab.click("Cutaway")
   expect tab.count(css(".bypass")) == 1
-  expect reach(lines_of(tab, ".bypass .water"), chamber) < 6.0
+  expect reach(lines_of(path_of(tab, ".bypass .water")), chamber) < 6.0
 }
 
 test "a passage's ink touches just the chambers that it joins, and is whole away from the rest" {

@@ -1,4 +1,4 @@
-import ../helpers { lakes_map, master_map, thirds_map }
+import ../testing/maps { lakes_map, master_map, thirds_map }
 import ./atlas { CaveNumber, cave_numbered }
 import ./grid { spot }
 import ./hill { Hill }
