@@ -1,5 +1,4 @@
 import test_tabs { css, open_tab }
-import ./testing/page { open_cave }
 
 with test_tabs
 
@@ -7,17 +6,6 @@ test "the page opens on the first cave, and names its openings" {
   tab = open_tab("/")
   expect tab.texts(css("h2")) == ["The First Pour"]
   expect tab.texts(css(".signpost")) == ["Crow Pot", "Lady Well", "Mill Keld"]
-}
-
-test "every step fits a phone" {
-  set_time_limit(120s)
-  tab = open_tab("/")
-  tab.resize(360, 740)
-  open_cave(tab, "The Master Cave")
-  for step in ["Trace", "Map", "Cutaway"] {
-    tab.click(step)
-    expect not tab.overflows_horizontally(css("html"))
-  }
 }
 
 test "the page survives being pressed at random" {

@@ -1,4 +1,4 @@
-import test_tabs { BrowserTab, css, open_tab }
+import test_tabs { css, open_tab }
 import ./testing/board { press_spots }
 import ./testing/page { run_trial }
 import ./testing/saves { entry_text, save_text, store_save }

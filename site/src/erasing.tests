@@ -1,4 +1,4 @@
-// Erasing by keyboard.
+// Erasing, by pointer and by keyboard.
 import json
 import random
 import test_tabs { BrowserTab, css }
@@ -8,13 +8,64 @@ import ./rules/model { forgery }
 import ./rules/named_caves { network }
 import ./rules/network as networks { Network }
 import ./rules/survey { Logbook }
-import ./testing/board { press_spots, square, step_to_spot }
-import ./testing/maps { meeting_map }
-import ./testing/page { hours }
+import ./testing/board { click_at, halfway, on_spot, press_spots, square, step_to_spot }
+import ./testing/maps { master_map, meeting_map }
+import ./testing/page { hours, open_first_map }
 import ./testing/saves { open_traced, saved }
 
 with test_tabs
 
+test "erasing and clearing can be undone and redone" {
+  tab = open_first_map()
+  press_spots(tab, [(8, 0), (6, 3), (3, 8), (8, 0), (11, 8)])
+  tab.click("Erase")
+  press_spots(tab, [(6, 3)])
+  expect hours(tab) == ["11 h"]
+  tab.click("Clear the map")
+  expect hours(tab) == []
+  for _ in 0..2 { tab.click("Undo") }
+  expect hours(tab) == ["5 h", "8 h", "11 h"]
+  tab.click("Redo")
+  expect hours(tab) == ["11 h"]
+}
+
+test "erasing a short passage leaves the chambers at its ends" {
+  tab = open_first_map()
+  press_spots(tab, [(8, 0), (6, 3), (6, 4), (3, 8)])
+  tab.click("Erase")
+  click_at(tab, halfway((6, 3), (6, 4)))
+  expect hours(tab) == ["5 h", "7 h"]
+}
+
+test "erasing at the end of a pool takes the pool, and not a passage that's close by" {
+  set_time_limit(120s)
+  tab = open_first_map()
+  press_spots(tab, [(8, 0), (10, 3), (7, 5), (3, 8)])
+  tab.click("Pool")
+  press_spots(tab, [(7, 5)])
+  tab.click("Erase")
+
+  // The pool reaches 27 to each side.
+  click_at(tab, on_spot(7, 5, right: 23.0))
+  expect hours(tab) == ["5 h"]
+}
+
+test "erasing in the sky above a sinkhole leaves its passages" {
+  tab = open_first_map()
+  press_spots(tab, [(8, 0), (3, 8), (8, 0), (11, 8)])
+  tab.click("Erase")
+  click_at(tab, on_spot(8, 0, below: -60.0))
+  expect hours(tab) == ["13 h", "11 h"]
+}
+
+test "a faded passage can be erased" {
+  tab = open_traced(8, master_map)
+  for step in ["Follow Gaping Ann", "Erase"] { tab.click(step) }
+  press_spots(tab, [(3, 3)])
+  expect tab.count(css(".faded")) == 0 and tab.count(css(".passage")) == 7
+}
+
+// What a screen reader is told of the ring.
 fn spoken(tab: BrowserTab) -> Text { tab.texts(css(".stage [aria-live]"))[0] }
 
 test "a passage that has no dot on it is marked, spoken and erased, and Undo brings it back" {

@@ -134,13 +134,6 @@ test "a label has all that its passage carries, at whatever hours" {
   expect tab.texts(css(".units")) == ["534", "533", "533", "534", "533", "1,067", "533"]
 }
 
-test "a faded passage can be erased" {
-  tab = open_traced(8, master_map)
-  for step in ["Follow Gaping Ann", "Erase"] { tab.click(step) }
-  press_spots(tab, [(3, 3)])
-  expect tab.count(css(".faded")) == 0 and tab.count(css(".passage")) == 7
-}
-
 test "a passage that's on a saved map twice shares its units between its two labels" {
   tab = open_traced(1, network([[(8, 0), (3, 8)], [(8, 0), (11, 8)], [(8, 0), (3, 8)]]))
   tab.click("Follow Crow Pot")

@@ -1,7 +1,6 @@
 import test_tabs { BrowserTab, css, open_tab }
 import ./testing/board { press_spots }
 import ./testing/page { hours, open_cave, run_trial }
-import ./testing/saves { entry_text, open_with, save_text, saved, store_save, trial_text }
 
 with test_tabs
 
@@ -127,51 +126,6 @@ test "starting over in one tab ends a trial that's running in another" {
   for step in ["Pour at Crow Pot", "Watch Lady Well", "Pour the dye"] { first.click(step) }
   for step in ["Start this cave over", "Start over"] { second.click(step) }
   expect first.texts(css(".tally")) == ["no dye poured yet"]
-}
-
-test "the game can be played when the browser won't save it" {
-  tab = open_tab("/")
-  tab.set_storage_full(true)
-  run_trial(tab, ["Crow Pot"], ["Lady Well"])
-  tab.click("Map")
-  press_spots(tab, [(8, 0), (3, 8)])
-  expect tab.texts(css(".verdict")) == ["✓ fits", "✓ fits"]
-}
-
-// This text is as that version wrote it, so it stays whole here.
-test "a logbook that was saved by the first version still loads" {
-  text = `{"last_open":1,"surveys":[[1,{"trials":[{"pours":[{"dye":"green",`
-    + `"sinkhole":{"column":8,"row":0}}],"watched":[{"column":3,"row":8}]}],`
-    + `"map":{"passages":[{"from":{"column":8,"row":0},"to":{"column":3,"row":8}}],"pools":[]},`
-    + `"hints":1,"is_solved":true,"stars":["thrifty","tidy"]}]]}`
-  tab = open_with(text)
-  expect tab.is_visible("Cave 1 · 1 trial") and tab.count(css(".won")) == 2
-  expect tab.texts(css(".finding"))[0] == "1,600 at 13 h"
-  expect tab.texts(css(".verdict")) == ["✓ fits", "✓ fits"]
-}
-
-test "a saved map that runs uphill isn't loaded" {
-  tab = open_tab("/")
-  tab.click("Map")
-  press_spots(tab, [(6, 2), (3, 8)])
-  text = saved(tab) else panic("nothing was saved")
-  expect text.contains(`"row":8`)
-  store_save(tab, text.replace(`"row":8`, `"row":1`))
-  tab.reload()
-  tab.click("Map")
-  expect tab.is_visible("Cave 1 · 0 trials") and tab.count(css(".hours")) == 0
-}
-
-test "a saved trial with three loggers, or one dye in two sinkholes, isn't loaded" {
-  saves: List<(Text, Str)> = [
-    (trial_text([(8, 0)], [(3, 8), (11, 8)]), "Cave 1 · 1 trial"),
-    (trial_text([(8, 0)], [(8, 0), (3, 8), (11, 8)]), "Cave 1 · 0 trials"),
-    (trial_text([(8, 0), (3, 8)], [(11, 8)]), "Cave 1 · 0 trials"),
-  ]
-
-  (trial, expected) = each(saves)
-  tab = open_with(save_text([entry_text(1, trials: [trial])], last_open: none))
-  expect tab.is_visible(expected)
 }
 
 test "a wild cave is on offer after the named ones, and another once that's begun" {

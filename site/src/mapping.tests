@@ -1,5 +1,5 @@
 import random
-import test_tabs { BrowserTab, css, open_tab }
+import test_tabs { BrowserTab, css }
 import ./testing/board {
   begin_drag, click_at, halfway, is_on_spot, on_spot, point_at_spot, press_spots, slide, square,
   touch,
@@ -142,20 +142,6 @@ test "a pool gives the map a tail, and a second press drains it" {
   expect tab.count(css(".pool")) == 0
 }
 
-test "erasing and clearing can be undone and redone" {
-  tab = open_first_map()
-  press_spots(tab, [(8, 0), (6, 3), (3, 8), (8, 0), (11, 8)])
-  tab.click("Erase")
-  press_spots(tab, [(6, 3)])
-  expect hours(tab) == ["11 h"]
-  tab.click("Clear the map")
-  expect hours(tab) == []
-  for _ in 0..2 { tab.click("Undo") }
-  expect hours(tab) == ["5 h", "8 h", "11 h"]
-  tab.click("Redo")
-  expect hours(tab) == ["11 h"]
-}
-
 test "a pulse that's too late for the chart is still mentioned" {
   tab = open_first_map()
   press_spots(tab, [(8, 0), (2, 3), (12, 5), (1, 7), (3, 8)])
@@ -206,33 +192,4 @@ test "Pool is refused at a short passage's middle, and takes a chamber from a co
   click_at(tab, on_spot(8, 3, right: square / 3.0, below: square / 3.0))
   expect tab.count(css(".pool")) == 2
   expect is_on_spot(tab, ".pool.dead-end", 8, 3)
-}
-
-test "erasing a short passage leaves the chambers at its ends" {
-  tab = open_first_map()
-  press_spots(tab, [(8, 0), (6, 3), (6, 4), (3, 8)])
-  tab.click("Erase")
-  click_at(tab, halfway((6, 3), (6, 4)))
-  expect hours(tab) == ["5 h", "7 h"]
-}
-
-test "erasing at the end of a pool takes the pool, and not a passage that's close by" {
-  set_time_limit(120s)
-  tab = open_first_map()
-  press_spots(tab, [(8, 0), (10, 3), (7, 5), (3, 8)])
-  tab.click("Pool")
-  press_spots(tab, [(7, 5)])
-  tab.click("Erase")
-
-  // The pool reaches 27 to each side.
-  click_at(tab, on_spot(7, 5, right: 23.0))
-  expect hours(tab) == ["5 h"]
-}
-
-test "erasing in the sky above a sinkhole leaves its passages" {
-  tab = open_first_map()
-  press_spots(tab, [(8, 0), (3, 8), (8, 0), (11, 8)])
-  tab.click("Erase")
-  click_at(tab, on_spot(8, 0, below: -60.0))
-  expect hours(tab) == ["13 h", "11 h"]
 }

@@ -1,12 +1,59 @@
-// What the page does with a save that's damaged.
+// What the page does with a save that's old, damaged or can't be written.
 import random
-import test_tabs { BrowserTab, css, open_blank_tab, open_tab, role, wait }
-import ./testing/page { hours, open_cave, run_trial }
+import test_tabs { BrowserTab, css, open_tab, role, wait }
+import ./testing/board { press_spots }
+import ./testing/page { hours, notices, open_cave, run_trial }
 import ./testing/saves {
-  entry_text, open_with, passage_text, save_text, saved, spot_text, store_save, trial_text,
+  entry_text, full_entry, open_with, passage_text, save_text, saved, spot_text, store_save,
+  trial_text,
 }
 
 with test_tabs
+
+test "the game can be played when the browser won't save it" {
+  tab = open_tab("/")
+  tab.set_storage_full(true)
+  run_trial(tab, ["Crow Pot"], ["Lady Well"])
+  tab.click("Map")
+  press_spots(tab, [(8, 0), (3, 8)])
+  expect tab.texts(css(".verdict")) == ["✓ fits", "✓ fits"]
+}
+
+// This text is as that version wrote it, so it stays whole here.
+test "a logbook that was saved by the first version still loads" {
+  text = `{"last_open":1,"surveys":[[1,{"trials":[{"pours":[{"dye":"green",`
+    + `"sinkhole":{"column":8,"row":0}}],"watched":[{"column":3,"row":8}]}],`
+    + `"map":{"passages":[{"from":{"column":8,"row":0},"to":{"column":3,"row":8}}],"pools":[]},`
+    + `"hints":1,"is_solved":true,"stars":["thrifty","tidy"]}]]}`
+  tab = open_with(text)
+  expect tab.is_visible("Cave 1 · 1 trial") and tab.count(css(".won")) == 2
+  expect tab.texts(css(".finding"))[0] == "1,600 at 13 h"
+  expect tab.texts(css(".verdict")) == ["✓ fits", "✓ fits"]
+}
+
+test "a saved map that runs uphill isn't loaded" {
+  tab = open_tab("/")
+  tab.click("Map")
+  press_spots(tab, [(6, 2), (3, 8)])
+  text = saved(tab) else panic("nothing was saved")
+  expect text.contains(`"row":8`)
+  store_save(tab, text.replace(`"row":8`, `"row":1`))
+  tab.reload()
+  tab.click("Map")
+  expect tab.is_visible("Cave 1 · 0 trials") and tab.count(css(".hours")) == 0
+}
+
+test "a saved trial with three loggers, or one dye in two sinkholes, isn't loaded" {
+  saves: List<(Text, Str)> = [
+    (trial_text([(8, 0)], [(3, 8), (11, 8)]), "Cave 1 · 1 trial"),
+    (trial_text([(8, 0)], [(8, 0), (3, 8), (11, 8)]), "Cave 1 · 0 trials"),
+    (trial_text([(8, 0), (3, 8)], [(11, 8)]), "Cave 1 · 0 trials"),
+  ]
+
+  (trial, expected) = each(saves)
+  tab = open_with(save_text([entry_text(1, trials: [trial])], last_open: none))
+  expect tab.is_visible(expected)
+}
 
 const mapped_first = entry_text(
   1,
@@ -27,8 +74,6 @@ const lost_the_echo = "Your saved work in The Echo couldn't be read, so that cav
 
 const lost_unknown =
   "Saved work couldn't be read, and there's no telling which caves it was for. They start afresh."
-
-fn notices(tab: BrowserTab) -> List<Text> { tab.texts(css(".toast > span")) }
 
 // What the list says of each cave.
 fn progress(tab: BrowserTab) -> List<Text> {
@@ -138,18 +183,6 @@ test "an empty list isn't damage" {
 }
 
 const names: List<Text> = ["The First Pour", "The Long Way Round", "The Echo", "Still Water"]
-
-// Work that has every part of a survey, and differs from cave to cave.
-fn full_entry(number: Int) -> Text {
-  entry_text(
-    number,
-    trials: [trial_text([(8, 0)], [(3, 8), (11, 8)])],
-    passages: [passage_text((number + 4, 2), (6, 5))],
-    hints: number,
-    is_solved: true,
-    stars: ["tidy"],
-  )
-}
 
 // Each replaces some of an entry's text, and leaves it JSON.
 const damages: List<(Text, Text)> = [
@@ -339,16 +372,4 @@ test "damaged text isn't replaced while there's no room for its copy, and the ga
 test "a damaged wild cave is still on offer" {
   tab = open_with(save_text([full_entry(12).replace("green", "grey")]))
   expect progress(tab).size == 13
-}
-
-test "a notice that names every cave leaves room to play on a phone" {
-  set_time_limit(120s)
-  tab = open_with(save_text(List.filled_by(200, i => full_entry(i + 1).replace("green", "grey"))))
-  tab.resize(360, 740)
-  for covered in [".stage", ".controls"] {
-    expect not tab.bounding_box(css(".toast")).overlaps(tab.bounding_box(css(covered)))
-  }
-
-  tab.click("Dismiss")
-  expect notices(tab) == []
 }

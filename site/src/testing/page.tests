@@ -1,5 +1,5 @@
 // Steps that several tests take on the page, and things that they read from it.
-import test_tabs { BoundingBox, BrowserTab, css, open_tab }
+import test_tabs { BrowserTab, css, open_tab }
 import ../picture/layout { Point, point }
 
 // Pours at each sinkhole, watches each spring and skips the wait.
@@ -26,6 +26,8 @@ pub fn open_cave(tab: BrowserTab, name: Str) {
 // The line under the hill.
 pub fn line(tab: BrowserTab) -> Text { tab.texts(css(".coach"))[0] }
 
+pub fn notices(tab: BrowserTab) -> List<Text> { tab.texts(css(".toast > span")) }
+
 // The hours on the map's labels.
 pub fn hours(tab: BrowserTab) -> List<Text> { tab.texts(css(".hours")) }
 
@@ -37,15 +39,6 @@ pub fn number(tab: BrowserTab, selector: Str, attribute: Str) -> F64 {
 pub fn bar_hour(tab: BrowserTab, selector: Str) -> Int {
   middle = number(tab, selector, "x") + number(tab, selector, "width") / 2.0
   ((middle - 22.0) / 11.6).round().to_int_clamped(-1, 99)
-}
-
-// Each of these is wholly in the window, and none is over another.
-pub fn expect_in_view(boxes: [BoundingBox], width: F64, height: F64) {
-  for i, box in boxes {
-    expect box.x >= 0.0 and box.x + box.width <= width
-    expect box.y >= 0.0 and box.y + box.height <= height
-    expect not boxes[..i].any(it => it.overlaps(box))
-  }
 }
 
 // The unbroken lines of a path. One that is closed ends where it began.

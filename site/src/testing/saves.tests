@@ -44,6 +44,18 @@ pub fn entry_text(
   "[{cave},{work}]"
 }
 
+// Work that has every part of a survey, and differs from cave to cave.
+pub fn full_entry(number: Int) -> Text {
+  entry_text(
+    number,
+    trials: [trial_text([(8, 0)], [(3, 8), (11, 8)])],
+    passages: [passage_text((number + 4, 2), (6, 5))],
+    hints: number,
+    is_solved: true,
+    stars: ["tidy"],
+  )
+}
+
 // With none for `last_open`, that's left out.
 pub fn save_text(entries: [Text], last_open: Str? = "1") -> Text {
   number = last_open else return record([("surveys", list(entries))])
