@@ -3,7 +3,8 @@ import ./following
 import ./game
 import ./mapping
 import ./picture/aiming { aim_at, aim_at_spot }
-import ./picture/layout { course, height, point, point_of, polyline, translation, width }
+import ./picture/geometry { point, polyline }
+import ./picture/layout { course, height, point_of, translation, width }
 import ./picture/survey_drawing { InkedMap, PencilSketch }
 import ./rules/grid { Spot, last_column, last_row }
 import ./rules/hill { is_rock }

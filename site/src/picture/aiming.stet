@@ -3,7 +3,8 @@ import ../rules/grid { Passage, Spot }
 import ../rules/hill { Hill, is_rock, rock_spots }
 import ../rules/network { Network }
 import ../rules/tools { Aim, Tool }
-import ./layout { Point, along, chamber_oval, course, point_of, square }
+import ./geometry { Point }
+import ./layout { along, chamber_oval, course, point_of, square }
 
 const passage_reach = 22.0
 
@@ -65,6 +66,4 @@ pub fn next_aim(aim: Aim, map: Network) -> Aim {
   Aim(aim.spot, passage: turns[current.map(it => (it + 1) % turns.size) else 0])
 }
 
-fn distance_to(passage: Passage, at: Point) -> F64 {
-  course(passage).map(it => it.distance(at)).min() else panic("a course has at least two points")
-}
+fn distance_to(passage: Passage, at: Point) -> F64 { at.distance_to_line(course(passage)) }

@@ -4,7 +4,8 @@ import ../rules/atlas { CaveNumber, cave_numbered, last_cave }
 import ../rules/model { scribble, small_hill }
 import ../rules/named_caves { network }
 import ../rules/tools { stroke }
-import ./layout { along, point }
+import ./geometry { point }
+import ./layout { along }
 
 const first_hill = cave_numbered(1).hill
 const map = network([[(8, 0), (3, 8)], [(8, 0), (11, 8)]])

@@ -1,7 +1,8 @@
 // The inside of the hill: its beds of rock, and a network hollowed out of them.
 import random
+import ./geometry { curve, point, polyline }
 import ./hollows { Hollows }
-import ./layout { course, curve, point, polyline, translation }
+import ./layout { course, translation }
 import ./scenery { outline }
 
 // A bed of limestone reaches from its wavy top to the foot of the hill, under the later ones.

@@ -9,7 +9,8 @@ import ../rules/network as networks { Network }
 import ../testing/maps { meeting_map }
 import ../testing/page { lines_of, path_of }
 import ../testing/saves { open_traced }
-import ./layout { Point, along, point_of }
+import ./geometry { Point }
+import ./layout { along, point_of }
 
 with test_tabs
 

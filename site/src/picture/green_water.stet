@@ -3,8 +3,9 @@ import ../rules/film { Film, Leg }
 import ../rules/grid { Passage }
 import ./caverns { lake }
 import ./equipment { share }
+import ./geometry { polyline }
 import ./hollows { Hollows }
-import ./layout { course, height, polyline, translation, width }
+import ./layout { course, height, translation, width }
 
 // How many hours of passage a pulse's bright head and its fainter wake take up.
 const head_hours = 0.9

@@ -3,7 +3,8 @@
 import math { pi }
 import ../rules/grid { Passage, Spot }
 import ../rules/network { Network }
-import ./layout { Oval, Point, course, point, point_of, polyline, width }
+import ./geometry { Oval, Point, between, closed, encloses, lines, point, runs }
+import ./layout { course, point_of, width }
 
 // How far a wall shows beyond the darkness.
 const wall_width = 3.0
@@ -104,24 +105,16 @@ fn Tube.is_near(self, at: Point) -> Bool {
   if at.x < @left or at.x > @right { return false }
   for i in @middle.partition_point(it => it.y < at.y - tunnel_reach)..@middle.size {
     if @middle[i].y > at.y + tunnel_reach { break }
-    if squared_gap(@middle[i], at) < tunnel_reach * tunnel_reach { return true }
+    if @middle[i].squared_distance(at) < tunnel_reach * tunnel_reach { return true }
   }
 
   false
 }
 
-fn squared_gap(a: Point, b: Point) -> F64 { (a.x - b.x) * (a.x - b.x) + (a.y - b.y) * (a.y - b.y) }
-
 fn Tube.has(self, at: Point) -> Bool { @is_near(at) and encloses(@rim, at) }
 
 fn Tube.joins(self, other: Tube) -> Bool {
   @passage.touches(other.passage.from) or @passage.touches(other.passage.to)
-}
-
-fn Tube.gap_to(self, place: Spot) -> F64 {
-  center = point_of(place)
-  nearest = @middle.min_by(it => squared_gap(it, center)) else panic("a course has points")
-  nearest.distance(center)
 }
 
 // Whether what's seen just behind this point is something that the passage doesn't join. A chamber
@@ -134,7 +127,9 @@ fn Tube.is_over_stranger(self, at: Point, domes: [Dome], behind: [Tube]) -> Bool
 }
 
 fn Tube.tunnel(self, all_domes: [Dome], behind: [Tube], in_front: [Tube]) -> Tunnel {
-  domes = all_domes.filter(it => @gap_to(it.place) < it.oval.half_width + rim_reach + tunnel_reach)
+  domes = all_domes.filter(
+    it => it.oval.center.distance_to_line(@middle) < it.oval.half_width + rim_reach + tunnel_reach
+  )
   beyond = rim_round(@middle, margin: wall_width)
   is_walled = beyond.map(it => @is_over_stranger(it, domes, behind))
   last = @rim.size - 1
@@ -167,7 +162,8 @@ fn back_to_front(network: Network) -> List<Tube> {
   var gaps = Map<(Spot, Spot), F64>()
   for tube in waiting {
     for passed in ends.filter(it => not tube.passage.touches(it)) {
-      gap = tube.gap_to(passed) - (if network.pools.has(passed) { pool_spread } else { 0.0 })
+      gap = point_of(passed).distance_to_line(tube.middle)
+        - (if network.pools.has(passed) { pool_spread } else { 0.0 })
       for own in [tube.passage.from, tube.passage.to] {
         edit least = gaps.get_or_insert((own, passed), gap)
         least = min(least, gap)
@@ -203,37 +199,3 @@ fn wall_along(rim: [Point], beyond: [Point], is_walled: [Bool], test: fn(Point) 
 
   lines(points + [rim[0]], is_chosen + [is_walled[0]])
 }
-
-fn between(from: Point, to: Point, part: F64) -> Point {
-  point(from.x + (to.x - from.x) * part, from.y + (to.y - from.y) * part)
-}
-
-// A line from a point inside a shape crosses its rim an odd number of times.
-fn encloses(rim: [Point], at: Point) -> Bool {
-  var is_inside = false
-  for i, to in rim {
-    from = rim[if i == 0 { rim.size - 1 } else { i - 1 }]
-    if (from.y < at.y) == (to.y < at.y) { continue }
-    x = from.x + (to.x - from.x) * (at.y - from.y) / (to.y - from.y)
-    if x < at.x { is_inside = not is_inside }
-  }
-
-  is_inside
-}
-
-// The first and last point of each run that's chosen, with one more at each end to meet the rest.
-fn runs(is_chosen: [Bool]) -> List<(Int, Int)> {
-  var found = List<(Int, Int)>()
-  for i in 1..is_chosen.size {
-    if not is_chosen[i - 1] and not is_chosen[i] { continue }
-    if found.last()?.1 == i - 1 { found[found.size - 1].1 = i } else { found.push((i - 1, i)) }
-  }
-
-  found
-}
-
-fn lines(points: [Point], is_chosen: [Bool]) -> Text {
-  runs(is_chosen).map(((from, to)) => polyline(points[from..=to])).join(" ")
-}
-
-fn closed(rim: [Point]) -> Text { polyline(rim) + " Z" }

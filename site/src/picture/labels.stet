@@ -3,7 +3,8 @@
 import ../rules/grid { Passage, Spot }
 import ../rules/network { Network }
 import ../rules/spread { Spread }
-import ./layout { Oval, Point, along, chamber_oval, course, point, point_of }
+import ./geometry { Oval, Point, circle, point }
+import ./layout { along, chamber_oval, course, point_of }
 
 // A label's letters have a halo of paper, which hides what's under it too.
 const halo = 4.8
@@ -185,10 +186,6 @@ fn Label.covers(self, oval: Oval) -> Bool {
       oval.center.y.clamp(@at.y - @half_height, @at.y + @half_height),
     )
   )
-}
-
-fn circle(center: Point, radius: F64) -> Oval {
-  Oval { center, half_width: radius, half_height: radius }
 }
 
 // A crowded map has too many crossings to list, so they're looked for only under a label.

@@ -1,51 +1,18 @@
 // Where things are in the picture of the hill, in the units of its viewBox.
 import math { pi }
 import ../rules/grid { Passage, Spot }
+import ./geometry { Oval, Point, point }
 
 pub const width = 1000.0
 pub const height = 730.0
 pub const square = 58.0
 const origin = Point { x: 94.0, y: 172.0 }
 
-pub data Point { x: F64, y: F64 }
-
-pub fn point(x: F64, y: F64) -> Point { Point { x, y } }
-
-// The point as an SVG path or transform has it.
-pub fn Point.pair(self) -> Text { "{@x.to_fixed(1)} {@y.to_fixed(1)}" }
-
 pub fn point_of(place: Spot) -> Point {
   point(origin.x + F64(place.column) * square, origin.y + F64(place.row) * square)
 }
 
 pub fn translation(place: Spot) -> Text { "translate({point_of(place).pair()})" }
-
-// A smooth path through these points.
-pub fn curve(points: [Point]) -> Text {
-  var path = "M {points[0].pair()}"
-  for i in 1..points.size {
-    (before, from) = (points[max(i - 2, 0)], points[i - 1])
-    (to, after) = (points[i], points[min(i + 1, points.size - 1)])
-    leaving = point(from.x + (to.x - before.x) / 6.0, from.y + (to.y - before.y) / 6.0)
-    arriving = point(to.x - (after.x - from.x) / 6.0, to.y - (after.y - from.y) / 6.0)
-    path.add(" C {leaving.pair()} {arriving.pair()} {to.pair()}")
-  }
-
-  path
-}
-
-pub fn Point.distance(self, other: Point) -> F64 { (@x - other.x).hypot(@y - other.y) }
-
-pub data Oval { center: Point, half_width: F64, half_height: F64 }
-
-pub fn Oval.has(self, at: Point) -> Bool {
-  (across, down) = ((at.x - @center.x) / @half_width, (at.y - @center.y) / @half_height)
-  across * across + down * down < 1.0
-}
-
-pub fn Oval.grown(self, margin: F64) -> Oval {
-  Oval { ..self, half_width: @half_width + margin, half_height: @half_height + margin }
-}
 
 // A chamber as it's drawn on the map, to the middle of its wall.
 pub fn chamber_oval(place: Spot, is_pool: Bool) -> Oval {
@@ -69,8 +36,6 @@ pub fn course(passage: Passage, start: F64 = 0.0, end: F64 = 1.0) -> List<Point>
   steps = (F64(passage.hours()) * 6.0 * (end - start)).ceil().to_int_clamped(1, 200)
   List.filled_by(steps + 1, i => along(passage, start + (end - start) * F64(i) / F64(steps)))
 }
-
-pub fn polyline(points: [Point]) -> Text { "M " + points.map(it => it.pair()).join(" L ") }
 
 test "a passage is drawn from end to end, and downhill all the way" (passage: Passage) {
   points = course(passage)

@@ -1,6 +1,7 @@
 // The sinkholes and the springs, with the streams that run into and out of them.
 import ../rules/grid { Spot, last_row }
-import ./layout { Point, point, point_of, translation }
+import ./geometry { Point, point }
+import ./layout { point_of, translation }
 
 // Things on the east side of the hill are drawn as mirror images of those on the west.
 pub fn facing(place: Spot) -> Text {

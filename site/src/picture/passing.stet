@@ -1,6 +1,7 @@
 // Finds where a passage runs over a chamber that it doesn't join.
 import ../rules/grid { Passage }
-import ./layout { Oval, along, course, point_of }
+import ./geometry { Oval }
+import ./layout { along, course, point_of }
 
 // Some of a passage, between two parts of the way along it.
 pub data Stretch { start: F64, end: F64, is_passing: Bool }

@@ -1,6 +1,7 @@
 // The parts of the picture that are the same for every cave.
 import random
-import ./layout { Point, curve, height, point, width }
+import ./geometry { Point, curve, point }
+import ./layout { height, width }
 
 // The hill's outline runs just outside the grid's surface.
 const skyline = curve([

@@ -3,8 +3,9 @@ import ../rules/grid { Passage, Spot, last_column, last_row }
 import ../rules/hill { rock_spots }
 import ../rules/network { Network }
 import ../rules/spread { Spread }
+import ./geometry { Oval, Point, polyline }
 import ./labels { Figures, figures_of, label_places }
-import ./layout { Oval, Point, chamber_oval, course, point_of, polyline, translation }
+import ./layout { chamber_oval, course, point_of, translation }
 import ./passing { Stretch, stretches }
 import ./scenery { outline }
 

@@ -7,7 +7,8 @@ import ../rules/model { modeled }
 import ../testing/board { halfway, press_spots }
 import ../testing/page { hours, lines_of, path_of, run_trial }
 import ../testing/saves { mapped_save, store_save }
-import ./layout { Point, along, point }
+import ./geometry { Point, point }
+import ./layout { along }
 
 with test_tabs
 

@@ -1,6 +1,6 @@
 // Using the map by pointer, by finger and by keyboard. A spot is written as (across, down).
 import test_tabs { BrowserTab, css }
-import ../picture/layout { Point, point }
+import ../picture/geometry { Point, point }
 
 // The grid, in the picture's units. It's written out again here, so that tests notice if it moves.
 const top_left = point(94.0, 172.0)

@@ -1,6 +1,6 @@
 // Steps that several tests take on the page, and things that they read from it.
 import test_tabs { BrowserTab, css, open_tab }
-import ../picture/layout { Point, point }
+import ../picture/geometry { Point, point }
 
 // Pours at each sinkhole, watches each spring and skips the wait.
 pub fn run_trial(tab: BrowserTab, sinkholes: [Str], springs: [Str]) {
