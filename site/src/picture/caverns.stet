@@ -43,32 +43,32 @@ pub view Bedrock() {
 // Every wall is drawn before any darkness, so that hollows which meet run together. Then those that
 // are in front of something they don't join are drawn again there, with their walls.
 pub view Caverns(hollows: Hollows) {
-  live shapes = hollows.tunnels.map(it => it.shape) + hollows.rooms.map(it => it.shape)
+  live outlines = hollows.passages.map(it => it.outline) + hollows.chambers.map(it => it.outline)
 
   <g class="caverns" clip-path="url(#inside-hill)">
-    for i, shape in @shapes key i { <path class="wall" d={shape}/> }
-    for i, shape in @shapes key i { <path class="darkness" d={shape}/> }
-    for room in hollows.rooms {
-      if not room.wall.is_empty() {
-        <path class="wall" d={room.wall}/>
-        <path class="darkness" d={room.shape}/>
+    for i, rim in @outlines key i { <path class="wall" d={rim}/> }
+    for i, rim in @outlines key i { <path class="darkness" d={rim}/> }
+    for chamber in hollows.chambers {
+      if not chamber.wall.is_empty() {
+        <path class="wall" d={chamber.wall}/>
+        <path class="darkness" d={chamber.outline}/>
       }
-      if room.is_pool {
-        <path class="lake" d={lake} transform={translation(room.place)}/>
+      if chamber.is_pool {
+        <path class="lake" d={lake} transform={translation(chamber.place)}/>
       }
     }
-    for i, tunnel in hollows.tunnels key i {
-      <path class="water" d={polyline(course(tunnel.passage))}/>
+    for i, paths in hollows.passages key i {
+      <path class="water" d={polyline(course(paths.passage))}/>
     }
-    for room in hollows.rooms {
+    for chamber in hollows.chambers {
       <path
         class="stalactites"
-        d={if room.is_pool { pool_stalactites } else { stalactites }}
-        transform={translation(room.place)}
+        d={if chamber.is_pool { pool_stalactites } else { stalactites }}
+        transform={translation(chamber.place)}
       />
     }
-    for i, tunnel in hollows.tunnels key i {
-      bypass = tunnel.bypass else continue
+    for i, paths in hollows.passages key i {
+      bypass = paths.bypass else continue
       <g class="bypass">
         <path class="wall" d={bypass.wall}/>
         <path class="darkness" d={bypass.darkness}/>

@@ -16,23 +16,23 @@ pub view GreenWater(hollows: Hollows, film: Film, hour: F64) {
   live whole_hour = Size(hour.to_int_clamped(0, film.last_hour()))
 
   <g class="green-water">
-    for i, tunnel in hollows.tunnels key i {
-      if tunnel.hidden.is_empty() {
-        <DyedPassage passage={tunnel.passage} legs={@legs} hour={hour}/>
+    for i, paths in hollows.passages key i {
+      if paths.hidden.is_empty() {
+        <DyedPassage passage={paths.passage} legs={@legs} hour={hour}/>
       } else {
         // The dye goes out of sight behind a passage that's in front.
         <clipPath id="in-sight-{i}">
-          <path clip-rule="evenodd" d="M 0 0 H {width} V {height} H 0 Z {tunnel.hidden}"/>
+          <path clip-rule="evenodd" d="M 0 0 H {width} V {height} H 0 Z {paths.hidden}"/>
         </clipPath>
         <g clip-path="url(#in-sight-{i})">
-          <DyedPassage passage={tunnel.passage} legs={@legs} hour={hour}/>
+          <DyedPassage passage={paths.passage} legs={@legs} hour={hour}/>
         </g>
       }
     }
-    for room in hollows.rooms {
-      place = room.place
+    for chamber in hollows.chambers {
+      place = chamber.place
       held = share(film.held(place, @whole_hour))
-      if room.is_pool {
+      if chamber.is_pool {
         <path class="held" d={lake} transform={translation(place)} style.opacity={held * 1.3}/>
       } else if held > 0.0 {
         <circle class="held" r={5.0 + 12.0 * min(held, 1.0)} transform={translation(place)}/>

@@ -6,7 +6,7 @@ import ../rules/spread { Spread }
 import ./geometry { Oval, Point, polyline }
 import ./labels { Figures, figures_of, label_places }
 import ./layout { chamber_oval, course, point_of, translation }
-import ./passing { Stretch, stretches }
+import ./passing { Stretch, drawn_stretches }
 import ./scenery { outline }
 
 pub view SquaredPaper() {
@@ -87,7 +87,7 @@ fn layered(map: Network, figures: Figures?, route: [Passage]) -> List<Layer> {
 // A passage breaks off on each side of a chamber that it doesn't join, as it does under another
 // passage. The casing makes that gap in the passages that it crosses.
 view InkedPassage(passage: Passage, chambers: [Oval], is_marked: Bool, emphasis: Emphasis) {
-  live seen = stretches(passage, chambers, reach: 9.0, berth: 12.0).filter(it => not it.is_passing)
+  live seen = drawn_stretches(passage, chambers)
   live line = ink(passage, @seen, 0.0, 1.0)
 
   <g class="passage {emphasis.name}" class.marked={is_marked} class.broken={@seen.size > 1}>

@@ -115,7 +115,8 @@ fn routes_from(network: Network, place: Spot) -> Int {
   max(1, network.ways_out(place).sum(it => routes_from(network, it.to)))
 }
 
-// In the cutaway, passages that cross or graze a chamber would seem to be joined.
+// No passage crosses another or grazes a chamber. The pictures can show those, but this check
+// decides which cave each number grows, so changing it would spoil people's saves.
 fn is_easy_to_see(network: Network) -> Bool {
   network.passages.all(a => network.passages.all(b => {
     not (straddles(a, b) and straddles(b, a)) and not grazes(a, b.from) and not grazes(a, b.to)
