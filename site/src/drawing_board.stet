@@ -72,7 +72,7 @@ pub view DrawingBoard() {
 }
 
 fn describe(place: Spot) -> Text {
-  opening = (game.hill.sinkholes + game.hill.springs).first_where(it => it.spot == place)
+  opening = game.hill.opening_at(place)
   chamber = if game.map.pools.has(place) { "A pool" } else { "A chamber" }
   bare = if is_rock(place) { "Rock" } else { "Outside" }
   what: Text = opening?.name else (if game.map.has_chamber(place) { chamber } else { bare })

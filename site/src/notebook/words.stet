@@ -34,8 +34,7 @@ pub fn grouped(number: i128) -> Text {
 
 // An opening goes by its name, and any other spot by its squares across and down.
 pub fn name_of(hill: Hill, spot: Spot) -> Text {
-  opening = (hill.sinkholes + hill.springs).first_where(it => it.spot == spot)
-  opening?.name else "({spot.column},{spot.row})"
+  hill.opening_at(spot)?.name else "({spot.column},{spot.row})"
 }
 
 // The sinkhole and the chambers can be read, as can anywhere else that a hand-edited map sends dye.

@@ -19,8 +19,7 @@ const opening_pull = 14.0
 
 // Returns none for a point that's well outside the hill.
 pub fn aim_at(at: Point, hill: Hill, map: Network) -> Aim? {
-  openings = (hill.sinkholes + hill.springs).map(it => it.spot)
-  nearest = try (rock_spots + openings).min_by(it => gap(at, it))
+  nearest = try (rock_spots + hill.opening_spots()).min_by(it => gap(at, it))
   if gap(at, nearest) > square { return none }
   passage = passage_near(at, map)
   Aim(nearest, passage: passage, middle: if passage is none { none } else { middle_at(at, map) })
@@ -48,7 +47,7 @@ fn passage_near(at: Point, map: Network) -> Passage? {
 }
 
 fn is_on_chamber(at: Point, place: Spot, map: Network) -> Bool {
-  at.distance(point_of(place)) <= chamber_reach or chamber_oval(place, map.pools.has(place)).has(at)
+  at.distance(point_of(place)) <= chamber_reach or chamber_oval(map, place).has(at)
 }
 
 // Steps through the passages that end at the aim's spot or run by it, so that the keyboard can

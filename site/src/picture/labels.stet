@@ -4,7 +4,7 @@ import ../rules/grid { Passage, Spot }
 import ../rules/network { Network }
 import ../rules/spread { Spread }
 import ./geometry { Oval, Point, circle, point }
-import ./layout { along, chamber_oval, course, point_of }
+import ./layout { along, chamber_oval, chamber_ovals, course, point_of }
 
 // A label's letters have a halo of paper, which hides what's under it too.
 const halo = 4.8
@@ -34,7 +34,7 @@ pub fn figures_of(spread: Spread) -> Figures {
   Figures {
     carried: spread.carried(),
     traps: dead_ends.map(it => Trap { spot: it.spot, units: it.trapped() }),
-    openings: (spread.dosing.hill.sinkholes + spread.dosing.hill.springs).map(it => it.spot),
+    openings: spread.dosing.hill.opening_spots(),
   }
 }
 
@@ -51,7 +51,7 @@ data Piece { passage: Int, top: Point, foot: Point }
 // that isn't clear there moves to a clear place, if it has any. None moves onto another, so one
 // that's clear stays so, and this ends.
 pub fn label_places(map: Network, font_size: F64, figures: Figures = Figures {}) -> List<Point> {
-  chambers = map.chambers().map(it => chamber_oval(it, map.pools.has(it)).grown(half_wall))
+  chambers = chamber_ovals(map).map(it => it.grown(half_wall))
   courses = map.passages.map(it => course(it))
   sides = figures.traps.map(it => places_beside(it.spot, map, font_size, figures.openings))
   var labels = List<Label>()
@@ -118,7 +118,7 @@ const directions = [
 
 // A trap's label says "traps", with the units below that.
 fn places_beside(spot: Spot, map: Network, font_size: F64, openings: [Spot]) -> List<Label> {
-  wall = chamber_oval(spot, map.pools.has(spot)).grown(2.0 * half_wall)
+  wall = chamber_oval(map, spot).grown(2.0 * half_wall)
   label = Label {
     at: wall.center,
     half_width: 1.35 * units_size(font_size) + halo,

@@ -5,7 +5,7 @@ import ../rules/water { Dosing }
 
 test "every real cave, drawn as it is, has a clear place for each label" {
   map = cave_numbered(CaveNumber(each(1..=last_cave))).network
-  chambers = map.chambers().map(it => chamber_oval(it, map.pools.has(it)))
+  chambers = chamber_ovals(map)
   for font_size in [16.0, 26.0] {
     places = label_places(map, font_size)
     labels = List.filled_by(places.size, i => Label {
@@ -45,7 +45,7 @@ test "a label that has to move leaves the gap beside a pool to be seen" {
 test "every real cave has a clear place for each label while any of its sinkholes is followed" {
   cave = cave_numbered(CaveNumber(each(1..=last_cave)))
   map = cave.network
-  chambers = map.chambers().map(it => chamber_oval(it, map.pools.has(it)))
+  chambers = chamber_ovals(map)
   for sinkhole in cave.hill.sinkholes {
     figures = figures_of(Spread(Dosing { hill: cave.hill, network: map, sinkhole: sinkhole.spot }))
     for font_size in [16.0, 26.0] {

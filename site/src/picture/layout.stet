@@ -1,6 +1,7 @@
 // Where things are in the picture of the hill, in the units of its viewBox.
 import math { pi }
 import ../rules/grid { Passage, Spot }
+import ../rules/network { Network }
 import ./geometry { Oval, Point, point }
 
 pub const width = 1000.0
@@ -15,10 +16,12 @@ pub fn point_of(place: Spot) -> Point {
 pub fn translation(place: Spot) -> Text { "translate({point_of(place).pair()})" }
 
 // A chamber as it's drawn on the map, to the middle of its wall.
-pub fn chamber_oval(place: Spot, is_pool: Bool) -> Oval {
-  (half_width, half_height) = if is_pool { (27.0, 17.0) } else { (11.0, 11.0) }
+pub fn chamber_oval(map: Network, place: Spot) -> Oval {
+  (half_width, half_height) = if map.pools.has(place) { (27.0, 17.0) } else { (11.0, 11.0) }
   Oval { center: point_of(place), half_width, half_height }
 }
+
+pub fn chamber_ovals(map: Network) -> List<Oval> { map.chambers().map(it => chamber_oval(map, it)) }
 
 // The point that's this part of the way along a passage, from 0 to 1. A passage meanders by
 // steepening and flattening in turn, so it's never drawn going uphill.

@@ -5,7 +5,7 @@ import ../rules/network { Network }
 import ../rules/spread { Spread }
 import ./geometry { Oval, Point, polyline }
 import ./labels { Figures, figures_of, label_places }
-import ./layout { chamber_oval, course, point_of, translation }
+import ./layout { chamber_oval, chamber_ovals, course, point_of, translation }
 import ./passing { Stretch, drawn_stretches }
 import ./scenery { outline }
 
@@ -42,7 +42,7 @@ type Emphasis = faded | plain | dyed | chosen
 // `marked` is the passage that the tool in hand would act on. `spread` is the dose that's followed,
 // and `route` the passages of the route that's chosen.
 pub view InkedMap(map: Network, marked: Passage?, spread: Spread?, route: [Passage]) {
-  live chambers = map.chambers().map(it => chamber_oval(it, map.pools.has(it)))
+  live chambers = chamber_ovals(map)
   live figures = spread.map(it => figures_of(it))
   live layers = layered(map, @figures, route)
 
@@ -56,7 +56,7 @@ pub view InkedMap(map: Network, marked: Passage?, spread: Spread?, route: [Passa
   }
   for place in map.chambers() key place {
     <Chamber
-      place={place}
+      oval={chamber_oval(map, place)}
       is_pool={map.pools.has(place)}
       is_dead_end={map.ways_out(place).is_empty()}
       is_faded={spread is some(followed) and followed.at(place).gets.sum() == 0}
@@ -144,21 +144,19 @@ view Label(at: Point, large_at: Point, children: view(), ...g) {
   </g>
 }
 
-view Chamber(place: Spot, is_pool: Bool, is_dead_end: Bool, is_faded: Bool) {
-  live oval = chamber_oval(place, is_pool)
-
+view Chamber(oval: Oval, is_pool: Bool, is_dead_end: Bool, is_faded: Bool) {
   <g
     class="chamber"
     class.pool={is_pool}
     class.dead-end={is_dead_end}
     class.faded={is_faded}
-    transform={translation(place)}
+    transform="translate({oval.center.pair()})"
   >
     if is_pool {
-      <ellipse rx={@oval.half_width} ry={@oval.half_height}/>
+      <ellipse rx={oval.half_width} ry={oval.half_height}/>
       <path d="M -16 -3 q 4 -4 8 0 t 8 0 t 8 0 t 8 0 M -12 6 q 4 -4 8 0 t 8 0 t 8 0"/>
     } else {
-      <circle r={@oval.half_width}/>
+      <circle r={oval.half_width}/>
     }
   </g>
 }

@@ -22,6 +22,13 @@ fn every_spot() -> List<Spot> {
   spots
 }
 
+fn Hill.openings(self) -> List<Opening> { @sinkholes + @springs }
+pub fn Hill.opening_spots(self) -> List<Spot> { @openings().map(it => it.spot) }
+
+pub fn Hill.opening_at(self, place: Spot) -> Opening? {
+  @openings().first_where(it => it.spot == place)
+}
+
 pub fn Hill.is_sinkhole(self, place: Spot) -> Bool { @sinkholes.any(it => it.spot == place) }
 pub fn Hill.is_spring(self, place: Spot) -> Bool { @springs.any(it => it.spot == place) }
 

@@ -84,7 +84,7 @@ fn propose_network(edit rng: Rng, hill: Hill) -> Network {
 
 // Spots for chambers, from the top down, with room between them.
 fn scatter(edit rng: Rng, hill: Hill) -> List<Spot> {
-  openings = (hill.sinkholes + hill.springs).map(it => it.spot)
+  openings = hill.opening_spots()
   var chosen = List<Spot>()
   for place in rng.sample(rock_spots, 24) {
     is_clear = chosen.all(it => gap(it, place) >= 2.2) and openings.all(it => gap(it, place) >= 2.0)
