@@ -25,6 +25,15 @@ const stride = 4.0
 // The mouth of a sinkhole or a spring.
 const opening_radius = 26.0
 
+// The sizes of a label's letters, in the picture's units: for hours, and for units and traps.
+pub data Lettering { size: F64, units_size: F64 }
+
+pub const usual_lettering = Lettering { size: 16.0, units_size: 16.0 }
+
+// A small picture has larger letters. Units as large as its hours wouldn't fit between a pool and a
+// chamber that's close to it.
+pub const large_lettering = Lettering { size: 26.0, units_size: 20.0 }
+
 // What the labels add while a dose is followed. `carried` has the units of each passage.
 pub data Figures { carried: List<Int> = [], traps: List<Trap> = [], openings: List<Spot> = [] }
 pub data Trap { key spot: Spot, units: Int }
@@ -40,27 +49,45 @@ pub fn figures_of(spread: Spread) -> Figures {
 
 pub fn Figures.units_of(self, passage: Int) -> Int { @carried.get(passage) else 0 }
 
-data Label { at: Point, half_width: F64, half_height: F64 }
+// Where the labels go. These are in the order of the map's passages, and of the figures' traps.
+pub data Places { passages: List<Point>, traps: List<Point> }
+
+pub fn label_places(map: Network, lettering: Lettering, figures: Figures = Figures {}) -> Places {
+  labels = Labeler(map, lettering, figures).placed_labels()
+  Places {
+    passages: labels.filter(it => it.subject is :passage(_)).map(it => it.at),
+    traps: labels.filter(it => it.subject is :trap(_)).map(it => it.at),
+  }
+}
+
+// What a label is about: a passage, by its place in the map's list, or the dead end at a spot.
+type Subject = passage(Int) | trap(Spot)
+data Label { subject: Subject, at: Point, half_width: F64, half_height: F64 }
 
 // A straight piece of a passage's course.
 data Piece { passage: Int, top: Point, foot: Point }
 
-// The places of the passages' labels, and then of the traps'.
-//
+// Places one map's labels. It has the shapes that they keep clear of.
+type Labeler {
+  map: Network,
+  lettering: Lettering,
+  figures: Figures,
+  chambers: List<Oval>,
+  courses: List<List<Point>>,
+}
+
+fn Labeler.new(map: Network, lettering: Lettering, figures: Figures) -> Labeler {
+  chambers = chamber_ovals(map).map(it => it.grown(half_wall))
+  Labeler { map, lettering, figures, chambers, courses: map.passages.map(it => course(it)) }
+}
+
 // Every label starts at the middle of its passage, or on the emptiest side of its dead end. One
 // that isn't clear there moves to a clear place, if it has any. None moves onto another, so one
 // that's clear stays so, and this ends.
-pub fn label_places(map: Network, font_size: F64, figures: Figures = Figures {}) -> List<Point> {
-  chambers = chamber_ovals(map).map(it => it.grown(half_wall))
-  courses = map.passages.map(it => course(it))
-  sides = figures.traps.map(it => places_beside(it.spot, map, font_size, figures.openings))
-  var labels = List<Label>()
-  for i, passage in map.passages {
-    labels.push(label_at_middle(passage, font_size, units: figures.units_of(i)))
-  }
-
-  for places in sides {
-    emptiest = places.min_by(it => crowding(it, labels.size, chambers, courses))
+fn Labeler.placed_labels(self) -> List<Label> {
+  var labels = List.filled_by(@map.passages.size, i => @label_at_middle(i))
+  for trap in @figures.traps {
+    emptiest = @least_crowded(@places_beside(trap.spot))
     labels.push(emptiest else panic("the openings are too far apart to be on every side"))
   }
 
@@ -68,30 +95,33 @@ pub fn label_places(map: Network, font_size: F64, figures: Figures = Figures {})
     var has_moved = false
 
     // The newest gives way first, so that drawing a passage disturbs the others least.
-    for own in reverse 0..labels.size {
-      if is_clear(labels[own], own, labels, chambers, courses) { continue }
-      places = if map.passages.get(own) is some(passage) {
-        places_along(passage, labels[own])
-      } else {
-        sides[own - map.passages.size]
-      }
-
-      clear = places.filter(it => is_clear(it, own, labels, chambers, courses))
-      labels[own] = clear.min_by(it => crowding(it, own, chambers, courses)) else continue
+    for i in reverse 0..labels.size {
+      if @is_clear(labels[i], labels) { continue }
+      clear = @places_for(labels[i]).filter(it => @is_clear(it, labels))
+      labels[i] = @least_crowded(clear) else continue
       has_moved = true
     }
 
-    if not has_moved { return labels.map(it => it.at) }
+    if not has_moved { return labels }
+  }
+}
+
+fn Labeler.places_for(self, label: Label) -> List<Label> {
+  match label.subject {
+    :passage(index) => places_along(@map.passages[index], label)
+    :trap(spot) => @places_beside(spot)
   }
 }
 
 // These are the sizes of bold digits and " h" in the usual fonts, with a little to spare.
-fn label_at_middle(passage: Passage, font_size: F64, units: Int = 0) -> Label {
+fn Labeler.label_at_middle(self, index: Int) -> Label {
+  (passage, units) = (@map.passages[index], @figures.units_of(index))
   letters = if passage.hours() < 10 { 1.5 } else { 2.1 }
   hours = Label {
+    subject: :passage(index),
     at: along(passage, 0.5),
-    half_width: letters * font_size / 2.0 + halo,
-    half_height: 0.4 * font_size + halo,
+    half_width: letters * @lettering.size / 2.0 + halo,
+    half_height: 0.4 * @lettering.size + halo,
   }
 
   if units == 0 { return hours }
@@ -100,15 +130,12 @@ fn label_at_middle(passage: Passage, font_size: F64, units: Int = 0) -> Label {
   digits = if units >= 1000 { 2.6 } else if units >= 100 { 1.75 } else { 1.2 }
   Label {
     ..hours,
-    half_width: max(hours.half_width, digits * units_size(font_size) / 2.0 + halo),
-    half_height: half_of_two_lines(font_size),
+    half_width: max(hours.half_width, digits * @lettering.units_size / 2.0 + halo),
+    half_height: @lettering.half_of_two_lines(),
   }
 }
 
-// Units in a phone's letters wouldn't fit between a pool and a chamber that's close to it.
-fn units_size(font_size: F64) -> F64 { min(font_size, 20.0) }
-
-fn half_of_two_lines(font_size: F64) -> F64 { 0.47 * (font_size + units_size(font_size)) + halo }
+fn Lettering.half_of_two_lines(self) -> F64 { 0.47 * (@size + @units_size) + halo }
 
 // Below a dead end is best, since no passage leaves it.
 const directions = [
@@ -117,16 +144,18 @@ const directions = [
 ]
 
 // A trap's label says "traps", with the units below that.
-fn places_beside(spot: Spot, map: Network, font_size: F64, openings: [Spot]) -> List<Label> {
-  wall = chamber_oval(map, spot).grown(2.0 * half_wall)
+fn Labeler.places_beside(self, spot: Spot) -> List<Label> {
+  wall = chamber_oval(@map, spot).grown(2.0 * half_wall)
   label = Label {
+    subject: :trap(spot),
     at: wall.center,
-    half_width: 1.35 * units_size(font_size) + halo,
-    half_height: half_of_two_lines(font_size),
+    half_width: 1.35 * @lettering.units_size + halo,
+    half_height: @lettering.half_of_two_lines(),
   }
 
   (wide, high) = (wall.half_width + label.half_width, wall.half_height + label.half_height)
-  mouths = openings.filter(it => it != spot).map(it => circle(point_of(it), opening_radius))
+  mouths =
+    @figures.openings.filter(it => it != spot).map(it => circle(point_of(it), opening_radius))
   directions
     .map(((across, down)) => Label {
       ..label,
@@ -150,28 +179,29 @@ fn places_along(passage: Passage, label: Label) -> List<Label> {
   places
 }
 
-fn is_clear(
-  label: Label,
-  own: Int,
-  labels: [Label],
-  chambers: [Oval],
-  courses: [List<Point>],
-) -> Bool {
-  not chambers.any(it => label.covers(it))
-    and not (any i, other in labels { i != own and label.overlaps(other) })
-    and not covers_crossing(label, courses)
+fn Labeler.is_clear(self, label: Label, labels: [Label]) -> Bool {
+  not @chambers.any(it => label.covers(it))
+    and not labels.any(it => label.overlaps(it) and it.subject != label.subject)
+    and not @covers_crossing(label)
 }
 
-// A label that's on another passage could be taken for that one's, which is worst. One that's close
-// to a chamber could hide the gap by which its passage is seen to pass.
-fn crowding(label: Label, own: Int, chambers: [Oval], courses: [List<Point>]) -> Int {
-  if is_by_another(label, half_passage, own, courses) { return 2 }
-  is_by_chamber = chambers.any(it => label.covers(it.grown(elbow_room)))
-  if is_by_chamber or is_by_another(label, elbow_room, own, courses) { 1 } else { 0 }
+// From best to worst. A label that's close to a chamber could hide the gap by which its passage is
+// seen to pass, and one that's on another passage could be taken for that one's.
+type Crowding = roomy | close | on_another_passage
+
+fn Labeler.crowding(self, label: Label) -> Crowding {
+  if @is_by_another(label, half_passage) { return :on_another_passage }
+  is_by_chamber = @chambers.any(it => label.covers(it.grown(elbow_room)))
+  if is_by_chamber or @is_by_another(label, elbow_room) { :close } else { :roomy }
 }
 
-fn is_by_another(label: Label, margin: F64, own: Int, courses: [List<Point>]) -> Bool {
-  pieces_near(label, margin, courses).any(it => it.passage != own)
+// Of those that are equally crowded, the first is taken.
+fn Labeler.least_crowded(self, places: [Label]) -> Label? {
+  places.min_by(it => Int(@crowding(it)))
+}
+
+fn Labeler.is_by_another(self, label: Label, margin: F64) -> Bool {
+  @pieces_near(label, margin).any(it => label.subject != :passage(it.passage))
 }
 
 fn Label.overlaps(self, other: Label) -> Bool {
@@ -189,18 +219,18 @@ fn Label.covers(self, oval: Oval) -> Bool {
 }
 
 // A crowded map has too many crossings to list, so they're looked for only under a label.
-fn covers_crossing(label: Label, courses: [List<Point>]) -> Bool {
-  pieces = pieces_near(label, crossing_radius, courses)
+fn Labeler.covers_crossing(self, label: Label) -> Bool {
+  pieces = @pieces_near(label, crossing_radius)
   any i, a in pieces {
     pieces[..i].any(b => crossing(a, b) is some(at) and label.covers(circle(at, crossing_radius)))
   }
 }
 
-fn pieces_near(label: Label, margin: F64, courses: [List<Point>]) -> List<Piece> {
+fn Labeler.pieces_near(self, label: Label, margin: F64) -> List<Piece> {
   (left, right) = (label.at.x - label.half_width - margin, label.at.x + label.half_width + margin)
   (high, low) = (label.at.y - label.half_height - margin, label.at.y + label.half_height + margin)
   var pieces = List<Piece>()
-  for passage, points in courses {
+  for passage, points in @courses {
     // A course goes downhill all the way, so its points are in order of height.
     for i in max(1, points.partition_point(it => it.y < high))..points.size {
       (top, foot) = (points[i - 1], points[i])

@@ -34,7 +34,8 @@
   dominant-baseline: central;
 }
 
-.label { --size: 16px; --units-size: 16px; font-size: var(--size) }
+/* The letters' sizes come from labels.stet. */
+.labels { --size: var(--usual-size); --units-size: var(--usual-units-size); font-size: var(--size) }
 .label.faded text { fill: #6b7268; font-weight: 400 }
 .label.chosen text { stroke: var(--highlighter) }
 .label .units { fill: #0b7439; font-size: var(--units-size); translate: 0 calc(0.54 * var(--size)) }
@@ -42,7 +43,8 @@
 .label.trap text { fill: #b3380b; font-size: var(--units-size) }
 
 @container (width < 600px) {
-  .label { --size: 26px; --units-size: 20px; transform: translate(var(--large-x), var(--large-y)) }
+  .labels { --size: var(--large-size); --units-size: var(--large-units-size) }
+  .label { transform: translate(var(--large-x), var(--large-y)) }
   .label text { stroke-width: 0.35em }
   .dot { r: 4px }
 }

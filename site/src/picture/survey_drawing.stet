@@ -4,7 +4,7 @@ import ../rules/hill { rock_spots }
 import ../rules/network { Network }
 import ../rules/spread { Spread }
 import ./geometry { Oval, Point, polyline }
-import ./labels { Figures, figures_of, label_places }
+import ./labels { Figures, figures_of, label_places, large_lettering, usual_lettering }
 import ./layout { chamber_oval, chamber_ovals, course, point_of, translation }
 import ./passing { Stretch, drawn_stretches }
 import ./scenery { outline }
@@ -106,30 +106,37 @@ fn ink(passage: Passage, seen: [Stretch], start: F64, end: F64) -> Text {
     .join(" ")
 }
 
-// A small picture has larger labels, which need other places. The style sheet chooses between them,
-// and has the same two sizes.
+// A small picture has larger labels, which need other places. The style sheet is given both sizes
+// and both places, and chooses between them.
 view Labels(map: Network, layers: [Layer], figures: Figures) {
-  live places = label_places(map, 16.0, figures: figures)
-  live large_places = label_places(map, 26.0, figures: figures)
+  live usual = label_places(map, usual_lettering, figures: figures)
+  live large = label_places(map, large_lettering, figures: figures)
 
-  for layer in layers key layer.index {
-    units = figures.units_of(layer.index)
-    <Label
-      class="hours {layer.emphasis.name}"
-      at={@places[layer.index]}
-      large_at={@large_places[layer.index]}
-    >
-      <text>"{layer.passage.hours()} h"</text>
-      if units > 0 { <text class="units">" {units.with_commas()}"</text> }
-    </Label>
-  }
-  for i, trap in figures.traps {
-    own = map.passages.size + i
-    <Label class="trap" at={@places[own]} large_at={@large_places[own]}>
-      <text>"traps"</text>
-      <text class="units">" {trap.units.with_commas()}"</text>
-    </Label>
-  }
+  <g
+    class="labels"
+    style.--usual-size="{usual_lettering.size}px"
+    style.--usual-units-size="{usual_lettering.units_size}px"
+    style.--large-size="{large_lettering.size}px"
+    style.--large-units-size="{large_lettering.units_size}px"
+  >
+    for layer in layers key layer.index {
+      units = figures.units_of(layer.index)
+      <Label
+        class="hours {layer.emphasis.name}"
+        at={@usual.passages[layer.index]}
+        large_at={@large.passages[layer.index]}
+      >
+        <text>"{layer.passage.hours()} h"</text>
+        if units > 0 { <text class="units">" {units.with_commas()}"</text> }
+      </Label>
+    }
+    for i, trap in figures.traps {
+      <Label class="trap" at={@usual.traps[i]} large_at={@large.traps[i]}>
+        <text>"traps"</text>
+        <text class="units">" {trap.units.with_commas()}"</text>
+      </Label>
+    }
+  </g>
 }
 
 view Label(at: Point, large_at: Point, children: view(), ...g) {
