@@ -41,8 +41,3 @@ svg { display: block; width: 100% }
 /* Moving water redraws the hill in every frame, so it rests while the player is thinking. */
 .stage { --water: paused }
 .flowing { --water: running }
-
-/* On an upright phone, the hill stays in view while the notebook scrolls under it. */
-@media (width < 36rem) and (height > 40rem) {
-  .stage { position: sticky; top: 0; z-index: 4; box-shadow: 0 0 0 0.5rem var(--night) }
-}

@@ -14,8 +14,4 @@ h2 { font: 600 1.6rem/1.25 var(--font-heading) }
 .sheets { margin-bottom: 1rem }
 footer { margin-top: 0.5rem; font-size: 0.85rem }
 
-@media (width >= 56rem) and (height > 32rem) {
-  .notebook { height: calc(100dvh - 4.5rem); overflow-y: auto }
-}
-
 .briefing { margin: 1.5rem 0 0; padding-left: 1rem; border-left: 3px solid #12a150; font: 1.12rem/1.4 var(--font-heading) }
