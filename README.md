@@ -1,30 +1,63 @@
 # Green Dye, Hidden River
 
-A puzzle in a web page. Streams vanish into a limestone hill and come out at springs round its foot.
-Nobody can get in, so you map the cave with dye.
+This is a puzzle in a web page. Streams vanish into a limestone hill and come out at springs round
+its foot. Nobody can get into the cave, so you map it with dye. You pour dye into the sinkholes, read
+the pulses that reach the springs, and draw a cave that would give the same pulses. Then you watch
+green water run through a cutaway of the hill.
 
-1. **Trace.** Stand up to three dyes at sinkholes, put your two loggers at springs, and pour. The
+Eight caves teach the ideas, and 192 wild ones follow. You can play by mouse, by touch or by keyboard,
+and your progress is saved in the browser.
+
+## Run it, and play the first cave
+
+The game is written in Stet, whose pages are experimental, and it has been tried only in Chromium. You
+need `stet`, and Node 22.15 or later. Run this in the project's folder, and then open
+http://127.0.0.1:8080.
+
+    stet run --watch
+
+A first visit opens cave 1, The First Pour.
+
+1. Press the sinkhole Crow Pot to stand a bottle of dye there, and press the spring Lady Well to watch it.
+2. Press "Pour the dye", and then wait, or press "Skip to the end". The notebook says that Lady Well
+   got "1,600 at 13 h". That's the whole dose, so none can have gone to Mill Keld.
+3. Press "Draw your map", and drag from Crow Pot to Lady Well. That passage goes eight squares down and
+   five across, so its label says "13 h". The line under the hill says "Every pulse fits. Test your map!"
+4. Press "Test my map". The notebook says "Map accepted", with three stars, and the cutaway plays.
+   Press "The real cave" to see that it has another shape, which no dye could tell from yours.
+
+To check a change, run `stet test`, which also needs Chromium, and then `stet prove`. To publish the
+game, run `stet release`, which writes the site to site/dist.
+
+## What's proved and what's only tested, in short
+
+The water and the verdicts are proved, for every map that could be drawn. No dye is lost or made, water
+never flows uphill, the notebook shows the true pulses, and a map is accepted exactly when its pulses
+match the real cave's. So are the sums for following dye, and what a merge does to a map.
+
+The page is only tested. That covers what it shows and where, what a press is aimed at, Undo, and that
+you're told of a damaged save. That each of the 200 caves can be won is only tested too.
+[How it's checked](#how-its-checked) has the detail, after [the rules](#the-rules) and
+[the known limits](#known-limits). [The code](#the-code) comes last.
+
+## The rules
+
+SPEC.md is the owner's brief, and these rules settle what it left open. Spots are written as
+(across, down).
+
+### The three steps
+
+1. In **Trace**, you stand up to three dyes at sinkholes, put your two loggers at springs, and pour. The
    notebook charts what arrives in each hour.
-2. **Map.** Draw passages and pools until your pulses sit on the measured ones. The charts follow
-   your hand as you drag, and you can follow one sinkhole's dye through your map to see which part
-   is to blame. It works by mouse, by touch and by keyboard.
-3. **Cutaway.** Watch green water run through your map. Once that's accepted, you can see the real
-   cave too, which often has another shape.
+2. In **Map**, you draw passages and pools until your pulses sit on the measured ones. The charts follow
+   your hand as you drag.
+3. In **Cutaway**, water runs through your map. Once that's accepted, you can see the real cave too.
 
-Eight caves teach the ideas, and 192 wild ones follow. Each has three stars: for few trials, for no
-more chambers than the real cave, and for taking no hints. Progress is saved in the browser.
-The list of caves tells a screen reader all that it shows, with the stars in words.
+Each cave has three stars: for few trials, for no more chambers than the real cave, and for taking no
+hints. They're for the player's own pleasure, so "Start this cave over" forgets hints and trials. The
+list of caves tells a screen reader all that it shows, with the stars in words.
 
-    stet run --watch    # serves it at http://127.0.0.1:8080
-    stet test           # needs Node 22.15 or later, and Chromium
-    stet prove
-    stet release        # writes the site to site/dist
-
-It's written in Stet, whose pages are experimental. This one has been tried only in Chromium.
-
-## How the water behaves
-
-The brief left these open.
+### The water
 
 - A dose is 1,600 units, and a trial lasts 32 hours.
 - A passage ends lower than it starts, so it can't be level either. It takes an hour for each square
@@ -34,9 +67,18 @@ The brief left these open.
   odd units, passes straight through. Fixed shares mean that a pool above a fork gives the same
   pulses as a pool in each branch, as long as the units divide exactly. In the real caves they do.
 - Dye that reaches a dead end on your map stays there.
-- The charts' heights go by the square root of the units, so that a faint tail shows.
 
-## How the tools behave
+### The notebook
+
+- The charts' heights go by the square root of the units, so that a faint tail shows.
+- Followed or not, a spring that "differs" says what's "Missing" and what's "Too much". In each hour,
+  those are the measured units beyond your map's, and your map's beyond the measured. An empty one is
+  left out. All that your map gives after hour 32, or at a spring that's ruled out, is too much.
+- A route is flagged when its first hour has too much.
+- "Hour by hour" is offered for a measured tail, and for any spring that differs. Once the sinkhole
+  has a passage, it gives your map's units beside the measured ones.
+
+### The tools
 
 - A stroke that starts or ends on a passage joins it at the nearest dot. If that dot is level with
   one of the passage's ends, or the stroke runs along one passage, it's refused with the reason.
@@ -48,64 +90,30 @@ The brief left these open.
   passage that ends at the ring in turn, and then none if that's a chamber. Away from a chamber it
   also marks those that run by. A screen reader is told the marked passage's two ends.
 - Nothing is drawn while several fingers are on the hill.
-- Undo is emptied when another tab changes the same cave's map.
-- "Clear the map" doesn't ask first, since Undo is beside it.
-- "Start this cave over" forgets hints and trials. The stars are for the player's own pleasure.
+- "Clear the map" doesn't ask first, since Undo is beside it. Undo is emptied by a reload, by opening
+  another cave, and when another tab changes the same cave's map.
 
-## On a small screen
-
-- A phone on its side, or any wide window up to 512 pixels high, has the hill and its line on the left
-  and the step's controls on the right. The notebook is below. In the Map step a swipe on the hill
-  draws, and one anywhere else scrolls. Starting to follow brings that sinkhole's charts into view.
-- From 320 pixels wide, no control is cut off at the side.
-
-## How merging works
+### Merging
 
 With Move, dropping a chamber on another merges them. It's shown before you let go, when the line
 under the hill says that they'll merge, and it's one step for Undo.
 
-- The merged chamber is where you dropped it, and is a pool if either was. It has the passages of
-  both, in the order they were drawn. No other passage or pool changes.
+- The merged chamber is where you dropped it, and is a pool exactly when either was. It has the
+  passages of both, in the order they were drawn. No other passage or pool changes.
 - A passage between the two goes.
 - If both had a passage from the same spot, or to the same spot, those become one, which counts as
-  drawn when the first was. A fork that had both then has one way fewer. A passage that a hand-edited
-  save has twice is still there twice.
-- Two chambers merge even when that costs a passage, and changes the pulses at another spring.
+  drawn when the first was. A fork that had both then has one way fewer. That can change the pulses at
+  another spring, and the two merge all the same, with just the usual warning.
 - A merge is refused, with the reason, if any other passage would be level or run uphill. So is one
-  of two chambers that have only the passage between them, since no chamber would be left.
+  of two chambers that have only the passage between them, since no chamber would be left. The map is
+  then as it was.
 - A chamber can't be dropped on a sinkhole or a spring, nor the middle of a passage on a chamber.
 
-## How the map is drawn
+### Following
 
-- A passage's label of hours lies on it, clear of other labels, of chambers and pools, and of
-  crossings. If it's clear at the middle it stays there. Otherwise it moves to the nearest clear
-  place, away from chambers and other passages if it can.
-- **A label that has no clear place stays at the middle,** and may cover something or be covered.
-  That can happen on a passage of a square or two, or on a crowded map, and sooner on a phone, whose
-  labels are larger. Labels move one at a time, and a clear one never makes way for another.
-- While dye is followed, a label that gives units too is larger, and is placed by the same rules. A
-  dead end's label goes on its emptiest side, and to another if that isn't clear. With no clear side
-  it stays where it began.
-- A passage that runs over a chamber or a pool without joining it breaks off on each side.
-
-## How the cutaway is drawn
-
-- Passages open into each other where they share an end. Of two that only cross, one runs in front
-  between its own walls, and the other's dye goes out of sight behind it.
-- A passage runs in front of a chamber or a pool that it doesn't join. Two chambers side by side have
-  a wall between them, unless a passage joins them.
-- Some overlaps can't be shown clearly:
-  - A passage that lies along another can hide much of it.
-  - Two passages that share an end are open to each other for as long as they overlap.
-  - If two passages each run over one of the other's chambers, one is in front at both. It may then
-    look closed at its own chamber.
-  - Dye that's held in a chamber or a pool shows through whatever is in front.
-
-## How following works
-
-In the Map step you can follow one sinkhole's dye through your own map, even before any trial. Press
-its name at the top of the notebook, and again to stop. Its sheet then comes first, with its charts
-together and the words about each spring below them. Spots are written as (across, down).
+In the Map step you can follow one sinkhole's dye through your own map, even before any trial, to see
+which part is to blame. Press its name at the top of the notebook, and again to stop. Its sheet then
+comes first, with its charts together and the words about each spring below them.
 
 - Passages that carry its dye stand out, and their labels give their total units too. The others
   fade, and can still be edited. Each dead end that traps some says how much, and a sinkhole with no
@@ -129,51 +137,98 @@ together and the words about each spring below them. Spots are written as (acros
   again, or following another sinkhole.
 - Following costs nothing, isn't saved, and isn't a step for Undo. It waits while you visit the other
   steps, and ends when you stop it, open another cave or start over.
-- At 1366 by 768, starting to follow puts all of that sinkhole's charts in view beside the map. At
-  390 by 800, the map, the tools and the chosen route's chart are in view together, with any refusal
-  or warning of a merge.
-- A passage that a hand-edited save has twice is two passages, as it is to the water. Each has its
-  own units and routes, and routes that differ in nothing else are chosen together.
 
-## What the notebook says is wrong
+### How the map is drawn
 
-- Followed or not, a spring that "differs" says what's "Missing" and what's "Too much". In each hour,
-  those are the measured units beyond your map's, and your map's beyond the measured. An empty one is
-  left out. All that your map gives after hour 32, or at a spring that's ruled out, is too much.
-- A route is flagged when its first hour has too much.
-- "Hour by hour" is offered for a measured tail, and for any spring that differs. Once the sinkhole
-  has a passage, it gives your map's units beside the measured ones.
+- A passage's label of hours lies on it, clear of other labels, of chambers and pools, and of
+  crossings. If it's clear at the middle it stays there. Otherwise it moves to the nearest clear
+  place, away from chambers and other passages if it can.
+- **A label that has no clear place stays at the middle,** and may cover something or be covered.
+  That can happen on a passage of a square or two, or on a crowded map, and sooner on a phone, whose
+  labels are larger. Labels move one at a time, and a clear one never makes way for another.
+- While dye is followed, a label that gives units too is larger, and is placed by the same rules. A
+  dead end's label goes on its emptiest side, and to another if that isn't clear. With no clear side
+  it stays where it began.
+- A passage that runs over a chamber or a pool without joining it breaks off on each side.
 
-## How saves behave
+### How the cutaway is drawn
+
+- Passages open into each other where they share an end. Of two that only cross, one runs in front
+  between its own walls, and the other's dye goes out of sight behind it.
+- A passage runs in front of a chamber or a pool that it doesn't join. Two chambers side by side have
+  a wall between them, unless a passage joins them.
+- Some overlaps can't be shown clearly:
+  - A passage that lies along another can hide much of it.
+  - Two passages that share an end are open to each other for as long as they overlap.
+  - If two passages each run over one of the other's chambers, one is in front at both. It may then
+    look closed at its own chamber.
+  - Dye that's held in a chamber or a pool shows through whatever is in front.
+
+### What's in view at each size
+
+From 320 pixels wide, no control is cut off at the side. There are three layouts.
+
+- **At a desk,** the controls are under the hill, and the notebook is to its right. At 1366 by 768,
+  starting to follow puts all of that sinkhole's charts in view beside the map.
+- **Under 896 pixels wide,** the notebook goes below the controls. While you follow at 390 by 800, the
+  map, the tools and the chosen route's chart are in view together, with any refusal or warning of a
+  merge.
+- **A phone on its side,** or any wide window up to 512 pixels high, has the hill and its line on the
+  left, the step's controls on the right, and the notebook below. In the Map step a swipe on the hill
+  draws, and one anywhere else scrolls. Starting to follow brings that sinkhole's charts into view.
+
+### Saves
 
 Damage to one cave's saved work never costs another cave's, and the player is always told when a
-damaged save has lost work. All of the caves share one saved text, so the first of those has two limits.
+damaged save has lost work. All of the caves share one saved text, so that has two limits.
 
-1. A stray quote or bracket in one cave's work stops the whole text being JSON. Every cave then starts
-   afresh, with the notice.
-2. If damage turns one cave's number into another's, there's no telling which work is whose.
+1. A save that isn't JSON, or whose list of caves is spoiled, null or missing, can't be read at all.
+   One stray quote or bracket in a cave's work is enough. Every cave then starts afresh, with the notice.
+2. If damage turns one cave's number into another's, there's no telling which work is whose. If two lots
+   of work then have one number, the first that can be read is kept. If only one has, it's taken for
+   that cave's, with no notice.
 
-In detail:
+Any other save is read a cave at a time.
 
 - A cave whose saved work can't be read starts afresh, whole. A passage that doesn't descend, a trial
   that breaks the rules, and any part that's null, missing or misnamed all count as unreadable. That
   goes for its hints and "solved" as well as its lists. An empty list isn't damage.
-- A save that isn't JSON, or whose list of caves is spoiled, null or missing, can't be read at all.
-  Every cave then starts afresh.
-- Work whose cave's number is bad is lost. If two lots of work have one number, the first that can be
-  read is kept.
-- If only the number of the open cave is bad, cave 1 opens, and nothing is lost or announced.
+- Work whose cave's number is bad is lost. If only the number of the open cave is bad, cave 1 opens,
+  and nothing is lost or announced.
 - Whenever work is lost, a notice names the caves, or says that it can't tell which. It stays through
   play and reloads, in every tab, until it's dismissed. It doesn't come back for the same damage.
 - Damaged text is copied to "logbook.unread" before anything replaces it. If an earlier copy is
   there, the next is "logbook.unread.2", and so on.
-- A hand-edited save that can be read is believed, even with a passage twice. So is one with whole
-  items taken out of a list, since the game could have written that.
+- A hand-edited save that can be read is believed, with its trials, hints, stars and "solved". So is
+  one with whole items taken out of a list, since the game could have written that.
+- A passage that such a save has twice is two passages, as it is to the water, and is still there twice
+  after a merge. Each has its own units and routes, and routes that differ in nothing else are chosen
+  together.
 
-## What's proved
+## Known limits
 
-rules/water.stet has "How the water behaves" as formulas, which call none of the game's code. The rules
-below hold for every network, and not just the caves that come with the game.
+These are besides the limits that the rules give for merges, labels, the cutaway and saves.
+
+- On an upright phone, a merge's warning and Undo can scroll out of sight unless dye is followed. The
+  hill stays in view and still takes the drag, so two chambers can merge with no words shown.
+- On an upright phone, testing a map while the page is scrolled down can leave "Map accepted", the stars
+  and "Next cave" behind the hill, and the cutaway's three figures out of sight.
+- At 320 pixels wide, the openings' names overlap in some caves once they're ticked. A review counted 44
+  such caves, including cave 71, and none at 390.
+- A cleared map is lost for good after a reload, or a look at another cave, since those empty Undo.
+- After tapping a passage to a loose end, a drag draws on from that end, and not from where the finger
+  lands. Undo takes it back.
+- A double click with Erase can take a passage, and then a chamber close by with all of its passages.
+  Each is a step for Undo.
+- A hint is drawn and never put into words, so a player who can't see the map gives up a star and learns
+  nothing.
+
+## How it's checked
+
+### What's proved
+
+rules/water.stet has the rules of [the water](#the-water) as formulas, which call none of the game's
+code. What follows holds for every network, and not just the caves that come with the game.
 
 - **The pulses are those of the formulas,** to the unit, at every spring and in every hour. That
   covers travel times, forks of any width, pools and odd units.
@@ -207,12 +262,10 @@ below hold for every network, and not just the caves that come with the game.
 - If you start or end a passage, or put a pool, at a bare dot on a passage, that passage then runs
   through the dot, or else the stroke is refused. That the new passage or pool appears, which strokes
   are allowed, and what the pointer is aimed at are only tested.
-- **A merge keeps the passages of both chambers,** in order, but for one between them and the later
-  of two that come together. The merged chamber is where it was dropped, and is a pool exactly when
-  either was. No passage or pool changes away from the two, and a map that had no passage twice still
-  has none. A merge is refused just when another passage would be level or uphill, or no chamber would
-  be left, and the map is then as it was. What Move picks up, its refusal to drop the middle of a
-  passage on a chamber, the reasons given, what's shown before you let go and Undo are only tested.
+- **A merge leaves just the passages and pools that [Merging](#merging) gives,** and is refused just when
+  that says. A map that had no passage twice still has none. What Move picks up, its refusal to drop the
+  middle of a passage on a chamber, the reasons given, what's shown before you let go and Undo are only
+  tested.
 - A trial never has two dyes in one sinkhole, one dye in two, or more than two springs watched.
 - **Once a damaged save has been split into its caves,** each keeps the first work that could be read
   under its number, whatever is wrong with the others. Work that's set aside is noted as lost, and a
@@ -244,17 +297,17 @@ by hour 32. The next three rules are proved for fair caves. That all 200 caves a
   count of the trials needed. That list is proved to have just the chambers. That it has each once,
   from the top down, is only tested, as are that count and that a hint shows its pools.
 - Secrets are kept from someone who plays, and not from someone who reads the script or edits the
-  save. A saved survey's trials, hints, stars and "solved" are believed.
+  save.
 
-## What's checked in other ways
+### What's checked in other ways
 
 - **By the compiler.** Outside rules/, only game.stet can look up a cave's network. The rest of the
   page has just what that file makes `pub`.
-- **As it runs.** The generator checks that a wild cave is fair each time that it grows one. A cave's
-  saved work isn't loaded if it has a passage that doesn't descend, or a trial that breaks the rule
-  above. The notebook checks that it's given the cave and the map of the same hill.
+- **As it runs.** The generator checks that a wild cave is fair each time that it grows one. Saved
+  passages and trials are checked as they're loaded. The notebook checks that it's given the cave and the
+  map of the same hill.
 
-## What's only tested
+### What's only tested
 
 - Each of the 200 caves is fair, needs no rounding, can be drawn with the player's tools, and can be
   won with three stars. Its full notebook is the slow model's. Growing it comes to an end.
@@ -265,9 +318,10 @@ by hour 32. The next three rules are proved for fair caves. That all 200 caves a
 - The cutaway's film has the model's pulses, and its three figures have the model's values.
 - A passage is drawn on screen going downhill all the way.
 - Where labels go, as measured in Chromium at a desk's size and a phone's. Each of the 200 caves,
-  drawn as it really is, has a clear place for every label, whichever sinkhole is followed.
-- What's in view while following, as measured in Chromium at the two sizes above. What's in view on a
-  small screen, at thirteen sizes with touch emulated. No real phone has been tried.
+  drawn as it really is, has a clear place for every label, whichever sinkhole is followed. That's
+  measured to the middle of a chamber's wall.
+- What's in view at each size, as measured in Chromium at the sizes that the rules give, and at thirteen
+  small ones with touch emulated. No real phone has been tried.
 - That following copes with all 2,547 possible passages. It takes about a second to start on that
   map, as any edit of it does. A slow model that makes every route agrees on smaller maps.
 - A merge agrees with a slow model for every pair of chambers in generated maps, hand-edited ones too.
@@ -279,18 +333,29 @@ by hour 32. The next three rules are proved for fair caves. That all 200 caves a
 - What the list of caves tells a screen reader, the names and states of following's buttons, the
   marked passage's ends, and that the notice of lost work is an alert. No real screen reader has been
   tried.
-- The rest of the drawing tools, saving, two tabs at once, and the figures and bars that the page shows.
+- The rest of the drawing tools, the line under the hill, saving, two tabs at once, and the figures and
+  bars that the page shows. A test also plays the first cave as it's told above.
 
 ## The code
 
-| In site/src | |
+The program is in site/src. A file's tests and styles are beside it, under the same name.
+
+| To read or change | Look in |
 |-|-|
-| rules/ | The game, with no vars or views. Begin with flow.stet and cave.stet. |
-| rules/water, and the four _proof files | The formulas, and the longer proofs. None of it runs. |
-| game, saving, tracing, mapping, following, playback, navigation | The page's state. |
-| picture/ | The hill's geometry and drawings. |
-| notebook/ | The charts, the followed sheet and its routes, the field guide and the result. |
-| The rest | The page, its controls and its dialogs. |
+| The game itself, with no vars or views | rules/. Begin with flow.stet and cave.stet. |
+| The formulas and the longer proofs, none of which runs | rules/water.stet and the four _proof files |
+| The page's state | game, saving, tracing, mapping, following, playback and navigation |
+| What the line under the hill says in the Map step, and when that changes | coach.stet |
+| What a press does | picture/aiming.stet finds its `Aim`, `Tool.target` in rules/tools.stet says what the tool takes, and mapping.stet makes the stroke. |
+| Where things are in the picture | picture/layout.stet. Plain points, lines and ovals are in picture/geometry.stet. |
+| The map's drawing | picture/survey_drawing.stet. labels.stet places its labels and has their letters' sizes, and passing.stet finds where its passages break off. |
+| The cutaway's drawing | picture/hollow_shapes.stet has each hollow's shape, hollows.stet decides on the walls, and caverns.stet and green_water.stet draw them. |
+| The charts, the followed sheet and its routes, the field guide and the result | notebook/ |
+| The page, its controls and its dialogs | app.stet, and the other files beside it |
+| What goes where at each size of window | site/layouts.css. The page's colors and shared look are in site/style.css. |
+| Tests of a subject that has no one file | erasing.tests, merging.tests, layouts.tests and secrets.tests |
+| What the page's tests share | testing/. It has their saves, maps, steps and spots, and spells saves out without the game's own writer. |
+| The slow model of the water | rules/model.tests |
 
 A saved survey knows its cave only by number, so changing a cave or the generator spoils saves. A
 test in rules/atlas.tests has a fingerprint of every cave's openings, passages and pools.
