@@ -204,9 +204,10 @@ fn Labeler.is_by_another(self, label: Label, margin: F64) -> Bool {
   @pieces_near(label, margin).any(it => label.subject != :passage(it.passage))
 }
 
+// Labels are wider than they're high, so most pairs are told apart by their heights alone.
 fn Label.overlaps(self, other: Label) -> Bool {
-  (@at.x - other.at.x).abs() < @half_width + other.half_width
-    and (@at.y - other.at.y).abs() < @half_height + other.half_height
+  (@at.y - other.at.y).abs() < @half_height + other.half_height
+    and (@at.x - other.at.x).abs() < @half_width + other.half_width
 }
 
 fn Label.covers(self, oval: Oval) -> Bool {
